@@ -1,0 +1,28 @@
+# Notes
+
+## Open questions
+
+SPEC.md is a short brief, so these were decided here. Each could change which contract wins.
+
+- **Is "returns the most money" the same as "costs least"?** Not when entry prices or monthly fees
+  differ, since a dear contract can pay more back and still leave a resident poorer. Contracts are
+  ranked by total cost: entry price, plus monthly fees, less what's paid back. Money isn't adjusted
+  for inflation or for the interest that it could have earned.
+- **Is a resale price the same sum for every contract?** Yes: the contracts are taken to be offers
+  on one home, or on homes that would resell alike. Each measures gain or loss from its own entry
+  price. Homes of very different value would need a grid of growth rates instead.
+- **What is the cap a cap on?** It's a percentage of the price that the departure fee is charged on.
+  A fee on the resale price with a cap on the entry price, or a cap in dollars, can't be entered.
+- **Who bears a loss on resale?** The brief only speaks of gains, so each contract has to say.
+- **Which dates and prices are plausible?** By default, the first 40 years, and from half the lowest
+  entry price to three times the highest. "Always cheaper" speaks only of the grid that was used.
+
+## Rules that must always hold
+
+1. My departure fee never passes my contract's cap.
+2. My statement adds up to the cent.
+3. A contract is called always cheaper only if it beats every other one at every grid point. A tie
+   isn't a win.
+4. The map and my statement never disagree: SIMD and plain amounts are exactly the same.
+5. No term of my contract is guessed or ignored. A file with a missing, unknown or unreadable term
+   is refused.
