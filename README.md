@@ -1,0 +1,3 @@
+# Retirement Village Exit Costs
+
+A command that compares retirement village contracts across leaving dates and resale prices.
