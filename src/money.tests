@@ -1,0 +1,44 @@
+test "amounts are read as people write them" {
+  expect Dollars.read("650000")?.cents == 65_000_000
+  expect Dollars.read("$1,250.5")?.cents == 125_050
+  expect Dollars.read("0.07")?.cents == 7
+  expect Dollars.read("1,000,000,000.00")?.cents == max_cents
+}
+
+test "an amount that's doubtful or out of range is refused" {
+  text = each("", "$", "-5", "+5", "1e3", "12,50", "1,2500", ",125", "650.000", "1.", ".5", "1.-5")
+  expect Dollars.read(text) is none
+  expect Dollars.read(each("1000000000.01", "99999999999999999999", "5%", "1 000", "$$5")) is none
+}
+
+test "a percentage needs its sign" {
+  expect Percent.read("2.75%")?.points == 275
+  expect Percent.read("100%")?.points == 10_000
+  expect Percent.read(each("30", "0.3", "%", "100.01%", "-1%", "3.333%", "3,5%")) is none
+}
+
+test "what's printed reads back" (cents: Cents, points: BasisPoints) {
+  expect Dollars.read(dollars_text(cents)) == Dollars { cents }
+  expect Dollars.read(column_text(cents)) == Dollars { cents }
+  expect Percent.read(rate_text(rate_of(points))) == Percent { points }
+}
+
+test "amounts are printed with commas" {
+  expect column_text(-125_000) == "-1,250.00"
+  expect column_text(-5) == "-0.05"
+  expect dollars_text(125_000) == "$1,250"
+  expect dollars_text(125_050) == "$1,250.50"
+}
+
+test "a rate is printed exactly" {
+  expect rate_text(0) == "0%"
+  expect rate_text(450 * 5) == "1.875%"     // 5 months at 4.5% a year
+  expect rate_text(500 * 35) == "14 7/12%"  // 35 months at 5% a year
+  expect rate_text(400) == "1/3%"
+  expect rate_text(3) == "0.0025%"
+}
+
+test "a portion is rounded down" {
+  expect portion(199, rate_of(5000)) == 99
+  expect portion(max_cents, whole_rate) == max_cents
+}
