@@ -1,0 +1,100 @@
+// A contract's terms, and the plain arithmetic of what leaving costs under them. This is the
+// definition that statements and the SIMD code are checked against.
+import ./money { BasisPoints, Cents, Rate, max_cents, portion, rate_of, whole_rate }
+
+pub const max_years = 60
+pub const max_months = max_years * 12
+
+// Leaving in month n means leaving at its end, after paying n monthly fees.
+pub type Month = Int where 1 <= it <= max_months
+
+// The price that a departure fee and its cap are percentages of.
+pub type FeeBase = entry | resale
+
+pub data Contract {
+  name: Text,
+  entry_price: Cents,
+  monthly_fees: [Cents; max_years],  // by year of the stay
+  departure_base: FeeBase,
+  departure_start: BasisPoints,                // owed from the first day
+  departure_yearly: [BasisPoints; max_years],  // added during each year, a twelfth each month
+  departure_cap: BasisPoints,
+  gain_share: BasisPoints,  // the resident's
+  loss_share: BasisPoints,  // the resident's
+  refurbishment: Cents,
+}
+
+// Returns each year's monthly fee, or none if one would be too large to be an amount.
+pub fn rising_fees(first: Cents, yearly_rise: BasisPoints) -> [Cents; max_years]? {
+  var fees: [Cents; max_years] = [first; max_years]
+  for year in 1..max_years {
+    fees[year] = try Cents.of(fees[year - 1] + portion(fees[year - 1], rate_of(yearly_rise)))
+  }
+
+  fees
+}
+
+// How many months of a year, counted from 0, someone has stayed when they leave.
+pub fn months_stayed(year: Size, leaving: Month) -> Int { (leaving - 12 * year).clamp(0, 12) }
+
+pub type FeesPaid = Int where 0 <= it <= max_months * max_cents
+
+pub fn Contract.fees_paid(self, month: Month) -> FeesPaid {
+  var total = 0
+  for year in 0..max_years { total += months_stayed(year, month) * @monthly_fees[year] }
+  total
+}
+
+pub fn Contract.departure_rate(self, month: Month) -> Rate {
+  var accrued: Int = rate_of(@departure_start)
+  for year in 0..max_years {
+    accrued += months_stayed(year, month) * @departure_yearly[year]
+  }
+
+  min(accrued, rate_of(@departure_cap))
+}
+
+// A contract as it stands in one leaving month, when only the resale price is still unknown.
+pub data Terms {
+  entry_price: Cents,
+  fees_paid: FeesPaid,
+  departure_base: FeeBase,
+  departure_rate: Rate,
+  gain_rate: Rate,
+  loss_rate: Rate,
+  refurbishment: Cents,
+}
+
+pub fn Contract.terms(self, month: Month) -> Terms {
+  Terms {
+    entry_price: @entry_price,
+    fees_paid: @fees_paid(month),
+    departure_base: @departure_base,
+    departure_rate: @departure_rate(month),
+    gain_rate: rate_of(@gain_share),
+    loss_rate: rate_of(@loss_share),
+    refurbishment: @refurbishment,
+  }
+}
+
+pub fn Terms.departure_fee(self, resale: Cents) -> Cents {
+  match @departure_base {
+    :entry => portion(@entry_price, @departure_rate)
+    :resale => portion(resale, @departure_rate)
+  }
+}
+
+// The resident's share of the gain, or of the loss, which is negative.
+pub fn Terms.resale_share(self, resale: Cents) -> Int {
+  if resale >= @entry_price {
+    portion(resale - @entry_price, @gain_rate)
+  } else {
+    -portion(@entry_price - resale, @loss_rate)
+  }
+}
+
+// All that the resident pays, less all that they get back, in cents. The entry price is paid and
+// then returned, so it cancels out. A large enough gain makes the cost negative.
+pub fn Terms.cost(self, resale: Cents) -> Int {
+  @fees_paid + @departure_fee(resale) + @refurbishment - @resale_share(resale)
+}
