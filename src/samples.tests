@@ -17,3 +17,5 @@ pub fn classic() -> Contract {
     refurbishment: 20_000_00,
   }
 }
+
+pub const village_csv: Str = embed "../examples/village.csv"

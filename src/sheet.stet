@@ -1,0 +1,119 @@
+// Reads the association's spreadsheet: a CSV file with a row for each contract.
+import csv
+import unicode
+import ./contract { Contract, FeeBase, max_years, rising_fees }
+import ./money { BasisPoints, Dollars, Percent }
+
+// The map has a letter for each contract.
+pub const max_contracts = 26
+pub type Contracts = List<Contract> where 1 <= it.size <= max_contracts
+
+// What the departure fee adds in each year, as in "12% 8% 5%". The last one goes on until the cap.
+data YearlyRates { rates: List<BasisPoints> } where 1 <= rates.size <= max_years
+
+YearlyRates is Shown {
+  fn text(self) -> Text { @rates.map(points => "{Percent { points }}").join(" ") }
+}
+
+YearlyRates is FromText {
+  misfit = "must be a percentage for each of up to 60 years, such as 6% or 12% 8% 5%"
+
+  fn read(text: Str) -> YearlyRates? {
+    var rates = List<BasisPoints>()
+    for word in text.words() { rates.push((try Percent.read(word)).points) }
+    if 1 <= rates.size <= max_years { YearlyRates { rates } } else { none }
+  }
+}
+
+fn YearlyRates.by_year(self) -> [BasisPoints; max_years] {
+  var by_year: [BasisPoints; max_years] = [0; max_years]
+  for year in 0..max_years { by_year[year] = @rates[min(year, @rates.size - 1)] }
+  by_year
+}
+
+// No column has a default, since a guessed term could change which contract wins.
+data Row {
+  name: Text,
+  entry_price: Dollars,
+  monthly_fee: Dollars,
+  monthly_fee_rise: Percent,
+  departure_base: FeeBase,
+  departure_start: Percent,
+  departure_yearly: YearlyRates,
+  departure_cap: Percent,
+  gain_share: Percent,
+  loss_share: Percent,
+  refurbishment: Dollars,
+}
+
+Row is csv.Csv
+
+pub type Problem =
+  | unknown_column(Text)
+  | no_contracts
+  | too_many_contracts
+  | bad_name(line: Int)
+  | repeated_name(line: Int)
+  | runaway_fee(line: Int)
+
+pub Problem is Shown {
+  fn text(self) -> Text {
+    match self {
+      :unknown_column(name) =>
+        "the column \"{name}\" isn't one of: {csv.column_names<Row>().join(", ")}"
+      :no_contracts => "there are no contracts"
+      :too_many_contracts => "there are more than {max_contracts} contracts"
+      :bad_name(line) => "line {line}: the name must be one line of text, and not blank"
+      :repeated_name(line) => "line {line}: an earlier contract has the same name"
+      :runaway_fee(line) =>
+        "line {line}: the monthly fee would pass $1,000,000,000 within {max_years} years"
+    }
+  }
+}
+
+fn Row.contract(self, line: Int) -> Contract {
+  if unicode.trim(@name).is_empty() or @name.char_list().any(c => c.is_unsafe_to_print()) {
+    fail Problem.bad_name(line)
+  }
+
+  monthly_fees =
+    rising_fees(@monthly_fee.cents, @monthly_fee_rise.points) else fail Problem.runaway_fee(line)
+  Contract {
+    name: @name,
+    entry_price: @entry_price.cents,
+    monthly_fees,
+    departure_base: @departure_base,
+    departure_start: @departure_start.points,
+    departure_yearly: @departure_yearly.by_year(),
+    departure_cap: @departure_cap.points,
+    gain_share: @gain_share.points,
+    loss_share: @loss_share.points,
+    refurbishment: @refurbishment.cents,
+  }
+}
+
+pub fn read(text: Str) -> Contracts {
+  if text.is_blank() { fail Problem.no_contracts }
+  var reader = csv.named_reader(text, ',')
+  reader.rename_columns(name => name.trim().lower_ascii())
+
+  // A column that was skipped could be a charge that the association expects to be counted.
+  known = csv.column_names<Row>()
+  for name in reader.names {
+    if not known.has(name) { fail Problem.unknown_column(name) }
+  }
+
+  var contracts = List<Contract>(), names = Set<Text>()
+  while reader.next() {
+    // A spreadsheet saves an empty row as a line of commas.
+    if reader.row.all(cell => cell.is_blank()) { continue }
+    if contracts.size == max_contracts { fail Problem.too_many_contracts }
+
+    row = reader.decode<Row>(csv.RecordOptions { trim_cells: true })
+    contracts.push(row.contract(reader.line))
+    if not names.add(unicode.name_key(row.name)) { fail Problem.repeated_name(reader.line) }
+  }
+
+  if contracts.is_empty() { fail Problem.no_contracts }
+  contracts
+}

@@ -1,0 +1,77 @@
+import ./samples { classic, village_csv }
+
+const classic_row = "Classic,600000,500,0%,entry,0%,6%,30%,50%,100%,20000"
+
+fn header() -> Str { village_csv.lines()[0] }
+
+fn sheet_of(rows: [Text]) -> Text { "{header()}\n{rows.join("\n")}\n" }
+
+fn refusal(text: Str) -> Text {
+  _ = read(text) catch e { return "{e}" }
+  "accepted"
+}
+
+test "each column goes to its own term" {
+  contract = read(sheet_of(["Oak,1,2,10%,resale,3%,12% 8% 5%,4%,6%,7%,9"]))[0]
+  expect (contract.name, contract.entry_price, contract.refurbishment) == ("Oak", 1_00, 9_00)
+  expect contract.monthly_fees[..3] == [2_00, 2_20, 2_42]
+  expect contract.departure_base is :resale
+  expect (contract.departure_start, contract.departure_cap) == (3_00, 4_00)
+  expect contract.departure_yearly[..4] == [12_00, 8_00, 5_00, 5_00]
+  expect contract.departure_yearly[59] == 5_00
+  expect (contract.gain_share, contract.loss_share) == (6_00, 7_00)
+}
+
+test "a file is read as a spreadsheet saves it" {
+  row = `Classic ,"$600,000.00",$500, 0.00%,entry,0%,6%,30%,50%,100%,"20,000"`
+  text = "\u{feff}{header().replace("name,", "Name, ")}\r\n{row}\r\n,,,,,,,,,,\r\n"
+  expect read(text) == [classic()]
+}
+
+test "a blank or unreadable term is refused" {
+  var cells = classic_row.split(',').map(cell => Text(cell))
+  cells[each(1..11)] = each("", "n/a", "-1")
+  expect read(sheet_of([cells.join(",")])) fails csv.RecordError { line: 2, .. }
+}
+
+test "a missing column is refused" {
+  var names = header().split(',').list(), cells = classic_row.split(',').list()
+  column = each(0..11)
+  _ = (names.remove(column), cells.remove(column))
+  expect read("{names.join(",")}\n{cells.join(",")}") fails csv.RecordError { .. }
+}
+
+test "an unknown column is refused" {
+  expect read("{header()},legal_fee\n{classic_row},900") fails Problem.unknown_column("legal_fee")
+}
+
+test "an amount with a comma but no quotes is refused" {
+  expect read(sheet_of([classic_row.replace("20000", "20,000")])) fails csv.ParseError { .. }
+}
+
+test "each contract needs a name of its own" {
+  bad_name = each("", "\u{a0}", "\"two\nlines\"", "\u{1b}[2J")
+  expect read(sheet_of([classic_row.replace("Classic", bad_name)])) fails Problem.bad_name(2)
+  expect read(sheet_of([classic_row, classic_row.lower_ascii()])) fails Problem.repeated_name(3)
+}
+
+test "a file holds from 1 to 26 contracts" {
+  rows = List.filled_by(27, number => "{number}{classic_row}")
+  expect read(sheet_of(rows[..26])).size == 26
+  expect read(sheet_of(rows)) fails Problem.too_many_contracts
+  expect read(each("", sheet_of([]))) fails Problem.no_contracts
+}
+
+test "a refusal says where the mistake is" {
+  expect refusal(sheet_of([classic_row.replace("30%", "0.3")]))
+    == "departure_cap: must be a percentage from 0% to 100% with its sign, such as 30% or 2.75%, on line 2"
+  expect refusal(sheet_of([classic_row.replace("500,0%", "500,90%")]))
+    == "line 2: the monthly fee would pass $1,000,000,000 within 60 years"
+}
+
+test "a damaged file is read or refused, without a panic" (position: u16, byte: u8?) {
+  var bytes = copy village_csv.bytes
+  at = Int(position) % bytes.size
+  if byte is some(changed) { bytes[at] = changed } else { bytes.truncate(at) }
+  expect not refusal(bytes.utf8_lossy()).is_empty()
+}
