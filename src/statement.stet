@@ -1,0 +1,68 @@
+// The worked statement for one contract, leaving month and resale price.
+import ./contract { Contract, FeeBase, Month, Terms, max_years, months_stayed }
+import ./money { Cents, Rate, rate_of }
+
+// What a line is for, with the figures that a resident needs to check it.
+pub type Item =
+  | entry_price
+  | gain_share(rate: Rate, gain: Cents)
+  | loss_share(rate: Rate, loss: Cents)
+  | departure_fee(rate: Rate, base: FeeBase, is_capped: Bool)
+  | refurbishment
+  | monthly_fees(first_month: Int, months: Int, fee: Cents)
+  | paid_back
+
+// A deduction has negative cents.
+pub data Line { item: Item, cents: Int }
+
+// Lines, and the total that's printed below them.
+pub type Account { pub readonly lines: List<Line> = [], pub readonly total: Int = 0 }
+  claim @total == @lines.sum(line => line.cents)
+
+fn Account.add(edit self, item: Item, cents: Int) {
+  @lines.push(Line { item, cents })
+  @total += cents
+}
+
+pub data Statement {
+  paid_back: Account,  // negative if the resident owes money on leaving
+  cost: Account,
+}
+
+fn paid_back_account(contract: Contract, terms: Terms, resale: Cents) -> Account {
+  entry = contract.entry_price
+  share: Item = if resale >= entry {
+    :gain_share(terms.gain_rate, resale - entry)
+  } else {
+    :loss_share(terms.loss_rate, entry - resale)
+  }
+
+  is_capped = terms.departure_rate == rate_of(contract.departure_cap)
+  fee: Item = :departure_fee(terms.departure_rate, terms.departure_base, is_capped)
+
+  var account = Account {}
+  account.add(:entry_price, entry)
+  account.add(share, terms.resale_share(resale))
+  account.add(fee, -terms.departure_fee(resale))
+  account.add(:refurbishment, -terms.refurbishment)
+  account
+}
+
+fn cost_account(contract: Contract, month: Month, paid_back: Int) -> Account {
+  var account = Account {}
+  account.add(:entry_price, contract.entry_price)
+  for year in 0..max_years {
+    (months, fee) = (months_stayed(year, month), contract.monthly_fees[year])
+    if months > 0 {
+      account.add(:monthly_fees(12 * year + 1, months, fee), months * fee)
+    }
+  }
+
+  account.add(:paid_back, -paid_back)
+  account
+}
+
+pub fn Statement.new(contract: Contract, month: Month, resale: Cents) -> Statement {
+  paid_back = paid_back_account(contract, contract.terms(month), resale)
+  Statement { cost: cost_account(contract, month, paid_back.total), paid_back }
+}
