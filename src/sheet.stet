@@ -117,3 +117,10 @@ pub fn read(text: Str) -> Contracts {
   if contracts.is_empty() { fail Problem.no_contracts }
   contracts
 }
+
+// The letter that stands for a contract on the map and in statements, by its place in the file.
+pub fn letter(index: Int) -> Text {
+  require 0 <= index < max_contracts
+
+  "{Char(u8('A' + index))}"
+}

@@ -10,7 +10,7 @@ pub type Item =
   | departure_fee(rate: Rate, base: FeeBase, is_capped: Bool)
   | refurbishment
   | monthly_fees(first_month: Int, months: Int, fee: Cents)
-  | paid_back
+  | paid_back(cents: Int)
 
 // A deduction has negative cents.
 pub data Line { item: Item, cents: Int }
@@ -58,7 +58,7 @@ fn cost_account(contract: Contract, month: Month, paid_back: Int) -> Account {
     }
   }
 
-  account.add(:paid_back, -paid_back)
+  account.add(:paid_back(paid_back), -paid_back)
   account
 }
 

@@ -12,7 +12,7 @@ test "a statement shows each step" {
     Line { item: :entry_price, cents: 600_000_00 },
     Line { item: :monthly_fees(1, 12, 500_00), cents: 6000_00 },
     Line { item: :monthly_fees(13, 2, 500_00), cents: 1000_00 },
-    Line { item: :paid_back, cents: -588_000_00 },
+    Line { item: :paid_back(588_000_00), cents: -588_000_00 },
   ]
   expect statement.cost.total == 19_000_00
 }

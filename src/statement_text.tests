@@ -1,0 +1,48 @@
+import ./contract { Contract }
+import ./samples { classic }
+
+// Reads the amount at the end of a printed line.
+fn printed_cents(line: Str) -> Int {
+  digits = line.words().last() else panic("the line isn't blank")
+  digits.replace(",", "").replace(".", "").to_int() else panic("it ends with an amount")
+}
+
+test "the printed lines add up to the printed totals" (
+  terms: Contract,
+  month: Month,
+  resale: Cents,
+) {
+  contract = Contract { ..terms, name: "Any" }
+  text = report([contract], month, resale)
+  var sum = 0, totals = List<Int>()
+  for line in text.lines() {
+    if line.starts_with("    ") { sum += printed_cents(line) }
+    if line.starts_with("  = ") {
+      expect printed_cents(line) == sum
+      totals.push(replace(edit sum, 0))
+    }
+  }
+
+  expect totals.size == 2
+  expect totals[1] == contract.terms(month).cost(resale)
+}
+
+test "a negative total is explained" {
+  loss = report([classic()], 61, 100_000_00)
+  expect loss.contains("Share of loss: 100% of $500,000")
+  expect loss.contains("Departure fee: 30% of the entry price (the cap)")
+  expect loss.contains("(negative: the resident owes it)") and loss.contains("Owed on leaving")
+  expect report([classic()], 1, 900_000_00).contains("(negative: the resident comes out ahead)")
+}
+
+test "contracts that cost the same are tied, and one cent breaks the tie" {
+  twin = Contract { ..classic(), name: "Twin" }
+  dearer = Contract { ..classic(), name: "Dearer", refurbishment: 20_000_01 }
+  expect report([dearer, classic(), twin], 12, 600_000_00).ends_with("""
+       Contract   Paid back  Total cost  Costs more by
+    B  Classic   544,000.00   62,000.00  tied cheapest
+    C  Twin      544,000.00   62,000.00  tied cheapest
+    A  Dearer    543,999.99   62,000.01           0.01
+
+    """)
+}
