@@ -9,7 +9,7 @@ import ./contract { Terms }
 import ./grid { Prices }
 import ./money { Cents, max_cents, whole_rate }
 
-const lanes = 8
+pub const lanes = 8
 
 // How many prices are worked on at a time. Several contracts' costs then fit in the L1 cache.
 pub const tile_size = 512

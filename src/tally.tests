@@ -1,0 +1,44 @@
+import sim
+import ./contract { FeeBase }
+import ./samples { classic }
+
+fn plain_count_wins(terms: [Terms], prices: Prices, start: Size, end: Size) -> Tally {
+  var tally = Tally { points: end - start, wins: List.filled(terms.size, 0) }
+  for index in start..end {
+    costs = terms.map(offer => offer.cost(prices.at(index)))
+    for contract, cost in costs {
+      if costs.count(other => other <= cost) == 1 { tally.wins[contract] += 1 }
+    }
+  }
+
+  tally
+}
+
+// The amounts are so small that contracts often tie, or differ only by their rounding.
+fn close_terms() -> Terms {
+  Terms {
+    entry_price: Sim.below(1500),
+    fees_paid: Sim.below(3),
+    departure_base: sim.one_of(FeeBase.all),
+    departure_rate: Sim.below(400),
+    gain_rate: Sim.below(400),
+    loss_rate: Sim.below(400),
+    refurbishment: 0,
+  }
+}
+
+test "SIMD finds the same winners as plain arithmetic" (extra_contracts: u8) {
+  terms = List.filled_by(1 + extra_contracts % 5, _ => close_terms())
+  prices = Prices { first: 0, limit: 1200, step: 1 }
+  start = Sim.below(100)
+  end = start + Sim.below(1100)
+  expect count_wins(terms, prices, start, end) == plain_count_wins(terms, prices, start, end)
+}
+
+test "any of 26 contracts can win, even after dearer ones have tied" {
+  winner = each(0, 2, 25)
+  var terms = List.filled(max_contracts, classic().terms(12))
+  terms[winner].refurbishment -= 1
+  tally = count_wins(terms, Prices { first: 0, limit: 1_000_000_00, step: 1000_00 }, 0, 515)
+  expect tally.wins[winner] == 515 and tally.wins.sum() == 515
+}
