@@ -1,0 +1,112 @@
+// Draws the map of which contract costs least. Months run across it, and prices run up it.
+import ./grid { Months, Prices }
+import ./money { column_text, dollars_text }
+import ./sheet { letter }
+import ./survey { BandSize, Survey }
+import ./tally { Tally }
+
+// With its labels, the map fits a terminal that's 80 columns wide.
+const max_width = 60
+const max_rows = 32
+
+// The room that a label on the month axis needs.
+const label_width = 5
+
+// Returns how many prices each row stands for. It's a round number, so that the labels are too.
+pub fn prices_per_row(prices: Prices) -> BandSize {
+  var scale = 1
+  loop {
+    for size in [scale, 2 * scale, 5 * scale / 2, 4 * scale, 5 * scale] {
+      if prices.count() <= size * max_rows { return size }
+    }
+
+    scale *= 10
+  }
+}
+
+data Columns {
+  count: Int,
+  months_each: Int,  // but for the last, which may have fewer
+  width: Int,        // in characters
+}
+
+fn Columns.new(months: Months) -> Columns {
+  months_each = months.count().ceil_div(max_width)
+  count = months.count().ceil_div(months_each)
+  Columns { count, months_each, width: min(max_width / count, label_width) }
+}
+
+// What's drawn for a cell, which may hold many grid points.
+type Mark = wins_all(Int) | wins_most(Int) | tied
+
+fn mark_of(tally: Tally) -> Mark {
+  leader = tally.wins.find_max_by(wins => wins) else panic("there's at least one contract")
+  if tally.wins[leader] == tally.points { return :wins_all(leader) }
+  if tally.wins[leader] > tally.ties() { :wins_most(leader) } else { :tied }
+}
+
+fn Mark.symbol(self) -> Text {
+  match self {
+    :wins_all(contract) => letter(contract)
+    :wins_most(contract) => letter(contract).lower_ascii()
+    :tied => "="
+  }
+}
+
+fn row_text(survey: Survey, columns: Columns, band: Size) -> Text {
+  var row = ""
+  for column in 0..columns.count {
+    start = column * columns.months_each
+    end = min(start + columns.months_each, survey.grid.months.count())
+    row.add(mark_of(survey.cell(start, end, band)).symbol().repeat(columns.width))
+  }
+
+  row
+}
+
+// Each row is labeled with its lowest price.
+fn price_labels(survey: Survey) -> List<Text> {
+  lowest =
+    List.filled_by(survey.band_count(), band => survey.grid.prices.at(band * survey.band_size))
+  has_cents = lowest.any(price => price % 100 != 0)
+  lowest.map(price => if has_cents { "${column_text(price)}" } else { dollars_text(price) })
+}
+
+fn add_centered(edit line: Text, label: Str, at: Int) {
+  line = line.pad_end(max(at - label.size / 2, 0)) + label
+}
+
+// The line below the map, with a tick under the column of each round month, and their labels.
+fn month_axis(months: Months, columns: Columns, margin: Size) -> Text {
+  interval = [1, 2, 3, 6, 12, 24, 60].first_where(
+    apart => apart * columns.width >= label_width * columns.months_each
+  ) else panic("a column holds at most 12 months")
+
+  var ticks = "", month_labels = "", year_labels = ""
+  for month in months.first.round_up(interval)..=months.last by interval {
+    at = (month - months.first) / columns.months_each * columns.width + columns.width / 2
+    ticks = ticks.pad_end(at, '-') + "+"
+    add_centered(edit month_labels, "{month}", at)
+    add_centered(edit year_labels, "{month / 12}", at)
+  }
+
+  var axis = "{" ".repeat(margin)} +{ticks.pad_end(columns.count * columns.width, '-')}\n"
+  axis.add("{"Month".pad_start(margin)}  {month_labels}\n")
+  if interval >= 12 { axis.add("{"Year".pad_start(margin)}  {year_labels}\n") }
+  axis
+}
+
+pub fn draw(survey: Survey) -> Text {
+  columns = Columns(survey.grid.months)
+  labels = price_labels(survey)
+  heading = "Resale from"
+  var margin = heading.size
+  for label in labels { margin = max(margin, label.size) }
+
+  var map = "{heading.pad_start(margin)}\n"
+  for band in reverse 0..labels.size {
+    map.add("{labels[band].pad_start(margin)} |{row_text(survey, columns, band)}\n")
+  }
+
+  map + month_axis(survey.grid.months, columns, margin)
+}

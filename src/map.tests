@@ -1,0 +1,49 @@
+import ./contract { Contract, Month }
+import ./grid { Grid }
+import ./money { max_cents }
+import ./samples { classic }
+
+test "a cell has a capital only if one contract wins all of it" {
+  expect mark_of(Tally { points: 9, wins: [0, 9] }).symbol() == "B"
+  expect mark_of(Tally { points: 9, wins: [0, 8] }).symbol() == "b"
+  expect mark_of(Tally { points: 9, wins: [5, 4] }).symbol() == "a"
+  expect mark_of(Tally { points: 9, wins: [1, 3] }).symbol() == "="
+  expect mark_of(Tally { points: 1, wins: [0, 0] }).symbol() == "="
+}
+
+test "each point of a small grid is drawn in its place" {
+  // The rival saves $1,000 a month, and gives up $1,000 for each $2,000 of gain.
+  var rival = Contract { ..classic(), gain_share: 0 }
+  rival.departure_yearly.fill(4_00)
+  grid = Grid {
+    months: Months { first: 2, last: 5 },
+    prices: Prices { first: 602_000_00, limit: 608_000_00, step: 2000_00 },
+  }
+
+  expect draw(Survey([classic(), rival], grid, 1)) == """
+    Resale from
+       $608,000 |AAAAAAAAAA=====BBBBB
+       $606,000 |AAAAA=====BBBBBBBBBB
+       $604,000 |=====BBBBBBBBBBBBBBB
+       $602,000 |BBBBBBBBBBBBBBBBBBBB
+                +--+----+----+----+--
+          Month    2    3    4    5
+
+    """
+}
+
+test "any months fit across the terminal" (one: Month, other: Month) {
+  grid = Grid {
+    months: Months { first: min(one, other), last: max(one, other) },
+    prices: Prices { first: max_cents - 1, limit: max_cents, step: 1 },
+  }
+
+  lines = draw(Survey([classic()], grid, 1)).lines()
+  expect lines.all(line => line.size <= 80)
+  expect lines[4].words().count() >= 2  // At least one month is labeled.
+}
+
+test "any prices fit in the rows" (prices: Prices) {
+  rows = prices.count().ceil_div(prices_per_row(prices))
+  expect min(prices.count(), max_rows / 2) <= rows <= max_rows
+}
