@@ -1,6 +1,7 @@
 // The leaving months and resale prices at which contracts are compared.
 import ./contract { Month }
 import ./money { Cents, max_cents }
+import ./sheet { Contracts }
 
 pub data Months { first: Month, last: Month } where first <= last
 
@@ -24,3 +25,18 @@ pub fn Prices.last(self) -> Cents { @at(@count() - 1) }
 pub data Grid { months: Months, prices: Prices }
 
 pub fn Grid.points(self) -> Int { @months.count() * @prices.count() }
+
+// Unless the user says otherwise, the grid covers the first 40 years, and prices $100 apart from
+// half the lowest entry price to three times the highest.
+pub const usual_last_month = 480
+pub const usual_step = 100_00
+
+pub fn usual_first_price(contracts: Contracts, step: Step) -> Cents {
+  lowest = contracts.map(contract => contract.entry_price).min() else panic("there's a contract")
+  lowest / 2 / step * step
+}
+
+pub fn usual_price_limit(contracts: Contracts) -> Cents {
+  highest = contracts.map(contract => contract.entry_price).max() else panic("there's a contract")
+  min(3 * highest, max_cents)
+}

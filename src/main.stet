@@ -3,13 +3,27 @@ import cli
 import io
 import system
 import ./contract { Month }
-import ./money { Dollars }
+import ./grid { Grid, Months, Prices }
+import ./map_report
+import ./money { Dollars, dollars_text }
 import ./sheet { Contracts }
 import ./statement_text
 
 // Compares what it costs to leave a retirement village under each contract in a CSV file.
 type Command =
+  // draw which contract costs least, by leaving month and resale price
+  | map(file: cli.File, Bounds)
   | statement(file: cli.File, Point)  // print each contract's worked statement at one point
+
+data Bounds {
+  from_month: Month = 1,  // the first leaving month
+  to_month: Month = grid.usual_last_month,  // the last leaving month
+  from_price: Dollars?,  // the lowest resale price (default: half the lowest entry price)
+  to_price: Dollars?,  // the highest (default: three times the highest entry price)
+  step: Dollars = Dollars { cents: grid.usual_step },  // the gap between resale prices
+}
+  where from_month <= to_month, "--from-month is after --to-month",
+    step.cents > 0, "--step must be at least 0.01"
 
 data Point {
   month: Month,    // leave at the end of month N of the stay
@@ -17,17 +31,49 @@ data Point {
 }
 
 Command is cli.Cli
+
+Bounds is cli.Cli {
+  from_price as "--from-price AMOUNT"
+  to_price as "--to-price AMOUNT"
+  step as "--step AMOUNT"
+}
+
 Point is cli.Cli { month as "--month N", price as "--price AMOUNT" }
 
-type Refusal { message: Text }
+type Refusal { exit_code: u8 = 1, message: Text }
 
 fn read_contracts(file: cli.File) -> Contracts {
   text = io.read_text(file.path()) catch e { fail Refusal { message: e.unquoted() } }
   sheet.read(text) catch e { fail Refusal { message: "{file.text()}: {e}" } }
 }
 
+fn grid_for(contracts: Contracts, bounds: Bounds) -> Grid {
+  step = bounds.step.cents
+  first = bounds.from_price?.cents else grid.usual_first_price(contracts, step)
+  limit = bounds.to_price?.cents else grid.usual_price_limit(contracts)
+  if first > limit {
+    fail Refusal {
+      exit_code: 2,
+      message: "--from-price ({dollars_text(first)}) is above --to-price ({dollars_text(limit)})",
+    }
+  }
+
+  Grid {
+    months: Months { first: bounds.from_month, last: bounds.to_month },
+    prices: Prices { first, limit, step },
+  }
+}
+
 fn run(command: Command) -> Text {
   match command {
+    :map(file, bounds) => {
+      contracts = read_contracts(file)
+      if contracts.size < 2 {
+        fail Refusal { message: "{file.text()}: a map needs at least two contracts to compare" }
+      }
+
+      map_report.report(contracts, grid_for(contracts, bounds))
+    }
     :statement(file, point) =>
       statement_text.report(read_contracts(file), point.month, point.price.cents)
   }
@@ -36,7 +82,7 @@ fn run(command: Command) -> Text {
 fn main() -> u8 {
   command = cli.read<Command>("exit-costs") catch e { return cli.report(e) }
   output = run(command) catch refusal {
-    return io.report(1, "exit-costs: {system.unquoted_line(refusal.message)}")
+    return io.report(refusal.exit_code, "exit-costs: {system.unquoted_line(refusal.message)}")
   }
 
   io.with_stdout(add => add(output)) catch e {

@@ -1,0 +1,52 @@
+// All that the map command prints: the grid, the map, each contract's score and the verdict.
+import unicode
+import ./grid { Grid }
+import ./map
+import ./money { dollars_text }
+import ./sheet { Contracts, letter }
+import ./survey { Survey }
+
+const key = """
+  A capital letter wins every grid point in its cell. A small letter leads there
+  without winning them all, and = marks a cell where ties lead.
+  """
+
+fn heading(grid: Grid) -> Text {
+  (months, prices) = (grid.months, grid.prices)
+  """
+    Which contract costs least
+    Leaving in each month from {months.first} to {months.last}
+    Resold at {dollars_text(prices.first)} to {dollars_text(prices.last())}, in steps of {dollars_text(prices.step)}
+    """
+}
+
+// Rounding never makes a share look like all of the grid, or none of it.
+fn share_text(part: Int, whole: Int) -> Text {
+  tenths = part.mul_div(1000, whole, :half_up) else panic("a part is no more than the whole")
+  if tenths == 0 and part > 0 { return "<0.1%" }
+  if tenths == 1000 and part < whole { return ">99.9%" }
+  "{tenths / 10}.{tenths % 10}%"
+}
+
+fn scores(survey: Survey) -> Text {
+  total = survey.total()
+  var rows: List<List<Text>> = [["", "Contract", "Cheapest at", "Share"]]
+  for index, wins in total.wins {
+    name = survey.contracts[index].name
+    rows.push([letter(index), name, wins.with_commas(), share_text(wins, total.points)])
+  }
+
+  rows.push(["=", "(tied)", total.ties().with_commas(), share_text(total.ties(), total.points)])
+  rows.push(["", "(all grid points)", total.points.with_commas()])
+  unicode.format_table(rows, [:left, :left, :right, :right])
+}
+
+fn verdict(survey: Survey) -> Text {
+  index = survey.always_cheaper() else return "No contract is always cheaper on this grid."
+  "{survey.contracts[index].name} is always cheaper on this grid: it wins at every point."
+}
+
+pub fn report(contracts: Contracts, grid: Grid) -> Text {
+  survey = Survey(contracts, grid, map.prices_per_row(grid.prices))
+  "{heading(grid)}\n\n{map.draw(survey)}\n{key}\n\n{scores(survey)}\n{verdict(survey)}\n"
+}
