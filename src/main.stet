@@ -2,6 +2,7 @@
 import cli
 import io
 import system
+import terminal
 import ./contract { Month }
 import ./grid { Grid, Months, Prices }
 import ./map_report
@@ -72,7 +73,8 @@ fn run(command: Command) -> Text {
         fail Refusal { message: "{file.text()}: a map needs at least two contracts to compare" }
       }
 
-      map_report.report(contracts, grid_for(contracts, bounds))
+      in_color = terminal.palette(:output) is :ansi256 | :true_color
+      map_report.report(contracts, grid_for(contracts, bounds), in_color)
     }
     :statement(file, point) =>
       statement_text.report(read_contracts(file), point.month, point.price.cents)

@@ -1,7 +1,7 @@
 // Draws the map of which contract costs least. Months run across it, and prices run up it.
 import ./grid { Months, Prices }
 import ./money { column_text, dollars_text }
-import ./sheet { letter }
+import ./sheet { letter, max_contracts }
 import ./survey { BandSize, Survey }
 import ./tally { Tally }
 
@@ -53,14 +53,35 @@ fn Mark.symbol(self) -> Text {
   }
 }
 
-fn row_text(survey: Survey, columns: Columns, band: Size) -> Text {
+// A pale background for each contract, from a terminal's 256 colors. The first few differ most.
+const backgrounds: [Int; max_contracts] = [
+  117, 221, 114, 211, 183, 215, 80, 187, 147, 191, 174, 159, 219,
+  150, 110, 229, 209, 122, 177, 180, 75, 157, 224, 142, 189, 73,
+]
+
+// Returns the escape code for black on the mark's color, which is gray for a tie.
+fn Mark.color(self) -> Text {
+  background = match self {
+    :wins_all(contract) | :wins_most(contract) => backgrounds[contract]
+    :tied => 250
+  }
+
+  "\u{1b}[38;5;16;48;5;{background}m"
+}
+
+const normal_color = "\u{1b}[0m"
+
+fn row_text(survey: Survey, columns: Columns, band: Size, in_color: Bool) -> Text {
   var row = ""
   for column in 0..columns.count {
     start = column * columns.months_each
     end = min(start + columns.months_each, survey.grid.months.count())
-    row.add(mark_of(survey.cell(start, end, band)).symbol().repeat(columns.width))
+    mark = mark_of(survey.cell(start, end, band))
+    if in_color { row.add(mark.color()) }
+    row.add(mark.symbol().repeat(columns.width))
   }
 
+  if in_color { row.add(normal_color) }
   row
 }
 
@@ -96,7 +117,7 @@ fn month_axis(months: Months, columns: Columns, margin: Size) -> Text {
   axis
 }
 
-pub fn draw(survey: Survey) -> Text {
+pub fn draw(survey: Survey, in_color: Bool = false) -> Text {
   columns = Columns(survey.grid.months)
   labels = price_labels(survey)
   heading = "Resale from"
@@ -105,7 +126,7 @@ pub fn draw(survey: Survey) -> Text {
 
   var map = "{heading.pad_start(margin)}\n"
   for band in reverse 0..labels.size {
-    map.add("{labels[band].pad_start(margin)} |{row_text(survey, columns, band)}\n")
+    map.add("{labels[band].pad_start(margin)} |{row_text(survey, columns, band, in_color)}\n")
   }
 
   map + month_axis(survey.grid.months, columns, margin)

@@ -47,3 +47,16 @@ test "any prices fit in the rows" (prices: Prices) {
   rows = prices.count().ceil_div(prices_per_row(prices))
   expect min(prices.count(), max_rows / 2) <= rows <= max_rows
 }
+
+test "in color, each contract has its own, and a row ends in the normal one" {
+  expect Set.of(backgrounds).size == max_contracts
+
+  rival = Contract { ..classic(), refurbishment: 0 }
+  grid = Grid {
+    months: Months { first: 1, last: 1 },
+    prices: Prices { first: 0, limit: 0, step: 1 },
+  }
+
+  expect draw(Survey([classic(), rival], grid, 1), in_color: true).lines()[1]
+    == "         $0 |\u{1b}[38;5;16;48;5;221mBBBBB\u{1b}[0m"
+}

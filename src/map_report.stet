@@ -46,7 +46,8 @@ fn verdict(survey: Survey) -> Text {
   "{survey.contracts[index].name} is always cheaper on this grid: it wins at every point."
 }
 
-pub fn report(contracts: Contracts, grid: Grid) -> Text {
+pub fn report(contracts: Contracts, grid: Grid, in_color: Bool) -> Text {
   survey = Survey(contracts, grid, map.prices_per_row(grid.prices))
-  "{heading(grid)}\n\n{map.draw(survey)}\n{key}\n\n{scores(survey)}\n{verdict(survey)}\n"
+  drawing = map.draw(survey, in_color)
+  "{heading(grid)}\n\n{drawing}\n{key}\n\n{scores(survey)}\n{verdict(survey)}\n"
 }
