@@ -1,0 +1,18 @@
+#!/bin/sh
+# Runs the most contracts, the most months and the largest amounts through each command.
+set -eu
+
+echo 'name,entry_price,monthly_fee,monthly_fee_rise,departure_base,departure_start,departure_yearly,departure_cap,gain_share,loss_share,refurbishment' > contracts.csv
+for number in $(seq 1 26); do
+  # The last contract's refurbishment is a cent less than the others'.
+  if [ "$number" = 26 ]; then refurbishment=999999999.99; else refurbishment=1000000000; fi
+  echo "n$number,1000000000,1000000000,0%,resale,0%,1.67%,100%,100%,100%,$refurbishment" >> contracts.csv
+done
+
+# 720 months by 200,001 prices by 26 contracts is 3.7 billion amounts.
+"$PROGRAM" map contracts.csv --to-month 720 --from-price 0 --step 5000 > map.txt
+grep -q '^Z  n26  *144,000,720  100.0%$' map.txt
+grep -q '^n26 is always cheaper' map.txt
+
+"$PROGRAM" statement contracts.csv --month 720 --price 1000000000 > statement.txt
+grep -q '^Z  n26  *-999,999,999.99  721,999,999,999.99  *cheapest$' statement.txt

@@ -1,0 +1,131 @@
+#!/usr/bin/env python3
+"""Compares the built program with a model in exact fractions, on random contracts.
+
+The other tests run SIMD code a lane at a time. This one runs the real instructions.
+"""
+import csv
+import os
+import random
+import re
+import subprocess
+from fractions import Fraction
+from math import floor
+
+MAX_CENTS = 100_000_000_000
+
+
+def hundredths(number):
+    return f"{number // 100}.{number % 100:02}"
+
+
+def random_contract(rng, entry, spread):
+    """Amounts are in cents, and percentages are in hundredths."""
+    def percent(most):
+        return rng.choice([0, most, rng.randint(0, most), rng.randint(0, most)])
+
+    return {
+        "entry_price": min(entry + rng.randint(0, spread), MAX_CENTS),
+        "monthly_fee": rng.randint(0, min(spread // 1000, 500_000)),
+        "monthly_fee_rise": percent(500),
+        "departure_base": rng.choice(["entry", "resale"]),
+        "departure_start": percent(100),
+        "departure_yearly": [percent(300) for _ in range(rng.randint(1, 4))],
+        "departure_cap": percent(1000),
+        "gain_share": percent(10_000),
+        "loss_share": percent(10_000),
+        "refurbishment": rng.randint(0, spread // 100),
+    }
+
+
+def save(contracts):
+    def cell(column, value):
+        if column == "departure_base":
+            return value
+        if column == "departure_yearly":
+            return " ".join(hundredths(rate) + "%" for rate in value)
+        is_amount = column in ("entry_price", "monthly_fee", "refurbishment")
+        return hundredths(value) + ("" if is_amount else "%")
+
+    with open("contracts.csv", "w", newline="") as file:
+        rows = csv.writer(file)
+        rows.writerow(["name", *contracts[0]])
+        for number, contract in enumerate(contracts):
+            rows.writerow([f"n{number}", *(cell(*term) for term in contract.items())])
+
+
+def costs(contract, month, prices):
+    fee, fees_paid, percent = contract["monthly_fee"], 0, Fraction(contract["departure_start"])
+    yearly = contract["departure_yearly"]
+    for passed in range(month):
+        if passed > 0 and passed % 12 == 0:
+            fee += fee * contract["monthly_fee_rise"] // 10_000
+        fees_paid += fee
+        percent += Fraction(yearly[min(passed // 12, len(yearly) - 1)], 12)
+
+    rate = Fraction(min(percent, contract["departure_cap"]), 10_000)
+    entry = contract["entry_price"]
+    for price in prices:
+        paid_back = (
+            entry
+            + max(price - entry, 0) * contract["gain_share"] // 10_000
+            - max(entry - price, 0) * contract["loss_share"] // 10_000
+            - floor(rate * (entry if contract["departure_base"] == "entry" else price))
+            - contract["refurbishment"]
+        )
+        yield entry + fees_paid - paid_back
+
+
+def run(command, options):
+    arguments = [os.environ["PROGRAM"], command, "contracts.csv", *options.split()]
+    return subprocess.run(arguments, check=True, capture_output=True, text=True).stdout
+
+
+def numbers(pattern, output):
+    return [int(re.sub("[,.]", "", found)) for found in re.findall(pattern, output, re.MULTILINE)]
+
+
+def check_map(contracts, months, prices):
+    wins, ties = [0] * len(contracts), 0
+    for month in months:
+        for point in zip(*(costs(contract, month, prices) for contract in contracts)):
+            if point.count(min(point)) == 1:
+                wins[point.index(min(point))] += 1
+            else:
+                ties += 1
+
+    output = run(
+        "map",
+        f"--from-month {months[0]} --to-month {months[-1]} --step {hundredths(prices.step)} "
+        f"--from-price {hundredths(prices[0])} --to-price {hundredths(prices[-1])}",
+    )
+    assert numbers(r"^[A-Z=]  \S+ +([\d,]+) ", output) == wins + [ties], (wins, ties, output)
+    always = [number for number, won in enumerate(wins) if won == len(months) * len(prices)]
+    assert numbers(r"^n(\d+) is always cheaper", output) == always, output
+
+
+def check_statement(contracts, month, price):
+    output = run("statement", f"--month {month} --price {hundredths(price)}")
+    expected = [next(costs(contract, month, [price])) for contract in contracts]
+    assert numbers(r"= Total cost.* (\S+)$", output) == expected, (expected, output)
+
+
+for seed in range(60):
+    print("seed", seed)
+    rng = random.Random(seed)
+
+    # Small steps make ties, and large ones reach the largest amounts. Over 16,384 prices, a row of
+    # the map takes more than one tile.
+    count = rng.choice([1, 37, 700, 20_000])
+    step = rng.randint(1, rng.choice([1, 10_000, MAX_CENTS // count]))
+    spread = count * step
+    first = rng.choice([0, rng.randint(0, MAX_CENTS - spread), MAX_CENTS - spread + step])
+    prices = range(first, first + spread, step)
+
+    contracts = [
+        random_contract(rng, first, spread)
+        for _ in range(rng.choice([2, 3, 5, 26 if count < 1000 else 4]))
+    ]
+    month = rng.choice([1, 11, rng.randint(1, 718), 718])
+    save(contracts)
+    check_map(contracts, range(month, month + 3), prices)
+    check_statement(contracts, month + 2, rng.choice(prices))
