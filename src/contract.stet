@@ -39,13 +39,31 @@ pub fn months_stayed(year: Size, leaving: Month) -> Int { (leaving - 12 * year).
 
 pub type FeesPaid = Int where 0 <= it <= max_months * max_cents
 
+// The monthly fees for the part of a stay that falls in its first `years` years.
+pub spec fn fees_in_years(contract: Contract, month: Month, years: Int) -> Int {
+  require 0 <= years <= max_years
+
+  if years == 0 { return 0 }
+  last = years - 1
+  fees_in_years(contract, month, last) + months_stayed(last, month) * contract.monthly_fees[last]
+}
+
 pub fn Contract.fees_paid(self, month: Month) -> FeesPaid {
+  claim result == fees_in_years(self, month, max_years)
+
   var total = 0
-  for year in 0..max_years { total += months_stayed(year, month) * @monthly_fees[year] }
+  for year in 0..max_years {
+    invariant total == fees_in_years(self, month, year)
+
+    total += months_stayed(year, month) * @monthly_fees[year]
+  }
+
   total
 }
 
 pub fn Contract.departure_rate(self, month: Month) -> Rate {
+  claim result <= 12 * @departure_cap
+
   var accrued: Int = rate_of(@departure_start)
   for year in 0..max_years {
     accrued += months_stayed(year, month) * @departure_yearly[year]
@@ -97,4 +115,20 @@ pub fn Terms.resale_share(self, resale: Cents) -> Int {
 // then returned, so it cancels out. A large enough gain makes the cost negative.
 pub fn Terms.cost(self, resale: Cents) -> Int {
   @fees_paid + @departure_fee(resale) + @refurbishment - @resale_share(resale)
+}
+
+// Whether a fee is no more than the cap's percentage of the price that it's charged on.
+pub spec fn is_within_cap(contract: Contract, resale: Cents, fee: Int) -> Bool {
+  base = if contract.departure_base is :entry { contract.entry_price } else { resale }
+  0 <= fee and fee * 10_000 <= base * contract.departure_cap
+}
+
+pub proof fn fee_never_passes_cap(contract: Contract, month: Month, resale: Cents) {
+  claim is_within_cap(contract, resale, contract.terms(month).departure_fee(resale))
+}
+
+// A resident is never charged for a gain, and never bears more than the whole of a loss.
+pub proof fn resale_share_is_fair(terms: Terms, resale: Cents) {
+  claim terms.resale_share(resale) <= max(resale - terms.entry_price, 0)
+  claim terms.resale_share(resale) >= min(resale - terms.entry_price, 0)
 }

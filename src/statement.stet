@@ -1,5 +1,7 @@
 // The worked statement for one contract, leaving month and resale price.
-import ./contract { Contract, FeeBase, Month, Terms, max_years, months_stayed }
+import ./contract {
+  Contract, FeeBase, Month, Terms, fees_in_years, is_within_cap, max_years, months_stayed,
+}
 import ./money { Cents, Rate, rate_of }
 
 // What a line is for, with the figures that a resident needs to check it.
@@ -49,9 +51,13 @@ fn paid_back_account(contract: Contract, terms: Terms, resale: Cents) -> Account
 }
 
 fn cost_account(contract: Contract, month: Month, paid_back: Int) -> Account {
+  claim result.total == contract.entry_price + contract.fees_paid(month) - paid_back
+
   var account = Account {}
   account.add(:entry_price, contract.entry_price)
   for year in 0..max_years {
+    invariant account.total == contract.entry_price + fees_in_years(contract, month, year)
+
     (months, fee) = (months_stayed(year, month), contract.monthly_fees[year])
     if months > 0 {
       account.add(:monthly_fees(12 * year + 1, months, fee), months * fee)
@@ -63,6 +69,14 @@ fn cost_account(contract: Contract, month: Month, paid_back: Int) -> Account {
 }
 
 pub fn Statement.new(contract: Contract, month: Month, resale: Cents) -> Statement {
+  // The statement comes to the cost that the map compares.
+  claim result.cost.total == contract.terms(month).cost(resale)
+  claim result.cost.total
+    == contract.entry_price + contract.fees_paid(month) - result.paid_back.total
+  claim every line in result.paid_back.lines {
+    if line.item is :departure_fee(_, _, _) { is_within_cap(contract, resale, -line.cents) }
+  }
+
   paid_back = paid_back_account(contract, contract.terms(month), resale)
   Statement { cost: cost_account(contract, month, paid_back.total), paid_back }
 }
