@@ -35,11 +35,23 @@ fn fraction(product: Product) -> Int {
   (product.floor_mod(whole_rate) << fraction_bits).ceil_div(whole_rate)
 }
 
+// What a lane holds for a ramp, after some steps.
+spec fn lane_value(ramp: Ramp, step: Int) -> Int {
+  cents = ramp.start.floor_div(whole_rate) + step * ramp.rise.floor_div(whole_rate)
+  cents + ((fraction(ramp.start) + step * fraction(ramp.rise)) >> fraction_bits)
+}
+
+proof fn no_cent_is_wrong(ramp: Ramp, step: Size) {
+  require step < tile_size
+  claim lane_value(ramp, step) == ramp.at(step)
+}
+
 type Fixed = Int where 0 <= it <= 1000 * max_cents
 
 // Sets each cost to `fixed` plus the two ramps.
 simd fn fill_ramps(fixed: Fixed, fee: Ramp, share: Ramp, edit costs: [Int]) {
   require costs.size <= tile_size
+  claim every step in 0..costs.size { costs[step] == fixed + fee.at(step) + share.at(step) }
 
   start = fixed + fee.start.floor_div(whole_rate) + share.start.floor_div(whole_rate)
   rise = fee.rise.floor_div(whole_rate) + share.rise.floor_div(whole_rate)
@@ -53,10 +65,27 @@ simd fn fill_ramps(fixed: Fixed, fee: Ramp, share: Ramp, edit costs: [Int]) {
     share_parts[lane] = share_start + lane * share_rise
   }
 
+  // Overflow checks would make this loop several times slower, so it uses `+%`. The invariants show
+  // that nothing wraps.
   var at: Size = 0
   while at + lanes <= costs.size {
+    invariant at <= costs.size
+    invariant every step in 0..at { costs[step] == fixed + fee.at(step) + share.at(step) }
+    invariant every lane in 0..lanes {
+      cents[lane] == start + (at + lane) * rise
+        and fee_parts[lane] == fee_start + (at + lane) * fee_rise
+        and share_parts[lane] == share_start + (at + lane) * share_rise
+    }
+
     for lane in 0..lanes {
+      invariant every step in 0..at + lane { costs[step] == fixed + fee.at(step) + share.at(step) }
+
       carried = (fee_parts[lane] >> fraction_bits) + (share_parts[lane] >> fraction_bits)
+      prove cents[lane] + carried == fixed + fee.at(at + lane) + share.at(at + lane) by {
+        no_cent_is_wrong(fee, at + lane)
+        no_cent_is_wrong(share, at + lane)
+      }
+
       costs[at + lane] = cents[lane] +% carried
     }
 
@@ -81,7 +110,10 @@ fn fee_ramp(terms: Terms, first: Cents, step: Cents) -> Ramp {
 
 // Fills in the costs at prices that are all below the entry price, or else all at or above it.
 fn fill_side(terms: Terms, first: Cents, step: Cents, edit costs: [Int]) {
-  require costs.size <= tile_size
+  require 1 <= costs.size <= tile_size
+  proved require first + (costs.size - 1) * step <= max_cents
+  proved require first >= terms.entry_price or first + (costs.size - 1) * step < terms.entry_price
+  claim every at in 0..costs.size { costs[at] == terms.cost(first + at * step) }
 
   change = terms.entry_price - first
   share = if change > 0 {
@@ -97,7 +129,7 @@ fn fill_side(terms: Terms, first: Cents, step: Cents, edit costs: [Int]) {
 // Fills in the costs at the prices from index `start` on.
 pub fn fill_costs(terms: Terms, prices: Prices, start: Size, edit costs: [Int]) {
   require 1 <= costs.size <= tile_size, start + costs.size <= prices.count()
-  tested claim every at in 0..costs.size { costs[at] == terms.cost(prices.at(start + at)) }
+  claim every at in 0..costs.size { costs[at] == terms.cost(prices.at(start + at)) }
 
   first = prices.at(start)
   losses = min(max(terms.entry_price - first, 0).ceil_div(prices.step), costs.size)
