@@ -20,7 +20,12 @@ pub fn Prices.at(self, index: Size) -> Cents {
   @first + index * @step
 }
 
-pub fn Prices.last(self) -> Cents { @at(@count() - 1) }
+pub fn Prices.last(self) -> Cents {
+  // The count is right: there's no room for another price.
+  claim result <= @limit < result + @step
+
+  @at(@count() - 1)
+}
 
 pub data Grid { months: Months, prices: Prices }
 

@@ -1,6 +1,7 @@
 // Counts the grid points that each contract wins.
 import ./contract { Terms }
 import ./grid { Prices }
+import ./money { Cents }
 import ./sheet { max_contracts }
 import ./vector { fill_costs, lanes, tile_size }
 
@@ -26,16 +27,48 @@ type Tile = [Int; tile_size]
 // Stands in place of a winner's index.
 const tie = 255
 
+// Whether a contract's cost at one place in the tiles is below those of the first `rivals` others.
+spec fn is_least(tiles: [Tile], at: Int, contract: Int, rivals: Int) -> Bool {
+  require 0 <= at < tile_size, 0 <= contract < tiles.size, rivals <= tiles.size
+
+  every other in 0..rivals { other == contract or tiles[contract][at] < tiles[other][at] }
+}
+
+// Whether `least` and `winner` are right for the first `seen` contracts.
+spec fn is_lead(tiles: [Tile], at: Int, seen: Int, least: Int, winner: Int) -> Bool {
+  require 0 <= at < tile_size, seen <= tiles.size
+
+  (winner == tie or 0 <= winner < seen)
+    and (every contract in 0..seen { least <= tiles[contract][at] })
+    and (any contract in 0..seen { least == tiles[contract][at] })
+    and every contract in 0..seen { (winner == contract) == is_least(tiles, at, contract, seen) }
+}
+
 // Finds the contract that's cheapest at each of the first `count` prices. It finishes its last
 // vector, so what it leaves past `count` means nothing.
 simd fn find_winners(tiles: [Tile], count: Size, edit winners: [u8; tile_size]) {
   require 1 <= tiles.size <= max_contracts, count <= tile_size
+  claim every at in 0..count {
+    every contract in 0..tiles.size {
+      (winners[at] == contract) == is_least(tiles, at, contract, tiles.size)
+    }
+  }
 
   for block in 0..count.ceil_div(lanes) {
+    invariant every done in 0..block * lanes {
+      every contract in 0..tiles.size {
+        (winners[done] == contract) == is_least(tiles, done, contract, tiles.size)
+      }
+    }
+
     at = block * lanes
     var least = [0; lanes], winner = [0; lanes]
     for lane in 0..lanes { least[lane] = tiles[0][at + lane] }
     for contract in 1..tiles.size {
+      invariant every lane in 0..lanes {
+        is_lead(tiles, at + lane, contract, least[lane], winner[lane])
+      }
+
       for lane in 0..lanes {
         cost = tiles[contract][at + lane]
         winner[lane] = if cost < least[lane] {
@@ -54,25 +87,107 @@ simd fn find_winners(tiles: [Tile], count: Size, edit winners: [u8; tile_size]) 
   }
 }
 
+// Whether a contract costs less than each of the others, by the plain arithmetic.
+pub spec fn wins_at(terms: [Terms], contract: Int, resale: Cents) -> Bool {
+  require 0 <= contract < terms.size
+
+  every other in 0..terms.size {
+    other == contract or terms[contract].cost(resale) < terms[other].cost(resale)
+  }
+}
+
+// Finds the winners at `count` prices, from index `start` on. `tiles` is scratch space.
+fn judge_tile(
+  terms: [Terms],
+  prices: Prices,
+  start: Size,
+  count: Size,
+  edit tiles: [Tile],
+  edit winners: [u8; tile_size],
+) {
+  require 1 <= terms.size <= max_contracts, tiles.size == terms.size
+  require 1 <= count <= tile_size, start + count <= prices.count()
+  claim every at in 0..count {
+    every contract in 0..terms.size {
+      (winners[at] == contract) == wins_at(terms, contract, prices.at(start + at))
+    }
+  }
+
+  for contract in 0..terms.size {
+    invariant every done in 0..contract {
+      every at in 0..count { tiles[done][at] == terms[done].cost(prices.at(start + at)) }
+    }
+
+    fill_costs(terms[contract], prices, start, edit tiles[contract][..count])
+  }
+
+  find_winners(tiles, count, edit winners)
+}
+
+// Whether a contract wins at all the prices whose indexes are in `start..end`.
+pub spec fn wins_all(terms: [Terms], contract: Int, prices: Prices, start: Int, end: Int) -> Bool {
+  require 0 <= contract < terms.size, 0 <= start, end <= prices.count()
+
+  every index in start..end { wins_at(terms, contract, prices.at(index)) }
+}
+
 // Compares one month's terms at the prices whose indexes are in `start..end`.
 pub fn count_wins(terms: [Terms], prices: Prices, start: Size, end: Size) -> Tally {
   require 1 <= terms.size <= max_contracts, start <= end <= prices.count()
+  claim result.points == end - start and result.wins.size == terms.size
+  claim every contract in 0..terms.size {
+    (result.wins[contract] == end - start) == wins_all(terms, contract, prices, start, end)
+  }
 
   var tiles = List.filled(terms.size, [0; tile_size]), winners = [u8(0); tile_size]
   var wins = List.filled(terms.size, 0), at = start
   while at < end {
-    count = min(end - at, tile_size)
-    for contract in 0..terms.size {
-      fill_costs(terms[contract], prices, at, edit tiles[contract][..count])
+    invariant start <= at <= end and wins.size == terms.size and tiles.size == terms.size
+    invariant every contract in 0..terms.size {
+      is_score(wins[contract], terms, contract, prices, start, at)
     }
 
-    find_winners(tiles, count, edit winners)
+    count = min(end - at, tile_size)
+    judge_tile(terms, prices, at, count, edit tiles, edit winners)
     for contract in 0..terms.size {
-      wins[contract] += winners[..count].count(winner => winner == u8(contract))
+      invariant wins.size == terms.size
+      invariant every other in 0..terms.size {
+        is_score(
+          wins[other],
+          terms,
+          other,
+          prices,
+          start,
+          if other < contract { at + count } else { at },
+        )
+      }
+
+      won = winners[..count].count(winner => winner == u8(contract))
+      prove (won == count) == every step in 0..count { winners[step] == contract }
+      prove every index in at..at + count {
+        (winners[index - at] == contract) == wins_at(terms, contract, prices.at(index))
+      }
+
+      prove is_score(won, terms, contract, prices, at, at + count)
+      wins[contract] += won
     }
 
     at += count
   }
 
   Tally { points: end - start, wins }
+}
+
+spec fn is_score(
+  wins: Int,
+  terms: [Terms],
+  contract: Int,
+  prices: Prices,
+  start: Int,
+  end: Int,
+) -> Bool {
+  require 0 <= contract < terms.size, 0 <= start, end <= prices.count()
+
+  0 <= wins <= end - start
+    and (wins == end - start) == wins_all(terms, contract, prices, start, end)
 }
