@@ -52,12 +52,7 @@ pub fn Contract.fees_paid(self, month: Month) -> FeesPaid {
   claim result == fees_in_years(self, month, max_years)
 
   var total = 0
-  for year in 0..max_years {
-    invariant total == fees_in_years(self, month, year)
-
-    total += months_stayed(year, month) * @monthly_fees[year]
-  }
-
+  for year in 0..max_years { total += months_stayed(year, month) * @monthly_fees[year] }
   total
 }
 

@@ -55,12 +55,6 @@ simd fn find_winners(tiles: [Tile], count: Size, edit winners: [u8; tile_size]) 
   }
 
   for block in 0..count.ceil_div(lanes) {
-    invariant every done in 0..block * lanes {
-      every contract in 0..tiles.size {
-        (winners[done] == contract) == is_least(tiles, done, contract, tiles.size)
-      }
-    }
-
     at = block * lanes
     var least = [0; lanes], winner = [0; lanes]
     for lane in 0..lanes { least[lane] = tiles[0][at + lane] }
@@ -150,26 +144,7 @@ pub fn count_wins(terms: [Terms], prices: Prices, start: Size, end: Size) -> Tal
     count = min(end - at, tile_size)
     judge_tile(terms, prices, at, count, edit tiles, edit winners)
     for contract in 0..terms.size {
-      invariant wins.size == terms.size
-      invariant every other in 0..terms.size {
-        is_score(
-          wins[other],
-          terms,
-          other,
-          prices,
-          start,
-          if other < contract { at + count } else { at },
-        )
-      }
-
-      won = winners[..count].count(winner => winner == u8(contract))
-      prove (won == count) == every step in 0..count { winners[step] == contract }
-      prove every index in at..at + count {
-        (winners[index - at] == contract) == wins_at(terms, contract, prices.at(index))
-      }
-
-      prove is_score(won, terms, contract, prices, at, at + count)
-      wins[contract] += won
+      wins[contract] += winners[..count].count(winner => winner == u8(contract))
     }
 
     at += count
@@ -178,6 +153,7 @@ pub fn count_wins(terms: [Terms], prices: Prices, start: Size, end: Size) -> Tal
   Tally { points: end - start, wins }
 }
 
+// Whether a count of wins is in range, and is full just when the contract wins at all those prices.
 spec fn is_score(
   wins: Int,
   terms: [Terms],

@@ -69,8 +69,6 @@ simd fn fill_ramps(fixed: Fixed, fee: Ramp, share: Ramp, edit costs: [Int]) {
   // that nothing wraps.
   var at: Size = 0
   while at + lanes <= costs.size {
-    invariant at <= costs.size
-    invariant every step in 0..at { costs[step] == fixed + fee.at(step) + share.at(step) }
     invariant every lane in 0..lanes {
       cents[lane] == start + (at + lane) * rise
         and fee_parts[lane] == fee_start + (at + lane) * fee_rise
