@@ -26,3 +26,21 @@ SPEC.md is a short brief, so these were decided here. Each could change which co
 4. The map and my statement never disagree: SIMD and plain amounts are exactly the same.
 5. No term of my contract is guessed or ignored. A file with a missing, unknown or unreadable term
    is refused.
+
+## Other rules
+
+- A leaving date is a count of months since moving in. Leaving in month 12 means leaving at its end,
+  after 12 monthly fees and a full year of the departure fee.
+- Monthly fees stop on leaving, and the home is resold at once.
+- Each percentage amount is rounded down to a cent: the departure fee, a share of a gain or a loss,
+  and each year's rise in the monthly fee. The departure fee's rate itself is never rounded.
+- If the deductions come to more than the entry price, the resident owes the rest. It isn't waived.
+- A departure fee that starts above its cap is charged at the cap.
+- An amount or a percentage has at most two decimal places, and a percentage needs its `%`.
+- A contract is refused if its monthly fee would pass $1,000,000,000 within 60 years.
+- Two contracts can't have the same name, even in different case. Empty rows are skipped.
+- A map needs at least two contracts. A statement can have one.
+- The default lowest price is rounded down to a multiple of the step. The highest price on the grid
+  is the last step that doesn't pass `--to-price`, and the map's heading gives it.
+- A statement's price needn't be on any grid.
+- If two contracts lead a cell equally, it shows the small letter of the one that's first in the file.

@@ -1,3 +1,80 @@
 # Retirement Village Exit Costs
 
-A command that compares retirement village contracts across leaving dates and resale prices.
+`exit-costs` compares retirement village contracts at every leaving month and resale price on a fine
+grid. It draws a map of which contract costs least, and prints a worked statement for any point.
+
+    stet build -o tmp/exit-costs
+
+    tmp/exit-costs map examples/village.csv
+    tmp/exit-costs map examples/village.csv --to-month 96 --from-price 450000 --to-price 900000 --step 1
+    tmp/exit-costs statement examples/village.csv --month 35 --price 720000
+
+The map has a letter for each contract, and colors on a terminal that shows 256. Below it come each
+contract's share of the grid, and whether one is always cheaper. Here are a few rows of the first
+example:
+
+     $1,000,000 |CCCCCCCCCCCCCCaAAAAAAAAAAAAAAAAAAAAAAAAAAAAAAAAAAAAAAAAAaaaa
+       $900,000 |CCCCCCCCCCCCCcaAAAAAAAAAAAAAAAAAAAAAAAAAAAAAAAAAAAaaaabbbBBB
+       $800,000 |CCCCCCCCCCCCcaAAAAAAAAAAAAAAAAAAAAAAAAAAAaaaaabbbbbBBBBBBBBB
+       $700,000 |CCCCCCCCccddddaaaAAAAAAAAAAAAAaaaaaaabbbbbBBBBBBBBBBBBBBBBBB
+       $600,000 |cddddddddDDDDDDDddaabbbbbbbbbbBBBBBBBBBBBBBBBBBBBBBBBBBBBBBB
+       $500,000 |dDDDDDDDDDDDDDDDDDbBBBBBBBBBBBBBBBBBBBBBBBBBBBBBBBBBBBBBBBBB
+                +-------+------+-------+------+-------+------+-------+------+
+           Year         5     10      15     20      25     30      35     40
+
+A capital wins every grid point in its cell, a small letter only leads there, and `=` is a cell where
+ties lead. By default the grid has months 1 to 480, and prices $100 apart from half the lowest entry
+price to three times the highest. `map --help` lists the options that change it.
+
+## Entering contracts
+
+Copy [examples/village.csv](examples/village.csv), whose contracts are made up, and give each
+contract a row. Every column is required, so write `0` or `0%` for a term that doesn't apply.
+
+| Column | Example | Meaning |
+|-|-|-|
+| `name` | Banksia Classic | |
+| `entry_price` | 600000 | Paid on moving in. Amounts may also be written as `"$600,000.00"`. |
+| `monthly_fee` | 520 | In the first year |
+| `monthly_fee_rise` | 3% | Added to the monthly fee on each anniversary |
+| `departure_base` | entry | The price that the departure fee and its cap are percentages of: `entry` or `resale` |
+| `departure_start` | 0% | The departure fee on the first day |
+| `departure_yearly` | 12% 8% 5% | What it adds in each year, a twelfth each month. The last figure repeats. |
+| `departure_cap` | 33% | The most that it can be |
+| `gain_share` | 50% | The resident's share of a resale above the entry price |
+| `loss_share` | 50% | The resident's share of a resale below it |
+| `refurbishment` | 25000 | Charged on leaving |
+
+    paid back  = entry price + share of gain - share of loss - departure fee - refurbishment
+    total cost = entry price + monthly fees - paid back
+
+There can be up to 26 contracts, 720 months and $1,000,000,000 in any amount. The exit code is 1 for a
+file that can't be used, 2 for a wrong option and 3 if output was lost. [NOTES.md](NOTES.md) has the
+assumptions, and the rules for rounding.
+
+## What's proved, and what's tested
+
+Proved, for every contract, month and price:
+
+- A departure fee never passes its contract's cap, on the map or in a statement.
+- Each total in a statement is the sum of its lines, to the cent, and the total cost is the amount
+  that the map compares.
+- SIMD and plain amounts agree exactly.
+- A contract is found always cheaper if, and only if, it costs less than each of the others at every
+  grid point.
+- A resident's share of a gain or a loss is never more than the whole of it.
+
+Only tested:
+
+- That the plain amounts follow the terms above, such as how fast a departure fee grows. They're
+  compared with two separate models, and one of those checks the built program.
+- Reading the file and the options.
+- All that's printed: the statements' text, the ranking, the map's cells, the counts of wins and the
+  sentence that gives the verdict.
+
+## Speed
+
+Each SIMD lane follows one resale price with additions and shifts, and months are shared among the
+cores. On four cores with AVX-512, the first example's 7.8 million points take about 10 ms. On one
+core, SIMD is about 7 times as fast as a scalar loop, or 3 times with only AVX2. Time grows with the
+number of points, and memory doesn't grow with the number of prices.
