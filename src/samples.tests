@@ -1,5 +1,9 @@
 // Contracts for the tests of several modules.
-import ./contract { Contract, max_years }
+import sim
+import ./contract { Contract, FeeBase, max_years }
+import ./grid { Prices }
+import ./money { BasisPoints, max_cents }
+import ./sheet { Contracts, max_contracts }
 
 // $600,000 and $500 a month, with a departure fee of 6% a year up to 30% of the entry price, half
 // of any gain, all of any loss, and $20,000 for refurbishment.
@@ -19,3 +23,46 @@ pub fn classic() -> Contract {
 }
 
 pub const village_csv: Str = embed "../examples/village.csv"
+pub const district_csv: Str = embed "../examples/district.csv"
+
+// Up to `most` prices. Small steps make ties, and large ones reach the largest amounts.
+pub fn any_prices(most: Size) -> Prices {
+  count = 1 + Sim.below(most)
+  step = 1 + Sim.below(sim.one_of([1, 10, 10_000, max_cents / count]))
+  room = max_cents - count * step + 1
+  first = sim.one_of([0, Sim.below(room + 1), room])
+  Prices { first, limit: first + (count - 1) * step + Sim.below(step), step }
+}
+
+fn any_percent() -> BasisPoints { sim.one_of([0, 1, 25_00, 50_00, 100_00, Sim.below(100_01)]) }
+
+fn change_a_term(edit contract: Contract, prices: Prices) {
+  spread = prices.limit - prices.first + 1
+  match Sim.below(9) {
+    0 => contract.entry_price = prices.first + Sim.below(spread)
+    1 => contract.monthly_fees.fill(Sim.below(sim.one_of([3, 1 + spread / 100])))
+    2 => contract.departure_base = sim.one_of(FeeBase.all)
+    3 => contract.departure_start = any_percent()
+    4 => contract.departure_yearly.fill(any_percent())
+    5 => contract.departure_cap = any_percent()
+    6 => contract.gain_share = any_percent()
+    7 => contract.loss_share = any_percent()
+    else => contract.refurbishment = Sim.below(sim.one_of([4, 1 + spread / 10]))
+  }
+}
+
+// Contracts that differ in a few terms, so that at these prices they often cross, tie, or run so
+// close together that rounding decides.
+pub fn any_rivals(prices: Prices) -> Contracts {
+  middle = (prices.first + prices.limit) / 2
+  var common = Contract { ..classic(), entry_price: middle, refurbishment: 0 }
+  common.monthly_fees.fill(0)
+  for _ in 0..9 { change_a_term(edit common, prices) }
+
+  var rivals = List.filled(sim.one_of([1, 2, 2, 3, 3, 5, 8, max_contracts]), common)
+  for edit rival in rivals {
+    for _ in 0..Sim.below(5) { change_a_term(edit rival, prices) }
+  }
+
+  rivals
+}

@@ -1,9 +1,12 @@
 // Compares the contracts over a whole grid, and gives the verdict.
 import parallel
 import ./contract { Contract, Month }
+import ./curve { Curve, advance }
 import ./grid { Grid, Prices }
 import ./sheet { Contracts }
-import ./tally { Tally, count_wins, wins_all }
+import ./sweep { Stretch, each_bit, each_stretch }
+import ./tally { Tally, count_wins }
+import ./vector { lanes }
 
 pub type BandSize = Size where it >= 1
 
@@ -14,8 +17,8 @@ pub type Survey {
   pub readonly band_size: BandSize,  // how many prices are in each band, but for the last
   tallies: List<List<Tally>>,        // by month, and then by band
 }
-  claim @tallies.size == @grid.months.count()
-  claim every offset in 0..@tallies.size {
+  tested claim @tallies.size == @grid.months.count()
+  tested claim every offset in 0..@tallies.size {
     sums_up(@tallies[offset], @contracts, @grid.months.first + offset, @grid.prices)
   }
 
@@ -47,38 +50,58 @@ pub spec fn wins_grid(contracts: [Contract], winner: Int, grid: Grid) -> Bool {
   }
 }
 
-fn survey_month(
-  contracts: Contracts,
-  month: Month,
+// Adds a stretch's wins to the bands that it crosses.
+fn score(
+  stretch: Stretch,
+  curves: [Curve],
   prices: Prices,
   band_size: BandSize,
-) -> List<Tally> {
-  claim sums_up(result, contracts, month, prices)
-
-  terms = contracts.map(contract => contract.terms(month))
-  var bands = List<Tally>(), start: Size = 0
-  while start < prices.count() {
-    invariant start <= prices.count() and every tally in bands { tally.wins.size == terms.size }
-    invariant every winner in 0..terms.size {
-      (every tally in bands { tally.wins[winner] == tally.points })
-        == wins_all(terms, winner, prices, 0, start)
+  edit bands: [Tally],
+) {
+  var indexes = List<Int>()
+  each_bit(stretch.contenders, index => indexes.push(index))
+  terms = indexes.map(index => curves[index].terms(stretch.lane))
+  for band in stretch.start / band_size..stretch.end.ceil_div(band_size) {
+    (start, end) = (max(stretch.start, band * band_size), min(stretch.end, (band + 1) * band_size))
+    bands[band].points += end - start
+    if indexes is [winner] {
+      bands[band].wins[winner] += end - start
+    } else {
+      tally = count_wins(terms, prices, start, end)
+      for at, index in indexes { bands[band].wins[index] += tally.wins[at] }
     }
-
-    end = min(start + band_size, prices.count())
-    bands.push(count_wins(terms, prices, start, end))
-    start = end
   }
+}
 
-  bands
+// Tallies as many months as there are lanes, from `first` on.
+fn survey_months(
+  contracts: Contracts,
+  grid: Grid,
+  first: Month,
+  band_size: BandSize,
+) -> List<List<Tally>> {
+  count = min(grid.months.last - first + 1, lanes)
+  var curves = contracts.map(contract => Curve.before(contract, first))
+  advance(edit curves, contracts, first, count)
+
+  bands = List.filled(grid.prices.count().ceil_div(band_size), Tally.empty(contracts.size))
+  var tallies = List.filled(count, bands)
+  each_stretch(curves, count, grid.prices, stretch => {
+    score(stretch, curves, grid.prices, band_size, edit tallies[stretch.lane])
+  })
+
+  tallies
 }
 
 pub fn Survey.new(contracts: Contracts, grid: Grid, band_size: BandSize) -> Survey {
   claim result.contracts == contracts and result.grid == grid
 
-  tallies = parallel.filled_by(
-    grid.months.count(),
-    offset => survey_month(contracts, grid.months.first + offset, grid.prices, band_size),
+  batches = parallel.filled_by(
+    grid.months.count().ceil_div(lanes),
+    batch => survey_months(contracts, grid, grid.months.first + batch * lanes, band_size),
   )
+  var tallies = List<List<Tally>>()
+  for batch in take batches { tallies.append(batch) }
   Survey { contracts, grid, band_size, tallies }
 }
 
@@ -99,8 +122,8 @@ pub fn Survey.total(self) -> Tally {
 
 // Returns the index of the contract that wins at every grid point, if there is one.
 pub fn Survey.always_cheaper(self) -> Int? {
-  claim if result is some(winner) { wins_grid(@contracts, winner, @grid) }
-  claim if result is none {
+  tested claim if result is some(winner) { wins_grid(@contracts, winner, @grid) }
+  tested claim if result is none {
     every index in 0..@contracts.size { not wins_grid(@contracts, index, @grid) }
   }
 

@@ -1,5 +1,8 @@
+import sim
 import ./grid { Months }
-import ./samples { classic }
+import ./contract { max_months }
+import ./samples { any_prices, any_rivals, classic, district_csv }
+import ./sheet
 
 // Months 1 to 24, and 41 prices from $500,000 to $700,000.
 fn small_grid() -> Grid {
@@ -44,4 +47,42 @@ test "a cell counts only its own months and prices" {
   expect survey.cell(2, 5, 0) == Tally { points: 3 * 16, wins: [0, 0] }
   expect survey.cell(2, 5, 1) == Tally { points: 3 * 16, wins: [0, 3 * 11] }
   expect survey.cell(2, 5, 2) == Tally { points: 3 * 9, wins: [0, 3 * 9] }
+}
+
+// Works out every contract's cost at every point of one band.
+fn plain_cell(contracts: Contracts, grid: Grid, band_size: Size, band: Size) -> Tally {
+  var tally = Tally.empty(contracts.size)
+  for month in grid.months.first..=grid.months.last {
+    terms = contracts.map(contract => contract.terms(month))
+    for index in band * band_size..min((band + 1) * band_size, grid.prices.count()) {
+      costs = terms.map(offer => offer.cost(grid.prices.at(index)))
+      cheapest = costs.find_min_by(cost => cost) else panic("there's a contract")
+      tally.points += 1
+      if costs.count(cost => cost == costs[cheapest]) == 1 { tally.wins[cheapest] += 1 }
+    }
+  }
+
+  tally
+}
+
+fn expect_plain_survey(contracts: Contracts, grid: Grid, band_size: BandSize) {
+  survey = Survey(contracts, grid, band_size)
+  for band in 0..survey.band_count() {
+    expect survey.cell(0, grid.months.count(), band) == plain_cell(contracts, grid, band_size, band)
+  }
+}
+
+test "a district's survey matches working out every point" {
+  grid = Grid {
+    months: Months { first: 70, last: 110 },
+    prices: Prices { first: 300_000_00, limit: 900_000_00, step: 4999_99 },
+  }
+
+  expect_plain_survey(sheet.read(district_csv), grid, 10)
+}
+
+test "any survey matches working out every point" (first: Month) {
+  prices = any_prices(80)
+  months = Months { first, last: min(first + Sim.below(14), max_months) }
+  expect_plain_survey(any_rivals(prices), Grid { months, prices }, 1 + Sim.below(prices.count()))
 }
