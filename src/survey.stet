@@ -1,11 +1,12 @@
 // Compares the contracts over a whole grid, and gives the verdict.
 import parallel
+import ./close { award_wins }
 import ./contract { Contract, Month }
 import ./curve { Curve, advance }
 import ./grid { Grid, Prices }
 import ./sheet { Contracts }
 import ./sweep { Stretch, each_bit, each_stretch }
-import ./tally { Tally, count_wins }
+import ./tally { Tally }
 import ./vector { lanes }
 
 pub type BandSize = Size where it >= 1
@@ -67,8 +68,7 @@ fn score(
     if indexes is [winner] {
       bands[band].wins[winner] += end - start
     } else {
-      tally = count_wins(terms, prices, start, end)
-      for at, index in indexes { bands[band].wins[index] += tally.wins[at] }
+      award_wins(terms, prices, start, end, (at, wins) => { bands[band].wins[indexes[at]] += wins })
     }
   }
 }

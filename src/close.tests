@@ -1,0 +1,57 @@
+import sim
+import ./contract { FeeBase, Month }
+import ./money { max_cents }
+import ./samples { any_prices, any_rivals, classic }
+
+fn awarded(terms: [Terms], prices: Prices, start: Size, end: Size) -> List<Int> {
+  var totals = List.filled(terms.size, 0)
+  award_wins(terms, prices, start, end, (index, wins) => { totals[index] += wins })
+  totals
+}
+
+fn expect_plain_wins(terms: [Terms], prices: Prices) {
+  start = Sim.below(prices.count())
+  var wins = List.filled(terms.size, 0)
+  for at in start..prices.count() {
+    costs = terms.map(offer => offer.cost(prices.at(at)))
+    for index, cost in costs {
+      if costs.count(other => other <= cost) == 1 { wins[index] += 1 }
+    }
+  }
+
+  expect awarded(terms, prices, start, prices.count()) == wins
+}
+
+test "any contracts get the wins that plain arithmetic gives" (month: Month) {
+  prices = any_prices(30)
+  expect_plain_wins(any_rivals(prices).map(contract => contract.terms(month)), prices)
+}
+
+// These all fall by a quarter of a cent for each cent of the price, but are rounded differently.
+fn parallel_terms(entry_price: Cents) -> Terms {
+  rate = sim.one_of([0, 0, 10_000, 24_000, 24_000, 30_000, 45_000, 90_000])
+  Terms {
+    entry_price: entry_price + Sim.below(4),
+    fees_paid: 1000 - entry_price * rate / whole_rate,
+    departure_base: if rate == 0 { sim.one_of(FeeBase.all) } else { :resale },
+    departure_rate: rate,
+    gain_rate: rate + 30_000,
+    loss_rate: rate + 30_000,
+    refurbishment: Sim.below(2),
+  }
+}
+
+test "parallel costs get the wins that plain arithmetic gives" (extra_contracts: u8) {
+  entry_price = sim.one_of([0, 100, 500])
+  terms = List.filled_by(2 + extra_contracts % 2, _ => parallel_terms(entry_price))
+  expect_plain_wins(terms, Prices { first: 0, limit: 200, step: 1 + Sim.below(6) })
+}
+
+test "a win that only rounding gives is counted at every cent up to a billion dollars" {
+  // Half of a gain that's a cent larger is a cent more at every other price.
+  lower = Terms { ..classic().terms(12), entry_price: 0, departure_rate: 0 }
+  higher = Terms { ..lower, entry_price: 1 }
+  prices = Prices { first: 1, limit: max_cents, step: 1 }
+  expect awarded([higher, lower], prices, 0, max_cents) == [0, max_cents / 2]
+  expect awarded([lower, lower], prices, 0, max_cents) == [0, 0]
+}
