@@ -1,9 +1,9 @@
 // Draws the map of which contract costs least. Months run across it, and prices run up it.
+import ./column { BandSize, Mark }
 import ./grid { Months, Prices }
 import ./money { column_text, dollars_text }
 import ./sheet { letter, max_contracts }
-import ./survey { BandSize, Survey }
-import ./tally { Tally }
+import ./survey { Survey }
 
 // With its labels, the map fits a terminal that's 80 columns wide.
 const max_width = 60
@@ -24,29 +24,21 @@ pub fn prices_per_row(prices: Prices) -> BandSize {
   }
 }
 
+pub fn months_per_column(months: Months) -> Int { months.count().ceil_div(max_width) }
+
 data Columns {
   count: Int,
   months_each: Int,  // but for the last, which may have fewer
   width: Int,        // in characters
 }
 
-fn Columns.new(months: Months) -> Columns {
-  months_each = months.count().ceil_div(max_width)
+fn Columns.new(months: Months, months_each: Int) -> Columns {
   count = months.count().ceil_div(months_each)
   Columns { count, months_each, width: min(max_width / count, label_width) }
 }
 
-// What's drawn for a cell, which may hold many grid points.
-type Mark = wins_all(Int) | wins_most(Int) | tied
-
-fn mark_of(tally: Tally) -> Mark {
-  leader = tally.wins.find_max_by(wins => wins) else panic("there's at least one contract")
-  if tally.wins[leader] == tally.points { return :wins_all(leader) }
-  if tally.wins[leader] > tally.ties() { :wins_most(leader) } else { :tied }
-}
-
-fn Mark.symbol(self) -> Text {
-  match self {
+fn symbol(mark: Mark) -> Text {
+  match mark {
     :wins_all(contract) => letter(contract)
     :wins_most(contract) => letter(contract).lower_ascii()
     :tied => "="
@@ -60,8 +52,8 @@ const backgrounds: [Int; max_contracts] = [
 ]
 
 // Returns the escape code for black on the mark's color, which is gray for a tie.
-fn Mark.color(self) -> Text {
-  background = match self {
+fn color(mark: Mark) -> Text {
+  background = match mark {
     :wins_all(contract) | :wins_most(contract) => backgrounds[contract]
     :tied => 250
   }
@@ -74,11 +66,9 @@ const normal_color = "\u{1b}[0m"
 fn row_text(survey: Survey, columns: Columns, band: Size, in_color: Bool) -> Text {
   var row = ""
   for column in 0..columns.count {
-    start = column * columns.months_each
-    end = min(start + columns.months_each, survey.grid.months.count())
-    mark = mark_of(survey.cell(start, end, band))
-    if in_color { row.add(mark.color()) }
-    row.add(mark.symbol().repeat(columns.width))
+    mark = survey.mark(column, band)
+    if in_color { row.add(color(mark)) }
+    row.add(symbol(mark).repeat(columns.width))
   }
 
   if in_color { row.add(normal_color) }
@@ -118,7 +108,7 @@ fn month_axis(months: Months, columns: Columns, margin: Size) -> Text {
 }
 
 pub fn draw(survey: Survey, in_color: Bool = false) -> Text {
-  columns = Columns(survey.grid.months)
+  columns = Columns(survey.grid.months, survey.column_months)
   labels = price_labels(survey)
   heading = "Resale from"
   var margin = heading.size

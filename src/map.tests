@@ -4,11 +4,10 @@ import ./money { max_cents }
 import ./samples { classic }
 
 test "a cell has a capital only if one contract wins all of it" {
-  expect mark_of(Tally { points: 9, wins: [0, 9] }).symbol() == "B"
-  expect mark_of(Tally { points: 9, wins: [0, 8] }).symbol() == "b"
-  expect mark_of(Tally { points: 9, wins: [5, 4] }).symbol() == "a"
-  expect mark_of(Tally { points: 9, wins: [1, 3] }).symbol() == "="
-  expect mark_of(Tally { points: 1, wins: [0, 0] }).symbol() == "="
+  expect symbol(:wins_all(1)) == "B"
+  expect symbol(:wins_most(1)) == "b"
+  expect symbol(:wins_most(0)) == "a"
+  expect symbol(:tied) == "="
 }
 
 test "each point of a small grid is drawn in its place" {
@@ -38,7 +37,7 @@ test "any months fit across the terminal" (one: Month, other: Month) {
     prices: Prices { first: max_cents - 1, limit: max_cents, step: 1 },
   }
 
-  lines = draw(Survey([classic()], grid, 1)).lines()
+  lines = draw(Survey([classic()], grid, 1, months_per_column(grid.months))).lines()
   expect lines.all(line => line.size <= 80)
   expect lines[4].words().count() >= 2  // At least one month is labeled.
 }

@@ -29,7 +29,7 @@ fn share_text(part: Int, whole: Int) -> Text {
 }
 
 fn scores(survey: Survey) -> Text {
-  total = survey.total()
+  total = survey.total
   var rows: List<List<Text>> = [["", "Contract", "Cheapest at", "Share"]]
   for index, wins in total.wins {
     name = survey.contracts[index].name
@@ -47,7 +47,8 @@ fn verdict(survey: Survey) -> Text {
 }
 
 pub fn report(contracts: Contracts, grid: Grid, in_color: Bool) -> Text {
-  survey = Survey(contracts, grid, map.prices_per_row(grid.prices))
+  survey =
+    Survey(contracts, grid, map.prices_per_row(grid.prices), map.months_per_column(grid.months))
   drawing = map.draw(survey, in_color)
   "{heading(grid)}\n\n{drawing}\n{key}\n\n{scores(survey)}\n{verdict(survey)}\n"
 }

@@ -2,7 +2,7 @@ import sim
 import ./grid { Months }
 import ./contract { max_months }
 import ./samples { any_prices, any_rivals, classic, district_csv }
-import ./sheet
+import ./sheet { Contracts }
 
 // Months 1 to 24, and 41 prices from $500,000 to $700,000.
 fn small_grid() -> Grid {
@@ -16,14 +16,14 @@ test "a contract that's a cent cheaper everywhere is always cheaper" {
   cheaper = Contract { ..classic(), refurbishment: 19_999_99 }
   survey = Survey([classic(), cheaper], small_grid(), each(1, 7, 41, 100))
   expect survey.always_cheaper() == 1
-  expect survey.total() == Tally { points: 24 * 41, wins: [0, 24 * 41] }
+  expect survey.total == Tally { points: 24 * 41, wins: [0, 24 * 41] }
 }
 
 test "twins tie everywhere, and neither is always cheaper" {
   dearer = Contract { ..classic(), refurbishment: 30_000_00 }
   survey = Survey([classic(), dearer, classic()], small_grid(), 7)
   expect survey.always_cheaper() is none
-  expect survey.total().ties() == 24 * 41
+  expect survey.total.ties() == 24 * 41
 }
 
 test "a tie or a loss at one corner of the grid is enough to spoil the verdict" {
@@ -35,18 +35,22 @@ test "a tie or a loss at one corner of the grid is enough to spoil the verdict" 
   rival.refurbishment += (if is_late { 24_00 } else { -1_00 }) + 10_00 - shortfall
 
   survey = Survey([classic(), rival], small_grid(), each(1, 8, 41))
-  expect survey.total().wins == [24 * 41 - 1, shortfall]
+  expect survey.total.wins == [24 * 41 - 1, shortfall]
   expect survey.always_cheaper() is none
 }
 
 test "a cell counts only its own months and prices" {
   // The rival wins when the price is above the entry price, and otherwise ties.
   rival = Contract { ..classic(), gain_share: 100_00 }
-  survey = Survey([classic(), rival], small_grid(), 16)
+  grid = Grid { ..small_grid(), months: Months { first: 3, last: 5 } }
+  survey = Survey([classic(), rival], grid, 16, 2)
   expect survey.band_count() == 3
-  expect survey.cell(2, 5, 0) == Tally { points: 3 * 16, wins: [0, 0] }
-  expect survey.cell(2, 5, 1) == Tally { points: 3 * 16, wins: [0, 3 * 11] }
-  expect survey.cell(2, 5, 2) == Tally { points: 3 * 9, wins: [0, 3 * 9] }
+  expect survey.total == Tally { points: 3 * 41, wins: [0, 3 * (11 + 9)] }
+  for column in 0..2 {
+    expect survey.mark(column, 0) == :tied
+    expect survey.mark(column, 1) == :wins_most(1)
+    expect survey.mark(column, 2) == :wins_all(1)
+  }
 }
 
 // Works out every contract's cost at every point of one band.
@@ -65,11 +69,32 @@ fn plain_cell(contracts: Contracts, grid: Grid, band_size: Size, band: Size) -> 
   tally
 }
 
-fn expect_plain_survey(contracts: Contracts, grid: Grid, band_size: BandSize) {
-  survey = Survey(contracts, grid, band_size)
-  for band in 0..survey.band_count() {
-    expect survey.cell(0, grid.months.count(), band) == plain_cell(contracts, grid, band_size, band)
+fn plain_mark(tally: Tally) -> Mark {
+  leader = tally.wins.find_max_by(wins => wins) else panic("there's a contract")
+  if tally.wins[leader] == tally.points { return :wins_all(u8(leader)) }
+  if tally.wins[leader] > tally.ties() { :wins_most(u8(leader)) } else { :tied }
+}
+
+fn expect_plain_survey(
+  contracts: Contracts,
+  grid: Grid,
+  band_size: BandSize,
+  column_months: Month,
+) {
+  survey = Survey(contracts, grid, band_size, column_months)
+  var total = Tally.empty(contracts.size)
+  for column in 0..grid.months.count().ceil_div(column_months) {
+    first = grid.months.first + column * column_months
+    months = Months { first, last: min(first + column_months - 1, grid.months.last) }
+    for band in 0..survey.band_count() {
+      cell = plain_cell(contracts, Grid { ..grid, months }, band_size, band)
+      expect survey.mark(column, band) == plain_mark(cell)
+      total.points += cell.points
+      for index, wins in cell.wins { total.wins[index] += wins }
+    }
   }
+
+  expect survey.total == total
 }
 
 test "a district's survey matches working out every point" {
@@ -78,11 +103,16 @@ test "a district's survey matches working out every point" {
     prices: Prices { first: 300_000_00, limit: 900_000_00, step: 4999_99 },
   }
 
-  expect_plain_survey(sheet.read(district_csv), grid, 10)
+  expect_plain_survey(sheet.read(district_csv), grid, 10, 12)
 }
 
 test "any survey matches working out every point" (first: Month) {
   prices = any_prices(80)
   months = Months { first, last: min(first + Sim.below(14), max_months) }
-  expect_plain_survey(any_rivals(prices), Grid { months, prices }, 1 + Sim.below(prices.count()))
+  expect_plain_survey(
+    any_rivals(prices),
+    Grid { months, prices },
+    1 + Sim.below(prices.count()),
+    1 + Sim.below(12),
+  )
 }

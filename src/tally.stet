@@ -14,13 +14,6 @@ pub fn Tally.empty(contracts: Size) -> Tally {
 
 pub fn Tally.ties(self) -> Int { @points - @wins.sum() }
 
-pub fn Tally.add(edit self, other: Tally) {
-  require other.wins.size == @wins.size
-
-  @points += other.points
-  for index, wins in other.wins { @wins[index] += wins }
-}
-
 // One contract's costs at neighboring prices.
 type Tile = [Int; tile_size]
 
