@@ -69,6 +69,8 @@ pub fn award_wins(terms: [Terms], prices: Prices, start: Size, end: Size, award:
   require terms.size >= 1, start < end <= prices.count()
 
   count = end - start
+  if count < lanes { return compare_each_price(terms, prices, start, end, award) }
+
   size = min(period(terms, prices.at(start), prices.at(end - 1), prices.step) else count, count)
   (repeats, cut) = (count / size, start + count % size)
   compare_each_price(terms, prices, start, cut, (index, wins) => award(index, wins * (repeats + 1)))

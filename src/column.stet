@@ -19,7 +19,7 @@ data Block { start: [Size; lanes], end: [Size; lanes], wins: [[Int; lanes]; max_
 
 pub type Column {
   pub readonly band_size: BandSize,  // how many prices are in each band, but for the last
-  band_count: Size,
+  pub readonly band_count: Size,
   blocks: List<Block>,
   winners: u64 = 0,  // a bit for each contract whose wins may not all be 0
 }

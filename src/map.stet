@@ -2,7 +2,7 @@
 import ./column { BandSize, Mark }
 import ./grid { Months, Prices }
 import ./money { column_text, dollars_text }
-import ./sheet { letter, max_contracts }
+import ./sheet { max_contracts }
 import ./survey { Survey }
 
 // With its labels, the map fits a terminal that's 80 columns wide.
@@ -37,11 +37,11 @@ fn Columns.new(months: Months, months_each: Int) -> Columns {
   Columns { count, months_each, width: min(max_width / count, label_width) }
 }
 
-fn symbol(mark: Mark) -> Text {
+fn symbol(mark: Mark) -> u8 {
   match mark {
-    :wins_all(contract) => letter(contract)
-    :wins_most(contract) => letter(contract).lower_ascii()
-    :tied => "="
+    :wins_all(contract) => 'A' + contract
+    :wins_most(contract) => 'a' + contract
+    :tied => '='
   }
 }
 
@@ -63,22 +63,20 @@ fn color(mark: Mark) -> Text {
 
 const normal_color = "\u{1b}[0m"
 
-fn row_text(survey: Survey, columns: Columns, band: Size, in_color: Bool) -> Text {
-  var row = ""
+fn add_row(edit map: Text, survey: Survey, columns: Columns, band: Size, in_color: Bool) {
   for column in 0..columns.count {
     mark = survey.mark(column, band)
-    if in_color { row.add(color(mark)) }
-    row.add(symbol(mark).repeat(columns.width))
+    if in_color { map.add(color(mark)) }
+    for _ in 0..columns.width { map.push(symbol(mark)) }
   }
 
-  if in_color { row.add(normal_color) }
-  row
+  if in_color { map.add(normal_color) }
+  map.push('\n')
 }
 
 // Each row is labeled with its lowest price.
 fn price_labels(survey: Survey) -> List<Text> {
-  lowest =
-    List.filled_by(survey.band_count(), band => survey.grid.prices.at(band * survey.band_size))
+  lowest = List.filled_by(survey.band_count, band => survey.grid.prices.at(band * survey.band_size))
   has_cents = lowest.any(price => price % 100 != 0)
   lowest.map(price => if has_cents { "${column_text(price)}" } else { dollars_text(price) })
 }
@@ -116,7 +114,8 @@ pub fn draw(survey: Survey, in_color: Bool = false) -> Text {
 
   var map = "{heading.pad_start(margin)}\n"
   for band in reverse 0..labels.size {
-    map.add("{labels[band].pad_start(margin)} |{row_text(survey, columns, band, in_color)}\n")
+    map.add("{labels[band].pad_start(margin)} |")
+    add_row(edit map, survey, columns, band, in_color)
   }
 
   map + month_axis(survey.grid.months, columns, margin)

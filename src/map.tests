@@ -4,10 +4,10 @@ import ./money { max_cents }
 import ./samples { classic }
 
 test "a cell has a capital only if one contract wins all of it" {
-  expect symbol(:wins_all(1)) == "B"
-  expect symbol(:wins_most(1)) == "b"
-  expect symbol(:wins_most(0)) == "a"
-  expect symbol(:tied) == "="
+  expect symbol(:wins_all(1)) == 'B'
+  expect symbol(:wins_most(1)) == 'b'
+  expect symbol(:wins_most(0)) == 'a'
+  expect symbol(:tied) == '='
 }
 
 test "each point of a small grid is drawn in its place" {

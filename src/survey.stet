@@ -14,7 +14,8 @@ import ./vector { lanes }
 pub type Survey {
   pub readonly contracts: [Contract],
   pub readonly grid: Grid,
-  pub readonly band_size: BandSize,   // how many prices are in each band, but for the last
+  pub readonly band_size: BandSize,  // how many prices are in each band, but for the last
+  pub readonly band_count: Size,
   pub readonly column_months: Month,  // how many months are in each column, but for the last
   pub readonly total: Tally,
   marks: List<Mark>,  // by column, and then by band
@@ -83,6 +84,7 @@ pub fn Survey.new(
   var curves = contracts.map(contract => Curve.before(contract, months.first))
   var column = Column(prices.count(), band_size), contest = Contest {}
   var marks = List<Mark>(), total = Tally.empty(contracts.size)
+  marks.reserve(months.count().ceil_div(column_months) * column.band_count)
   for start in months.first..=months.last by column_months {
     end = min(start + column_months, months.last + 1)
     for first in start..end by lanes {
@@ -100,12 +102,10 @@ pub fn Survey.new(
     column.finish(end - start, edit marks, edit total)
   }
 
-  Survey { contracts, grid, band_size, column_months, total, marks }
+  Survey { contracts, grid, band_size, band_count: column.band_count, column_months, total, marks }
 }
 
-pub fn Survey.band_count(self) -> Size { @grid.prices.count().ceil_div(@band_size) }
-
-pub fn Survey.mark(self, column: Size, band: Size) -> Mark { @marks[column * @band_count() + band] }
+pub fn Survey.mark(self, column: Size, band: Size) -> Mark { @marks[column * @band_count + band] }
 
 // Returns the index of the contract that wins at every grid point, if there is one.
 pub fn Survey.always_cheaper(self) -> Int? {

@@ -44,7 +44,7 @@ test "a cell counts only its own months and prices" {
   rival = Contract { ..classic(), gain_share: 100_00 }
   grid = Grid { ..small_grid(), months: Months { first: 3, last: 5 } }
   survey = Survey([classic(), rival], grid, 16, 2)
-  expect survey.band_count() == 3
+  expect survey.band_count == 3
   expect survey.total == Tally { points: 3 * 41, wins: [0, 3 * (11 + 9)] }
   for column in 0..2 {
     expect survey.mark(column, 0) == :tied
@@ -86,7 +86,7 @@ fn expect_plain_survey(
   for column in 0..grid.months.count().ceil_div(column_months) {
     first = grid.months.first + column * column_months
     months = Months { first, last: min(first + column_months - 1, grid.months.last) }
-    for band in 0..survey.band_count() {
+    for band in 0..survey.band_count {
       cell = plain_cell(contracts, Grid { ..grid, months }, band_size, band)
       expect survey.mark(column, band) == plain_mark(cell)
       total.points += cell.points
