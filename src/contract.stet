@@ -56,7 +56,19 @@ pub fn Contract.fees_paid(self, month: Month) -> FeesPaid {
   total
 }
 
+// What the departure fee's rate gains in a stay's first `years` years, before the cap.
+pub spec fn rate_in_years(contract: Contract, month: Month, years: Int) -> Int {
+  require 0 <= years <= max_years
+
+  if years == 0 { return 0 }
+  last = years - 1
+  rate_in_years(contract, month, last)
+    + months_stayed(last, month) * contract.departure_yearly[last]
+}
+
 pub fn Contract.departure_rate(self, month: Month) -> Rate {
+  claim result
+    == min(12 * @departure_start + rate_in_years(self, month, max_years), 12 * @departure_cap)
   claim result <= 12 * @departure_cap
 
   var accrued: Int = rate_of(@departure_start)

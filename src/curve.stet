@@ -1,6 +1,8 @@
 // A contract's cost before it's rounded, as the resale price changes, with a leaving month in each
 // SIMD lane. It's a straight line with one bend, at the entry price.
-import ./contract { Contract, FeeBase, FeesPaid, Month, Terms, max_months, max_years }
+import ./contract {
+  Contract, FeeBase, FeesPaid, Month, Terms, fees_in_years, max_months, max_years, rate_in_years,
+}
 import ./money { Cents, Rate, max_cents, rate_of, whole_rate }
 import ./vector { lanes }
 
@@ -30,8 +32,21 @@ pub data Curve {
   refurbishment: Cents,
 }
 
+// Whether a curve is the contract's, and its last lane holds what has built up before `month`.
+spec fn ends_before(curve: Curve, contract: Contract, month: Month) -> Bool {
+  if curve.departure_base is :entry and curve.fee_slope != [0; lanes] { return false }
+  if month > 1 { return curve.terms(lanes - 1) == contract.terms(month - 1) }
+  curve.terms(lanes - 1) == Terms {
+    ..contract.terms(1),
+    fees_paid: 0,
+    departure_rate: rate_of(contract.departure_start),
+  }
+}
+
 // Returns a curve whose first `advance` starts at `month`.
 pub fn Curve.before(contract: Contract, month: Month) -> Curve {
+  claim ends_before(result, contract, month)
+
   (fees_paid, departure_rate): (FeesPaid, Rate) = if month == 1 {
     (0, rate_of(contract.departure_start))
   } else {
@@ -51,10 +66,50 @@ pub fn Curve.before(contract: Contract, month: Month) -> Curve {
   }
 }
 
-// Moves curves that end just before `first` on to the next `count` months. Any spare lanes repeat
-// the last of those.
-pub simd fn advance(edit curves: [Curve], contracts: [Contract], first: Month, count: Size) {
-  require curves.size == contracts.size, 1 <= count <= lanes, first + count - 1 <= max_months
+// What the months from `first` to `last` add up to, given a monthly amount for each of their two
+// years. Only those in the stay's first `years` years count.
+spec fn span_total(first: Month, last: Month, this_year: Int, next_year: Int, years: Int) -> Int {
+  (year, count) = ((first - 1) / 12, last - first + 1)
+  early = min(count, 12 - (first - 1) % 12)
+  (if year < years { early * this_year } else { 0 })
+    + if year + 1 < years { (count - early) * next_year } else { 0 }
+}
+
+proof fn years_build_up(contract: Contract, first: Month, last: Month, years: Int) {
+  require first <= last < first + 12, 0 <= years <= max_years
+  claim fees_in_years(contract, last, years)
+    == (if first == 1 { 0 } else { fees_in_years(contract, first - 1, years) }) + span_total(
+      first,
+      last,
+      contract.monthly_fees[(first - 1) / 12],
+      contract.monthly_fees[(last - 1) / 12],
+      years,
+    )
+  claim rate_in_years(contract, last, years)
+    == (if first == 1 { 0 } else { rate_in_years(contract, first - 1, years) }) + span_total(
+      first,
+      last,
+      contract.departure_yearly[(first - 1) / 12],
+      contract.departure_yearly[(last - 1) / 12],
+      years,
+    )
+
+  if years > 0 { years_build_up(contract, first, last, years - 1) }
+}
+
+// Whether a curve is the contract's in `count` months from `first` on. Any spare lanes repeat the
+// last of those.
+spec fn covers(curve: Curve, contract: Contract, first: Month, count: Int) -> Bool {
+  require 1 <= count, first + count - 1 <= max_months
+
+  every lane in 0..lanes {
+    curve.terms(lane) == contract.terms(first + min(lane, count - 1)) and follows_terms(curve, lane)
+  }
+}
+
+inline fn Curve.advance(edit self, contract: Contract, first: Month, count: Size) {
+  require 1 <= count <= lanes, first + count - 1 <= max_months
+  claim if ends_before(old self, contract, first) { covers(self, contract, first, count) }
 
   // There are fewer lanes than months in a year, so they reach into two years at most.
   year = (first - 1) / 12
@@ -66,29 +121,47 @@ pub simd fn advance(edit curves: [Curve], contracts: [Contract], first: Month, c
     late[lane] = u8(added - early[lane])
   }
 
-  for index, edit curve in curves {
-    contract = contracts[index]
-    (paid, rate) = (curve.fees_paid[lanes - 1], curve.departure_rate[lanes - 1])
-    (early_fee, late_fee) = (contract.monthly_fees[year], contract.monthly_fees[next_year])
-    (early_rate, late_rate) =
-      (contract.departure_yearly[year], contract.departure_yearly[next_year])
-    cap = rate_of(contract.departure_cap)
-    for lane in 0..lanes {
-      curve.fees_paid[lane] = paid + early[lane] * early_fee + late[lane] * late_fee
+  (paid, rate) = (@fees_paid[lanes - 1], @departure_rate[lanes - 1])
+  (early_fee, late_fee) = (contract.monthly_fees[year], contract.monthly_fees[next_year])
+  (early_rate, late_rate) = (contract.departure_yearly[year], contract.departure_yearly[next_year])
+  cap = rate_of(contract.departure_cap)
+  prove every lane in 0..lanes {
+    if ends_before(self, contract, first) {
+      month = first + min(lane, count - 1)
+      contract.fees_paid(month) == paid + early[lane] * early_fee + late[lane] * late_fee
+        and contract.departure_rate(month)
+          == min(rate + early[lane] * early_rate + late[lane] * late_rate, cap)
     }
-
-    for lane in 0..lanes {
-      curve.departure_rate[lane] =
-        min(rate + early[lane] * early_rate + late[lane] * late_rate, cap)
-    }
-
-    for lane in 0..lanes {
-      curve.entry_level[lane] = (curve.fees_paid[lane] + curve.refurbishment) * whole_rate
-        + curve.entry_price * curve.departure_rate[lane]
-    }
-
-    if curve.departure_base is :resale { curve.fee_slope = curve.departure_rate }
+  } by {
+    years_build_up(contract, first, first + min(lane, count - 1), max_years)
   }
+
+  for lane in 0..lanes {
+    @fees_paid[lane] = paid + early[lane] * early_fee + late[lane] * late_fee
+  }
+
+  for lane in 0..lanes {
+    @departure_rate[lane] = min(rate + early[lane] * early_rate + late[lane] * late_rate, cap)
+  }
+
+  for lane in 0..lanes {
+    @entry_level[lane] =
+      (@fees_paid[lane] + @refurbishment) * whole_rate + @entry_price * @departure_rate[lane]
+  }
+
+  if @departure_base is :resale { @fee_slope = @departure_rate }
+}
+
+// Moves curves that end just before `first` on to the next `count` months.
+pub simd fn advance(edit curves: [Curve], contracts: [Contract], first: Month, count: Size) {
+  require curves.size == contracts.size, 1 <= count <= lanes, first + count - 1 <= max_months
+  claim every index in 0..curves.size {
+    if ends_before((old curves)[index], contracts[index], first) {
+      covers(curves[index], contracts[index], first, count)
+    }
+  }
+
+  for index, edit curve in curves { curve.advance(contracts[index], first, count) }
 }
 
 // The slope from `price` on, as far as the next bend.
@@ -110,4 +183,19 @@ pub fn Curve.terms(self, lane: Lane) -> Terms {
     loss_rate: @loss_rate,
     refurbishment: @refurbishment,
   }
+}
+
+// Whether a lane's level and slope are those of its terms.
+spec fn follows_terms(curve: Curve, lane: Lane) -> Bool {
+  terms = curve.terms(lane)
+  fixed = (terms.fees_paid + terms.refurbishment) * whole_rate
+  curve.entry_level[lane] == fixed + terms.entry_price * terms.departure_rate
+    and curve.fee_slope[lane]
+      == if terms.departure_base is :resale { terms.departure_rate } else { 0 }
+}
+
+pub proof fn safe_lead_is_safe(leader: Curve, rival: Curve, lane: Lane, price: Cents) {
+  require follows_terms(leader, lane), follows_terms(rival, lane)
+  require leader.level(lane, price) + safe_lead <= rival.level(lane, price)
+  claim leader.terms(lane).cost(price) < rival.terms(lane).cost(price)
 }

@@ -20,7 +20,7 @@ pub type Survey {
   pub readonly total: Tally,
   marks: List<Mark>,  // by column, and then by band
 }
-  tested claim @total.wins.size == @contracts.size
+  claim @total.wins.size == @contracts.size
   tested claim every winner in 0..@contracts.size {
     (@total.wins[winner] == @total.points) == wins_grid(@contracts, winner, @grid)
   }
