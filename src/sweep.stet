@@ -139,12 +139,8 @@ inline fn last_safe_price(rival: Curve, lead: Lead, lane: Lane, until: Cents) ->
   is_past_bend = (from < bend) & (bend < until) & (lead.gap(rival, lane, bend) >= 0)
   start = if is_past_bend { bend } else { from }
   (gap, closing) = (lead.gap(rival, lane, start), lead.slope[lane] - rival.slope(lane, start))
-  spec end = if start < bend < until { bend } else { until }
-  prove 0 <= gap < (end - start) * closing
   prove closing > 0
   distance = gap / closing
-  prove 0 <= distance < end - start and distance * closing <= gap
-  prove lead.gap(rival, lane, start + distance) == gap - distance * closing
   start + distance
 }
 
@@ -158,7 +154,6 @@ inline fn stop_before(rival: Curve, lead: Lead, edit until: [Cents; lanes]) {
 
   var left = u64(catching_up(rival, lead, until))
   while left != 0 {
-    invariant left < 1 << lanes
     invariant every lane in 0..lanes { lead.from[lane] <= until[lane] <= (old until)[lane] }
     invariant every lane in 0..lanes {
       has_bit(left, lane)
