@@ -14,5 +14,9 @@ done
 grep -q '^Z  n26  *144,000,720  100.0%$' map.txt
 grep -q '^n26 is always cheaper' map.txt
 
+# The finest grid has every cent up to $1,000,000,000.
+"$PROGRAM" map contracts.csv --to-month 720 --from-price 0 --step 0.01 > map.txt
+grep -q '^Z  n26  *72,000,000,000,720  100.0%$' map.txt
+
 "$PROGRAM" statement contracts.csv --month 720 --price 1000000000 > statement.txt
 grep -q '^Z  n26  *-999,999,999.99  721,999,999,999.99  *cheapest$' statement.txt

@@ -113,8 +113,7 @@ for seed in range(60):
     print("seed", seed)
     rng = random.Random(seed)
 
-    # Small steps make ties, and large ones reach the largest amounts. Over 16,384 prices, a row of
-    # the map takes more than one tile.
+    # Small steps make ties, and large ones reach the largest amounts.
     count = rng.choice([1, 37, 700, 20_000])
     step = rng.randint(1, rng.choice([1, 10_000, MAX_CENTS // count]))
     spread = count * step
@@ -129,3 +128,22 @@ for seed in range(60):
     save(contracts)
     check_map(contracts, range(month, month + 3), prices)
     check_statement(contracts, month + 2, rng.choice(prices))
+
+# Each price is only worked out where contracts are within a few cents, so these are near twins. Over
+# 16,384 prices, a row of the map takes more than one tile.
+for seed in range(60, 100):
+    print("seed", seed)
+    rng = random.Random(seed)
+    count, step = rng.choice([700, 3000, 20_000]), rng.choice([1, 1, 7, 100, 2500])
+    spread = count * step
+    first = rng.choice([0, 60_000_000, MAX_CENTS - spread])
+
+    common = random_contract(rng, first, spread)
+    contracts = [dict(common) for _ in range(3)]
+    for contract in contracts:
+        term = rng.choice(["entry_price", "gain_share", "loss_share", "refurbishment"])
+        contract[term] = abs(contract[term] - rng.randint(0, 2))
+
+    month = rng.randint(1, 719)
+    save(contracts)
+    check_map(contracts, range(month, month + 2), range(first, first + spread, step))
