@@ -2,7 +2,8 @@
 
 ## Open questions
 
-SPEC.md is a short brief, so these were decided here. Each could change which contract wins.
+SPEC.md is a short brief, so these were decided here. All but the last could change which contract
+wins.
 
 - **Is "returns the most money" the same as "costs least"?** Not when entry prices or monthly fees
   differ, since a dear contract can pay more back and still leave a resident poorer. Contracts are
@@ -16,6 +17,9 @@ SPEC.md is a short brief, so these were decided here. Each could change which co
 - **Who bears a loss on resale?** The brief only speaks of gains, so each contract has to say.
 - **Which dates and prices are plausible?** By default, the first 40 years, and from half the lowest
   entry price to three times the highest. "Always cheaper" speaks only of the grid that was used.
+- **Does "evaluates those terms with SIMD over a fine grid" mean at every point?** It's taken to mean
+  that every point gets its exact winner. SIMD evaluates the terms where a lead could change, and the
+  points between are counted without being worked out one by one.
 
 ## Rules that must always hold
 

@@ -56,16 +56,19 @@ assumptions, and the rules for rounding.
 
 Proved, for every contract, month and price:
 
-- A departure fee never passes its contract's cap, on the map or in a statement.
-- Each total in a statement is the sum of its lines, to the cent, and the total cost is the amount
-  that the map compares.
-- SIMD and plain amounts agree exactly.
-- A contract is found always cheaper if, and only if, it costs less than each of the others at every
-  grid point.
+- A departure fee never passes its contract's cap, in a month's terms or in a statement.
+- Each total in a statement is the sum of its lines, to the cent, and the total cost is the plain amount
+  that the map is checked against.
+- SIMD and plain amounts agree exactly, both across prices and from one month's terms to the next's.
+- When the SIMD search leaves a contract out of a stretch of prices, another is at least three cents
+  cheaper all along it before rounding, and rounding can't undo such a lead.
 - A resident's share of a gain or a loss is never more than the whole of it.
 
 Only tested:
 
+- That a contract is found always cheaper if, and only if, it costs less than each of the others at
+  every grid point. The steps above are proved, but joining them up isn't: covering each month and
+  price once, and adding up the wins. That's compared with working out every point.
 - That the plain amounts follow the terms above, such as how fast a departure fee grows. They're
   compared with two separate models, and one of those checks the built program.
 - Reading the file and the options.
@@ -74,7 +77,16 @@ Only tested:
 
 ## Speed
 
-Each SIMD lane follows one resale price with additions and shifts, and months are shared among the
-cores. On four cores with AVX-512, the first example's 7.8 million points take about 10 ms. On one
-core, SIMD is about 7 times as fast as a scalar loop, or 3 times with only AVX2. Time grows with the
-number of points, and memory doesn't grow with the number of prices.
+Before rounding, a month's cost is a straight line in the resale price, with one bend at the entry
+price. So a contract that leads by three cents at both ends of a stretch, and at each bend inside it,
+wins all of it. SIMD finds those stretches for eight months at once. Where contracts are closer than
+that, their exact amounts are compared, with a price in each lane. If they run parallel, their
+rounding repeats, so one period is counted for each row of the map.
+
+    tmp/exit-costs map examples/district.csv --from-price 300000 --to-price 2100000 --step 1
+
+That's 20 contracts at 864 million points. On one core with AVX-512 it takes about 1.2 ms and under
+1 MB, and over half of that time goes to starting up and reading the file. With only AVX2 it takes
+about 1.5 ms. A finer grid takes no more memory, and takes longer only where contracts are close. The
+slowest case that's been timed is 20 contracts within three cents of each other at all of 19 million
+points, a cent apart, which takes about 0.3 s.
