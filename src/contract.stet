@@ -24,10 +24,37 @@ pub data Contract {
   refurbishment: Cents,
 }
 
+// The monthly fee after some anniversaries. Each adds the rise, rounded down to a cent.
+pub spec fn risen_fee(first: Cents, yearly_rise: BasisPoints, years: Int) -> Int {
+  claim result >= first
+
+  if years <= 0 { return first }
+  before = risen_fee(first, yearly_rise, years - 1)
+  before + before * yearly_rise / 10_000
+}
+
 // Returns each year's monthly fee, or none if one would be too large to be an amount.
 pub fn rising_fees(first: Cents, yearly_rise: BasisPoints) -> [Cents; max_years]? {
+  claim if result is some(fees) {
+    every year in 0..max_years { fees[year] == risen_fee(first, yearly_rise, year) }
+  }
+
+  claim (result is none)
+    == any year in 0..max_years { risen_fee(first, yearly_rise, year) > max_cents }
+
+  // The fee never falls, and never rises by more than the contract says.
+  claim if result is some(fees) {
+    every year in 1..max_years {
+      0 <= (fees[year] - fees[year - 1]) * 10_000 <= fees[year - 1] * yearly_rise
+    }
+  }
+
   var fees: [Cents; max_years] = [first; max_years]
   for year in 1..max_years {
+    invariant every done in 0..year { fees[done] == risen_fee(first, yearly_rise, done) }
+
+    prove fees[year - 1] + portion(fees[year - 1], rate_of(yearly_rise))
+      == risen_fee(first, yearly_rise, year)
     fees[year] = try Cents.of(fees[year - 1] + portion(fees[year - 1], rate_of(yearly_rise)))
   }
 
@@ -132,6 +159,54 @@ pub spec fn is_within_cap(contract: Contract, resale: Cents, fee: Int) -> Bool {
 
 pub proof fn fee_never_passes_cap(contract: Contract, month: Month, resale: Cents) {
   claim is_within_cap(contract, resale, contract.terms(month).departure_fee(resale))
+}
+
+proof fn years_never_fall(contract: Contract, earlier: Month, later: Month, years: Int) {
+  require earlier <= later, 0 <= years <= max_years
+  claim fees_in_years(contract, earlier, years) <= fees_in_years(contract, later, years)
+  claim rate_in_years(contract, earlier, years) <= rate_in_years(contract, later, years)
+
+  if years > 0 { years_never_fall(contract, earlier, later, years - 1) }
+}
+
+// At one resale price, staying longer never lowers the departure fee, or the total cost.
+pub proof fn fee_never_falls(contract: Contract, earlier: Month, later: Month, resale: Cents) {
+  require earlier <= later
+  claim contract.terms(earlier).departure_fee(resale) <= contract.terms(later).departure_fee(resale)
+  claim contract.terms(earlier).cost(resale) <= contract.terms(later).cost(resale)
+
+  years_never_fall(contract, earlier, later, max_years)
+}
+
+proof fn years_gain_a_month(contract: Contract, month: Month, years: Int) {
+  require 0 <= years <= max_years
+
+  spec year = (month - 1) / 12
+  claim fees_in_years(contract, month, years)
+    == (if month == 1 { 0 } else { fees_in_years(contract, month - 1, years) })
+      + if year < years { contract.monthly_fees[year] } else { 0 }
+  claim rate_in_years(contract, month, years)
+    == (if month == 1 { 0 } else { rate_in_years(contract, month - 1, years) })
+      + if year < years { contract.departure_yearly[year] } else { 0 }
+
+  if years > 0 { years_gain_a_month(contract, month, years - 1) }
+}
+
+// Each month adds one monthly fee, and a twelfth of its year's departure percentage until the cap.
+pub proof fn each_month_adds_its_share(contract: Contract, month: Month) {
+  spec year = (month - 1) / 12
+  spec paid = if month == 1 { 0 } else { contract.terms(month - 1).fees_paid }
+  spec rate = if month == 1 {
+    12 * contract.departure_start
+  } else {
+    contract.terms(month - 1).departure_rate
+  }
+
+  claim contract.terms(month).fees_paid == paid + contract.monthly_fees[year]
+  claim contract.terms(month).departure_rate
+    == min(rate + contract.departure_yearly[year], 12 * contract.departure_cap)
+
+  years_gain_a_month(contract, month, max_years)
 }
 
 // A resident is never charged for a gain, and never bears more than the whole of a loss.
