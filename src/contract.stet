@@ -151,6 +151,18 @@ pub fn Terms.cost(self, resale: Cents) -> Int {
   @fees_paid + @departure_fee(resale) + @refurbishment - @resale_share(resale)
 }
 
+// The cost is the README's sum, in the contract's own percentages, each rounded down to a cent.
+pub proof fn cost_follows_contract(contract: Contract, month: Month, resale: Cents) {
+  spec entry = contract.entry_price
+  spec base = if contract.departure_base is :entry { entry } else { resale }
+  spec paid_back = entry
+    + max(resale - entry, 0) * contract.gain_share / 10_000
+    - max(entry - resale, 0) * contract.loss_share / 10_000
+    - base * contract.departure_rate(month) / (12 * 10_000)
+    - contract.refurbishment
+  claim contract.terms(month).cost(resale) == entry + contract.fees_paid(month) - paid_back
+}
+
 // Whether a fee is no more than the cap's percentage of the price that it's charged on.
 pub spec fn is_within_cap(contract: Contract, resale: Cents, fee: Int) -> Bool {
   base = if contract.departure_base is :entry { contract.entry_price } else { resale }

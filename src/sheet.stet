@@ -1,7 +1,7 @@
 // Reads the association's spreadsheet: a CSV file with a row for each contract.
 import csv
 import unicode
-import ./contract { Contract, FeeBase, max_years, rising_fees }
+import ./contract { Contract, FeeBase, max_years, risen_fee, rising_fees }
 import ./money { BasisPoints, Dollars, Percent }
 
 // The map has a letter for each contract.
@@ -71,7 +71,28 @@ pub Problem is Shown {
   }
 }
 
+// Whether each of a contract's terms is the one in its own column of the row.
+spec fn follows_row(contract: Contract, row: Row) -> Bool {
+  rates = row.departure_yearly.rates
+  contract.name == row.name
+    and contract.entry_price == row.entry_price.cents
+    and contract.departure_base == row.departure_base
+    and contract.departure_start == row.departure_start.points
+    and contract.departure_cap == row.departure_cap.points
+    and contract.gain_share == row.gain_share.points
+    and contract.loss_share == row.loss_share.points
+    and contract.refurbishment == row.refurbishment.cents
+    and every year in 0..max_years {
+      contract.monthly_fees[year]
+          == risen_fee(row.monthly_fee.cents, row.monthly_fee_rise.points, year)
+        and contract.departure_yearly[year]
+          == rates[if year < rates.size { year } else { rates.size - 1 }]
+    }
+}
+
 fn Row.contract(self, line: Int) -> Contract {
+  claim if succeeds { follows_row(result, self) }
+
   if unicode.trim(@name).is_empty() or @name.char_list().any(c => c.is_unsafe_to_print()) {
     fail Problem.bad_name(line)
   }

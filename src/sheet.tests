@@ -45,6 +45,17 @@ test "an unknown column is refused" {
   expect read("{header()},legal_fee\n{classic_row},900") fails Problem.unknown_column("legal_fee")
 }
 
+test "a column that's given twice is refused, since one of its terms would be ignored" {
+  name = each("refurbishment", " Refurbishment")
+  expect refusal("{header()},{name}\n{classic_row},900")
+    == "two columns have the same name, on line 1"
+}
+
+test "a row with a cell too few or too many is refused" {
+  row = each(classic_row.trim_suffix(",20000"), "{classic_row},900")
+  expect read(sheet_of([row])) fails csv.ParseError { .. }
+}
+
 test "an amount with a comma but no quotes is refused" {
   expect read(sheet_of([classic_row.replace("20000", "20,000")])) fails csv.ParseError { .. }
 }
