@@ -1,9 +1,9 @@
 // Counts the grid points that each contract wins.
 import ./contract { Terms }
 import ./grid { Prices }
-import ./money { Cents }
 import ./sheet { max_contracts }
 import ./vector { fill_costs, lanes, tile_size }
+import ./wins { wins_at, wins_between }
 
 // A point at which the cheapest contracts tie is won by none of them.
 pub data Tally { points: Int, wins: List<Int> }
@@ -74,15 +74,6 @@ simd fn find_winners(tiles: [Tile], count: Size, edit winners: [u8; tile_size]) 
   }
 }
 
-// Whether a contract costs less than each of the others, by the plain arithmetic.
-pub spec fn wins_at(terms: [Terms], contract: Int, resale: Cents) -> Bool {
-  require 0 <= contract < terms.size
-
-  every other in 0..terms.size {
-    other == contract or terms[contract].cost(resale) < terms[other].cost(resale)
-  }
-}
-
 // Finds the winners at `count` prices, from index `start` on. `tiles` is scratch space.
 fn judge_tile(
   terms: [Terms],
@@ -96,7 +87,7 @@ fn judge_tile(
   require 1 <= count <= tile_size, start + count <= prices.count()
   claim every at in 0..count {
     every contract in 0..terms.size {
-      (winners[at] == contract) == wins_at(terms, contract, prices.at(start + at))
+      (winners[at] == contract) == wins_at(terms, contract, prices, start + at)
     }
   }
 
@@ -111,11 +102,27 @@ fn judge_tile(
   find_winners(tiles, count, edit winners)
 }
 
-// Whether a contract wins at all the prices whose indexes are in `start..end`.
-pub spec fn wins_all(terms: [Terms], contract: Int, prices: Prices, start: Int, end: Int) -> Bool {
-  require 0 <= contract < terms.size, 0 <= start, end <= prices.count()
+proof fn winners_add_up(
+  terms: [Terms],
+  contract: u8,
+  prices: Prices,
+  start: Int,
+  at: Int,
+  winners: [u8],
+) {
+  require start <= at
+  require every step in 0..winners.size {
+    (winners[step] == contract) == wins_at(terms, contract, prices, at + step)
+  }
 
-  every index in start..end { wins_at(terms, contract, prices.at(index)) }
+  decreases winners.size
+  claim wins_between(terms, contract, prices, start, at + winners.size)
+    == wins_between(terms, contract, prices, start, at)
+      + winners.count(winner => winner == contract)
+
+  if winners.size > 0 {
+    winners_add_up(terms, contract, prices, start, at, winners[..winners.size - 1])
+  }
 }
 
 // Compares one month's terms at the prices whose indexes are in `start..end`.
@@ -123,7 +130,7 @@ pub fn count_wins(terms: [Terms], prices: Prices, start: Size, end: Size) -> Tal
   require 1 <= terms.size <= max_contracts, start <= end <= prices.count()
   claim result.points == end - start and result.wins.size == terms.size
   claim every contract in 0..terms.size {
-    (result.wins[contract] == end - start) == wins_all(terms, contract, prices, start, end)
+    result.wins[contract] == wins_between(terms, contract, prices, start, end)
   }
 
   var tiles = List.filled(terms.size, [0; tile_size]), winners = [u8(0); tile_size]
@@ -131,12 +138,23 @@ pub fn count_wins(terms: [Terms], prices: Prices, start: Size, end: Size) -> Tal
   while at < end {
     invariant start <= at <= end and wins.size == terms.size and tiles.size == terms.size
     invariant every contract in 0..terms.size {
-      is_score(wins[contract], terms, contract, prices, start, at)
+      wins[contract] == wins_between(terms, contract, prices, start, at)
     }
 
     count = min(end - at, tile_size)
     judge_tile(terms, prices, at, count, edit tiles, edit winners)
     for contract in 0..terms.size {
+      invariant wins.size == terms.size and every other in 0..terms.size {
+        wins[other] == wins_between(
+          terms,
+          other,
+          prices,
+          start,
+          if other < contract { at + count } else { at },
+        )
+      }
+
+      proof winners_add_up(terms, u8(contract), prices, start, at, winners[..count])
       wins[contract] += winners[..count].count(winner => winner == u8(contract))
     }
 
@@ -144,19 +162,4 @@ pub fn count_wins(terms: [Terms], prices: Prices, start: Size, end: Size) -> Tal
   }
 
   Tally { points: end - start, wins }
-}
-
-// Whether a count of wins is in range, and is full just when the contract wins at all those prices.
-spec fn is_score(
-  wins: Int,
-  terms: [Terms],
-  contract: Int,
-  prices: Prices,
-  start: Int,
-  end: Int,
-) -> Bool {
-  require 0 <= contract < terms.size, 0 <= start, end <= prices.count()
-
-  0 <= wins <= end - start
-    and (wins == end - start) == wins_all(terms, contract, prices, start, end)
 }

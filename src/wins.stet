@@ -1,0 +1,64 @@
+// What it means to win, one grid point at a time and by the plain arithmetic. None of this runs.
+// It's what the map's counts are proved against, so it shares nothing with the code that finds
+// them.
+import ./contract { Terms }
+import ./grid { Prices }
+import ./money { Cents }
+
+// Whether a contract costs less than each of the others.
+pub spec fn is_cheapest(terms: [Terms], contract: Int, resale: Cents) -> Bool {
+  0 <= contract < terms.size and every other in 0..terms.size {
+    other == contract or terms[contract].cost(resale) < terms[other].cost(resale)
+  }
+}
+
+pub spec fn wins_at(terms: [Terms], contract: Int, prices: Prices, index: Int) -> Bool {
+  opaque
+
+  0 <= index < prices.count() and is_cheapest(terms, contract, prices.at(index))
+}
+
+// How many a contract wins of the prices whose indexes are in `start..end`.
+pub spec fn wins_between(
+  terms: [Terms],
+  contract: Int,
+  prices: Prices,
+  start: Int,
+  end: Int,
+) -> Int {
+  decreases end - start
+  claim 0 <= result <= max(end - start, 0)
+
+  if end <= start { return 0 }
+  wins_between(terms, contract, prices, start, end - 1)
+    + Int(wins_at(terms, contract, prices, end - 1))
+}
+
+pub proof fn wins_split(
+  terms: [Terms],
+  contract: Int,
+  prices: Prices,
+  start: Int,
+  middle: Int,
+  end: Int,
+) {
+  require start <= middle <= end
+  decreases end - middle
+  claim wins_between(terms, contract, prices, start, end)
+    == wins_between(terms, contract, prices, start, middle)
+      + wins_between(terms, contract, prices, middle, end)
+
+  if middle < end { wins_split(terms, contract, prices, start, middle, end - 1) }
+}
+
+// A count of wins is full just when every price is won, and 0 just when none is.
+pub proof fn all_or_none(terms: [Terms], contract: Int, prices: Prices, start: Int, end: Int) {
+  require start <= end
+  decreases end - start
+  claim (wins_between(terms, contract, prices, start, end) == end - start)
+    == every index in start..end { wins_at(terms, contract, prices, index) }
+  claim (wins_between(terms, contract, prices, start, end) == 0)
+    == every index in start..end { not wins_at(terms, contract, prices, index) }
+
+  if start < end { all_or_none(terms, contract, prices, start, end - 1) }
+}
