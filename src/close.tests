@@ -5,7 +5,7 @@ import ./samples { any_prices, any_rivals, classic }
 
 fn awarded(terms: [Terms], prices: Prices, start: Size, end: Size) -> List<Int> {
   var totals = List.filled(terms.size, 0)
-  award_wins(terms, prices, start, end, (index, wins) => { totals[index] += wins })
+  award_wins(terms, prices, start, end, edit totals)
   totals
 }
 

@@ -45,7 +45,7 @@ pub spec fn wins_grid(contracts: [Contract], winner: Int, grid: Grid) -> Bool {
 }
 
 // Scratch space for the contenders in a stretch.
-data Contest { indexes: List<Int> = [], terms: List<Terms> = [] }
+data Contest { indexes: List<Int> = [], terms: List<Terms> = [], wins: List<Int> = [] }
 
 // Counts the wins in a stretch that has several contenders, one band at a time.
 fn Contest.settle(
@@ -65,7 +65,10 @@ fn Contest.settle(
   var band = stretch.start / column.band_size, start = stretch.start
   while start < stretch.end {
     end = min(stretch.end, (band + 1) * column.band_size)
-    award_wins(@terms, prices, start, end, (at, wins) => column.add_wins(@indexes[at], band, wins))
+    @wins.clear()
+    @wins.grow_to(@terms.size, 0)
+    award_wins(@terms, prices, start, end, edit @wins)
+    for at, wins in @wins { column.add_wins(@indexes[at], band, wins) }
     (band, start) = (band + 1, end)
   }
 }
