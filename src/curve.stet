@@ -152,14 +152,18 @@ inline fn Curve.advance(edit self, contract: Contract, first: Month, count: Size
   if @departure_base is :resale { @fee_slope = @departure_rate }
 }
 
+// Whether each curve is its contract's, and is ready to move on to `month`.
+pub spec fn all_end_before(curves: [Curve], contracts: [Contract], month: Month) -> Bool {
+  curves.size == contracts.size
+    and every index in 0..curves.size { ends_before(curves[index], contracts[index], month) }
+}
+
 // Moves curves that end just before `first` on to the next `count` months.
 pub simd fn advance(edit curves: [Curve], contracts: [Contract], first: Month, count: Size) {
   require curves.size == contracts.size, 1 <= count <= lanes, first + count - 1 <= max_months
-  claim every index in 0..curves.size {
-    if ends_before((old curves)[index], contracts[index], first) {
-      covers(curves[index], contracts[index], first, count)
-    }
-  }
+  proved require all_end_before(curves, contracts, first)
+  claim every index in 0..curves.size { covers(curves[index], contracts[index], first, count) }
+  claim if first + count <= max_months { all_end_before(curves, contracts, first + count) }
 
   for index, edit curve in curves { curve.advance(contracts[index], first, count) }
 }
@@ -185,8 +189,18 @@ pub fn Curve.terms(self, lane: Lane) -> Terms {
   }
 }
 
+// Each curve's terms in one lane.
+pub spec fn lane_terms(curves: [Curve], lane: Lane) -> [Terms] {
+  opaque
+
+  claim result.size == curves.size
+  claim every index in 0..curves.size { result[index] == curves[index].terms(lane) }
+
+  curves.map(curve => curve.terms(lane))
+}
+
 // Whether a lane's level and slope are those of its terms.
-spec fn follows_terms(curve: Curve, lane: Lane) -> Bool {
+pub spec fn follows_terms(curve: Curve, lane: Lane) -> Bool {
   terms = curve.terms(lane)
   fixed = (terms.fees_paid + terms.refurbishment) * whole_rate
   curve.entry_level[lane] == fixed + terms.entry_price * terms.departure_rate

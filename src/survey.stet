@@ -2,11 +2,11 @@
 import masks
 import ./close { award_wins }
 import ./column { BandSize, Column, Mark }
-import ./contract { Contract, Month, Terms }
-import ./curve { Curve, advance }
+import ./contract { Contract, Month, Terms, max_months }
+import ./curve { Curve, advance, all_end_before }
 import ./grid { Grid, Prices }
 import ./sheet { max_contracts }
-import ./sweep { Stretch, each_bit, each_stretch }
+import ./sweep { Stretch, Sweep, each_bit }
 import ./tally { Tally }
 import ./vector { lanes }
 
@@ -89,17 +89,24 @@ pub fn Survey.new(
   var marks = List<Mark>(), total = Tally.empty(contracts.size)
   marks.reserve(months.count().ceil_div(column_months) * column.band_count)
   for start in months.first..=months.last by column_months {
+    invariant if start <= months.last { all_end_before(curves, contracts, start) }
+
     end = min(start + column_months, months.last + 1)
     for first in start..end by lanes {
+      invariant if min(first, end) <= max_months {
+        all_end_before(curves, contracts, min(first, end))
+      }
+
       count = min(end - first, lanes)
       advance(edit curves, contracts, first, count)
-      each_stretch(curves, count, prices, stretch => {
+      var sweep = Sweep(curves, count, prices)
+      while sweep.next() is some(stretch) {
         if stretch.contenders.is_power_of_two() {
           column.add_run(masks.first_set_bit(stretch.contenders), stretch.start, stretch.end)
         } else {
           contest.settle(stretch, curves, prices, edit column)
         }
-      })
+      }
     }
 
     column.finish(end - start, edit marks, edit total)

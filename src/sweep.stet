@@ -4,11 +4,16 @@
 // Costs are straight lines but for a bend and their rounding. So a contract that leads safely at
 // both ends of a stretch, and at each bend inside it, wins at every price between them.
 import masks
-import ./curve { Curve, Lane, Level, Slope, above_any_level, safe_lead }
+import ./contract { Terms }
+import ./curve {
+  Curve, Lane, Level, Slope, above_any_level, follows_terms, lane_terms, safe_lead,
+  safe_lead_is_safe,
+}
 import ./grid { Prices }
 import ./money { Cents, whole_rate }
 import ./sheet { max_contracts }
 import ./vector { lanes }
+import ./wins { is_shortlist, leader_makes_shortlist }
 
 // One lane's prices whose indexes are in `start..end`. `contenders` has a bit for each contract
 // that may be cheapest, or tie for that, at one of them.
@@ -37,7 +42,7 @@ spec fn is_leader(leader: Curve, lead: Lead, lane: Lane) -> Bool {
 inline fn find_lead(curves: [Curve], from: [Cents; lanes], limit: Cents) -> Lead {
   require curves.size >= 1
   claim result.from == from
-  claim every lane in 0..lanes { result.until[lane] >= min(from[lane], limit) }
+  claim every lane in 0..lanes { min(from[lane], limit) <= result.until[lane] <= limit }
   claim every lane in 0..lanes {
     any index in 0..curves.size { is_leader(curves[index], result, lane) }
   }
@@ -173,6 +178,34 @@ inline fn stop_before(rival: Curve, lead: Lead, edit until: [Cents; lanes]) {
   }
 }
 
+// Whether each curve that isn't a contender is safely behind the leader, from `from` to `until`.
+spec fn is_ahead_of_others(
+  curves: [Curve],
+  leader: Int,
+  lane: Lane,
+  contenders: u64,
+  from: Cents,
+  until: Cents,
+) -> Bool {
+  0 <= leader < curves.size and every index in 0..curves.size {
+    has_bit(contenders, index) or every price in from..until + 1 {
+      curves[leader].level(lane, price) + safe_lead <= curves[index].level(lane, price)
+    }
+  }
+}
+
+spec fn are_others_behind(
+  curves: [Curve],
+  lane: Lane,
+  contenders: u64,
+  from: Cents,
+  until: Cents,
+) -> Bool {
+  any leader in 0..curves.size {
+    is_ahead_of_others(curves, leader, lane, contenders, from, until)
+  }
+}
+
 // Returns each lane's contenders at the price `from`, and the last price up to which all the other
 // contracts stay safely behind.
 simd fn find_contenders(
@@ -181,14 +214,9 @@ simd fn find_contenders(
   limit: Cents,
 ) -> ([u64; lanes], [Cents; lanes]) {
   require 1 <= curves.size <= max_contracts, every lane in 0..lanes { from[lane] <= limit }
+  claim every lane in 0..lanes { from[lane] <= result.1[lane] <= limit }
   claim every lane in 0..lanes {
-    any leader in 0..curves.size {
-      every index in 0..curves.size {
-        has_bit(result.0[lane], index) or every price in from[lane]..result.1[lane] + 1 {
-          curves[leader].level(lane, price) + safe_lead <= curves[index].level(lane, price)
-        }
-      }
-    }
+    are_others_behind(curves, lane, result.0[lane], from[lane], result.1[lane])
   }
 
   lead = find_lead(curves, from, limit)
@@ -221,6 +249,9 @@ pub inline fn each_bit(mask: u64, visit: fn(Int)) {
 // Returns the last price, up to `until`, before a contender bends or two of them draw well apart.
 // Stopping there keeps short the stretches whose every price has to be worked out.
 fn close_until(curves: [Curve], lane: Lane, contenders: u64, from: Cents, until: Cents) -> Cents {
+  proved require contenders != 0 and from <= until
+  claim from <= result <= until
+
   var last = until, least_slope = whole_rate, most_slope = -whole_rate
   each_bit(contenders, index => {
     contender = curves[index]
@@ -233,29 +264,150 @@ fn close_until(curves: [Curve], lane: Lane, contenders: u64, from: Cents, until:
   min(last, from + 2 * safe_lead / (most_slope - least_slope))
 }
 
-// Visits stretches that cover each price once, in each of the first `count` lanes.
-pub fn each_stretch(curves: [Curve], count: Size, prices: Prices, visit: fn(Stretch)) {
-  require 1 <= curves.size <= max_contracts, count <= lanes
-
-  // A lane that's idle waits at the limit, where it has no rivals to look for.
-  var from: [Cents; lanes] = [prices.limit; lanes], starts: [Size; lanes] = [0; lanes]
-  from[..count].fill(prices.first)
-  price_count = prices.count()
-  var busy = (u64(1) << count) - 1
-  while busy != 0 {
-    (contenders, safe_until) = find_contenders(curves, from, prices.limit)
-    each_bit(busy, lane => {
-      until = if contenders[lane].is_power_of_two() {
-        safe_until[lane]
-      } else {
-        close_until(curves, lane, contenders[lane], from[lane], safe_until[lane])
-      }
-
-      end = (until - prices.first) / prices.step + 1
-      visit(Stretch { lane, start: starts[lane], end, contenders: contenders[lane] })
-      starts[lane] = end
-      from[lane] = min(prices.first + end * prices.step, prices.limit)
-      busy ^= u64(Int(end == price_count)) << lane
-    })
+pub spec fn all_follow_terms(curves: [Curve]) -> Bool {
+  every curve in curves {
+    every lane in 0..lanes { follows_terms(curve, lane) }
   }
+}
+
+// Whether a stretch leaves out only contracts that cost more than a contender, at each of its
+// prices.
+pub spec fn keeps_cheapest(stretch: Stretch, terms: [Terms], prices: Prices) -> Bool {
+  stretch.start < stretch.end <= prices.count() and every index in stretch.start..stretch.end {
+    is_shortlist(terms, stretch.contenders, prices.at(index))
+  }
+}
+
+proof fn leader_contends(curves: [Curve], lane: Lane, contenders: u64, from: Cents, until: Cents) {
+  require are_others_behind(curves, lane, contenders, from, until), from <= until
+  claim contenders != 0
+
+  prove any leader in 0..curves.size { has_bit(contenders, leader) }
+}
+
+proof fn behind_costs_more(
+  curves: [Curve],
+  lane: Lane,
+  contenders: u64,
+  from: Cents,
+  until: Cents,
+  price: Cents,
+) {
+  require all_follow_terms(curves), are_others_behind(curves, lane, contenders, from, until)
+  require from <= price <= until
+  claim is_shortlist(lane_terms(curves, lane), contenders, price)
+
+  terms = lane_terms(curves, lane)
+  prove every leader in 0..curves.size {
+    if is_ahead_of_others(curves, leader, lane, contenders, from, until) {
+      is_shortlist(terms, contenders, price)
+    }
+  } by {
+    prove has_bit(contenders, leader)
+    prove every index in 0..curves.size {
+      has_bit(contenders, index) or terms[leader].cost(price) < terms[index].cost(price)
+    } by {
+      safe_lead_is_safe(curves[leader], curves[index], lane, price)
+    }
+
+    leader_makes_shortlist(terms, contenders, leader, price)
+  }
+}
+
+// Hands out stretches that cover each price once, in each of its lanes. They're found in rounds,
+// with one for each lane that has prices left.
+pub type Sweep {
+  pub readonly curves: [Curve],
+  pub readonly prices: Prices,
+  // the index of each lane's first price that isn't covered yet
+  pub readonly starts: [Size; lanes],
+  price_count: Size,
+  // A lane that's idle waits at the limit, where it has no rivals to look for.
+  from: [Cents; lanes],
+  busy: u64,         // a bit for each lane that has prices left
+  waiting: u64 = 0,  // a bit for each lane whose stretch in this round is still to come
+  contenders: [u64; lanes] = [0; lanes],
+  safe_until: [Cents; lanes] = [0; lanes],
+}
+  claim 1 <= @curves.size <= max_contracts and all_follow_terms(@curves)
+  claim @price_count == @prices.count()
+  claim every lane in 0..lanes {
+    @starts[lane] <= @price_count and @from[lane] <= @prices.limit
+  }
+  claim every lane in 0..64 {
+    has_bit(@busy, lane) == (lane < lanes and @starts[lane] < @price_count)
+  }
+  claim every lane in 0..lanes {
+    if @starts[lane] < @price_count { @from[lane] == @prices.at(@starts[lane]) }
+  }
+  claim every lane in 0..64 {
+    if has_bit(@waiting, lane) { has_bit(@busy, lane) }
+  }
+  claim every lane in 0..lanes {
+    if has_bit(@waiting, lane) {
+      @from[lane] <= @safe_until[lane] <= @prices.limit
+        and are_others_behind(@curves, lane, @contenders[lane], @from[lane], @safe_until[lane])
+    }
+  }
+
+// Starts at the first price in each of the first `count` lanes. The others have no prices to cover.
+pub fn Sweep.new(curves: [Curve], count: Size, prices: Prices) -> Sweep {
+  require 1 <= curves.size <= max_contracts, count <= lanes
+  proved require all_follow_terms(curves)
+  claim result.curves == curves and result.prices == prices
+  claim every lane in 0..lanes {
+    result.starts[lane] == if lane < count { 0 } else { prices.count() }
+  }
+
+  price_count = prices.count()
+  var from: [Cents; lanes] = [prices.limit; lanes], starts: [Size; lanes] = [price_count; lanes]
+  from[..count].fill(prices.first)
+  starts[..count].fill(0)
+  Sweep { curves, prices, starts, price_count, from, busy: (u64(1) << count) - 1 }
+}
+
+pub inline fn Sweep.next(edit self) -> Stretch? {
+  claim @curves == old @curves and @prices == old @prices
+
+  // A stretch starts where its lane's last one ended, so no price is missed or covered twice.
+  claim if result is some(stretch) {
+    stretch.start == (old @starts)[stretch.lane] and every lane in 0..lanes {
+      @starts[lane] == if lane == stretch.lane { stretch.end } else { (old @starts)[lane] }
+    }
+  }
+
+  claim (result is none) == every lane in 0..lanes { (old @starts)[lane] == @prices.count() }
+  claim if result is none { @starts == old @starts }
+  claim if result is some(stretch) {
+    keeps_cheapest(stretch, lane_terms(@curves, stretch.lane), @prices)
+  }
+
+  if @waiting == 0 {
+    if @busy == 0 { return none }
+    (@contenders, @safe_until) = find_contenders(@curves, @from, @prices.limit)
+    @waiting = @busy
+  }
+
+  lane = masks.first_set_bit(@waiting)
+  (start, contenders) = (@starts[lane], @contenders[lane])
+  proof leader_contends(@curves, lane, contenders, @from[lane], @safe_until[lane])
+  until = if contenders.is_power_of_two() {
+    @safe_until[lane]
+  } else {
+    close_until(@curves, lane, contenders, @from[lane], @safe_until[lane])
+  }
+
+  end = (until - @prices.first) / @prices.step + 1
+  prove start < end <= @price_count
+  prove every index in start..end {
+    is_shortlist(lane_terms(@curves, lane), contenders, @prices.at(index))
+  } by {
+    behind_costs_more(@curves, lane, contenders, @from[lane], @safe_until[lane], @prices.at(index))
+  }
+
+  @starts[lane] = end
+  @from[lane] = min(@prices.first + end * @prices.step, @prices.limit)
+  @waiting = masks.clear_first_set_bit(@waiting)
+  @busy ^= u64(Int(end == @price_count)) << lane
+  Stretch { lane, start, end, contenders }
 }

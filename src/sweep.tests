@@ -7,7 +7,8 @@ import ./sheet { Contracts }
 fn stretches(contracts: Contracts, first: Month, count: Size, prices: Prices) -> List<Stretch> {
   var curves = contracts.map(contract => Curve.before(contract, first)), found = List<Stretch>()
   advance(edit curves, contracts, first, count)
-  each_stretch(curves, count, prices, stretch => found.push(stretch))
+  var sweep = Sweep(curves, count, prices)
+  while sweep.next() is some(stretch) { found.push(stretch) }
   found
 }
 

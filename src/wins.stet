@@ -62,3 +62,23 @@ pub proof fn all_or_none(terms: [Terms], contract: Int, prices: Prices, start: I
 
   if start < end { all_or_none(terms, contract, prices, start, end - 1) }
 }
+
+// Whether each contract costs more than one that has a bit in `contenders`, or has a bit itself.
+pub spec fn is_shortlist(terms: [Terms], contenders: u64, resale: Cents) -> Bool {
+  opaque
+
+  every contract in 0..terms.size {
+    has_bit(contenders, contract) or any leader in 0..terms.size {
+      has_bit(contenders, leader) and terms[leader].cost(resale) < terms[contract].cost(resale)
+    }
+  }
+}
+
+pub proof fn leader_makes_shortlist(terms: [Terms], contenders: u64, leader: Int, resale: Cents) {
+  require 0 <= leader < terms.size, has_bit(contenders, leader)
+  require every contract in 0..terms.size {
+    has_bit(contenders, contract) or terms[leader].cost(resale) < terms[contract].cost(resale)
+  }
+
+  claim is_shortlist(terms, contenders, resale)
+}
