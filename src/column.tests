@@ -5,7 +5,7 @@ fn finished(edit column: Column, months: Size) -> (List<Mark>, Tally) {
 }
 
 fn mark_for(points: Size, wins: [Int]) -> Mark {
-  var column = Column(points, points)
+  var column = Column(2, points, points)
   for contract, count in wins { column.add_wins(contract, 0, count) }
   finished(edit column, 1).0[0]
 }
@@ -20,7 +20,7 @@ test "a cell has a capital only if one contract wins all of it" {
 }
 
 test "a run is shared among the bands that it crosses, and isn't carried to the next column" {
-  var column = Column(41, 4)
+  var column = Column(2, 41, 4)
   column.add_run(0, 5, 33)
   column.add_run(1, 33, 41)
   (marks, total) = finished(edit column, 1)

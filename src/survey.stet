@@ -85,7 +85,7 @@ pub fn Survey.new(
 
   (months, prices) = (grid.months, grid.prices)
   var curves = contracts.map(contract => Curve.before(contract, months.first))
-  var column = Column(prices.count(), band_size), contest = Contest {}
+  var column = Column(contracts.size, prices.count(), band_size), contest = Contest {}
   var marks = List<Mark>(), total = Tally.empty(contracts.size)
   marks.reserve(months.count().ceil_div(column_months) * column.band_count)
   for start in months.first..=months.last by column_months {
