@@ -66,6 +66,8 @@ pub spec fn Column.start(self, band: Int) -> Int { band_start(@price_count, @ban
 
 // A contract's wins so far in a band.
 pub spec fn Column.wins(self, contract: Int, band: Int) -> Int {
+  opaque
+
   if 0 <= contract < max_contracts and 0 <= band < @slots() {
     @blocks[band / lanes].wins[contract][band % lanes]
   } else {

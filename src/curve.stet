@@ -99,7 +99,7 @@ proof fn years_build_up(contract: Contract, first: Month, last: Month, years: In
 
 // Whether a curve is the contract's in `count` months from `first` on. Any spare lanes repeat the
 // last of those.
-spec fn covers(curve: Curve, contract: Contract, first: Month, count: Int) -> Bool {
+pub spec fn covers(curve: Curve, contract: Contract, first: Month, count: Int) -> Bool {
   require 1 <= count, first + count - 1 <= max_months
 
   every lane in 0..lanes {

@@ -1,12 +1,10 @@
 // Compares the contracts over a whole grid, and gives the verdict.
-import masks
-import ./close { award_wins }
 import ./column { BandSize, Column, Mark }
-import ./contract { Contract, Month, Terms, max_months }
+import ./contest { Contest }
+import ./contract { Contract, Month, max_months }
 import ./curve { Curve, advance, all_end_before }
 import ./grid { Grid, Prices }
 import ./sheet { max_contracts }
-import ./sweep { Stretch, Sweep, each_bit }
 import ./tally { Tally }
 import ./vector { lanes }
 
@@ -44,35 +42,6 @@ pub spec fn wins_grid(contracts: [Contract], winner: Int, grid: Grid) -> Bool {
   }
 }
 
-// Scratch space for the contenders in a stretch.
-data Contest { indexes: List<Int> = [], terms: List<Terms> = [], wins: List<Int> = [] }
-
-// Counts the wins in a stretch that has several contenders, one band at a time.
-fn Contest.settle(
-  edit self,
-  stretch: Stretch,
-  curves: [Curve],
-  prices: Prices,
-  edit column: Column,
-) {
-  @indexes.clear()
-  @terms.clear()
-  each_bit(stretch.contenders, index => {
-    @indexes.push(index)
-    @terms.push(curves[index].terms(stretch.lane))
-  })
-
-  var band = stretch.start / column.band_size, start = stretch.start
-  while start < stretch.end {
-    end = min(stretch.end, (band + 1) * column.band_size)
-    @wins.clear()
-    @wins.grow_to(@terms.size, 0)
-    award_wins(@terms, prices, start, end, edit @wins)
-    for at, wins in @wins { column.add_wins(@indexes[at], band, wins) }
-    (band, start) = (band + 1, end)
-  }
-}
-
 // This stays on one core. Threads would take longer to start than most surveys do to finish.
 pub fn Survey.new(
   contracts: [Contract],
@@ -85,7 +54,7 @@ pub fn Survey.new(
 
   (months, prices) = (grid.months, grid.prices)
   var curves = contracts.map(contract => Curve.before(contract, months.first))
-  var column = Column(contracts.size, prices.count(), band_size), contest = Contest {}
+  var column = Column(contracts.size, prices.count(), band_size), contest = Contest()
   var marks = List<Mark>(), total = Tally.empty(contracts.size)
   marks.reserve(months.count().ceil_div(column_months) * column.band_count)
   for start in months.first..=months.last by column_months {
@@ -99,14 +68,7 @@ pub fn Survey.new(
 
       count = min(end - first, lanes)
       advance(edit curves, contracts, first, count)
-      var sweep = Sweep(curves, count, prices)
-      while sweep.next() is some(stretch) {
-        if stretch.contenders.is_power_of_two() {
-          column.add_run(masks.first_set_bit(stretch.contenders), stretch.start, stretch.end)
-        } else {
-          contest.settle(stretch, curves, prices, edit column)
-        }
-      }
+      contest.count_months(curves, count, prices, edit column)
     }
 
     column.finish(end - start, edit marks, edit total)

@@ -1,7 +1,7 @@
 // What it means to win, one grid point at a time and by the plain arithmetic. None of this runs.
 // It's what the map's counts are proved against, so it shares nothing with the code that finds
 // them.
-import ./contract { Terms }
+import ./contract { Contract, Month, Terms, max_months }
 import ./grid { Prices }
 import ./money { Cents }
 
@@ -61,6 +61,30 @@ pub proof fn all_or_none(terms: [Terms], contract: Int, prices: Prices, start: I
     == every index in start..end { not wins_at(terms, contract, prices, index) }
 
   if start < end { all_or_none(terms, contract, prices, start, end - 1) }
+}
+
+// Each contract's terms in a leaving month.
+pub spec fn terms_in(contracts: [Contract], month: Month) -> [Terms] {
+  opaque
+
+  claim result.size == contracts.size
+  claim every index in 0..contracts.size { result[index] == contracts[index].terms(month) }
+
+  contracts.map(contract => contract.terms(month))
+}
+
+// A part of a grid: the months in `first_month..end_month`, at the prices whose indexes are in
+// `start..end`.
+pub spec data Area { prices: Prices, first_month: Int, end_month: Int, start: Int, end: Int }
+
+// How many of an area's points a contract wins.
+pub spec fn wins_in(contracts: [Contract], contract: Int, area: Area) -> Int {
+  decreases area.end_month - area.first_month
+
+  month = area.end_month - 1
+  if month < area.first_month or not 1 <= month <= max_months { return 0 }
+  wins_in(contracts, contract, Area { ..area, end_month: month })
+    + wins_between(terms_in(contracts, month), contract, area.prices, area.start, area.end)
 }
 
 // Whether each contract costs more than one that has a bit in `contenders`, or has a bit itself.
