@@ -1,12 +1,15 @@
 // Compares the contracts over a whole grid, and gives the verdict.
-import ./column { BandSize, Column, Mark }
-import ./contest { Contest }
+part proofs/survey
+
+import ./column { BandSize, Column, Mark, band_start }
+import ./contest { Contest, wins_in_lanes }
 import ./contract { Contract, Month, max_months }
-import ./curve { Curve, advance, all_end_before }
+import ./curve { Curve, advance, all_end_before, covers, lane_terms }
 import ./grid { Grid, Prices }
 import ./sheet { max_contracts }
 import ./tally { Tally }
 import ./vector { lanes }
+import ./wins { Area, full_count_wins_all, months_split, prices_split, terms_in, wins_at, wins_in }
 
 // Only a mark for each cell of the map is kept, so a finer grid takes no more memory.
 pub type Survey {
@@ -19,7 +22,11 @@ pub type Survey {
   marks: List<Mark>,  // by column, and then by band
 }
   claim @total.wins.size == @contracts.size
-  tested claim every winner in 0..@contracts.size {
+  claim @total.points == @grid.points()
+  claim every contract in 0..@contracts.size {
+    @total.wins[contract] == wins_in(@contracts, contract, whole_area(@grid))
+  }
+  claim every winner in 0..@contracts.size {
     (@total.wins[winner] == @total.points) == wins_grid(@contracts, winner, @grid)
   }
 
@@ -42,6 +49,67 @@ pub spec fn wins_grid(contracts: [Contract], winner: Int, grid: Grid) -> Bool {
   }
 }
 
+pub spec fn whole_area(grid: Grid) -> Area {
+  Area {
+    prices: grid.prices,
+    first_month: grid.months.first,
+    end_month: grid.months.last + 1,
+    start: 0,
+    end: grid.prices.count(),
+  }
+}
+
+// Counts the months in `start..end` into an empty column, and moves the curves on past them.
+inline fn count_column(
+  contracts: [Contract],
+  prices: Prices,
+  start: Month,
+  end: Int,
+  edit curves: [Curve],
+  edit contest: Contest,
+  edit column: Column,
+) {
+  proved require start < end <= max_months + 1 and all_end_before(curves, contracts, start)
+  proved require column.contract_count == contracts.size and column.price_count == prices.count()
+  proved require column.is_empty()
+  claim if end <= max_months { all_end_before(curves, contracts, end) }
+  claim holds_months(column, contracts, prices, start, end)
+
+  var first: Int = start
+  while first < end {
+    invariant start <= first <= end
+    invariant if first <= max_months { all_end_before(curves, contracts, first) }
+    invariant holds_months(column, contracts, prices, start, first)
+
+    count = min(end - first, lanes)
+    advance(edit curves, contracts, first, count)
+    contest.count_months(curves, count, prices, edit column)
+    prove holds_months(column, contracts, prices, start, first + count) by {
+      prove every contract in 0..contracts.size {
+        every band in 0..column.slots() {
+          column.wins(contract, band) == wins_in(contracts, contract, Area {
+            prices,
+            first_month: start,
+            end_month: first + count,
+            start: column.start(band),
+            end: column.start(band + 1),
+          })
+        }
+      } by {
+        lanes_are_months(curves, contracts, count, count, contract, Area {
+          prices,
+          first_month: start,
+          end_month: first,
+          start: column.start(band),
+          end: column.start(band + 1),
+        })
+      }
+    }
+
+    first += count
+  }
+}
+
 // This stays on one core. Threads would take longer to start than most surveys do to finish.
 pub fn Survey.new(
   contracts: [Contract],
@@ -56,22 +124,45 @@ pub fn Survey.new(
   var curves = contracts.map(contract => Curve.before(contract, months.first))
   var column = Column(contracts.size, prices.count(), band_size), contest = Contest()
   var marks = List<Mark>(), total = Tally.empty(contracts.size)
-  marks.reserve(months.count().ceil_div(column_months) * column.band_count)
-  for start in months.first..=months.last by column_months {
-    invariant if start <= months.last { all_end_before(curves, contracts, start) }
+  column_count = months.count().ceil_div(column_months)
+  marks.reserve(column_count * column.band_count)
+  for number in 0..column_count {
+    spec next = min(months.first + number * column_months, months.last + 1)
 
+    invariant column.is_empty()
+    invariant if next <= months.last { all_end_before(curves, contracts, next) }
+    invariant total.wins.size == contracts.size
+    invariant total.points == (next - months.first) * prices.count()
+    invariant every contract in 0..contracts.size {
+      total.wins[contract]
+        == wins_in(contracts, contract, Area { ..whole_area(grid), end_month: next })
+    }
+
+    start = months.first + number * column_months
     end = min(start + column_months, months.last + 1)
-    for first in start..end by lanes {
-      invariant if min(first, end) <= max_months {
-        all_end_before(curves, contracts, min(first, end))
-      }
-
-      count = min(end - first, lanes)
-      advance(edit curves, contracts, first, count)
-      contest.count_months(curves, count, prices, edit column)
+    count_column(contracts, prices, start, end, edit curves, edit contest, edit column)
+    prove every contract in 0..contracts.size {
+      wins_in(contracts, contract, Area { ..whole_area(grid), end_month: end })
+        == total.wins[contract] + column.wins_below(contract, column.slots())
+    } by {
+      bands_add_up(column, contracts, prices, start, end, contract, column.slots())
+      months_split(contracts, contract, Area { ..whole_area(grid), end_month: end }, start)
     }
 
     column.finish(end - start, edit marks, edit total)
+  }
+
+  prove every winner in 0..contracts.size {
+    (total.wins[winner] == total.points) == wins_grid(contracts, winner, grid)
+  } by {
+    full_count_wins_all(contracts, winner, whole_area(grid))
+    prove every month in months.first..months.last + 1 {
+      wins_month(contracts, winner, month, prices) == every index in 0..prices.count() {
+        wins_at(terms_in(contracts, month), winner, prices, index)
+      }
+    } by {
+      month_is_its_prices(contracts, winner, month, prices)
+    }
   }
 
   Survey { contracts, grid, band_size, band_count: column.band_count, column_months, total, marks }
@@ -81,8 +172,8 @@ pub fn Survey.mark(self, column: Size, band: Size) -> Mark { @marks[column * @ba
 
 // Returns the index of the contract that wins at every grid point, if there is one.
 pub fn Survey.always_cheaper(self) -> Int? {
-  tested claim if result is some(winner) { wins_grid(@contracts, winner, @grid) }
-  tested claim if result is none {
+  claim if result is some(winner) { wins_grid(@contracts, winner, @grid) }
+  claim if result is none {
     every index in 0..@contracts.size { not wins_grid(@contracts, index, @grid) }
   }
 

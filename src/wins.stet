@@ -87,6 +87,61 @@ pub spec fn wins_in(contracts: [Contract], contract: Int, area: Area) -> Int {
     + wins_between(terms_in(contracts, month), contract, area.prices, area.start, area.end)
 }
 
+pub spec fn Area.points(self) -> Int { (@end_month - @first_month) * (@end - @start) }
+
+pub spec fn Area.is_on_grid(self) -> Bool {
+  1 <= @first_month <= @end_month <= max_months + 1 and 0 <= @start <= @end <= @prices.count()
+}
+
+// Whether a contract wins at each of an area's points.
+pub spec fn wins_throughout(contracts: [Contract], contract: Int, area: Area) -> Bool {
+  area.is_on_grid() and every month in area.first_month..area.end_month {
+    every index in area.start..area.end {
+      wins_at(terms_in(contracts, month), contract, area.prices, index)
+    }
+  }
+}
+
+pub proof fn full_count_wins_all(contracts: [Contract], contract: Int, area: Area) {
+  require area.is_on_grid()
+  decreases area.end_month - area.first_month
+  claim 0 <= wins_in(contracts, contract, area) <= area.points()
+  claim (wins_in(contracts, contract, area) == area.points())
+    == wins_throughout(contracts, contract, area)
+
+  month = area.end_month - 1
+  if month >= area.first_month {
+    full_count_wins_all(contracts, contract, Area { ..area, end_month: month })
+    all_or_none(terms_in(contracts, month), contract, area.prices, area.start, area.end)
+  }
+}
+
+pub proof fn months_split(contracts: [Contract], contract: Int, area: Area, middle: Int) {
+  require 1 <= area.first_month <= middle <= area.end_month <= max_months + 1
+  decreases area.end_month - middle
+  claim wins_in(contracts, contract, area)
+    == wins_in(contracts, contract, Area { ..area, end_month: middle })
+      + wins_in(contracts, contract, Area { ..area, first_month: middle })
+
+  if middle < area.end_month {
+    months_split(contracts, contract, Area { ..area, end_month: area.end_month - 1 }, middle)
+  }
+}
+
+pub proof fn prices_split(contracts: [Contract], contract: Int, area: Area, middle: Int) {
+  require area.start <= middle <= area.end
+  decreases area.end_month - area.first_month
+  claim wins_in(contracts, contract, area)
+    == wins_in(contracts, contract, Area { ..area, end: middle })
+      + wins_in(contracts, contract, Area { ..area, start: middle })
+
+  month = area.end_month - 1
+  if month >= area.first_month and 1 <= month <= max_months {
+    prices_split(contracts, contract, Area { ..area, end_month: month }, middle)
+    wins_split(terms_in(contracts, month), contract, area.prices, area.start, middle, area.end)
+  }
+}
+
 // Whether each contract costs more than one that has a bit in `contenders`, or has a bit itself.
 pub spec fn is_shortlist(terms: [Terms], contenders: u64, resale: Cents) -> Bool {
   opaque
