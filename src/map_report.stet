@@ -36,7 +36,7 @@ fn scores(survey: Survey) -> Text {
     rows.push([letter(index), name, wins.with_commas(), share_text(wins, total.points)])
   }
 
-  rows.push(["=", "(tied)", total.ties().with_commas(), share_text(total.ties(), total.points)])
+  rows.push(["=", "(tied)", survey.ties().with_commas(), share_text(survey.ties(), total.points)])
   rows.push(["", "(all grid points)", total.points.with_commas()])
   unicode.format_table(rows, [:left, :left, :right, :right])
 }

@@ -9,7 +9,10 @@ import ./grid { Grid, Prices }
 import ./sheet { max_contracts }
 import ./tally { Tally }
 import ./vector { lanes }
-import ./wins { Area, full_count_wins_all, months_split, prices_split, terms_in, wins_at, wins_in }
+import ./wins {
+  Area, full_count_wins_all, months_split, prices_split, terms_in, ties_are_the_rest, ties_in,
+  wins_at, wins_in,
+}
 
 // Only a mark for each cell of the map is kept, so a finer grid takes no more memory.
 pub type Survey {
@@ -21,7 +24,7 @@ pub type Survey {
   pub readonly total: Tally,
   marks: List<Mark>,  // by column, and then by band
 }
-  claim @total.wins.size == @contracts.size
+  claim @total.wins.size == @contracts.size >= 1
   claim @total.points == @grid.points()
   claim every contract in 0..@contracts.size {
     @total.wins[contract] == wins_in(@contracts, contract, whole_area(@grid))
@@ -169,6 +172,14 @@ pub fn Survey.new(
 }
 
 pub fn Survey.mark(self, column: Size, band: Size) -> Mark { @marks[column * @band_count + band] }
+
+// Returns how many grid points have two or more contracts that share the lowest cost.
+pub fn Survey.ties(self) -> Int {
+  claim result == ties_in(@contracts, whole_area(@grid))
+
+  proof ties_are_the_rest(@contracts, whole_area(@grid), @total.wins)
+  @total.ties()
+}
 
 // Returns the index of the contract that wins at every grid point, if there is one.
 pub fn Survey.always_cheaper(self) -> Int? {

@@ -1,6 +1,8 @@
 // What it means to win, one grid point at a time and by the plain arithmetic. None of this runs.
 // It's what the map's counts are proved against, so it shares nothing with the code that finds
 // them.
+part proofs/wins
+
 import ./contract { Contract, Month, Terms, max_months }
 import ./grid { Prices }
 import ./money { Cents }
@@ -32,35 +34,6 @@ pub spec fn wins_between(
   if end <= start { return 0 }
   wins_between(terms, contract, prices, start, end - 1)
     + Int(wins_at(terms, contract, prices, end - 1))
-}
-
-pub proof fn wins_split(
-  terms: [Terms],
-  contract: Int,
-  prices: Prices,
-  start: Int,
-  middle: Int,
-  end: Int,
-) {
-  require start <= middle <= end
-  decreases end - middle
-  claim wins_between(terms, contract, prices, start, end)
-    == wins_between(terms, contract, prices, start, middle)
-      + wins_between(terms, contract, prices, middle, end)
-
-  if middle < end { wins_split(terms, contract, prices, start, middle, end - 1) }
-}
-
-// A count of wins is full just when every price is won, and 0 just when none is.
-pub proof fn all_or_none(terms: [Terms], contract: Int, prices: Prices, start: Int, end: Int) {
-  require start <= end
-  decreases end - start
-  claim (wins_between(terms, contract, prices, start, end) == end - start)
-    == every index in start..end { wins_at(terms, contract, prices, index) }
-  claim (wins_between(terms, contract, prices, start, end) == 0)
-    == every index in start..end { not wins_at(terms, contract, prices, index) }
-
-  if start < end { all_or_none(terms, contract, prices, start, end - 1) }
 }
 
 // Each contract's terms in a leaving month.
@@ -102,44 +75,33 @@ pub spec fn wins_throughout(contracts: [Contract], contract: Int, area: Area) ->
   }
 }
 
-pub proof fn full_count_wins_all(contracts: [Contract], contract: Int, area: Area) {
-  require area.is_on_grid()
-  decreases area.end_month - area.first_month
-  claim 0 <= wins_in(contracts, contract, area) <= area.points()
-  claim (wins_in(contracts, contract, area) == area.points())
-    == wins_throughout(contracts, contract, area)
-
-  month = area.end_month - 1
-  if month >= area.first_month {
-    full_count_wins_all(contracts, contract, Area { ..area, end_month: month })
-    all_or_none(terms_in(contracts, month), contract, area.prices, area.start, area.end)
+// Whether two contracts share the lowest cost.
+pub spec fn is_tied(terms: [Terms], resale: Cents) -> Bool {
+  any one in 0..terms.size {
+    (every other in 0..terms.size { terms[one].cost(resale) <= terms[other].cost(resale) })
+      and any other in 0..terms.size {
+        other != one and terms[other].cost(resale) == terms[one].cost(resale)
+      }
   }
 }
 
-pub proof fn months_split(contracts: [Contract], contract: Int, area: Area, middle: Int) {
-  require 1 <= area.first_month <= middle <= area.end_month <= max_months + 1
-  decreases area.end_month - middle
-  claim wins_in(contracts, contract, area)
-    == wins_in(contracts, contract, Area { ..area, end_month: middle })
-      + wins_in(contracts, contract, Area { ..area, first_month: middle })
+pub spec fn ties_between(terms: [Terms], prices: Prices, start: Int, end: Int) -> Int {
+  decreases end - start
+  claim result >= 0
 
-  if middle < area.end_month {
-    months_split(contracts, contract, Area { ..area, end_month: area.end_month - 1 }, middle)
-  }
+  if end <= start or not 1 <= end <= prices.count() { return 0 }
+  ties_between(terms, prices, start, end - 1) + Int(is_tied(terms, prices.at(end - 1)))
 }
 
-pub proof fn prices_split(contracts: [Contract], contract: Int, area: Area, middle: Int) {
-  require area.start <= middle <= area.end
+// How many of an area's points are tied.
+pub spec fn ties_in(contracts: [Contract], area: Area) -> Int {
   decreases area.end_month - area.first_month
-  claim wins_in(contracts, contract, area)
-    == wins_in(contracts, contract, Area { ..area, end: middle })
-      + wins_in(contracts, contract, Area { ..area, start: middle })
+  claim result >= 0
 
   month = area.end_month - 1
-  if month >= area.first_month and 1 <= month <= max_months {
-    prices_split(contracts, contract, Area { ..area, end_month: month }, middle)
-    wins_split(terms_in(contracts, month), contract, area.prices, area.start, middle, area.end)
-  }
+  if month < area.first_month or not 1 <= month <= max_months { return 0 }
+  ties_in(contracts, Area { ..area, end_month: month })
+    + ties_between(terms_in(contracts, month), area.prices, area.start, area.end)
 }
 
 // Whether each contract costs more than one that has a bit in `contenders`, or has a bit itself.
@@ -151,13 +113,4 @@ pub spec fn is_shortlist(terms: [Terms], contenders: u64, resale: Cents) -> Bool
       has_bit(contenders, leader) and terms[leader].cost(resale) < terms[contract].cost(resale)
     }
   }
-}
-
-pub proof fn leader_makes_shortlist(terms: [Terms], contenders: u64, leader: Int, resale: Cents) {
-  require 0 <= leader < terms.size, has_bit(contenders, leader)
-  require every contract in 0..terms.size {
-    has_bit(contenders, contract) or terms[leader].cost(resale) < terms[contract].cost(resale)
-  }
-
-  claim is_shortlist(terms, contenders, resale)
 }
