@@ -1,7 +1,7 @@
 // Compares the contracts over a whole grid, and gives the verdict.
 part proofs/survey
 
-import ./column { BandSize, Column, Mark, band_start }
+import ./column { BandSize, Column, Mark, band_start, is_mark_for }
 import ./contest { Contest, wins_in_lanes }
 import ./contract { Contract, Month, max_months }
 import ./curve { Curve, advance, all_end_before, covers, lane_terms }
@@ -11,7 +11,7 @@ import ./tally { Tally }
 import ./vector { lanes }
 import ./wins {
   Area, full_count_wins_all, months_split, prices_split, terms_in, ties_are_the_rest, ties_in,
-  wins_at, wins_in,
+  wins_at, wins_in, wins_throughout,
 }
 
 // Only a mark for each cell of the map is kept, so a finer grid takes no more memory.
@@ -20,11 +20,12 @@ pub type Survey {
   pub readonly grid: Grid,
   pub readonly band_size: BandSize,  // how many prices are in each band, but for the last
   pub readonly band_count: Size,
+  pub readonly column_count: Size,
   pub readonly column_months: Month,  // how many months are in each column, but for the last
   pub readonly total: Tally,
   marks: List<Mark>,  // by column, and then by band
 }
-  claim @total.wins.size == @contracts.size >= 1
+  claim @total.wins.size == @contracts.size and 1 <= @contracts.size <= max_contracts
   claim @total.points == @grid.points()
   claim every contract in 0..@contracts.size {
     @total.wins[contract] == wins_in(@contracts, contract, whole_area(@grid))
@@ -32,6 +33,11 @@ pub type Survey {
   claim every winner in 0..@contracts.size {
     (@total.wins[winner] == @total.points) == wins_grid(@contracts, winner, @grid)
   }
+
+  // The cells fill the grid.
+  claim @band_count == @grid.prices.count().ceil_div(@band_size)
+  claim @column_count == @grid.months.count().ceil_div(@column_months)
+  claim has_marks(@marks, @contracts, @grid, @band_size, @column_months, @band_count, @column_count)
 
 // Whether a contract costs less than each of the others in a month, at every price.
 pub spec fn wins_month(contracts: [Contract], winner: Int, month: Month, prices: Prices) -> Bool {
@@ -59,6 +65,51 @@ pub spec fn whole_area(grid: Grid) -> Area {
     end_month: grid.months.last + 1,
     start: 0,
     end: grid.prices.count(),
+  }
+}
+
+// The grid points in one cell of the map.
+pub spec fn cell_area(
+  grid: Grid,
+  band_size: Int,
+  column_months: Int,
+  column: Int,
+  band: Int,
+) -> Area {
+  Area {
+    prices: grid.prices,
+    first_month: grid.months.first + column * column_months,
+    end_month: min(grid.months.first + (column + 1) * column_months, grid.months.last + 1),
+    start: band * band_size,
+    end: min((band + 1) * band_size, grid.prices.count()),
+  }
+}
+
+pub spec fn Survey.cell(self, column: Int, band: Int) -> Area {
+  cell_area(@grid, @band_size, @column_months, column, band)
+}
+
+// Whether a mark is the one that the map's key gives a cell.
+pub spec fn is_true_of(mark: Mark, contracts: [Contract], cell: Area) -> Bool {
+  opaque
+
+  match mark {
+    :wins_all(winner) => winner < contracts.size and wins_throughout(contracts, winner, cell)
+    :wins_most(leader) => {
+      most = wins_in(contracts, leader, cell)
+      leader < contracts.size
+        and ties_in(contracts, cell) < most < cell.points()
+        and every other in 0..contracts.size {
+          if other < leader {
+            wins_in(contracts, other, cell) < most
+          } else {
+            wins_in(contracts, other, cell) <= most
+          }
+        }
+    }
+    :tied => every contract in 0..contracts.size {
+      wins_in(contracts, contract, cell) <= ties_in(contracts, cell)
+    }
   }
 }
 
@@ -122,6 +173,7 @@ pub fn Survey.new(
 ) -> Survey {
   require 1 <= contracts.size <= max_contracts
   claim result.contracts == contracts and result.grid == grid
+  claim result.band_size == band_size and result.column_months == column_months
 
   (months, prices) = (grid.months, grid.prices)
   var curves = contracts.map(contract => Curve.before(contract, months.first))
@@ -134,6 +186,7 @@ pub fn Survey.new(
 
     invariant column.is_empty()
     invariant if next <= months.last { all_end_before(curves, contracts, next) }
+    invariant has_marks(marks, contracts, grid, band_size, column_months, column.band_count, number)
     invariant total.wins.size == contracts.size
     invariant total.points == (next - months.first) * prices.count()
     invariant every contract in 0..contracts.size {
@@ -152,7 +205,9 @@ pub fn Survey.new(
       months_split(contracts, contract, Area { ..whole_area(grid), end_month: end }, start)
     }
 
+    spec (full, earlier) = (column, marks)
     column.finish(end - start, edit marks, edit total)
+    proof column_is_marked(full, earlier, marks, contracts, grid, column_months, number, start, end)
   }
 
   prove every winner in 0..contracts.size {
@@ -168,10 +223,40 @@ pub fn Survey.new(
     }
   }
 
-  Survey { contracts, grid, band_size, band_count: column.band_count, column_months, total, marks }
+  Survey {
+    contracts,
+    grid,
+    band_size,
+    band_count: column.band_count,
+    column_count,
+    column_months,
+    total,
+    marks,
+  }
 }
 
-pub fn Survey.mark(self, column: Size, band: Size) -> Mark { @marks[column * @band_count + band] }
+pub fn Survey.mark(self, column: Size, band: Size) -> Mark {
+  require column < @column_count, band < @band_count
+  claim is_true_of(result, @contracts, @cell(column, band))
+
+  // A contract gets its capital if, and only if, it wins at every point of the cell.
+  claim every winner in 0..@contracts.size {
+    (result == :wins_all(u8(winner))) == wins_throughout(@contracts, winner, @cell(column, band))
+  }
+
+  mark = @marks[column * @band_count + band]
+  proof look_up_mark(
+    @marks, @contracts, @grid, @band_size, @column_months, @band_count, @column_count, column, band,
+  )
+  proof cell_has_points(@grid, @band_size, @column_months, column, band)
+  prove every winner in 0..@contracts.size {
+    if wins_throughout(@contracts, winner, @cell(column, band)) { mark == :wins_all(u8(winner)) }
+  } by {
+    winner_gets_capital(mark, @contracts, @cell(column, band), winner)
+  }
+
+  mark
+}
 
 // Returns how many grid points have two or more contracts that share the lowest cost.
 pub fn Survey.ties(self) -> Int {

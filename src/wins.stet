@@ -53,6 +53,7 @@ pub spec data Area { prices: Prices, first_month: Int, end_month: Int, start: In
 // How many of an area's points a contract wins.
 pub spec fn wins_in(contracts: [Contract], contract: Int, area: Area) -> Int {
   decreases area.end_month - area.first_month
+  claim result >= 0
 
   month = area.end_month - 1
   if month < area.first_month or not 1 <= month <= max_months { return 0 }

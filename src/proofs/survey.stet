@@ -82,3 +82,132 @@ proof fn month_is_its_prices(contracts: [Contract], winner: Int, month: Month, p
     unfold wins_at(terms_in(contracts, month), winner, prices, index)
   }
 }
+
+// Whether `marks` has the marks of the first `columns` columns, and nothing else.
+spec fn has_marks(
+  marks: [Mark],
+  contracts: [Contract],
+  grid: Grid,
+  band_size: Int,
+  column_months: Int,
+  bands: Int,
+  columns: Int,
+) -> Bool {
+  marks.size == columns * bands and every column in 0..columns {
+    every band in 0..bands {
+      marks.get(column * bands + band) is some(mark)
+        and is_true_of(mark, contracts, cell_area(grid, band_size, column_months, column, band))
+    }
+  }
+}
+
+proof fn look_up_mark(
+  marks: [Mark],
+  contracts: [Contract],
+  grid: Grid,
+  band_size: Int,
+  column_months: Int,
+  bands: Int,
+  columns: Int,
+  column: Int,
+  band: Int,
+) {
+  require has_marks(marks, contracts, grid, band_size, column_months, bands, columns)
+  require 0 <= column < columns, 0 <= band < bands
+  claim marks.get(column * bands + band) is some(mark)
+    and is_true_of(mark, contracts, cell_area(grid, band_size, column_months, column, band))
+}
+
+proof fn cell_has_points(
+  grid: Grid,
+  band_size: BandSize,
+  column_months: Month,
+  column: Int,
+  band: Int,
+) {
+  require 0 <= column < grid.months.count().ceil_div(column_months),
+    0 <= band < grid.prices.count().ceil_div(band_size)
+
+  spec cell = cell_area(grid, band_size, column_months, column, band)
+  claim cell.is_on_grid() and cell.first_month < cell.end_month and cell.start < cell.end
+}
+
+proof fn exact_wins_give_true_mark(mark: Mark, wins: [Int], contracts: [Contract], cell: Area) {
+  require is_mark_for(mark, wins, cell.points()),
+    cell.is_on_grid(),
+    wins.size == contracts.size >= 1
+  require every contract in 0..wins.size { wins[contract] == wins_in(contracts, contract, cell) }
+  claim is_true_of(mark, contracts, cell)
+
+  ties_are_the_rest(contracts, cell, wins)
+  if mark is :wins_all(leader) | :wins_most(leader) { full_count_wins_all(contracts, leader, cell) }
+  unfold is_mark_for(mark, wins, cell.points())
+  unfold is_true_of(mark, contracts, cell)
+}
+
+proof fn column_is_marked(
+  column: Column,
+  earlier: [Mark],
+  marks: [Mark],
+  contracts: [Contract],
+  grid: Grid,
+  column_months: Month,
+  number: Int,
+  start: Int,
+  end: Int,
+) {
+  spec (band_size, bands) = (column.band_size, column.band_count)
+
+  require column.contract_count == contracts.size, column.price_count == grid.prices.count()
+  require 0 <= number < grid.months.count().ceil_div(column_months)
+  require start == grid.months.first + number * column_months,
+    end == min(start + column_months, grid.months.last + 1)
+  require holds_months(column, contracts, grid.prices, start, end)
+  require has_marks(earlier, contracts, grid, band_size, column_months, bands, number)
+  require column.adds_marks(end - start, earlier, marks, bands)
+
+  claim has_marks(marks, contracts, grid, band_size, column_months, bands, number + 1)
+
+  prove every band in 0..bands {
+    is_true_of(
+      marks[number * bands + band],
+      contracts,
+      cell_area(grid, band_size, column_months, number, band),
+    )
+  } by {
+    cell = cell_area(grid, band_size, column_months, number, band)
+    cell_has_points(grid, band_size, column_months, number, band)
+    prove cell == Area {
+      prices: grid.prices,
+      first_month: start,
+      end_month: end,
+      start: column.start(band),
+      end: column.start(band + 1),
+    }
+
+    exact_wins_give_true_mark(marks[number * bands + band], column.band_wins(band), contracts, cell)
+  }
+}
+
+proof fn winner_gets_capital(mark: Mark, contracts: [Contract], cell: Area, winner: Int) {
+  require is_true_of(mark, contracts, cell), wins_throughout(contracts, winner, cell)
+  require 0 <= winner < contracts.size <= max_contracts,
+    cell.first_month < cell.end_month,
+    cell.start < cell.end
+  claim mark == :wins_all(u8(winner))
+
+  unfold is_true_of(mark, contracts, cell)
+  full_count_wins_all(contracts, winner, cell)
+  if mark is :wins_all(leader) {
+    terms = terms_in(contracts, cell.first_month)
+    prove wins_at(terms, winner, cell.prices, cell.start)
+      and wins_at(terms, leader, cell.prices, cell.start)
+    unfold wins_at(terms, winner, cell.prices, cell.start)
+    unfold wins_at(terms, leader, cell.prices, cell.start)
+  } else {
+    wins = range_list(0, contracts.size).map(contract => wins_in(contracts, contract, cell))
+    ties_are_the_rest(contracts, cell, wins)
+    prove wins.sum() >= wins[winner]
+    prove cell.points() >= 1 and ties_in(contracts, cell) == 0
+  }
+}
