@@ -3,7 +3,8 @@ import ./column { BandSize, Mark }
 import ./grid { Months, Prices }
 import ./money { column_text, dollars_text }
 import ./sheet { max_contracts }
-import ./survey { Survey }
+import ./survey { Survey, is_true_of }
+import ./wins { wins_throughout }
 
 // With its labels, the map fits a terminal that's 80 columns wide.
 const max_width = 60
@@ -27,9 +28,9 @@ pub fn prices_per_row(prices: Prices) -> BandSize {
 pub fn months_per_column(months: Months) -> Int { months.count().ceil_div(max_width) }
 
 data Columns {
-  count: Int,
+  count: Size,
   months_each: Int,  // but for the last, which may have fewer
-  width: Int,        // in characters
+  width: Size,       // in characters
 }
 
 fn Columns.new(months: Months, months_each: Int) -> Columns {
@@ -63,11 +64,52 @@ fn color(mark: Mark) -> Text {
 
 const normal_color = "\u{1b}[0m"
 
+// Whether a character is a contract's capital just when it wins every grid point in the cell.
+spec fn is_honest(character: u8, survey: Survey, column: Int, band: Int) -> Bool {
+  opaque
+
+  every contract in 0..max_contracts {
+    (character == 'A' + contract)
+      == wins_throughout(survey.contracts, contract, survey.cell(column, band))
+  }
+}
+
+proof fn symbol_is_honest(survey: Survey, column: Size, band: Size) {
+  require column < survey.column_count, band < survey.band_count
+  claim is_honest(symbol(survey.mark(column, band)), survey, column, band)
+
+  unfold is_true_of(survey.mark(column, band), survey.contracts, survey.cell(column, band))
+}
+
 fn add_row(edit map: Text, survey: Survey, columns: Columns, band: Size, in_color: Bool) {
+  spec start = (old map).size
+  claim if not in_color { map.size == start + columns.count * columns.width + 1 }
+  claim if not in_color {
+    every at in 0..columns.count * columns.width {
+      is_honest(map[start + at], survey, at / columns.width, band)
+    }
+  }
+
   for column in 0..columns.count {
+    invariant if not in_color {
+      map.size == start + column * columns.width and every at in 0..column * columns.width {
+        is_honest(map[start + at], survey, at / columns.width, band)
+      }
+    }
+
     mark = survey.mark(column, band)
     if in_color { map.add(color(mark)) }
-    for _ in 0..columns.width { map.push(symbol(mark)) }
+    proof symbol_is_honest(survey, column, band)
+    for done in 0..columns.width {
+      invariant if not in_color {
+        map.size == start + column * columns.width + done
+          and every at in 0..column * columns.width + done {
+            is_honest(map[start + at], survey, at / columns.width, band)
+          }
+      }
+
+      map.push(symbol(mark))
+    }
   }
 
   if in_color { map.add(normal_color) }

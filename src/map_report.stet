@@ -4,7 +4,7 @@ import ./grid { Grid }
 import ./map
 import ./money { dollars_text }
 import ./sheet { Contracts, letter }
-import ./survey { Survey }
+import ./survey { Survey, wins_grid }
 
 const key = """
   A capital letter wins every grid point in its cell. A small letter leads there
@@ -42,6 +42,19 @@ fn scores(survey: Survey) -> Text {
 }
 
 fn verdict(survey: Survey) -> Text {
+  // The sentence names the contract that wins at every grid point, or else says that none does.
+  claim every index, contract in survey.contracts {
+    if wins_grid(survey.contracts, index, survey.grid) {
+      result == "{contract.name} is always cheaper on this grid: it wins at every point."
+    }
+  }
+
+  claim if every index in 0..survey.contracts.size {
+    not wins_grid(survey.contracts, index, survey.grid)
+  } {
+    result == "No contract is always cheaper on this grid."
+  }
+
   index = survey.always_cheaper() else return "No contract is always cheaper on this grid."
   "{survey.contracts[index].name} is always cheaper on this grid: it wins at every point."
 }
