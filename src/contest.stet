@@ -223,6 +223,7 @@ pub inline fn Contest.count_months(
   }
 
   loop {
+    decreases lanes * prices.count() - sweep.starts.sum()
     invariant sweep.curves == curves and sweep.prices == prices
     invariant every lane in count..lanes { sweep.starts[lane] == prices.count() }
     invariant has_swept(old column, column, curves, count, prices, sweep.starts)

@@ -5,17 +5,28 @@ import ./sheet { Contracts }
 
 pub data Months { first: Month, last: Month } where first <= last
 
-pub fn Months.count(self) -> Int { @last - @first + 1 }
+pub fn Months.count(self) -> Int {
+  claim result == range_list(@first, @last + 1).size
+
+  @last - @first + 1
+}
 
 pub type Step = Int where 1 <= it <= max_cents
 
 // Evenly spaced prices, from `first` to as near `limit` as the steps come without passing it.
 pub data Prices { first: Cents, limit: Cents, step: Step } where first <= limit
 
-pub fn Prices.count(self) -> Size { (@limit - @first) / @step + 1 }
+pub fn Prices.count(self) -> Size {
+  // No step that stays within the limit is left off the grid.
+  claim every index in 0..max_cents + 2 { (index < result) == (@first + index * @step <= @limit) }
+
+  (@limit - @first) / @step + 1
+}
 
 pub fn Prices.at(self, index: Size) -> Cents {
   require index < @count()
+  claim @first <= result <= @limit and (result - @first) % @step == 0
+  claim (result - @first) / @step == index
 
   @first + index * @step
 }

@@ -78,7 +78,15 @@ proof fn symbol_is_honest(survey: Survey, column: Size, band: Size) {
   require column < survey.column_count, band < survey.band_count
   claim is_honest(symbol(survey.mark(column, band)), survey, column, band)
 
-  unfold is_true_of(survey.mark(column, band), survey.contracts, survey.cell(column, band))
+  (mark, cell) = (survey.mark(column, band), survey.cell(column, band))
+  unfold is_true_of(mark, survey.contracts, cell)
+  prove every contract in 0..max_contracts {
+    (symbol(mark) == 'A' + contract) == (mark == :wins_all(u8(contract)))
+  }
+
+  prove every contract in survey.contracts.size..max_contracts {
+    not wins_throughout(survey.contracts, contract, cell)
+  }
 }
 
 fn add_row(edit map: Text, survey: Survey, columns: Columns, band: Size, in_color: Bool) {

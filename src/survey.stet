@@ -94,7 +94,7 @@ pub spec fn is_true_of(mark: Mark, contracts: [Contract], cell: Area) -> Bool {
   opaque
 
   match mark {
-    :wins_all(winner) => winner < contracts.size and wins_throughout(contracts, winner, cell)
+    :wins_all(winner) => wins_throughout(contracts, winner, cell)
     :wins_most(leader) => {
       most = wins_in(contracts, leader, cell)
       leader < contracts.size
@@ -172,6 +172,7 @@ pub fn Survey.new(
   column_months: Month = 1,
 ) -> Survey {
   require 1 <= contracts.size <= max_contracts
+  claim terminates
   claim result.contracts == contracts and result.grid == grid
   claim result.band_size == band_size and result.column_months == column_months
 

@@ -69,11 +69,13 @@ pub spec fn Area.is_on_grid(self) -> Bool {
 
 // Whether a contract wins at each of an area's points.
 pub spec fn wins_throughout(contracts: [Contract], contract: Int, area: Area) -> Bool {
-  area.is_on_grid() and every month in area.first_month..area.end_month {
-    every index in area.start..area.end {
-      wins_at(terms_in(contracts, month), contract, area.prices, index)
+  0 <= contract < contracts.size
+    and area.is_on_grid()
+    and every month in area.first_month..area.end_month {
+      every index in area.start..area.end {
+        wins_at(terms_in(contracts, month), contract, area.prices, index)
+      }
     }
-  }
 }
 
 // Whether two contracts share the lowest cost.

@@ -31,7 +31,7 @@ pub proof fn all_or_none(terms: [Terms], contract: Int, prices: Prices, start: I
 }
 
 pub proof fn full_count_wins_all(contracts: [Contract], contract: Int, area: Area) {
-  require area.is_on_grid()
+  require 0 <= contract < contracts.size, area.is_on_grid()
   decreases area.end_month - area.first_month
   claim 0 <= wins_in(contracts, contract, area) <= area.points()
   claim (wins_in(contracts, contract, area) == area.points())
