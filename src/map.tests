@@ -1,7 +1,7 @@
 import ./contract { Contract, Month }
 import ./grid { Grid }
 import ./money { max_cents }
-import ./samples { classic }
+import ./samples { classic, village_csv }
 
 test "a cell has a capital only if one contract wins all of it" {
   expect symbol(:wins_all(1)) == 'B'
@@ -29,6 +29,19 @@ test "each point of a small grid is drawn in its place" {
           Month    2    3    4    5
 
     """
+}
+
+test "color changes none of the map's letters" {
+  contracts = sheet.read(village_csv)
+  grid = Grid {
+    months: Months { first: 1, last: 100 },
+    prices: Prices { first: 400_000_00, limit: 900_000_00, step: 50_000_00 },
+  }
+
+  survey = Survey(contracts, grid, 2, 9)
+  pieces = draw(survey, in_color: true).split('\u{1b}').list()
+  without_codes = pieces[1..].map(piece => Text(piece[piece.find_or_end('m') + 1..])).join("")
+  expect "{pieces[0]}{without_codes}" == draw(survey)
 }
 
 test "any months fit across the terminal" (one: Month, other: Month) {

@@ -18,5 +18,11 @@ grep -q '^n26 is always cheaper' map.txt
 "$PROGRAM" map contracts.csv --to-month 720 --from-price 0 --step 0.01 > map.txt
 grep -q '^Z  n26  *72,000,000,000,720  100.0%$' map.txt
 
+# Without the last contract, all of those points are tied.
+head -n 26 contracts.csv > twins.csv
+"$PROGRAM" map twins.csv --to-month 720 --from-price 0 --step 0.01 > map.txt
+grep -q '^=  (tied)  *72,000,000,000,720  100.0%$' map.txt
+grep -q '^No contract is always cheaper' map.txt
+
 "$PROGRAM" statement contracts.csv --month 720 --price 1000000000 > statement.txt
 grep -q '^Z  n26  *-999,999,999.99  721,999,999,999.99  *cheapest$' statement.txt

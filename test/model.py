@@ -8,8 +8,9 @@ import os
 import random
 import re
 import subprocess
+from collections import Counter
 from fractions import Fraction
-from math import floor
+from math import ceil
 
 MAX_CENTS = 100_000_000_000
 
@@ -54,22 +55,24 @@ def save(contracts):
 
 
 def costs(contract, month, prices):
-    fee, fees_paid, percent = contract["monthly_fee"], 0, Fraction(contract["departure_start"])
+    fee, fees_paid, twelfths = contract["monthly_fee"], 0, 0
     yearly = contract["departure_yearly"]
     for passed in range(month):
         if passed > 0 and passed % 12 == 0:
             fee += fee * contract["monthly_fee_rise"] // 10_000
         fees_paid += fee
-        percent += Fraction(yearly[min(passed // 12, len(yearly) - 1)], 12)
+        twelfths += yearly[min(passed // 12, len(yearly) - 1)]
 
+    percent = contract["departure_start"] + Fraction(twelfths, 12)
     rate = Fraction(min(percent, contract["departure_cap"]), 10_000)
     entry = contract["entry_price"]
     for price in prices:
+        base = entry if contract["departure_base"] == "entry" else price
         paid_back = (
             entry
             + max(price - entry, 0) * contract["gain_share"] // 10_000
             - max(entry - price, 0) * contract["loss_share"] // 10_000
-            - floor(rate * (entry if contract["departure_base"] == "entry" else price))
+            - base * rate.numerator // rate.denominator
             - contract["refurbishment"]
         )
         yield entry + fees_paid - paid_back
@@ -84,14 +87,39 @@ def numbers(pattern, output):
     return [int(re.sub("[,.]", "", found)) for found in re.findall(pattern, output, re.MULTILINE)]
 
 
+def winners(contracts, month, prices):
+    """The cheapest contract's number at each price, or None for a tie."""
+    points = zip(*(costs(contract, month, prices) for contract in contracts))
+    return [point.index(min(point)) if point.count(min(point)) == 1 else None for point in points]
+
+
+def symbol(cell):
+    counts = Counter(cell)
+    ties = counts.pop(None, 0)
+    leader = max(sorted(counts), key=counts.get, default=None)
+    if counts[leader] <= ties:
+        return "="
+    return chr(ord("A" if counts[leader] == len(cell) else "a") + leader)
+
+
+def check_cells(output, by_month, prices):
+    """Each row is read as a resident would: from its label up to the label above it."""
+    rows = re.findall(r"^ *\$([\d,.]+) \|(.*)$", output, re.MULTILINE)[::-1]
+    starts = [prices.index(int(Fraction(label.replace(",", "")) * 100)) for label, _ in rows]
+    assert starts[0] == 0, output
+
+    months_each = ceil(len(by_month) / 60)
+    columns = [by_month[at:at + months_each] for at in range(0, len(by_month), months_each)]
+    width = min(60 // len(columns), 5)
+    for (label, drawn), start, end in zip(rows, starts, starts[1:] + [len(prices)]):
+        cells = [[won for month in column for won in month[start:end]] for column in columns]
+        assert drawn == "".join(symbol(cell) * width for cell in cells), (label, output)
+
+
 def check_map(contracts, months, prices):
-    wins, ties = [0] * len(contracts), 0
-    for month in months:
-        for point in zip(*(costs(contract, month, prices) for contract in contracts)):
-            if point.count(min(point)) == 1:
-                wins[point.index(min(point))] += 1
-            else:
-                ties += 1
+    by_month = [winners(contracts, month, prices) for month in months]
+    wins = [sum(month.count(number) for month in by_month) for number in range(len(contracts))]
+    ties = sum(month.count(None) for month in by_month)
 
     output = run(
         "map",
@@ -101,6 +129,7 @@ def check_map(contracts, months, prices):
     assert numbers(r"^[A-Z=]  \S+ +([\d,]+) ", output) == wins + [ties], (wins, ties, output)
     always = [number for number, won in enumerate(wins) if won == len(months) * len(prices)]
     assert numbers(r"^n(\d+) is always cheaper", output) == always, output
+    check_cells(output, by_month, prices)
 
 
 def check_statement(contracts, month, price):
@@ -147,3 +176,28 @@ for seed in range(60, 100):
     month = rng.randint(1, 719)
     save(contracts)
     check_map(contracts, range(month, month + 2), range(first, first + spread, step))
+
+# Over many months, a column holds from 1 to 12 of them, so it may take two turns of the SIMD lanes,
+# and the last column may be short.
+for seed, month_count in enumerate([60, 61, 130, 481, 599, 720], 100):
+    print("seed", seed)
+    rng = random.Random(seed)
+    count, step = rng.choice([33, 70]), rng.choice([1, 1_000_000])
+    first, month = 60_000_000, rng.randint(1, 721 - month_count)
+
+    # Each contract saves more a month than the last, and overtakes it a third of the way further on.
+    common, saving = random_contract(rng, first, count * step), 1 + count * step // month_count
+    contracts, refurbishment = [], 0
+    for number in range(3):
+        contracts.append(common | {
+            "monthly_fee": (3 - number) * saving,
+            "monthly_fee_rise": 0,
+            "gain_share": rng.randint(0, 5000),
+            "loss_share": rng.randint(0, 5000),
+            "refurbishment": refurbishment,
+        })
+        refurbishment += saving * (month + (number + 1) * month_count // 3)
+
+    prices = range(first, first + count * step, step)
+    save(contracts)
+    check_map(contracts, range(month, month + month_count), prices)
