@@ -3,7 +3,7 @@ part proofs/close
 
 import ./contract { Terms }
 import ./grid { Prices, Step }
-import ./money { Cents, Rate, max_cents, whole_rate }
+import ./money { Cents, Rate, whole_rate }
 import ./tally { count_wins }
 import ./vector { lanes }
 import ./wins { is_cheapest, wins_at, wins_between, wins_split }
@@ -102,6 +102,8 @@ fn period(terms: [Terms], first: Cents, last: Cents, step: Step) -> Size? {
   var common: Int = whole_rate
   for seen, offer in terms {
     invariant common >= 1 and divides(common, whole_rate)
+
+    // `common` only shrinks to one of its own factors, so it still suits the earlier offers.
     invariant every done in 0..seen { is_parallel(terms[done], model, first, last, common) }
 
     if first < offer.entry_price <= last { return none }
@@ -118,7 +120,9 @@ fn period(terms: [Terms], first: Cents, last: Cents, step: Step) -> Size? {
 
   cents = whole_rate / common
   size = cents / cents.gcd(step)
-  prove size >= 1 and divides(whole_rate, size * step * common) by { period_is_whole(common, step) }
+
+  // Over a period, a rate that `common` divides adds a whole number of cents.
+  prove divides(whole_rate, size * step * common)
   prove every offer in terms { keeps_pace(offer, model, first, last, size * step) } by {
     parallel_keeps_pace(offer, model, first, last, common, size * step)
   }

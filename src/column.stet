@@ -113,7 +113,6 @@ pub fn Column.new(contract_count: Size, price_count: Size, band_size: BandSize) 
 
   var blocks = List.filled(band_count.ceil_div(lanes), empty)
   for band in 0..band_count {
-    invariant blocks.size == band_count.ceil_div(lanes)
     invariant every number, block in blocks {
       block.wins == empty.wins and every lane in 0..lanes {
         slot = number * lanes + lane
@@ -305,11 +304,7 @@ pub simd fn Column.finish(edit self, months: Size, edit marks: List<Mark>, edit 
   spec full = self
   for number, edit block in @blocks {
     invariant every done in 0..number { has_wins_of(@blocks[done], 0) }
-    invariant full.adds_marks(months, old marks, marks, min(number * lanes, @band_count))
     invariant total.points == old total.points + months * full.start(number * lanes)
-    invariant every contract in 0..@contract_count {
-      total.wins[contract] == (old total.wins)[contract] + full.wins_below(contract, number * lanes)
-    }
 
     standings = block.take_wins(@winners, edit total.wins)
     prove every contract in 0..@contract_count {
@@ -326,7 +321,6 @@ pub simd fn Column.finish(edit self, months: Size, edit marks: List<Mark>, edit 
       points = months * (block.end[lane] - block.start[lane])
       prove full.band_wins(number * lanes + lane)
         == full.blocks[number].lane_wins(lane, @contract_count)
-      proof standings_give_mark(standings, lane, full.band_wins(number * lanes + lane), points)
       marks.push(standings.mark(lane, points))
       total.points += points
     }

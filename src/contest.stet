@@ -3,14 +3,14 @@ part proofs/contest
 
 import masks
 import ./close { award_wins }
-import ./column { Column, band_start }
+import ./column { Column }
 import ./contract { Terms }
 import ./curve { Curve, Lane, lane_terms }
 import ./grid { Prices }
+import ./money { Cents }
 import ./sweep { Stretch, Sweep, all_follow_terms, keeps_cheapest }
 import ./vector { lanes }
-import ./wins { all_or_none, is_cheapest, is_shortlist, wins_at, wins_between, wins_split }
-import ./money { Cents }
+import ./wins { is_cheapest, is_shortlist, wins_between }
 
 // Scratch space for the contenders in a stretch.
 pub type Contest { indexes: List<Size> = [], terms: List<Terms> = [], wins: List<Int> = [] }
@@ -25,7 +25,6 @@ inline fn Contest.gather(edit self, curves: [Curve], lane: Lane, contenders: u64
   var left = contenders
   spec var seen = 0
   while left != 0 {
-    invariant 0 <= seen <= 64
     invariant every bit in 0..64 {
       has_bit(left, bit) == (bit >= seen and has_bit(contenders, bit))
     }
@@ -69,19 +68,12 @@ inline fn Contest.settle_band(
   @wins.grow_to(@terms.size, 0)
   award_wins(@terms, prices, start, end, edit @wins)
   for done, wins in @wins {
-    invariant every at in 0..done { @indexes[at] < column.contract_count }
     invariant every slot in 0..column.slots() {
       every at in 0..@indexes.size {
         @indexes[at] >= column.contract_count
           or column.wins(@indexes[at], slot)
             == (old column).wins(@indexes[at], slot)
               + if slot == band and at < done { @wins[at] } else { 0 }
-      }
-    }
-
-    invariant every slot in 0..column.slots() {
-      every contract in 0..column.contract_count {
-        @indexes.has(contract) or column.wins(contract, slot) == (old column).wins(contract, slot)
       }
     }
 
@@ -105,10 +97,10 @@ fn Contest.settle(
   @gather(curves, stretch.lane, stretch.contenders)
   var band = stretch.start / column.band_size, start = stretch.start
   while start < stretch.end {
-    invariant stretch.start <= start <= stretch.end and band >= 0
     invariant start == stretch.end
       or band * column.band_size <= start < (band + 1) * column.band_size
-    invariant lists_contenders(@indexes, @terms, terms, stretch.contenders, 64)
+
+    // The prices before `start` have been counted, each in its own band.
     invariant adds_wins(old column, column, terms, prices, stretch.start, start)
 
     end = min(stretch.end, (band + 1) * column.band_size)
@@ -128,11 +120,7 @@ fn Contest.settle(
       }
     }
 
-    proof {
-      band_adds_wins(before, column, terms, prices, band, start, end)
-      added_wins_join(old column, before, column, terms, prices, stretch.start, start, end)
-    }
-
+    proof added_wins_join(old column, before, column, terms, prices, stretch.start, start, end)
     (band, start) = (band + 1, end)
   }
 }
@@ -155,9 +143,6 @@ inline fn Contest.count_stretch(
 
   winner = masks.first_set_bit(stretch.contenders)
   column.add_run(winner, stretch.start, stretch.end)
-  prove every bit in 0..64 { has_bit(stretch.contenders, bit) == (bit == winner) } by {
-    lone_bit(stretch.contenders, bit)
-  }
 
   prove every contract in 0..curves.size {
     every band in 0..column.slots() {
@@ -218,14 +203,11 @@ pub inline fn Contest.count_months(
   }
 
   var sweep = Sweep(curves, count, prices)
-  prove has_swept(column, column, curves, count, prices, sweep.starts) by {
-    nothing_is_swept(column, curves, count, prices, sweep.starts)
-  }
-
   loop {
     decreases lanes * prices.count() - sweep.starts.sum()
-    invariant sweep.curves == curves and sweep.prices == prices
     invariant every lane in count..lanes { sweep.starts[lane] == prices.count() }
+
+    // The column has gained each lane's wins as far as that lane has been swept.
     invariant has_swept(old column, column, curves, count, prices, sweep.starts)
 
     spec (starts, before) = (sweep.starts, column)

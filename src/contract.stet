@@ -1,6 +1,6 @@
 // A contract's terms, and the plain arithmetic of what leaving costs under them. This is the
 // definition that statements and the SIMD code are checked against.
-import ./money { BasisPoints, Cents, Rate, max_cents, portion, rate_of, whole_rate }
+import ./money { BasisPoints, Cents, Rate, max_cents, portion, rate_of }
 
 pub const max_years = 60
 pub const max_months = max_years * 12
@@ -51,8 +51,6 @@ pub fn rising_fees(first: Cents, yearly_rise: BasisPoints) -> [Cents; max_years]
 
   var fees: [Cents; max_years] = [first; max_years]
   for year in 1..max_years {
-    invariant every done in 0..year { fees[done] == risen_fee(first, yearly_rise, done) }
-
     prove fees[year - 1] + portion(fees[year - 1], rate_of(yearly_rise))
       == risen_fee(first, yearly_rise, year)
     fees[year] = try Cents.of(fees[year - 1] + portion(fees[year - 1], rate_of(yearly_rise)))
@@ -173,21 +171,11 @@ pub proof fn fee_never_passes_cap(contract: Contract, month: Month, resale: Cent
   claim is_within_cap(contract, resale, contract.terms(month).departure_fee(resale))
 }
 
-proof fn years_never_fall(contract: Contract, earlier: Month, later: Month, years: Int) {
-  require earlier <= later, 0 <= years <= max_years
-  claim fees_in_years(contract, earlier, years) <= fees_in_years(contract, later, years)
-  claim rate_in_years(contract, earlier, years) <= rate_in_years(contract, later, years)
-
-  if years > 0 { years_never_fall(contract, earlier, later, years - 1) }
-}
-
 // At one resale price, staying longer never lowers the departure fee, or the total cost.
 pub proof fn fee_never_falls(contract: Contract, earlier: Month, later: Month, resale: Cents) {
   require earlier <= later
   claim contract.terms(earlier).departure_fee(resale) <= contract.terms(later).departure_fee(resale)
   claim contract.terms(earlier).cost(resale) <= contract.terms(later).cost(resale)
-
-  years_never_fall(contract, earlier, later, max_years)
 }
 
 proof fn years_gain_a_month(contract: Contract, month: Month, years: Int) {

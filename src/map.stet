@@ -79,11 +79,16 @@ proof fn symbol_is_honest(survey: Survey, column: Size, band: Size) {
   claim is_honest(symbol(survey.mark(column, band)), survey, column, band)
 
   (mark, cell) = (survey.mark(column, band), survey.cell(column, band))
+
+  // The mark is for one of the survey's contracts.
   unfold is_true_of(mark, survey.contracts, cell)
+
+  // So only `wins_all` is drawn as a capital.
   prove every contract in 0..max_contracts {
     (symbol(mark) == 'A' + contract) == (mark == :wins_all(u8(contract)))
   }
 
+  // A letter that has no contract wins nowhere.
   prove every contract in survey.contracts.size..max_contracts {
     not wins_throughout(survey.contracts, contract, cell)
   }
@@ -99,12 +104,6 @@ fn add_row(edit map: Text, survey: Survey, columns: Columns, band: Size, in_colo
   }
 
   for column in 0..columns.count {
-    invariant if not in_color {
-      map.size == start + column * columns.width and every at in 0..column * columns.width {
-        is_honest(map[start + at], survey, at / columns.width, band)
-      }
-    }
-
     mark = survey.mark(column, band)
     if in_color { map.add(color(mark)) }
     proof symbol_is_honest(survey, column, band)

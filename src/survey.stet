@@ -1,10 +1,10 @@
 // Compares the contracts over a whole grid, and gives the verdict.
 part proofs/survey
 
-import ./column { BandSize, Column, Mark, band_start, is_mark_for }
+import ./column { BandSize, Column, Mark, is_mark_for }
 import ./contest { Contest, wins_in_lanes }
 import ./contract { Contract, Month, max_months }
-import ./curve { Curve, advance, all_end_before, covers, lane_terms }
+import ./curve { Curve, advance, all_end_before, covers }
 import ./grid { Grid, Prices }
 import ./sheet { max_contracts }
 import ./tally { Tally }
@@ -131,8 +131,9 @@ inline fn count_column(
 
   var first: Int = start
   while first < end {
-    invariant start <= first <= end
     invariant if first <= max_months { all_end_before(curves, contracts, first) }
+
+    // The column has the months before `first`, and no others.
     invariant holds_months(column, contracts, prices, start, first)
 
     count = min(end - first, lanes)
@@ -185,10 +186,9 @@ pub fn Survey.new(
   for number in 0..column_count {
     spec next = min(months.first + number * column_months, months.last + 1)
 
-    invariant column.is_empty()
-    invariant if next <= months.last { all_end_before(curves, contracts, next) }
+    // The columns so far have their marks, and the total has the months before `next`.
     invariant has_marks(marks, contracts, grid, band_size, column_months, column.band_count, number)
-    invariant total.wins.size == contracts.size
+    invariant if next <= months.last { all_end_before(curves, contracts, next) }
     invariant total.points == (next - months.first) * prices.count()
     invariant every contract in 0..contracts.size {
       total.wins[contract]
@@ -246,10 +246,6 @@ pub fn Survey.mark(self, column: Size, band: Size) -> Mark {
   }
 
   mark = @marks[column * @band_count + band]
-  proof look_up_mark(
-    @marks, @contracts, @grid, @band_size, @column_months, @band_count, @column_count, column, band,
-  )
-  proof cell_has_points(@grid, @band_size, @column_months, column, band)
   prove every winner in 0..@contracts.size {
     if wins_throughout(@contracts, winner, @cell(column, band)) { mark == :wins_all(u8(winner)) }
   } by {

@@ -13,7 +13,7 @@ import ./grid { Prices }
 import ./money { Cents, whole_rate }
 import ./sheet { max_contracts }
 import ./vector { lanes }
-import ./wins { is_shortlist, leader_makes_shortlist }
+import ./wins { is_shortlist }
 
 // One lane's prices whose indexes are in `start..end`. `contenders` has a bit for each contract
 // that may be cheapest, or tie for that, at one of them.
@@ -238,7 +238,7 @@ simd fn find_contenders(
   (contenders, until)
 }
 
-pub inline fn each_bit(mask: u64, visit: fn(Int)) {
+inline fn each_bit(mask: u64, visit: fn(Int)) {
   var left = mask
   while left != 0 {
     visit(masks.first_set_bit(left))
@@ -281,8 +281,6 @@ pub spec fn keeps_cheapest(stretch: Stretch, terms: [Terms], prices: Prices) -> 
 proof fn leader_contends(curves: [Curve], lane: Lane, contenders: u64, from: Cents, until: Cents) {
   require are_others_behind(curves, lane, contenders, from, until), from <= until
   claim contenders != 0
-
-  prove any leader in 0..curves.size { has_bit(contenders, leader) }
 }
 
 proof fn behind_costs_more(
@@ -309,8 +307,6 @@ proof fn behind_costs_more(
     } by {
       safe_lead_is_safe(curves[leader], curves[index], lane, price)
     }
-
-    leader_makes_shortlist(terms, contenders, leader, price)
   }
 }
 

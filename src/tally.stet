@@ -136,11 +136,6 @@ pub fn count_wins(terms: [Terms], prices: Prices, start: Size, end: Size) -> Tal
   var tiles = List.filled(terms.size, [0; tile_size]), winners = [u8(0); tile_size]
   var wins = List.filled(terms.size, 0), at = start
   while at < end {
-    invariant start <= at <= end and wins.size == terms.size and tiles.size == terms.size
-    invariant every contract in 0..terms.size {
-      wins[contract] == wins_between(terms, contract, prices, start, at)
-    }
-
     count = min(end - at, tile_size)
     judge_tile(terms, prices, at, count, edit tiles, edit winners)
     for contract in 0..terms.size {

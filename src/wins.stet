@@ -1,6 +1,5 @@
 // What it means to win, one grid point at a time and by the plain arithmetic. None of this runs.
-// It's what the map's counts are proved against, so it shares nothing with the code that finds
-// them.
+// It's what the map's counts are proved against, so keep it apart from the code that finds them.
 part proofs/wins
 
 import ./contract { Contract, Month, Terms, max_months }

@@ -10,10 +10,6 @@ spec fn divides(factor: Int, number: Int) -> Bool {
 proof fn factor_of_factor(small: Int, large: Int, number: Int) {
   about divides(small, large), divides(large, number)
   claim if divides(small, large) and divides(large, number) { divides(small, number) }
-
-  if divides(small, large) and divides(large, number) {
-    prove number == small * ((large / small) * (number / large))
-  }
 }
 
 // Whether an offer's cost has the model's slope from `first` to `last`, and `common` divides each
@@ -40,29 +36,10 @@ spec fn keeps_pace(offer: Terms, model: Terms, first: Cents, last: Cents, distan
   }
 }
 
-proof fn period_is_whole(common: Int, step: Step) {
-  require 1 <= common <= whole_rate, divides(common, whole_rate)
-
-  spec cents = whole_rate / common
-  spec size = cents / cents.gcd(step)
-  claim size >= 1 and divides(whole_rate, size * step * common)
-
-  shared = cents.gcd(step)
-  prove cents * common == whole_rate
-  prove size * shared == cents
-  prove (step / shared) * shared == step
-  prove size * step == cents * (step / shared)
-  prove size * step * common == whole_rate * (step / shared)
-}
-
 // Over such a distance, an amount at this rate changes by a whole number of cents.
 proof fn change_is_whole(rate: Int, common: Int, distance: Int) {
   require divides(common, rate), divides(whole_rate, distance * common)
   claim (distance * rate) % whole_rate == 0
-
-  prove rate == common * (rate / common)
-  prove distance * common == whole_rate * (distance * common / whole_rate)
-  prove distance * rate == whole_rate * ((distance * common / whole_rate) * (rate / common))
 }
 
 proof fn parallel_at_price(
@@ -84,32 +61,9 @@ proof fn parallel_at_price(
     change_is_whole(fee_rate(model), common, high - low)
     change_is_whole(share, common, high - low)
     prove ((high - low) * share_rate(model, first)) % whole_rate == 0
-    fee_moves_evenly(offer, low, high)
-    fee_moves_evenly(model, low, high)
-    share_moves_evenly(offer, first, last, low, high)
-    share_moves_evenly(model, first, last, low, high)
   } else {
-    prove offer.departure_fee(high) - offer.departure_fee(low)
-      == model.departure_fee(high) - model.departure_fee(low)
-    if offer.entry_price != model.entry_price {
-      change_is_whole(share, common, high - low)
-      share_moves_evenly(offer, first, last, low, high)
-      share_moves_evenly(model, first, last, low, high)
-    }
+    if offer.entry_price != model.entry_price { change_is_whole(share, common, high - low) }
   }
-}
-
-proof fn fee_moves_evenly(terms: Terms, low: Cents, high: Cents) {
-  require ((high - low) * fee_rate(terms)) % whole_rate == 0
-  claim (terms.departure_fee(high) - terms.departure_fee(low)) * whole_rate
-    == (high - low) * fee_rate(terms)
-}
-
-proof fn share_moves_evenly(terms: Terms, first: Cents, last: Cents, low: Cents, high: Cents) {
-  require first <= low <= high <= last, not first < terms.entry_price <= last
-  require ((high - low) * share_rate(terms, first)) % whole_rate == 0
-  claim (terms.resale_share(high) - terms.resale_share(low)) * whole_rate
-    == (high - low) * share_rate(terms, first)
 }
 
 proof fn parallel_keeps_pace(
@@ -163,8 +117,6 @@ proof fn pace_repeats_wins(terms: [Terms], prices: Prices, start: Size, end: Siz
       wins_at(terms, contract, prices, index) == wins_at(terms, contract, prices, index - size)
     }
   } by {
-    prove prices.at(start) <= prices.at(index - size) and prices.at(index) <= prices.at(end - 1)
-    prove prices.at(index) == prices.at(index - size) + size * prices.step
     same_gaps_same_winner(terms, contract, prices.at(index - size), prices.at(index))
   }
 }
@@ -187,9 +139,6 @@ proof fn periods_are_alike(
 
   if from > start {
     periods_are_alike(terms, contract, prices, start, end, size, from - 1)
-    wins_split(terms, contract, prices, from - 1, from, from + size - 1)
-    prove wins_between(terms, contract, prices, from - 1, from)
-      == Int(wins_at(terms, contract, prices, from - 1))
   }
 }
 

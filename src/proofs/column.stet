@@ -86,12 +86,6 @@ proof fn one_more_rank(before: Standings, after: Standings, lane: Int, wins: [In
   claim after.ranks(lane, wins, contract + 1)
 }
 
-proof fn standings_give_mark(standings: Standings, lane: Size, wins: [Int], points: Int) {
-  require lane < lanes, 1 <= wins.size <= max_contracts, points >= 0
-  require standings.ranks(lane, wins, wins.size)
-  claim is_mark_for(standings.mark(lane, points), wins, points)
-}
-
 proof fn block_adds_up(column: Column, contract: Int, number: Int) {
   require 0 <= contract < max_contracts, 0 <= number < column.blocks.size
   claim column.wins_below(contract, (number + 1) * lanes)

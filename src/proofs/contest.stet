@@ -55,9 +55,6 @@ proof fn contender_wins_at(
         listed[at].cost(resale) < terms[other].cost(resale)
       }
     }
-
-    unfold is_shortlist(terms, contenders, resale)
-    prove is_cheapest(terms, indexes[at], resale)
   }
 }
 
@@ -99,14 +96,7 @@ proof fn outsider_wins_none(
 
   if start < end {
     outsider_wins_none(terms, contenders, prices, start, end - 1, contract)
-    unfold is_shortlist(terms, contenders, prices.at(end - 1))
-    prove not is_cheapest(terms, contract, prices.at(end - 1))
   }
-}
-
-proof fn lone_bit(mask: u64, bit: Int) {
-  require mask.is_power_of_two(), 0 <= bit < 64
-  claim has_bit(mask, bit) == (bit == masks.first_set_bit(mask))
 }
 
 proof fn lone_contender_wins_all(
@@ -128,7 +118,6 @@ proof fn lone_contender_wins_all(
   if start < end {
     lone_contender_wins_all(terms, contenders, winner, prices, start, end - 1, contract)
     unfold is_shortlist(terms, contenders, prices.at(end - 1))
-    prove is_cheapest(terms, contract, prices.at(end - 1)) == (contract == winner)
   }
 }
 
@@ -163,31 +152,6 @@ spec fn adds_wins(
   }
 }
 
-proof fn band_adds_wins(
-  before: Column,
-  after: Column,
-  terms: [Terms],
-  prices: Prices,
-  band: Int,
-  start: Int,
-  end: Int,
-) {
-  require has_same_bands(before, after), end <= before.price_count
-  require band * before.band_size <= start <= end <= (band + 1) * before.band_size
-  require every contract in 0..before.contract_count {
-    every slot in 0..before.slots() {
-      after.wins(contract, slot)
-        == before.wins(contract, slot)
-          + if slot == band { wins_between(terms, contract, prices, start, end) } else { 0 }
-    }
-  }
-
-  claim adds_wins(before, after, terms, prices, start, end)
-
-  prove every slot in 0..band { before.start(slot + 1) <= start }
-  prove every slot in band + 1..before.slots() { before.start(slot) >= end }
-}
-
 // Wins in a band's part of `start..end` can be split at any index.
 proof fn band_wins_split(
   terms: [Terms],
@@ -203,10 +167,6 @@ proof fn band_wins_split(
   claim wins_between(terms, contract, prices, max(start, low), min(end, high))
     == wins_between(terms, contract, prices, max(start, low), min(middle, high))
       + wins_between(terms, contract, prices, max(middle, low), min(end, high))
-
-  if low <= middle <= high {
-    wins_split(terms, contract, prices, max(start, low), middle, min(end, high))
-  }
 }
 
 proof fn added_wins_join(
@@ -223,30 +183,6 @@ proof fn added_wins_join(
     adds_wins(between, after, terms, prices, middle, end)
   require start <= middle <= end
   claim adds_wins(before, after, terms, prices, start, end)
-
-  prove every contract in 0..before.contract_count {
-    every band in 0..before.slots() {
-      after.wins(contract, band)
-        == before.wins(contract, band) + wins_between(
-          terms,
-          contract,
-          prices,
-          max(start, before.start(band)),
-          min(end, before.start(band + 1)),
-        )
-    }
-  } by {
-    band_wins_split(
-      terms,
-      contract,
-      prices,
-      before.start(band),
-      before.start(band + 1),
-      start,
-      middle,
-      end,
-    )
-  }
 }
 
 // A contract's wins in `low..high` in the first `count` lanes, as far as each has been swept.
@@ -293,65 +229,6 @@ spec fn has_swept(
   }
 }
 
-proof fn swept_at_ends(
-  curves: [Curve],
-  count: Int,
-  starts: [Size; lanes],
-  contract: Int,
-  prices: Prices,
-  low: Int,
-  high: Int,
-) {
-  require 0 <= count <= lanes
-  claim if every lane in 0..count { starts[lane] <= low } {
-    swept_wins(curves, count, starts, contract, prices, low, high) == 0
-  }
-
-  claim if every lane in 0..count { starts[lane] >= high } {
-    swept_wins(curves, count, starts, contract, prices, low, high)
-      == wins_in_lanes(curves, count, contract, prices, low, high)
-  }
-
-  if count > 0 {
-    swept_at_ends(curves, count - 1, starts, contract, prices, low, high)
-  }
-}
-
-proof fn nothing_is_swept(
-  column: Column,
-  curves: [Curve],
-  count: Int,
-  prices: Prices,
-  starts: [Size; lanes],
-) {
-  require 0 <= count <= lanes, every lane in 0..count { starts[lane] == 0 }
-  claim has_swept(column, column, curves, count, prices, starts)
-
-  prove every contract in 0..column.contract_count {
-    every band in 0..column.slots() {
-      swept_wins(
-        curves,
-        count,
-        starts,
-        contract,
-        prices,
-        column.start(band),
-        column.start(band + 1),
-      ) == 0
-    }
-  } by {
-    swept_at_ends(
-      curves,
-      count,
-      starts,
-      contract,
-      prices,
-      column.start(band),
-      column.start(band + 1),
-    )
-  }
-}
-
 proof fn all_is_swept(
   before: Column,
   after: Column,
@@ -374,16 +251,6 @@ proof fn all_is_swept(
           before.start(band + 1),
         )
     }
-  } by {
-    swept_at_ends(
-      curves,
-      count,
-      starts,
-      contract,
-      prices,
-      before.start(band),
-      before.start(band + 1),
-    )
   }
 }
 

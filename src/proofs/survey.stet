@@ -39,7 +39,6 @@ proof fn lanes_are_months(
 
   if used > 0 {
     lanes_are_months(curves, contracts, count, used - 1, contract, area)
-    prove lane_terms(curves, used - 1) == terms_in(contracts, area.end_month + used - 1)
   }
 }
 
@@ -71,16 +70,6 @@ proof fn month_is_its_prices(contracts: [Contract], winner: Int, month: Month, p
   claim wins_month(contracts, winner, month, prices) == every index in 0..prices.count() {
     wins_at(terms_in(contracts, month), winner, prices, index)
   }
-
-  prove every index in 0..prices.count() {
-    wins_at(terms_in(contracts, month), winner, prices, index) == every other in 0..contracts.size {
-      other == winner
-        or contracts[winner].terms(month).cost(prices.at(index))
-          < contracts[other].terms(month).cost(prices.at(index))
-    }
-  } by {
-    unfold wins_at(terms_in(contracts, month), winner, prices, index)
-  }
 }
 
 // Whether `marks` has the marks of the first `columns` columns, and nothing else.
@@ -99,23 +88,6 @@ spec fn has_marks(
         and is_true_of(mark, contracts, cell_area(grid, band_size, column_months, column, band))
     }
   }
-}
-
-proof fn look_up_mark(
-  marks: [Mark],
-  contracts: [Contract],
-  grid: Grid,
-  band_size: Int,
-  column_months: Int,
-  bands: Int,
-  columns: Int,
-  column: Int,
-  band: Int,
-) {
-  require has_marks(marks, contracts, grid, band_size, column_months, bands, columns)
-  require 0 <= column < columns, 0 <= band < bands
-  claim marks.get(column * bands + band) is some(mark)
-    and is_true_of(mark, contracts, cell_area(grid, band_size, column_months, column, band))
 }
 
 proof fn cell_has_points(
@@ -141,8 +113,6 @@ proof fn exact_wins_give_true_mark(mark: Mark, wins: [Int], contracts: [Contract
 
   ties_are_the_rest(contracts, cell, wins)
   if mark is :wins_all(leader) | :wins_most(leader) { full_count_wins_all(contracts, leader, cell) }
-  unfold is_mark_for(mark, wins, cell.points())
-  unfold is_true_of(mark, contracts, cell)
 }
 
 proof fn column_is_marked(
@@ -177,13 +147,6 @@ proof fn column_is_marked(
   } by {
     cell = cell_area(grid, band_size, column_months, number, band)
     cell_has_points(grid, band_size, column_months, number, band)
-    prove cell == Area {
-      prices: grid.prices,
-      first_month: start,
-      end_month: end,
-      start: column.start(band),
-      end: column.start(band + 1),
-    }
 
     exact_wins_give_true_mark(marks[number * bands + band], column.band_wins(band), contracts, cell)
   }
@@ -196,18 +159,14 @@ proof fn winner_gets_capital(mark: Mark, contracts: [Contract], cell: Area, winn
     cell.start < cell.end
   claim mark == :wins_all(u8(winner))
 
-  unfold is_true_of(mark, contracts, cell)
   full_count_wins_all(contracts, winner, cell)
   if mark is :wins_all(leader) {
     terms = terms_in(contracts, cell.first_month)
     prove wins_at(terms, winner, cell.prices, cell.start)
       and wins_at(terms, leader, cell.prices, cell.start)
-    unfold wins_at(terms, winner, cell.prices, cell.start)
-    unfold wins_at(terms, leader, cell.prices, cell.start)
   } else {
     wins = range_list(0, contracts.size).map(contract => wins_in(contracts, contract, cell))
     ties_are_the_rest(contracts, cell, wins)
     prove wins.sum() >= wins[winner]
-    prove cell.points() >= 1 and ties_in(contracts, cell) == 0
   }
 }

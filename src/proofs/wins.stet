@@ -18,18 +18,6 @@ pub proof fn wins_split(
   if middle < end { wins_split(terms, contract, prices, start, middle, end - 1) }
 }
 
-// A count of wins is full just when every price is won, and 0 just when none is.
-pub proof fn all_or_none(terms: [Terms], contract: Int, prices: Prices, start: Int, end: Int) {
-  require start <= end
-  decreases end - start
-  claim (wins_between(terms, contract, prices, start, end) == end - start)
-    == every index in start..end { wins_at(terms, contract, prices, index) }
-  claim (wins_between(terms, contract, prices, start, end) == 0)
-    == every index in start..end { not wins_at(terms, contract, prices, index) }
-
-  if start < end { all_or_none(terms, contract, prices, start, end - 1) }
-}
-
 pub proof fn full_count_wins_all(contracts: [Contract], contract: Int, area: Area) {
   require 0 <= contract < contracts.size, area.is_on_grid()
   decreases area.end_month - area.first_month
@@ -40,7 +28,6 @@ pub proof fn full_count_wins_all(contracts: [Contract], contract: Int, area: Are
   month = area.end_month - 1
   if month >= area.first_month {
     full_count_wins_all(contracts, contract, Area { ..area, end_month: month })
-    all_or_none(terms_in(contracts, month), contract, area.prices, area.start, area.end)
   }
 }
 
@@ -66,17 +53,7 @@ pub proof fn prices_split(contracts: [Contract], contract: Int, area: Area, midd
   month = area.end_month - 1
   if month >= area.first_month and 1 <= month <= max_months {
     prices_split(contracts, contract, Area { ..area, end_month: month }, middle)
-    wins_split(terms_in(contracts, month), contract, area.prices, area.start, middle, area.end)
   }
-}
-
-pub proof fn leader_makes_shortlist(terms: [Terms], contenders: u64, leader: Int, resale: Cents) {
-  require 0 <= leader < terms.size, has_bit(contenders, leader)
-  require every contract in 0..terms.size {
-    has_bit(contenders, contract) or terms[leader].cost(resale) < terms[contract].cost(resale)
-  }
-
-  claim is_shortlist(terms, contenders, resale)
 }
 
 // One more price gives the first `seen` contracts one more win between them, or none.
@@ -146,5 +123,4 @@ pub proof fn ties_are_the_rest(contracts: [Contract], area: Area, wins: [Int]) {
   claim area.points() - wins.sum() == ties_in(contracts, area)
 
   months_are_won_or_tied(contracts, area)
-  prove wins == range_list(0, contracts.size).map(contract => wins_in(contracts, contract, area))
 }
