@@ -30,6 +30,9 @@ wins.
 4. The map and my statement never disagree: SIMD and plain amounts are exactly the same.
 5. No term of my contract is guessed or ignored. A file with a missing, unknown or unreadable term
    is refused.
+6. A capital letter on the map wins every grid point in its cell, and the counts of wins and ties are
+   exact.
+7. At the same resale price, my departure fee never falls because I stayed longer.
 
 ## Other rules
 

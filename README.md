@@ -54,26 +54,45 @@ assumptions, and the rules for rounding.
 
 ## What's proved, and what's tested
 
-Proved, for every contract, month and price:
+Proved of the amounts, for every contract, month and price:
 
 - A departure fee never passes its contract's cap, in a month's terms or in a statement.
-- Each total in a statement is the sum of its lines, to the cent, and the total cost is the plain amount
-  that the map is checked against.
+- At one resale price, staying longer never lowers the departure fee or the total cost.
+- Each month adds one monthly fee, and a twelfth of that year's departure percentage until the cap.
+- On each anniversary the monthly fee goes up by its rise, rounded down to a cent.
+- The total cost is the sum that's given above. A resident's share of a gain or a loss is never more
+  than the whole of it.
+- Each total in a statement is the sum of its lines, to the cent, and its total cost is the plain amount
+  that the map compares.
 - SIMD and plain amounts agree exactly, both across prices and from one month's terms to the next's.
-- When the SIMD search leaves a contract out of a stretch of prices, another is at least three cents
-  cheaper all along it before rounding, and rounding can't undo such a lead.
-- A resident's share of a gain or a loss is never more than the whole of it.
+- Once a row's cells have been read, each becomes the right term of its contract.
+
+Proved of the map, for every set of contracts and every grid. These are about the tuned code that it
+runs, and [src/wins.stet](src/wins.stet) says what they mean by a win and a tie:
+
+- The verdict's sentence calls a contract always cheaper if, and only if, it costs less than each of the
+  others at every grid point.
+- The counts of each contract's wins, of ties and of grid points are exact.
+- A cell is marked with a contract's capital if, and only if, that contract wins all of it. Otherwise
+  it's marked for the first contract with the most wins there, or as tied if none has more wins than
+  there are ties.
+- In a row that's drawn without color, each capital stands in just the cells that its contract wins
+  outright.
+- The comparison always comes to an end.
+
+Checked at run time: that no sum overflows and no index is out of range, where the compiler can't tell.
+A failed check would stop the program before it printed anything. The proofs cover the runs that don't
+stop, and tests try the largest amounts and the finest grid.
 
 Only tested:
 
-- That a contract is found always cheaper if, and only if, it costs less than each of the others at
-  every grid point. The steps above are proved, but joining them up isn't: covering each month and
-  price once, and adding up the wins. That's compared with working out every point.
-- That the plain amounts follow the terms above, such as how fast a departure fee grows. They're
-  compared with two separate models, and one of those checks the built program.
-- Reading the file and the options.
-- All that's printed: the statements' text, the ranking, the map's cells, the counts of wins and the
-  sentence that gives the verdict.
+- Reading the file's text and the options, and refusing what's wrong with them.
+- Choosing the default grid and the size of the map's cells, and passing them on to the proved code.
+- The rest of what's printed: the statements' text and their ranking, the table of scores, and the map's
+  small letters, `=` signs, colors, labels and order of rows. A separate model in Python checks the built
+  program's total costs, counts, verdicts and every cell of its maps, on random contracts.
+
+Speed and memory aren't proved or tested. The figures below were measured by hand.
 
 ## Speed
 
