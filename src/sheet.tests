@@ -28,6 +28,11 @@ test "a file is read as a spreadsheet saves it" {
   expect read(text) == [classic()]
 }
 
+test "an empty row is skipped above the headings, or if it's only a space" {
+  text = sheet_of([classic_row])
+  expect read(each(",,,,,,,,,,\n{text}", "{text} \n", "{text},,,\n")) == [classic()]
+}
+
 test "a blank or unreadable term is refused" {
   var cells = classic_row.split(',').map(cell => Text(cell))
   cells[each(1..11)] = each("", "n/a", "-1")
