@@ -1,3 +1,4 @@
+import sim
 import ./samples { classic, village_csv }
 
 const classic_row = "Classic,600000,500,0%,entry,0%,6%,30%,50%,100%,20000"
@@ -31,6 +32,36 @@ test "a file is read as a spreadsheet saves it" {
 test "an empty row is skipped above the headings, or if it's only a space" {
   text = sheet_of([classic_row])
   expect read(each(",,,,,,,,,,\n{text}", "{text} \n", "{text},,,\n")) == [classic()]
+}
+
+// Up to two rows, each of any number of cells that have nothing to see in them.
+fn any_empty_rows(line_end: Str) -> Text {
+  blanks: List<Text> = ["", "", " ", "\t", "\u{a0}", "\"\"", "\" {line_end}\""]
+  var rows = ""
+  for _ in 0..Sim.below(3) {
+    cells = List.filled_by(sim.one_of([1, 11, 1 + Sim.below(14)]), _ => sim.one_of(blanks))
+    rows.add(cells.join(",") + line_end)
+  }
+
+  rows
+}
+
+test "empty rows change nothing but the line numbers" (is_from_windows: Bool) {
+  (start, line_end) = if is_from_windows { ("\u{feff}", "\r\n") } else { ("", "\n") }
+  var text = start + any_empty_rows(line_end)
+  expect read(text) fails Problem.no_contracts
+
+  for row in village_csv.lines() { text.add(row + line_end + any_empty_rows(line_end)) }
+  expect read(text) == read(village_csv)
+  expect refusal(text + village_csv.lines()[1])
+    == "line {text.count("\n") + 1}: an earlier contract has the same name"
+}
+
+test "a row isn't empty if any of its cells has something in it" {
+  var cells = List.filled(each(1, 11, 12), "")
+  cells[each(0..cells.size)] = each("0", "\"\n,\n\"")
+  row = cells.join(",")
+  expect refusal(each("{row}\n{village_csv}", "{village_csv}{row}\n")) != "accepted"
 }
 
 test "a blank or unreadable term is refused" {
