@@ -113,9 +113,24 @@ fn Row.contract(self, line: Int) -> Contract {
   }
 }
 
+// A spreadsheet saves an empty row as a line of commas, which a reader with column names would take
+// for the headings or a contract. This leaves blank lines instead, which it skips but still counts.
+fn clear_empty_rows(text: Str) -> Text {
+  var lines = text.lines(), reader = csv.reader(text, ',')
+  while reader.next() {
+    if reader.row.all(cell => cell.is_blank()) {
+      last_line = reader.line + reader.row.sum(cell => cell.count("\n"))
+      for line in reader.line..=last_line { lines[line - 1] = "" }
+    }
+  }
+
+  lines.join("\n")
+}
+
 pub fn read(text: Str) -> Contracts {
-  if text.is_blank() { fail Problem.no_contracts }
-  var reader = csv.named_reader(text, ',')
+  cleared = clear_empty_rows(text)
+  if cleared.is_blank() { fail Problem.no_contracts }
+  var reader = csv.named_reader(cleared, ',')
   reader.rename_columns(name => name.trim().lower_ascii())
 
   // A column that was skipped could be a charge that the association expects to be counted.
@@ -126,8 +141,6 @@ pub fn read(text: Str) -> Contracts {
 
   var contracts = List<Contract>(), names = Set<Text>()
   while reader.next() {
-    // A spreadsheet saves an empty row as a line of commas.
-    if reader.row.all(cell => cell.is_blank()) { continue }
     if contracts.size == max_contracts { fail Problem.too_many_contracts }
 
     row = reader.decode<Row>(csv.RecordOptions { trim_cells: true })
