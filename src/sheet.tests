@@ -102,6 +102,13 @@ test "each contract needs a name of its own" {
   expect read(sheet_of([classic_row, classic_row.lower_ascii()])) fails Problem.repeated_name(3)
 }
 
+test "a name can't differ from another, or from none, just by what can't be seen" {
+  first = classic_row.replace("Classic", "Oak Court")
+  twin = classic_row.replace("Classic", each("Oak\u{a0}Court", "Oak Court\u{200b}"))
+  expect read(sheet_of([first, twin])) fails Problem.repeated_name(3)
+  expect read(sheet_of([classic_row.replace("Classic", "\u{200b}")])) fails Problem.bad_name(2)
+}
+
 test "a file holds from 1 to 26 contracts" {
   rows = List.filled_by(27, number => "{number}{classic_row}")
   expect read(sheet_of(rows[..26])).size == 26
