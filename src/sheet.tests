@@ -109,6 +109,44 @@ test "a name can't differ from another, or from none, just by what can't be seen
   expect read(sheet_of([classic_row.replace("Classic", "\u{200b}")])) fails Problem.bad_name(2)
 }
 
+// Any character that has a Unicode property, but for those that a name may never hold.
+fn any_char(property: Str) -> Char {
+  ranges = unicode.property_ranges(property) else panic("it's one of Unicode's")
+  loop {
+    at = 2 * Sim.below(ranges.size / 2)
+    c = Char(u32(ranges[at] + Sim.below(ranges[at + 1] - ranges[at] + 1)))
+    if not c.is_unsafe_to_print() { return c }
+  }
+}
+
+// Some way to write a name that a reader would take for the same one.
+fn any_spelling(name: Str) -> Text {
+  var spelling = ""
+  for c in " {sim.one_of([unicode.nfd(name), unicode.upper(name), Text(name)])} ".chars {
+    if Sim.below(4) == 0 { spelling.push_char(any_char("Default_Ignorable_Code_Point")) }
+    if c == ' ' {
+      for _ in 0..=Sim.below(2) { spelling.push_char(any_char("Space_Separator")) }
+    } else {
+      spelling.push_char(c)
+    }
+  }
+
+  spelling
+}
+
+type Name = Int where 0 <= it < 6
+
+test "names are the same just when they read the same" (one: Name, other: Name) {
+  names = ["Oak Court", "Oak Court 2", "Oakcourt", "Rosé Hill", "Rose Hill", "さくら 苑"]
+  row = classic_row.replace("Classic", any_spelling(names[one]))
+  text = sheet_of([row, classic_row.replace("Classic", any_spelling(names[other]))])
+  expect refusal(text)
+    == if one == other { "line 3: an earlier contract has the same name" } else { "accepted" }
+  expect read(sheet_of([classic_row.replace("Classic", any_spelling(""))])) fails Problem.bad_name(
+    2
+  )
+}
+
 test "a file holds from 1 to 26 contracts" {
   rows = List.filled_by(27, number => "{number}{classic_row}")
   expect read(sheet_of(rows[..26])).size == 26
