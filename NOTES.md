@@ -45,7 +45,8 @@ wins.
 - A departure fee that starts above its cap is charged at the cap.
 - An amount or a percentage has at most two decimal places, and a percentage needs its `%`.
 - A contract is refused if its monthly fee would pass $1,000,000,000 within 60 years.
-- Two contracts can't have the same name, even in different case.
+- Two contracts can't have the same name, even with different case, different spaces between its
+  words or invisible characters. A name needs something that can be seen.
 - A row whose cells are all blank is skipped, however many it has, and even above the headings.
 - A map needs at least two contracts. A statement can have one.
 - The default lowest price is rounded down to a multiple of the step. The highest price on the grid

@@ -90,10 +90,21 @@ spec fn follows_row(contract: Contract, row: Row) -> Bool {
     }
 }
 
+// A name as it's read on the screen, where any gap is like another and some characters don't show.
+// Names are told apart by this, so that a verdict can only mean one contract.
+fn visible_name(name: Str) -> Text {
+  var shown = ""
+  for c in name.chars {
+    if not unicode.is_default_ignorable(c) { shown.push_char(c) }
+  }
+
+  unicode.words(shown).join(" ")
+}
+
 fn Row.contract(self, line: Int) -> Contract {
   claim if succeeds { follows_row(result, self) }
 
-  if unicode.trim(@name).is_empty() or @name.char_list().any(c => c.is_unsafe_to_print()) {
+  if visible_name(@name).is_empty() or @name.char_list().any(c => c.is_unsafe_to_print()) {
     fail Problem.bad_name(line)
   }
 
@@ -145,7 +156,9 @@ pub fn read(text: Str) -> Contracts {
 
     row = reader.decode<Row>(csv.RecordOptions { trim_cells: true })
     contracts.push(row.contract(reader.line))
-    if not names.add(unicode.name_key(row.name)) { fail Problem.repeated_name(reader.line) }
+    if not names.add(unicode.name_key(visible_name(row.name))) {
+      fail Problem.repeated_name(reader.line)
+    }
   }
 
   if contracts.is_empty() { fail Problem.no_contracts }
