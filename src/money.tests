@@ -11,6 +11,10 @@ test "an amount that's doubtful or out of range is refused" {
   expect Dollars.read(each("1000000000.01", "99999999999999999999", "5%", "1 000", "$$5")) is none
 }
 
+test "a comma after a leading zero is a decimal comma, and is refused" {
+  expect Dollars.read(each("0,500", "$0,010", "00,500")) is none
+}
+
 test "a percentage needs its sign" {
   expect Percent.read("2.75%")?.points == 275
   expect Percent.read("100%")?.points == 10_000
