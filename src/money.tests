@@ -15,6 +15,26 @@ test "a comma after a leading zero is a decimal comma, and is refused" {
   expect Dollars.read(each("0,500", "$0,010", "00,500")) is none
 }
 
+// The cents that a text of digits, commas and points stands for, if it can only mean one thing.
+fn plain_cents(text: Str) -> Int? {
+  (whole, after_point) = text.cut('.')
+  fraction = after_point else "0"
+  groups = whole.split(',').list()
+  is_in_thousands = 1 <= groups[0].size <= 3
+    and not whole.starts_with("0")
+    and groups[1..].all(group => group.size == 3)
+  if not (groups.size == 1 or is_in_thousands) or not 1 <= fraction.size <= 2 { return none }
+  100 * (try groups.join("").to_int()) + try fraction.pad_end(2, '0').to_int()
+}
+
+test "every short mix of digits, commas and points is read only as what it has to mean" {
+  size = each(1..=8)
+  for number in 0..4.pow(size) {
+    text = number.to_radix(4, size).replace("2", ",").replace("3", ".")
+    expect (text, Dollars.read(text)?.cents) == (text, plain_cents(text))
+  }
+}
+
 test "a percentage needs its sign" {
   expect Percent.read("2.75%")?.points == 275
   expect Percent.read("100%")?.points == 10_000
