@@ -44,6 +44,7 @@ wins.
 - If the deductions come to more than the entry price, the resident owes the rest. It isn't waived.
 - A departure fee that starts above its cap is charged at the cap.
 - An amount or a percentage has at most two decimal places, and a percentage needs its `%`.
+- A comma in an amount can only separate thousands, so `12,50` and `0,500` are refused.
 - A contract is refused if its monthly fee would pass $1,000,000,000 within 60 years.
 - Two contracts can't have the same name, even with different case, different spaces between its
   words or invisible characters. A name needs something that can be seen.

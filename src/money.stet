@@ -50,8 +50,9 @@ pub Dollars is FromText {
     written = text.trim_prefix("$")
     digits = written.replace(",", "")
 
-    // A comma anywhere but between thousands may be a decimal comma, as in 12,50.
-    if written != digits and written != digits.with_commas() { return none }
+    // A comma anywhere but between thousands may be a decimal comma, as in 12,50 or 0,500.
+    is_in_thousands = written == digits.with_commas() and not written.starts_with("0")
+    if written != digits and not is_in_thousands { return none }
     Dollars { cents: try Cents.of(try read_hundredths(digits)) }
   }
 }
