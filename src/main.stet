@@ -81,15 +81,24 @@ fn run(command: Command) -> Text {
   }
 }
 
-fn main() -> u8 {
-  command = cli.read<Command>("exit-costs") catch e { return cli.report(e) }
-  output = run(command) catch refusal {
-    return io.report(refusal.exit_code, "exit-costs: {system.unquoted_line(refusal.message)}")
-  }
-
+// Returns the exit code. Help comes through here too, so that all lost output has the same one.
+fn print(output: Str) -> u8 {
   io.with_stdout(add => add(output)) catch e {
     return io.report(3, "exit-costs: the output is incomplete: {e}")
   }
 
   0
+}
+
+fn main() -> u8 {
+  command = cli.read<Command>("exit-costs", prints_help: false) catch e {
+    if e.reason is not :help { return cli.report(e) }
+    return print(e.help.map(line => line.unquoted() + "\n").join(""))
+  }
+
+  output = run(command) catch refusal {
+    return io.report(refusal.exit_code, "exit-costs: {system.unquoted_line(refusal.message)}")
+  }
+
+  print(output)
 }

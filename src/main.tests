@@ -20,6 +20,20 @@ test "statement prints every contract's working" with scenarios {
   })
 }
 
+test "help lists a command's options" with scenarios {
+  with_tool(() => {
+    help = """
+      usage: exit-costs statement [options] FILE
+      print each contract's worked statement at one point
+        --month N       leave at the end of month N of the stay (1 to 720) (required)
+        --price AMOUNT  the resale price (required)
+        -h, --help
+
+      """
+    expect run_command("statement --help") == CommandResult { stdout: help }
+  })
+}
+
 test "a file that can't be used ends with 1" with scenarios {
   with_tool(() => {
     expect run_command("statement x.csv --month 1 --price 1")
