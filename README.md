@@ -64,6 +64,7 @@ Proved of the amounts, for every contract, month and price:
   than the whole of it.
 - Each total in a statement is the sum of its lines, to the cent, and its total cost is the plain amount
   that the map compares.
+- Each line of a statement has the contract's own figures, and they work out to that line's amount.
 - SIMD and plain amounts agree exactly, both across prices and from one month's terms to the next's.
 - Once a row's cells have been read, each becomes the right term of its contract.
 

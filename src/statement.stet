@@ -2,7 +2,7 @@
 import ./contract {
   Contract, FeeBase, Month, Terms, fees_in_years, is_within_cap, max_years, months_stayed,
 }
-import ./money { Cents, Rate, rate_of }
+import ./money { Cents, Rate, rate_of, whole_rate }
 
 // What a line is for, with the figures that a resident needs to check it.
 pub type Item =
@@ -31,6 +31,29 @@ pub data Statement {
   cost: Account,
 }
 
+// Whether the figures on a line are the contract's own, and work out to the line's amount.
+spec fn is_worked(line: Line, contract: Contract, month: Month, resale: Cents) -> Bool {
+  entry = contract.entry_price
+  match line.item {
+    :entry_price => line.cents == entry
+    :gain_share(rate, gain) => rate == 12 * contract.gain_share
+      and gain == resale - entry
+      and line.cents == gain * rate / whole_rate
+    :loss_share(rate, loss) => rate == 12 * contract.loss_share
+      and loss == entry - resale
+      and -line.cents == loss * rate / whole_rate
+    :departure_fee(rate, base, is_capped) => rate == contract.departure_rate(month)
+      and base == contract.departure_base
+      and is_capped == (rate == 12 * contract.departure_cap)
+      and -line.cents == (if base is :entry { entry } else { resale }) * rate / whole_rate
+    :refurbishment => -line.cents == contract.refurbishment
+    :monthly_fees(first, months, fee) => 1 <= first < first + months <= month + 1
+      and (every paid in first..first + months { fee == contract.monthly_fees[(paid - 1) / 12] })
+      and line.cents == months * fee
+    :paid_back(cents) => -line.cents == cents
+  }
+}
+
 fn paid_back_account(contract: Contract, terms: Terms, resale: Cents) -> Account {
   entry = contract.entry_price
   share: Item = if resale >= entry {
@@ -52,11 +75,17 @@ fn paid_back_account(contract: Contract, terms: Terms, resale: Cents) -> Account
 
 fn cost_account(contract: Contract, month: Month, paid_back: Int) -> Account {
   claim result.total == contract.entry_price + contract.fees_paid(month) - paid_back
+  claim every resale: Cents {
+    every line in result.lines { is_worked(line, contract, month, resale) }
+  }
 
   var account = Account {}
   account.add(:entry_price, contract.entry_price)
   for year in 0..max_years {
     invariant account.total == contract.entry_price + fees_in_years(contract, month, year)
+    invariant every resale: Cents {
+      every line in account.lines { is_worked(line, contract, month, resale) }
+    }
 
     (months, fee) = (months_stayed(year, month), contract.monthly_fees[year])
     if months > 0 {
@@ -76,6 +105,10 @@ pub fn Statement.new(contract: Contract, month: Month, resale: Cents) -> Stateme
   claim every line in result.paid_back.lines {
     if line.item is :departure_fee(_, _, _) { is_within_cap(contract, resale, -line.cents) }
   }
+
+  // No charge is shown on another's line.
+  claim every line in result.paid_back.lines { is_worked(line, contract, month, resale) }
+  claim every line in result.cost.lines { is_worked(line, contract, month, resale) }
 
   paid_back = paid_back_account(contract, contract.terms(month), resale)
   Statement { cost: cost_account(contract, month, paid_back.total), paid_back }
