@@ -91,7 +91,8 @@ Only tested:
 - Choosing the default grid and the size of the map's cells, and passing them on to the proved code.
 - The rest of what's printed: the statements' text and their ranking, the table of scores, and the map's
   small letters, `=` signs, colors, labels and order of rows. A separate model in Python checks the built
-  program's total costs, counts, verdicts and every cell of its maps, on random contracts.
+  program on random contracts: a statement's working, total costs and ranking, and a map's default grid,
+  counts, verdict, month axis and every cell.
 
 Speed and memory aren't proved or tested. The figures below were measured by hand.
 

@@ -116,6 +116,21 @@ def check_cells(output, by_month, prices):
         assert drawn == "".join(symbol(cell) * width for cell in cells), (label, output)
 
 
+def check_axis(output, months):
+    """Each tick stands under the column that holds the month in its label."""
+    months_each = ceil(len(months) / 60)
+    width = min(60 // ceil(len(months) / months_each), 5)
+    ticks, labels, years = re.search(
+        r"^ +\+([-+]+)\n +Month  (.*)\n(?: +Year  (.*)\n)?", output, re.MULTILINE
+    ).groups()
+    tick_places = [at for at, drawn in enumerate(ticks) if drawn == "+"]
+    for at, label in zip(tick_places, re.finditer(r"\d+", labels), strict=True):
+        assert label.start() <= at < label.end(), output
+        assert months.index(int(label[0])) // months_each == at // width, output
+    if years is not None:
+        assert [12 * int(year) for year in years.split()] == numbers(r"\d+", labels), output
+
+
 def check_map(contracts, months, prices):
     by_month = [winners(contracts, month, prices) for month in months]
     wins = [sum(month.count(number) for month in by_month) for number in range(len(contracts))]
@@ -130,12 +145,65 @@ def check_map(contracts, months, prices):
     always = [number for number, won in enumerate(wins) if won == len(months) * len(prices)]
     assert numbers(r"^n(\d+) is always cheaper", output) == always, output
     check_cells(output, by_month, prices)
+    check_axis(output, months)
+
+
+def check_default_grid(contracts):
+    entries = [contract["entry_price"] for contract in contracts]
+    first = min(entries) // 2 // 100_00 * 100_00
+    prices = range(first, min(3 * max(entries), MAX_CENTS) + 1, 100_00)
+    output = run("map", "")
+    heading = (
+        "Leaving in each month from 1 to 480\n"
+        f"Resold at ${prices[0] // 100:,} to ${prices[-1] // 100:,}, in steps of $100\n"
+    )
+    assert heading in output, (heading, output)
+    assert numbers(r"\(all grid points\) +(\S+)$", output) == [480 * len(prices)], output
+
+
+def check_working(output, contracts, price):
+    """Works out each line from its printed figures, as a resident would."""
+    def cents(amount):
+        return Fraction(re.sub("[$,]", "", amount)) * 100
+
+    def share(percent, amount):
+        return sum(map(Fraction, percent.split())) * amount // 100
+
+    statements = re.split(r"^[A-Z]  n\d+$", output, flags=re.MULTILINE)[1:]
+    for contract, text in zip(contracts, statements, strict=True):
+        side, percent, change, amount = re.search(r"of (gain|loss): (.*)% of (\S+) +(\S+)", text).groups()
+        sign = 1 if side == "gain" else -1
+        assert sign * cents(change) == price - contract["entry_price"], text
+        assert sign * cents(amount) == share(percent, cents(change)), text
+
+        percent, base, amount = re.search(r"Departure fee: (.*)% of the (\w+) .* (\S+)", text).groups()
+        assert -cents(amount) == share(percent, contract["entry_price"] if base == "entry" else price), text
+        assert numbers(r"Refurbishment +(\S+)", text) == [-contract["refurbishment"]], text
+        for first, last, count, fee, amount in re.findall(r"(\d+) to (\d+): (\d+) x (\S+) +(\S+)", text):
+            assert int(last) - int(first) + 1 == int(count), text
+            assert cents(amount) == int(count) * cents(fee), text
+
+
+def check_ranking(output, totals):
+    rows = re.findall(r"^([A-Z])  n(\d+) +(\S+) +(\S+) +(.+)$", output, re.MULTILINE)
+    assert [int(row[1]) for row in rows] == sorted(range(len(totals)), key=totals.__getitem__), output
+
+    paid_back = re.findall(r"= Paid back.* (\S+)$", output, re.MULTILINE)
+    best = "cheapest" if totals.count(min(totals)) == 1 else "tied cheapest"
+    for letter, name, back, total, more in rows:
+        number = int(name)
+        extra = totals[number] - min(totals)
+        assert (letter, back) == (chr(ord("A") + number), paid_back[number]), output
+        assert numbers(".+", total) == [totals[number]], output
+        assert more.replace(",", "") == (hundredths(extra) if extra else best), output
 
 
 def check_statement(contracts, month, price):
     output = run("statement", f"--month {month} --price {hundredths(price)}")
     expected = [next(costs(contract, month, [price])) for contract in contracts]
     assert numbers(r"= Total cost.* (\S+)$", output) == expected, (expected, output)
+    check_working(output, contracts, price)
+    check_ranking(output, expected)
 
 
 for seed in range(60):
@@ -157,6 +225,7 @@ for seed in range(60):
     save(contracts)
     check_map(contracts, range(month, month + 3), prices)
     check_statement(contracts, month + 2, rng.choice(prices))
+    check_default_grid(contracts)
 
 # Each price is only worked out where contracts are within a few cents, so these are near twins. Over
 # 16,384 prices, a row of the map takes more than one tile.
