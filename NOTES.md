@@ -2,8 +2,8 @@
 
 ## Open questions
 
-SPEC.md is a short brief, so these were decided here. All but the last could change which contract
-wins.
+SPEC.md is a short brief, so these were decided here. All but the last two could change which
+contract wins.
 
 - **Is "returns the most money" the same as "costs least"?** Not when entry prices or monthly fees
   differ, since a dear contract can pay more back and still leave a resident poorer. Contracts are
@@ -11,15 +11,22 @@ wins.
   for inflation or for the interest that it could have earned.
 - **Is a resale price the same sum for every contract?** Yes: the contracts are taken to be offers
   on one home, or on homes that would resell alike. Each measures gain or loss from its own entry
-  price. Homes of very different value would need a grid of growth rates instead.
+  price. Homes of very different value would need a grid of growth rates instead. As it is, a
+  $400,000 home is called always cheaper than an $800,000 one on the same terms, with no warning,
+  though with all of the gain the dearer one costs less if both double in value.
 - **What is the cap a cap on?** It's a percentage of the price that the departure fee is charged on.
   A fee on the resale price with a cap on the entry price, or a cap in dollars, can't be entered.
+- **Does a part of a year count as a whole one?** No: the departure fee grows a twelfth each month.
+  A contract that charges for each year "or part of a year" can't be entered.
 - **Who bears a loss on resale?** The brief only speaks of gains, so each contract has to say.
 - **Which dates and prices are plausible?** By default, the first 40 years, and from half the lowest
   entry price to three times the highest. "Always cheaper" speaks only of the grid that was used.
 - **Does "evaluates those terms with SIMD over a fine grid" mean at every point?** It's taken to mean
   that every point gets its exact winner. SIMD evaluates the terms where a lead could change, and the
   points between are counted without being worked out one by one.
+- **How much of a spreadsheet's untidiness should be forgiven?** Blank rows, spaces around a cell and
+  the case of a heading. A blank column, `Entry` for `entry`, semicolons between cells and text that
+  isn't UTF-8 are all refused.
 
 ## Rules that must always hold
 

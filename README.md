@@ -26,6 +26,9 @@ A capital wins every grid point in its cell, a small letter only leads there, an
 ties lead. By default the grid has months 1 to 480, and prices $100 apart from half the lowest entry
 price to three times the highest. `map --help` lists the options that change it.
 
+Every contract is given the same resale price, so only compare contracts for one home, or for homes
+that would resell alike. Otherwise the cheaper home gets credit for a gain that it wouldn't make.
+
 ## Entering contracts
 
 Copy [examples/village.csv](examples/village.csv), whose contracts are made up, and give each
@@ -87,7 +90,8 @@ stop, and tests try the largest amounts and the finest grid.
 
 Only tested:
 
-- Reading the file's text and the options, and refusing what's wrong with them.
+- Reading the file's text and the options, and refusing what's wrong with them, such as two contracts
+  with one name.
 - Choosing the default grid and the size of the map's cells, and passing them on to the proved code.
 - The rest of what's printed: the statements' text and their ranking, the table of scores, and the map's
   small letters, `=` signs, colors, labels and order of rows. A separate model in Python checks the built
@@ -109,5 +113,5 @@ rounding repeats, so one period is counted for each row of the map.
 That's 20 contracts at 864 million points. On one core with AVX-512 it takes about 1.2 ms and under
 1 MB, and over half of that time goes to starting up and reading the file. With only AVX2 it takes
 about 1.5 ms. A finer grid takes no more memory, and takes longer only where contracts are close. The
-slowest case that's been timed is 20 contracts within three cents of each other at all of 19 million
-points, a cent apart, which takes about 0.3 s.
+slowest case that's been timed is 26 contracts that were made to differ only in their rounding, at every
+cent up to $1,000,000,000 for 720 months, which takes about 20 s.
