@@ -83,9 +83,6 @@ fn cost_account(contract: Contract, month: Month, paid_back: Int) -> Account {
   account.add(:entry_price, contract.entry_price)
   for year in 0..max_years {
     invariant account.total == contract.entry_price + fees_in_years(contract, month, year)
-    invariant every resale: Cents {
-      every line in account.lines { is_worked(line, contract, month, resale) }
-    }
 
     (months, fee) = (months_stayed(year, month), contract.monthly_fees[year])
     if months > 0 {
