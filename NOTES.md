@@ -2,31 +2,7 @@
 
 ## Open questions
 
-SPEC.md is a short brief, so these were decided here. All but the last two could change which
-contract wins.
-
-- **Is "returns the most money" the same as "costs least"?** Not when entry prices or monthly fees
-  differ, since a dear contract can pay more back and still leave a resident poorer. Contracts are
-  ranked by total cost: entry price, plus monthly fees, less what's paid back. Money isn't adjusted
-  for inflation or for the interest that it could have earned.
-- **Is a resale price the same sum for every contract?** Yes: the contracts are taken to be offers
-  on one home, or on homes that would resell alike. Each measures gain or loss from its own entry
-  price. Homes of very different value would need a grid of growth rates instead. As it is, a
-  $400,000 home is called always cheaper than an $800,000 one on the same terms, with no warning,
-  though with all of the gain the dearer one costs less if both double in value.
-- **What is the cap a cap on?** It's a percentage of the price that the departure fee is charged on.
-  A fee on the resale price with a cap on the entry price, or a cap in dollars, can't be entered.
-- **Does a part of a year count as a whole one?** No: the departure fee grows a twelfth each month.
-  A contract that charges for each year "or part of a year" can't be entered.
-- **Who bears a loss on resale?** The brief only speaks of gains, so each contract has to say.
-- **Which dates and prices are plausible?** By default, the first 40 years, and from half the lowest
-  entry price to three times the highest. "Always cheaper" speaks only of the grid that was used.
-- **Does "evaluates those terms with SIMD over a fine grid" mean at every point?** It's taken to mean
-  that every point gets its exact winner. SIMD evaluates the terms where a lead could change, and the
-  points between are counted without being worked out one by one.
-- **How much of a spreadsheet's untidiness should be forgiven?** Blank rows, spaces around a cell and
-  the case of a heading. A blank column, `Entry` for `entry`, semicolons between cells and text that
-  isn't UTF-8 are all refused.
+None.
 
 ## Rules that must always hold
 
@@ -34,15 +10,30 @@ contract wins.
 2. My statement adds up to the cent.
 3. A contract is called always cheaper only if it beats every other one at every grid point. A tie
    isn't a win.
-4. The map and my statement never disagree: SIMD and plain amounts are exactly the same.
+4. A map, by price or by growth, never disagrees with my statement at any of its points: SIMD and
+   plain amounts are exactly the same.
 5. No term of my contract is guessed or ignored. A file with a missing, unknown or unreadable term
    is refused.
 6. A capital letter on the map wins every grid point in its cell, and the counts of wins and ties are
    exact.
 7. At the same resale price, my departure fee never falls because I stayed longer.
+8. In any month, a higher growth rate never gives my home a lower resale price, and at 0% it resells
+   for exactly its value.
+9. My statement at a growth rate has the same amounts, to the cent, as my statement at the resale
+   price that it shows.
 
 ## Other rules
 
+- Contracts are ranked by total cost, and not by what's paid back. Money isn't adjusted for inflation
+  or for the interest that it could have earned.
+- A cap is a percentage of the price that its departure fee is charged on.
+- A part of a year counts in twelfths, and never as a whole year.
+- Each contract has to give its share of a loss, as well as of a gain.
+- The default price grid has the first 40 years, and runs from half the lowest entry price to three
+  times the highest, whatever the home values are. "Always cheaper" speaks only of the grid used.
+- Every grid point gets its exact winner, but needn't be worked out one by one.
+- Blank rows, spaces around a cell and the case of a heading are forgiven. A blank column, `Entry` for
+  `entry`, semicolons between cells and text that isn't UTF-8 are refused.
 - A leaving date is a count of months since moving in. Leaving in month 12 means leaving at its end,
   after 12 monthly fees and a full year of the departure fee.
 - Monthly fees stop on leaving, and the home is resold at once.
@@ -61,3 +52,22 @@ contract wins.
   is the last step that doesn't pass `--to-price`, and the map's heading gives it.
 - A statement's price needn't be on any grid.
 - If two contracts lead a cell equally, it shows the small letter of the one that's first in the file.
+
+### Comparing by growth
+
+- The `home_value` column is optional. If it's there, every row must fill it, even to compare by
+  price. Comparing by growth without it is refused with exit 1, naming the column.
+- A growth rate is from -20% to 20%, and a step from 0.01% to 20%. A `+` is refused, as it is in any
+  other number, and `-0%` is 0%.
+- A home starts at its own value, and changes by the rate on each anniversary. Months left over make
+  one more change, of that many twelfths of the rate. The size of each rise or fall is rounded down to
+  a cent. Gain and loss are measured from the entry price.
+- A statement needs exactly one of `--price` and `--growth`.
+- The highest rate on a grid is the last step that doesn't pass `--to-growth`, and the heading gives
+  it. Each row is labeled with its lowest rate, to two decimals.
+- These are refused with exit 2, before the file is read: `--from-growth` above `--to-growth`, even if
+  one is a default; a map's growth option without `--by-growth`; and a price option with it.
+- A resale price above $1,000,000,000 at a statement's point or any grid point is refused with exit 2,
+  naming the first such contract in the file. A `--to-growth` that no step lands on isn't a grid point.
+- A map or a statement by price ends with a note if the home values differ, or without that column, if
+  the entry prices do.
