@@ -22,6 +22,7 @@ pub data Contract {
   gain_share: BasisPoints,  // the resident's
   loss_share: BasisPoints,  // the resident's
   refurbishment: Cents,
+  home_value: Cents? = none,  // what the home would resell for on moving in
 }
 
 // The monthly fee after some anniversaries. Each adds the rise, rounded down to a cent.

@@ -44,6 +44,7 @@ data Row {
   gain_share: Percent,
   loss_share: Percent,
   refurbishment: Dollars,
+  home_value: Dollars?,  // only needed to compare by growth
 }
 
 Row is csv.Csv
@@ -55,6 +56,7 @@ pub type Problem =
   | bad_name(line: Int)
   | repeated_name(line: Int)
   | runaway_fee(line: Int)
+  | blank_home_value(line: Int)
 
 pub Problem is Shown {
   fn text(self) -> Text {
@@ -67,6 +69,8 @@ pub Problem is Shown {
       :repeated_name(line) => "line {line}: an earlier contract has the same name"
       :runaway_fee(line) =>
         "line {line}: the monthly fee would pass $1,000,000,000 within {max_years} years"
+      :blank_home_value(line) =>
+        "line {line}: home_value is blank, but every row must fill it if the column is there"
     }
   }
 }
@@ -82,6 +86,7 @@ spec fn follows_row(contract: Contract, row: Row) -> Bool {
     and contract.gain_share == row.gain_share.points
     and contract.loss_share == row.loss_share.points
     and contract.refurbishment == row.refurbishment.cents
+    and contract.home_value == row.home_value?.cents
     and every year in 0..max_years {
       contract.monthly_fees[year]
           == risen_fee(row.monthly_fee.cents, row.monthly_fee_rise.points, year)
@@ -121,6 +126,7 @@ fn Row.contract(self, line: Int) -> Contract {
     gain_share: @gain_share.points,
     loss_share: @loss_share.points,
     refurbishment: @refurbishment.cents,
+    home_value: @home_value?.cents,
   }
 }
 
@@ -154,7 +160,11 @@ pub fn read(text: Str) -> Contracts {
   while reader.next() {
     if contracts.size == max_contracts { fail Problem.too_many_contracts }
 
-    row = reader.decode<Row>(csv.RecordOptions { trim_cells: true })
+    row = reader.decode<Row>(csv.RecordOptions { allow_missing: ["home_value"], trim_cells: true })
+    if row.home_value is none and reader.names.has("home_value") {
+      fail Problem.blank_home_value(reader.line)
+    }
+
     contracts.push(row.contract(reader.line))
     if not names.add(unicode.name_key(visible_name(row.name))) {
       fail Problem.repeated_name(reader.line)

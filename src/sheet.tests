@@ -77,6 +77,20 @@ test "a missing column is refused" {
   expect read("{names.join(",")}\n{cells.join(",")}") fails csv.RecordError { .. }
 }
 
+test "a home's value is read if its column is there" {
+  expect read(sheet_of([classic_row]))[0].home_value is none
+  expect read(" Home_Value,{header()}\n\"$612,345.67\",{classic_row}")
+    == [Contract { ..classic(), home_value: 612_345_67 }]
+}
+
+test "if there's a column of home values, every row must fill it" {
+  start = "{header()},home_value\n{classic_row},"
+  blank = each("", " ", "\"\"")
+  expect read(start + blank) fails Problem.blank_home_value(2)
+  expect read("{start}1\nOld {classic_row},{blank}") fails Problem.blank_home_value(3)
+  expect read(start + each("n/a", "-1", "1000000000.01")) fails csv.RecordError { line: 2, .. }
+}
+
 test "an unknown column is refused" {
   expect read("{header()},legal_fee\n{classic_row},900") fails Problem.unknown_column("legal_fee")
 }
