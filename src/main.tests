@@ -66,6 +66,7 @@ test "the verdict speaks of the grid that was asked for" with scenarios {
     expect output.contains("from 6 to 24\nResold at $800,000 to $810,000, in steps of $2,500\n")
     expect output.ends_with(
       "\nJarrah Freehold is always cheaper on this grid: it wins at every point.\n"
+        + "Note: every home got the same resale price. If their values differ, compare by growth.\n"
     )
   })
 }

@@ -2,6 +2,7 @@
 import unicode
 import ./grid { Grid }
 import ./map
+import ./market { same_price_note }
 import ./money { dollars_text }
 import ./sheet { Contracts, letter }
 import ./survey { Survey, wins_grid }
@@ -63,5 +64,6 @@ pub fn report(contracts: Contracts, grid: Grid, in_color: Bool) -> Text {
   survey =
     Survey(contracts, grid, map.prices_per_row(grid.prices), map.months_per_column(grid.months))
   drawing = map.draw(survey, in_color)
-  "{heading(grid)}\n\n{drawing}\n{key}\n\n{scores(survey)}\n{verdict(survey)}\n"
+  note = same_price_note(contracts)
+  "{heading(grid)}\n\n{drawing}\n{key}\n\n{scores(survey)}\n{verdict(survey)}\n{note}"
 }

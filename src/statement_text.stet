@@ -1,6 +1,7 @@
 // Prints every contract's statement at one point, and then how they compare.
 import unicode
 import ./contract { Month }
+import ./market { same_price_note }
 import ./money { Cents, column_text, dollars_text, rate_text }
 import ./sheet { Contracts, letter }
 import ./statement { Account, Item, Statement }
@@ -75,5 +76,6 @@ pub fn report(contracts: Contracts, month: Month, resale: Cents) -> Text {
   }
 
   if contracts.size > 1 { text.add(comparison(contracts, statements)) }
+  text.add(same_price_note(contracts))
   text
 }

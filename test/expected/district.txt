@@ -54,3 +54,4 @@ T  Wattle                 182,957  <0.1%
    (all grid points)  864,000,480
 
 No contract is always cheaper on this grid.
+Note: every home got the same resale price. If their values differ, compare by growth.

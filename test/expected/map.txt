@@ -36,3 +36,4 @@ D  Acacia Flexi             1,249   7.9%
    (all grid points)       15,840
 
 No contract is always cheaper on this grid.
+Note: every home got the same resale price. If their values differ, compare by growth.

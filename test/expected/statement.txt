@@ -61,3 +61,4 @@ C  Jarrah Freehold  595,400.00   37,183.10       cheapest
 D  Acacia Flexi     603,333.34   78,100.99      40,917.89
 A  Banksia Classic  530,000.00   88,735.46      51,552.36
 B  Wattle Fixed     452,500.00  165,700.00     128,516.90
+Note: every home got the same resale price. If their values differ, compare by growth.
