@@ -1,0 +1,66 @@
+// Growth rates, and the plain arithmetic of how a home's value changes at one. This is the
+// definition that statements and the SIMD code are checked against.
+import ./contract { Month }
+import ./money { Cents, Percent, max_cents, portion }
+
+// A yearly change in value, in hundredths of a percent.
+pub const max_growth = 20_00
+pub type Growth = Int where -max_growth <= it <= max_growth
+
+pub fn growth_text(growth: Growth) -> Text {
+  "{if growth < 0 { "-" } else { "" }}{Percent { points: growth.abs() }}"
+}
+
+// A growth rate as it's written on the command line.
+pub data GrowthPercent { points: Growth }
+
+pub GrowthPercent is Shown {
+  fn text(self) -> Text { growth_text(@points) }
+}
+
+pub GrowthPercent is FromText {
+  misfit = "must be a percentage from -20% to 20% with at most two decimals, such as 4% or -1.75%"
+
+  fn read(text: Str) -> GrowthPercent? {
+    size = (try Percent.read(text.trim_prefix("-"))).points
+    GrowthPercent { points: try Growth.of(if text.starts_with("-") { -size } else { size }) }
+  }
+}
+
+pub type Twelfths = Int where 0 <= it <= 12
+
+// A value after one change, of some twelfths of the yearly rate. The change's size is rounded down
+// to a cent, whether it's a rise or a fall.
+pub spec fn changed(value: Int, growth: Growth, twelfths: Twelfths) -> Int {
+  size = value * (growth.abs() * twelfths) / (12 * 10_000)
+  if growth < 0 { value - size } else { value + size }
+}
+
+pub spec fn anniversary_value(value: Cents, growth: Growth, years: Int) -> Int {
+  claim result >= 0
+
+  if years <= 0 {
+    value
+  } else {
+    changed(anniversary_value(value, growth, years - 1), growth, 12)
+  }
+}
+
+// A home's value on leaving, however large.
+pub spec fn value_on_leaving(value: Cents, growth: Growth, month: Month) -> Int {
+  changed(anniversary_value(value, growth, month / 12), growth, month % 12)
+}
+
+fn after_change(value: Cents, growth: Growth, twelfths: Twelfths) -> Cents? {
+  Cents.of(value + growth.sign() * portion(value, growth.abs() * twelfths))
+}
+
+// Returns what a home resells for, or none if that's too large to be an amount.
+pub fn resale_price(value: Cents, growth: Growth, month: Month) -> Cents? {
+  claim if result is some(price) { price == value_on_leaving(value, growth, month) }
+  claim (result is none) == (value_on_leaving(value, growth, month) > max_cents)
+
+  var worth: Cents = value
+  for _ in 0..month / 12 { worth = try after_change(worth, growth, 12) }
+  after_change(worth, growth, month % 12)
+}
