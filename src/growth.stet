@@ -51,7 +51,61 @@ pub spec fn value_on_leaving(value: Cents, growth: Growth, month: Month) -> Int 
   changed(anniversary_value(value, growth, month / 12), growth, month % 12)
 }
 
+// A home that's rising is never worth less than it was, and one that's falling is never worth more.
+pub proof fn years_keep_direction(value: Cents, growth: Growth, earlier: Int, later: Int) {
+  require 0 <= earlier <= later
+  decreases later
+  claim if growth >= 0 {
+    anniversary_value(value, growth, earlier) <= anniversary_value(value, growth, later)
+  } else {
+    anniversary_value(value, growth, earlier) >= anniversary_value(value, growth, later)
+  }
+
+  if earlier < later { years_keep_direction(value, growth, earlier, later - 1) }
+}
+
+proof fn change_keeps_order(low: Int, high: Int, slow: Growth, fast: Growth, twelfths: Twelfths) {
+  require 0 <= low <= high, slow <= fast
+  claim changed(low, slow, twelfths) <= changed(high, fast, twelfths)
+
+  prove changed(low, slow, twelfths) <= changed(high, slow, twelfths)
+  prove changed(high, slow, twelfths) <= changed(high, fast, twelfths)
+}
+
+proof fn years_keep_order(value: Cents, slow: Growth, fast: Growth, years: Int) {
+  require slow <= fast
+  claim anniversary_value(value, slow, years) <= anniversary_value(value, fast, years)
+
+  if years > 0 {
+    years_keep_order(value, slow, fast, years - 1)
+    (low, high) =
+      (anniversary_value(value, slow, years - 1), anniversary_value(value, fast, years - 1))
+    change_keeps_order(low, high, slow, fast, 12)
+  }
+}
+
+// In any month, a higher growth rate never gives a home a lower value.
+pub proof fn more_growth_never_lowers(value: Cents, slow: Growth, fast: Growth, month: Month) {
+  require slow <= fast
+  claim value_on_leaving(value, slow, month) <= value_on_leaving(value, fast, month)
+
+  years_keep_order(value, slow, fast, month / 12)
+  (low, high) =
+    (anniversary_value(value, slow, month / 12), anniversary_value(value, fast, month / 12))
+  change_keeps_order(low, high, slow, fast, month % 12)
+}
+
+// At 0%, a home resells for exactly its value.
+pub proof fn no_growth_keeps_value(value: Cents, month: Month) {
+  claim resale_price(value, 0, month) == value
+
+  prove anniversary_value(value, 0, month / 12) == value
+}
+
 fn after_change(value: Cents, growth: Growth, twelfths: Twelfths) -> Cents? {
+  claim if result is some(after) { after == changed(value, growth, twelfths) }
+  claim (result is none) == (changed(value, growth, twelfths) > max_cents)
+
   Cents.of(value + growth.sign() * portion(value, growth.abs() * twelfths))
 }
 
@@ -61,6 +115,13 @@ pub fn resale_price(value: Cents, growth: Growth, month: Month) -> Cents? {
   claim (result is none) == (value_on_leaving(value, growth, month) > max_cents)
 
   var worth: Cents = value
-  for _ in 0..month / 12 { worth = try after_change(worth, growth, 12) }
+  for year in 0..month / 12 {
+    invariant worth == anniversary_value(value, growth, year)
+
+    // Only a rising value can become too large, and then it stays so.
+    proof years_keep_direction(value, growth, year + 1, month / 12)
+    worth = try after_change(worth, growth, 12)
+  }
+
   after_change(worth, growth, month % 12)
 }
