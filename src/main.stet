@@ -5,7 +5,9 @@ import system
 import terminal
 import ./contract { Month }
 import ./grid { Grid, Months, Prices }
+import ./growth { GrowthPercent }
 import ./map_report
+import ./market { Market, NoResale }
 import ./money { Dollars, dollars_text }
 import ./sheet { Contracts }
 import ./statement_text
@@ -27,9 +29,10 @@ data Bounds {
     step.cents > 0, "--step must be at least 0.01"
 
 data Point {
-  month: Month,    // leave at the end of month N of the stay
-  price: Dollars,  // the resale price
-}
+  month: Month,            // leave at the end of month N of the stay
+  price: Dollars?,         // the resale price of every home
+  growth: GrowthPercent?,  // or else the yearly change in each home's value, such as 4%
+} where (price is none) != (growth is none), "exactly one of --price and --growth is needed"
 
 Command is cli.Cli
 
@@ -39,7 +42,9 @@ Bounds is cli.Cli {
   step as "--step AMOUNT"
 }
 
-Point is cli.Cli { month as "--month N", price as "--price AMOUNT" }
+Point is cli.Cli {
+  month as "--month N", price as "--price AMOUNT", growth as "--growth RATE"
+}
 
 type Refusal { exit_code: u8 = 1, message: Text }
 
@@ -65,6 +70,18 @@ fn grid_for(contracts: Contracts, bounds: Bounds) -> Grid {
   }
 }
 
+fn market_at(point: Point) -> Market {
+  if point.price is some(price) { return :price(price.cents) }
+  :growth(point.growth?.points else panic("there's a rate if there's no price"))
+}
+
+fn refusal_for(problem: NoResale, file: cli.File) -> Refusal {
+  match problem {
+    :no_home_value => Refusal { message: "{file.text()}: {problem}" }
+    :too_large(_) => Refusal { exit_code: 2, message: "{problem}" }
+  }
+}
+
 fn run(command: Command) -> Text {
   match command {
     :map(file, bounds) => {
@@ -76,8 +93,12 @@ fn run(command: Command) -> Text {
       in_color = terminal.palette(:output) is :ansi256 | :true_color
       map_report.report(contracts, grid_for(contracts, bounds), in_color)
     }
-    :statement(file, point) =>
-      statement_text.report(read_contracts(file), point.month, point.price.cents)
+    :statement(file, point) => {
+      contracts = read_contracts(file)
+      statement_text.report(contracts, point.month, market_at(point)) catch e {
+        fail refusal_for(e, file)
+      }
+    }
   }
 }
 

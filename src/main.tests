@@ -1,12 +1,26 @@
 // These tests run the real main on a simulated machine.
 import server/scenarios { CommandResult, run_command, write_file }
-import ./samples { village_csv }
+import ./samples { homes_csv, village_csv }
 
 const expected_map: Str = embed "../test/expected/map.txt"
 const expected_statement: Str = embed "../test/expected/statement.txt"
+const expected_rising: Str = embed "../test/expected/statement_rising.txt"
+const expected_falling: Str = embed "../test/expected/statement_falling.txt"
 
 fn with_tool(scene: fn()) {
-  scenarios.run(main, autostart: false, files: [("village.csv", village_csv)], scene)
+  scenarios.run(
+    main,
+    autostart: false,
+    files: [("village.csv", village_csv), ("homes.csv", homes_csv)],
+    scene,
+  )
+}
+
+// Writes x.csv, with some of the contracts in homes.csv and then some other rows.
+fn write_homes(names: [Str], others: [Str] = []) {
+  lines = homes_csv.lines()
+  rows = lines.filter(line => names.has(line.cut(',').0))
+  write_file("x.csv", ([lines[0]] + rows + others).join("\n"))
 }
 
 fn refused(exit_code: u8, message: Str) -> CommandResult {
@@ -26,7 +40,8 @@ test "help lists a command's options" with scenarios {
       usage: exit-costs statement [options] FILE
       print each contract's worked statement at one point
         --month N       leave at the end of month N of the stay (1 to 720) (required)
-        --price AMOUNT  the resale price (required)
+        --price AMOUNT  the resale price of every home
+        --growth RATE   or else the yearly change in each home's value, such as 4%
         -h, --help
 
       """
@@ -87,5 +102,39 @@ test "a lone contract isn't called always cheaper" with scenarios {
     write_file("one.csv", village_csv.lines()[..2].join("\n"))
     expect run_command("map one.csv")
       == refused(1, "one.csv: a map needs at least two contracts to compare")
+  })
+}
+
+test "a statement by growth resells each home for its own price" with scenarios {
+  with_tool(() => {
+    write_homes(["Small", "Large"])
+    expect run_command("statement x.csv --month 30 --growth 4%")
+      == CommandResult { stdout: expected_rising }
+
+    write_homes(["Discount"], ["Upfront,700000,600,3%,entry,0%,1%,5%,50%,25%,0,612345.67"])
+    expect run_command("statement x.csv --month 19 --growth -1.75%")
+      == CommandResult { stdout: expected_falling }
+  })
+}
+
+test "a statement needs a price or a rate, and not both" with scenarios {
+  with_tool(() => {
+    expect run_command("statement homes.csv --month 1{each("", " --price 1 --growth 1%")}")
+      == refused(2, "exactly one of --price and --growth is needed (see --help)")
+  })
+}
+
+test "a statement by growth needs a rate in range, home values and prices that fit" with scenarios {
+  with_tool(() => {
+    bad_rate = run_command("statement homes.csv --month 1 --growth {each("4", "-20.01%")}")
+    expect bad_rate.exit_code == 2 and bad_rate.stdout.is_empty()
+    expect bad_rate.stderr.starts_with("exit-costs: --growth must be a percentage from -20% to 20%")
+
+    expect run_command("statement village.csv --month 30 --growth 4%")
+      == refused(1, "village.csv: comparing by growth needs the column home_value")
+
+    // Small still fits, and Discount doesn't, but comes later in the file.
+    expect run_command("statement homes.csv --month 492 --growth 20%")
+      == refused(2, "the home under Large would resell for over $1,000,000,000")
   })
 }

@@ -23,6 +23,7 @@ pub fn classic() -> Contract {
 }
 
 pub const village_csv: Str = embed "../examples/village.csv"
+pub const homes_csv: Str = embed "../examples/homes.csv"
 pub const district_csv: Str = embed "../examples/district.csv"
 
 // Up to `most` prices. Small steps make ties, and large ones reach the largest amounts.

@@ -1,7 +1,8 @@
 // Prints every contract's statement at one point, and then how they compare.
 import unicode
 import ./contract { Month }
-import ./market { same_price_note }
+import ./growth { growth_text }
+import ./market { Market, resales, same_price_note }
 import ./money { Cents, column_text, dollars_text, rate_text }
 import ./sheet { Contracts, letter }
 import ./statement { Account, Item, Statement }
@@ -66,16 +67,32 @@ fn comparison(contracts: Contracts, statements: [Statement]) -> Text {
   unicode.format_table(rows, [:left, :left, :right, :right, :right])
 }
 
-pub fn report(contracts: Contracts, month: Month, resale: Cents) -> Text {
-  statements = contracts.map(contract => Statement(contract, month, resale))
-  var text = "Leaving after {stay_text(month)} (month {month}), "
-  text.add("with the home resold for {dollars_text(resale)}\n\n")
+fn market_text(market: Market) -> Text {
+  match market {
+    :price(price) => "the home resold for {dollars_text(price)}"
+    :growth(growth) => "home values changing by {growth_text(growth)} a year"
+  }
+}
+
+fn value_line(value: Cents, resale: Cents) -> Text {
+  "   Valued at {dollars_text(value)} on moving in, and resold for {dollars_text(resale)}\n"
+}
+
+pub fn report(contracts: Contracts, month: Month, market: Market) -> Text {
+  prices = resales(contracts, month, market)
+  statements =
+    List.filled_by(contracts.size, index => Statement(contracts[index], month, prices[index]))
+  var text = "Leaving after {stay_text(month)} (month {month}), with {market_text(market)}\n\n"
   for index, statement in statements {
     text.add("{letter(index)}  {contracts[index].name}\n")
+    if market is :growth(_) and contracts[index].home_value is some(value) {
+      text.add(value_line(value, prices[index]))
+    }
+
     text.add("{unicode.format_table(statement_rows(statement), [:left, :right])}\n")
   }
 
   if contracts.size > 1 { text.add(comparison(contracts, statements)) }
-  text.add(same_price_note(contracts))
+  if market is :price(_) { text.add(same_price_note(contracts)) }
   text
 }

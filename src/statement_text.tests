@@ -1,4 +1,6 @@
 import ./contract { Contract }
+import ./growth { Growth, resale_price }
+import ./money { Dollars }
 import ./samples { classic }
 
 // Reads the amount at the end of a printed line.
@@ -13,7 +15,7 @@ test "the printed lines add up to the printed totals" (
   resale: Cents,
 ) {
   contract = Contract { ..terms, name: "Any" }
-  text = report([contract], month, resale)
+  text = report([contract], month, :price(resale))
   var sum = 0, totals = List<Int>()
   for line in text.lines() {
     if line.starts_with("    ") { sum += printed_cents(line) }
@@ -28,21 +30,39 @@ test "the printed lines add up to the printed totals" (
 }
 
 test "a negative total is explained" {
-  loss = report([classic()], 61, 100_000_00)
+  loss = report([classic()], 61, :price(100_000_00))
   expect loss.contains("Share of loss: 100% of $500,000")
   expect loss.contains("Departure fee: 30% of the entry price (the cap)")
   expect loss.contains("(negative: the resident owes it)") and loss.contains("Owed on leaving")
-  expect report([classic()], 1, 900_000_00).contains("(negative: the resident comes out ahead)")
+  expect report([classic()], 1, :price(900_000_00))
+    .contains("(negative: the resident comes out ahead)")
 }
 
 test "contracts that cost the same are tied, and one cent breaks the tie" {
   twin = Contract { ..classic(), name: "Twin" }
   dearer = Contract { ..classic(), name: "Dearer", refurbishment: 20_000_01 }
-  expect report([dearer, classic(), twin], 12, 600_000_00).ends_with("""
+  expect report([dearer, classic(), twin], 12, :price(600_000_00)).ends_with("""
        Contract   Paid back  Total cost  Costs more by
     B  Classic   544,000.00   62,000.00  tied cheapest
     C  Twin      544,000.00   62,000.00  tied cheapest
     A  Dearer    543,999.99   62,000.01           0.01
 
     """)
+}
+
+test "a statement by growth is the statement at the price that it shows" (
+  terms: Contract,
+  value: Cents,
+  growth: Growth,
+  month: Month,
+) {
+  contract = Contract { ..terms, name: "Any", home_value: value }
+  text = report([contract], month, :growth(growth)) catch :too_large(_) {
+    expect resale_price(value, growth, month) is none
+    return
+  }
+
+  lines = text.lines()
+  shown = Dollars.read(lines[3].words().last() else "") else panic("the line ends with a price")
+  expect lines[4..] == report([contract], month, :price(shown.cents)).lines()[3..]
 }
