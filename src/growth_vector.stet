@@ -1,0 +1,84 @@
+// Works out homes' values and costs with SIMD, with a growth rate in each lane. The amounts are
+// exactly those of `changed` and `Terms.cost`.
+//
+// Resale prices aren't evenly spaced from one rate to the next, so a lane can't follow a line as it
+// does in vector.stet. It has to multiply and divide, and vector units only do that well in 32
+// bits.
+import cpu/simd512
+import ./contract { Terms }
+import ./growth { Growth, Twelfths, changed }
+import ./money { Cents, Rate, max_cents, portion, whole_rate }
+
+// Multiplies in one instruction, where two Ints would take several.
+inline fn short_product(one: Size, other: Size) -> Int { Int(u64(u32(one)) * u64(u32(other))) }
+
+// Divides by `whole_rate`, which is 64 x 1,875. The first factor is shifted out, so that what's
+// left fits in 32 bits, and can be multiplied by the reciprocal of the second.
+inline fn over_whole_rate(number: Cents) -> Size {
+  claim result == number / whole_rate
+
+  short_product(number >> 6, (1 << 42).ceil_div(whole_rate >> 6)) >> 42
+}
+
+// Splits the amount at a multiple of `whole_rate`, whose portion needs no rounding.
+inline fn lane_portion(amount: Cents, rate: Rate) -> Int {
+  claim result == portion(amount, rate)
+
+  wholes = over_whole_rate(amount)
+  rest = amount - short_product(wholes, whole_rate)
+  short_product(wholes, rate) + over_whole_rate(short_product(rest, rate))
+}
+
+// The value mustn't become too large to be an amount.
+inline fn lane_changed(value: Cents, growth: Growth, twelfths: Twelfths) -> Cents {
+  claim result == changed(value, growth, twelfths)
+
+  size = lane_portion(value, growth.abs() * twelfths)
+  if growth < 0 { value - size } else { value + size }
+}
+
+inline fn lane_cost(terms: Terms, resale: Cents) -> Int {
+  claim result == terms.cost(resale)
+
+  base = if terms.departure_base is :entry { terms.entry_price } else { resale }
+  is_gain = resale >= terms.entry_price
+  share_rate = if is_gain { terms.gain_rate } else { terms.loss_rate }
+  share = lane_portion((resale - terms.entry_price).abs(), share_rate)
+  terms.fees_paid
+    + terms.refurbishment
+    + lane_portion(base, terms.departure_rate)
+    + if is_gain { -share } else { share }
+}
+
+// Moves a home's value at each rate on by a year.
+pub simd fn pass_anniversary(edit values: [Cents], growths: [Growth]) {
+  require growths.size == values.size
+  claim every at in 0..values.size { values[at] == changed((old values)[at], growths[at], 12) }
+
+  simd512.enable()
+  for at in 0..values.size { values[at] = lane_changed(values[at], growths[at], 12) }
+}
+
+// Whether `cost` is that of leaving under these terms, with the home resold for `resale`.
+pub spec fn is_cost_at(cost: Int, terms: Terms, resale: Int) -> Bool {
+  0 <= resale <= max_cents and cost == terms.cost(resale)
+}
+
+// Fills in the cost at each rate, some months after the anniversary that `values` are for.
+pub simd fn fill_growth_costs(
+  terms: Terms,
+  values: [Cents],
+  growths: [Growth],
+  months: Twelfths,
+  edit costs: [Int],
+) {
+  require values.size == costs.size, growths.size == costs.size
+  claim every at in 0..costs.size {
+    is_cost_at(costs[at], terms, changed(values[at], growths[at], months))
+  }
+
+  simd512.enable()
+  for at in 0..costs.size {
+    costs[at] = lane_cost(terms, lane_changed(values[at], growths[at], months))
+  }
+}
