@@ -1,5 +1,7 @@
-// The leaving months and resale prices at which contracts are compared.
+// The leaving months, and the resale prices or growth rates, at which contracts are compared.
 import ./contract { Month }
+import ./growth { Growth, max_growth }
+import ./market { Market }
 import ./money { Cents, max_cents }
 import ./sheet { Contracts }
 
@@ -36,6 +38,54 @@ pub fn Prices.last(self) -> Cents {
   claim result <= @limit < result + @step
 
   @at(@count() - 1)
+}
+
+pub type GrowthStep = Int where 1 <= it <= max_growth
+
+// Evenly spaced growth rates, from `first` to as near `limit` as the steps come without passing it.
+pub data Rates { first: Growth, limit: Growth, step: GrowthStep } where first <= limit
+
+pub fn Rates.count(self) -> Size {
+  // No step that stays within the limit is left off the grid.
+  claim every index in 0..2 * max_growth + 2 {
+    (index < result) == (@first + index * @step <= @limit)
+  }
+
+  (@limit - @first) / @step + 1
+}
+
+pub fn Rates.at(self, index: Size) -> Growth {
+  require index < @count()
+  claim @first <= result <= @limit and (result - @first) % @step == 0
+  claim (result - @first) / @step == index
+
+  @first + index * @step
+}
+
+pub fn Rates.last(self) -> Growth {
+  claim result <= @limit < result + @step
+
+  @at(@count() - 1)
+}
+
+// What runs up the side of a map.
+pub type Side = prices(Prices) | rates(Rates)
+
+pub fn Side.count(self) -> Size {
+  match self {
+    :prices(prices) => prices.count()
+    :rates(rates) => rates.count()
+  }
+}
+
+// What a statement would be asked for, at one place on the side.
+pub fn Side.at(self, index: Size) -> Market {
+  require index < @count()
+
+  match self {
+    :prices(prices) => :price(prices.at(index))
+    :rates(rates) => :growth(rates.at(index))
+  }
 }
 
 pub data Grid { months: Months, prices: Prices }

@@ -18,6 +18,15 @@ pub spec fn resale_in(contract: Contract, month: Month, market: Market) -> Cents
   }
 }
 
+// A contract's total cost. Contracts are only compared where each has a resale price.
+pub spec fn cost_in(contract: Contract, month: Month, market: Market) -> Int {
+  if resale_in(contract, month, market) is some(price) {
+    contract.terms(month).cost(price)
+  } else {
+    0
+  }
+}
+
 pub type NoResale = no_home_value | too_large(name: Text)
 
 pub NoResale is Shown {

@@ -5,13 +5,14 @@ import ./column { BandSize, Column, Mark, is_mark_for }
 import ./contest { Contest, wins_in_lanes }
 import ./contract { Contract, Month, max_months }
 import ./curve { Curve, advance, all_end_before, covers }
-import ./grid { Grid, Prices }
+import ./grid { Grid, Prices, Side }
+import ./market { cost_in }
 import ./sheet { max_contracts }
 import ./tally { Tally }
 import ./vector { lanes }
 import ./wins {
-  Area, full_count_wins_all, months_split, prices_split, terms_in, ties_are_the_rest, ties_in,
-  wins_at, wins_in, wins_throughout,
+  Area, full_count_wins_all, months_split, side_splits, terms_decide_prices, ties_are_the_rest,
+  ties_in, wins_in, wins_point, wins_throughout,
 }
 
 // Only a mark for each cell of the map is kept, so a finer grid takes no more memory.
@@ -39,28 +40,28 @@ pub type Survey {
   claim @column_count == @grid.months.count().ceil_div(@column_months)
   claim has_marks(@marks, @contracts, @grid, @band_size, @column_months, @band_count, @column_count)
 
-// Whether a contract costs less than each of the others in a month, at every price.
-pub spec fn wins_month(contracts: [Contract], winner: Int, month: Month, prices: Prices) -> Bool {
+// Whether a contract costs less than each of the others in a month, at every price or rate.
+pub spec fn wins_month(contracts: [Contract], winner: Int, month: Month, side: Side) -> Bool {
   require 0 <= winner < contracts.size
 
-  every index in 0..prices.count() {
+  every index in 0..side.count() {
     every other in 0..contracts.size {
       other == winner
-        or contracts[winner].terms(month).cost(prices.at(index))
-          < contracts[other].terms(month).cost(prices.at(index))
+        or cost_in(contracts[winner], month, side.at(index))
+          < cost_in(contracts[other], month, side.at(index))
     }
   }
 }
 
 pub spec fn wins_grid(contracts: [Contract], winner: Int, grid: Grid) -> Bool {
   0 <= winner < contracts.size and every month in grid.months.first..grid.months.last + 1 {
-    wins_month(contracts, winner, month, grid.prices)
+    wins_month(contracts, winner, month, :prices(grid.prices))
   }
 }
 
 pub spec fn whole_area(grid: Grid) -> Area {
   Area {
-    prices: grid.prices,
+    side: :prices(grid.prices),
     first_month: grid.months.first,
     end_month: grid.months.last + 1,
     start: 0,
@@ -77,7 +78,7 @@ pub spec fn cell_area(
   band: Int,
 ) -> Area {
   Area {
-    prices: grid.prices,
+    side: :prices(grid.prices),
     first_month: grid.months.first + column * column_months,
     end_month: min(grid.months.first + (column + 1) * column_months, grid.months.last + 1),
     start: band * band_size,
@@ -127,23 +128,23 @@ inline fn count_column(
   proved require column.contract_count == contracts.size and column.price_count == prices.count()
   proved require column.is_empty()
   claim if end <= max_months { all_end_before(curves, contracts, end) }
-  claim holds_months(column, contracts, prices, start, end)
+  claim holds_months(column, contracts, :prices(prices), start, end)
 
   var first: Int = start
   while first < end {
     invariant if first <= max_months { all_end_before(curves, contracts, first) }
 
     // The column has the months before `first`, and no others.
-    invariant holds_months(column, contracts, prices, start, first)
+    invariant holds_months(column, contracts, :prices(prices), start, first)
 
     count = min(end - first, lanes)
     advance(edit curves, contracts, first, count)
     contest.count_months(curves, count, prices, edit column)
-    prove holds_months(column, contracts, prices, start, first + count) by {
+    prove holds_months(column, contracts, :prices(prices), start, first + count) by {
       prove every contract in 0..contracts.size {
         every band in 0..column.slots() {
           column.wins(contract, band) == wins_in(contracts, contract, Area {
-            prices,
+            side: :prices(prices),
             first_month: start,
             end_month: first + count,
             start: column.start(band),
@@ -151,8 +152,8 @@ inline fn count_column(
           })
         }
       } by {
-        lanes_are_months(curves, contracts, count, count, contract, Area {
-          prices,
+        lanes_are_months(curves, contracts, count, count, contract, prices, Area {
+          side: :prices(prices),
           first_month: start,
           end_month: first,
           start: column.start(band),
@@ -202,7 +203,7 @@ pub fn Survey.new(
       wins_in(contracts, contract, Area { ..whole_area(grid), end_month: end })
         == total.wins[contract] + column.wins_below(contract, column.slots())
     } by {
-      bands_add_up(column, contracts, prices, start, end, contract, column.slots())
+      bands_add_up(column, contracts, :prices(prices), start, end, contract, column.slots())
       months_split(contracts, contract, Area { ..whole_area(grid), end_month: end }, start)
     }
 
@@ -216,11 +217,11 @@ pub fn Survey.new(
   } by {
     full_count_wins_all(contracts, winner, whole_area(grid))
     prove every month in months.first..months.last + 1 {
-      wins_month(contracts, winner, month, prices) == every index in 0..prices.count() {
-        wins_at(terms_in(contracts, month), winner, prices, index)
+      wins_month(contracts, winner, month, :prices(prices)) == every index in 0..prices.count() {
+        wins_point(contracts, winner, month, :prices(prices), index)
       }
     } by {
-      month_is_its_prices(contracts, winner, month, prices)
+      month_is_its_points(contracts, winner, month, :prices(prices))
     }
   }
 

@@ -3,7 +3,8 @@
 part proofs/wins
 
 import ./contract { Contract, Month, Terms, max_months }
-import ./grid { Prices }
+import ./grid { Prices, Side }
+import ./market { Market, cost_in }
 import ./money { Cents }
 
 // Whether a contract costs less than each of the others.
@@ -45,9 +46,51 @@ pub spec fn terms_in(contracts: [Contract], month: Month) -> [Terms] {
   contracts.map(contract => contract.terms(month))
 }
 
-// A part of a grid: the months in `first_month..end_month`, at the prices whose indexes are in
-// `start..end`.
-pub spec data Area { prices: Prices, first_month: Int, end_month: Int, start: Int, end: Int }
+// Whether a contract costs less than each of the others, each with its own home's resale price.
+pub spec fn is_cheapest_in(
+  contracts: [Contract],
+  contract: Int,
+  month: Month,
+  market: Market,
+) -> Bool {
+  0 <= contract < contracts.size and every other in 0..contracts.size {
+    other == contract
+      or cost_in(contracts[contract], month, market) < cost_in(contracts[other], month, market)
+  }
+}
+
+pub spec fn wins_point(
+  contracts: [Contract],
+  contract: Int,
+  month: Month,
+  side: Side,
+  index: Int,
+) -> Bool {
+  opaque
+
+  0 <= index < side.count() and is_cheapest_in(contracts, contract, month, side.at(index))
+}
+
+// How many a contract wins of a month's points whose indexes are in `start..end`.
+pub spec fn month_wins(
+  contracts: [Contract],
+  contract: Int,
+  month: Month,
+  side: Side,
+  start: Int,
+  end: Int,
+) -> Int {
+  decreases end - start
+  claim 0 <= result <= max(end - start, 0)
+
+  if end <= start { return 0 }
+  month_wins(contracts, contract, month, side, start, end - 1)
+    + Int(wins_point(contracts, contract, month, side, end - 1))
+}
+
+// A part of a grid: the months in `first_month..end_month`, at the prices or rates whose indexes
+// are in `start..end`.
+pub spec data Area { side: Side, first_month: Int, end_month: Int, start: Int, end: Int }
 
 // How many of an area's points a contract wins.
 pub spec fn wins_in(contracts: [Contract], contract: Int, area: Area) -> Int {
@@ -57,13 +100,13 @@ pub spec fn wins_in(contracts: [Contract], contract: Int, area: Area) -> Int {
   month = area.end_month - 1
   if month < area.first_month or not 1 <= month <= max_months { return 0 }
   wins_in(contracts, contract, Area { ..area, end_month: month })
-    + wins_between(terms_in(contracts, month), contract, area.prices, area.start, area.end)
+    + month_wins(contracts, contract, month, area.side, area.start, area.end)
 }
 
 pub spec fn Area.points(self) -> Int { (@end_month - @first_month) * (@end - @start) }
 
 pub spec fn Area.is_on_grid(self) -> Bool {
-  1 <= @first_month <= @end_month <= max_months + 1 and 0 <= @start <= @end <= @prices.count()
+  1 <= @first_month <= @end_month <= max_months + 1 and 0 <= @start <= @end <= @side.count()
 }
 
 // Whether a contract wins at each of an area's points.
@@ -72,27 +115,35 @@ pub spec fn wins_throughout(contracts: [Contract], contract: Int, area: Area) ->
     and area.is_on_grid()
     and every month in area.first_month..area.end_month {
       every index in area.start..area.end {
-        wins_at(terms_in(contracts, month), contract, area.prices, index)
+        wins_point(contracts, contract, month, area.side, index)
       }
     }
 }
 
 // Whether two contracts share the lowest cost.
-pub spec fn is_tied(terms: [Terms], resale: Cents) -> Bool {
-  any one in 0..terms.size {
-    (every other in 0..terms.size { terms[one].cost(resale) <= terms[other].cost(resale) })
-      and any other in 0..terms.size {
-        other != one and terms[other].cost(resale) == terms[one].cost(resale)
+pub spec fn is_tied(contracts: [Contract], month: Month, market: Market) -> Bool {
+  any one in 0..contracts.size {
+    least = cost_in(contracts[one], month, market)
+    (every other in 0..contracts.size { least <= cost_in(contracts[other], month, market) })
+      and any other in 0..contracts.size {
+        other != one and cost_in(contracts[other], month, market) == least
       }
   }
 }
 
-pub spec fn ties_between(terms: [Terms], prices: Prices, start: Int, end: Int) -> Int {
+pub spec fn month_ties(
+  contracts: [Contract],
+  month: Month,
+  side: Side,
+  start: Int,
+  end: Int,
+) -> Int {
   decreases end - start
   claim result >= 0
 
-  if end <= start or not 1 <= end <= prices.count() { return 0 }
-  ties_between(terms, prices, start, end - 1) + Int(is_tied(terms, prices.at(end - 1)))
+  if end <= start or not 1 <= end <= side.count() { return 0 }
+  month_ties(contracts, month, side, start, end - 1)
+    + Int(is_tied(contracts, month, side.at(end - 1)))
 }
 
 // How many of an area's points are tied.
@@ -103,7 +154,7 @@ pub spec fn ties_in(contracts: [Contract], area: Area) -> Int {
   month = area.end_month - 1
   if month < area.first_month or not 1 <= month <= max_months { return 0 }
   ties_in(contracts, Area { ..area, end_month: month })
-    + ties_between(terms_in(contracts, month), area.prices, area.start, area.end)
+    + month_ties(contracts, month, area.side, area.start, area.end)
 }
 
 // Whether each contract costs more than one that has a bit in `contenders`, or has a bit itself.

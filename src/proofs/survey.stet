@@ -5,7 +5,7 @@ part of survey
 spec fn holds_months(
   column: Column,
   contracts: [Contract],
-  prices: Prices,
+  side: Side,
   first_month: Int,
   end_month: Int,
 ) -> Bool {
@@ -13,7 +13,7 @@ spec fn holds_months(
     every band in 0..column.slots() {
       (start, end) = (column.start(band), column.start(band + 1))
       column.wins(contract, band)
-        == wins_in(contracts, contract, Area { prices, first_month, end_month, start, end })
+        == wins_in(contracts, contract, Area { side, first_month, end_month, start, end })
     }
   }
 }
@@ -25,8 +25,10 @@ proof fn lanes_are_months(
   count: Int,
   used: Int,
   contract: Int,
+  prices: Prices,
   area: Area,
 ) {
+  require area.side == :prices(prices)
   require 1 <= count <= lanes, 0 <= used <= count, curves.size == contracts.size
   require 1 <= area.first_month <= area.end_month, area.end_month + count - 1 <= max_months
   require every index in 0..curves.size {
@@ -35,41 +37,48 @@ proof fn lanes_are_months(
 
   claim wins_in(contracts, contract, Area { ..area, end_month: area.end_month + used })
     == wins_in(contracts, contract, area)
-      + wins_in_lanes(curves, used, contract, area.prices, area.start, area.end)
+      + wins_in_lanes(curves, used, contract, prices, area.start, area.end)
 
   if used > 0 {
-    lanes_are_months(curves, contracts, count, used - 1, contract, area)
+    lanes_are_months(curves, contracts, count, used - 1, contract, prices, area)
+    terms_decide_prices(
+      contracts,
+      contract,
+      area.end_month + used - 1,
+      prices,
+      area.start,
+      area.end,
+    )
   }
 }
 
 proof fn bands_add_up(
   column: Column,
   contracts: [Contract],
-  prices: Prices,
+  side: Side,
   first_month: Int,
   end_month: Int,
   contract: Int,
   bands: Int,
 ) {
-  require holds_months(column, contracts, prices, first_month, end_month)
+  require holds_months(column, contracts, side, first_month, end_month)
   require 0 <= contract < contracts.size, 0 <= bands <= column.slots()
 
-  spec area = Area { prices, first_month, end_month, start: 0, end: column.start(bands) }
+  spec area = Area { side, first_month, end_month, start: 0, end: column.start(bands) }
   claim column.wins_below(contract, bands) == wins_in(contracts, contract, area)
 
   if bands == 0 {
-    prices_split(contracts, contract, area, 0)
+    side_splits(contracts, contract, area, 0)
   } else {
-    bands_add_up(column, contracts, prices, first_month, end_month, contract, bands - 1)
-    prices_split(contracts, contract, area, column.start(bands - 1))
+    bands_add_up(column, contracts, side, first_month, end_month, contract, bands - 1)
+    side_splits(contracts, contract, area, column.start(bands - 1))
   }
 }
 
-proof fn month_is_its_prices(contracts: [Contract], winner: Int, month: Month, prices: Prices) {
+proof fn month_is_its_points(contracts: [Contract], winner: Int, month: Month, side: Side) {
   require 0 <= winner < contracts.size
-  claim wins_month(contracts, winner, month, prices) == every index in 0..prices.count() {
-    wins_at(terms_in(contracts, month), winner, prices, index)
-  }
+  claim wins_month(contracts, winner, month, side)
+    == every index in 0..side.count() { wins_point(contracts, winner, month, side, index) }
 }
 
 // Whether `marks` has the marks of the first `columns` columns, and nothing else.
@@ -132,7 +141,7 @@ proof fn column_is_marked(
   require 0 <= number < grid.months.count().ceil_div(column_months)
   require start == grid.months.first + number * column_months,
     end == min(start + column_months, grid.months.last + 1)
-  require holds_months(column, contracts, grid.prices, start, end)
+  require holds_months(column, contracts, :prices(grid.prices), start, end)
   require has_marks(earlier, contracts, grid, band_size, column_months, bands, number)
   require column.adds_marks(end - start, earlier, marks, bands)
 
@@ -161,9 +170,8 @@ proof fn winner_gets_capital(mark: Mark, contracts: [Contract], cell: Area, winn
 
   full_count_wins_all(contracts, winner, cell)
   if mark is :wins_all(leader) {
-    terms = terms_in(contracts, cell.first_month)
-    prove wins_at(terms, winner, cell.prices, cell.start)
-      and wins_at(terms, leader, cell.prices, cell.start)
+    prove wins_point(contracts, winner, cell.first_month, cell.side, cell.start)
+      and wins_point(contracts, leader, cell.first_month, cell.side, cell.start)
   } else {
     wins = range_list(0, contracts.size).map(contract => wins_in(contracts, contract, cell))
     ties_are_the_rest(contracts, cell, wins)

@@ -18,6 +18,26 @@ pub proof fn wins_split(
   if middle < end { wins_split(terms, contract, prices, start, middle, end - 1) }
 }
 
+// Where every home has the same price, a month's terms are all that's needed to count its wins.
+pub proof fn terms_decide_prices(
+  contracts: [Contract],
+  contract: Int,
+  month: Month,
+  prices: Prices,
+  start: Int,
+  end: Int,
+) {
+  decreases end - start
+  claim month_wins(contracts, contract, month, :prices(prices), start, end)
+    == wins_between(terms_in(contracts, month), contract, prices, start, end)
+
+  if start < end {
+    terms_decide_prices(contracts, contract, month, prices, start, end - 1)
+    prove wins_point(contracts, contract, month, :prices(prices), end - 1)
+      == wins_at(terms_in(contracts, month), contract, prices, end - 1)
+  }
+}
+
 pub proof fn full_count_wins_all(contracts: [Contract], contract: Int, area: Area) {
   require 0 <= contract < contracts.size, area.is_on_grid()
   decreases area.end_month - area.first_month
@@ -43,7 +63,7 @@ pub proof fn months_split(contracts: [Contract], contract: Int, area: Area, midd
   }
 }
 
-pub proof fn prices_split(contracts: [Contract], contract: Int, area: Area, middle: Int) {
+pub proof fn side_splits(contracts: [Contract], contract: Int, area: Area, middle: Int) {
   require area.start <= middle <= area.end
   decreases area.end_month - area.first_month
   claim wins_in(contracts, contract, area)
@@ -52,53 +72,72 @@ pub proof fn prices_split(contracts: [Contract], contract: Int, area: Area, midd
 
   month = area.end_month - 1
   if month >= area.first_month and 1 <= month <= max_months {
-    prices_split(contracts, contract, Area { ..area, end_month: month }, middle)
+    side_splits(contracts, contract, Area { ..area, end_month: month }, middle)
   }
 }
 
-// One more price gives the first `seen` contracts one more win between them, or none.
-proof fn one_winner_at_most(terms: [Terms], prices: Prices, start: Int, index: Int, seen: Int) {
-  require 0 <= seen <= terms.size, 0 <= start <= index < prices.count()
-  claim range_list(0, seen).sum(contract => wins_between(terms, contract, prices, start, index + 1))
-    == range_list(0, seen).sum(contract => wins_between(terms, contract, prices, start, index))
-      + Int(any contract in 0..seen { is_cheapest(terms, contract, prices.at(index)) })
+// One more point gives the first `seen` contracts one more win between them, or none.
+proof fn one_winner_at_most(
+  contracts: [Contract],
+  month: Month,
+  side: Side,
+  start: Int,
+  index: Int,
+  seen: Int,
+) {
+  require 0 <= seen <= contracts.size, 0 <= start <= index < side.count()
+  claim range_list(0, seen)
+      .sum(contract => month_wins(contracts, contract, month, side, start, index + 1))
+    == range_list(0, seen)
+        .sum(contract => month_wins(contracts, contract, month, side, start, index))
+      + Int(any contract in 0..seen { is_cheapest_in(contracts, contract, month, side.at(index)) })
 
   if seen > 0 {
-    one_winner_at_most(terms, prices, start, index, seen - 1)
-    unfold wins_at(terms, seen - 1, prices, index)
+    one_winner_at_most(contracts, month, side, start, index, seen - 1)
+    unfold wins_point(contracts, seen - 1, month, side, index)
   }
 }
 
-proof fn won_or_tied(terms: [Terms], resale: Cents) {
-  require terms.size >= 1
-  claim is_tied(terms, resale)
-    != any contract in 0..terms.size { is_cheapest(terms, contract, resale) }
+proof fn won_or_tied(contracts: [Contract], month: Month, market: Market) {
+  require contracts.size >= 1
+  claim is_tied(contracts, month, market)
+    != any contract in 0..contracts.size { is_cheapest_in(contracts, contract, month, market) }
 
-  least = index_of_least(terms, resale, terms.size)
-  prove is_tied(terms, resale) or is_cheapest(terms, least, resale)
+  least = index_of_least(contracts, month, market, contracts.size)
+  prove is_tied(contracts, month, market) or is_cheapest_in(contracts, least, month, market)
 }
 
-spec fn index_of_least(terms: [Terms], resale: Cents, seen: Int) -> Int {
-  require 1 <= seen <= terms.size
+spec fn index_of_least(contracts: [Contract], month: Month, market: Market, seen: Int) -> Int {
+  require 1 <= seen <= contracts.size
   claim 0 <= result < seen
-  claim every other in 0..seen { terms[result].cost(resale) <= terms[other].cost(resale) }
+  claim every other in 0..seen {
+    cost_in(contracts[result], month, market) <= cost_in(contracts[other], month, market)
+  }
 
   if seen == 1 { return 0 }
-  least = index_of_least(terms, resale, seen - 1)
-  if terms[seen - 1].cost(resale) < terms[least].cost(resale) { seen - 1 } else { least }
+  least = index_of_least(contracts, month, market, seen - 1)
+  is_less = cost_in(contracts[seen - 1], month, market) < cost_in(contracts[least], month, market)
+  if is_less { seen - 1 } else { least }
 }
 
-proof fn prices_are_won_or_tied(terms: [Terms], prices: Prices, start: Int, end: Int) {
-  require terms.size >= 1, 0 <= start <= end <= prices.count()
+proof fn points_are_won_or_tied(
+  contracts: [Contract],
+  month: Month,
+  side: Side,
+  start: Int,
+  end: Int,
+) {
+  require contracts.size >= 1, 0 <= start <= end <= side.count()
   decreases end - start
-  claim range_list(0, terms.size).sum(contract => wins_between(terms, contract, prices, start, end))
-      + ties_between(terms, prices, start, end)
+  claim range_list(0, contracts.size)
+        .sum(contract => month_wins(contracts, contract, month, side, start, end))
+      + month_ties(contracts, month, side, start, end)
     == end - start
 
   if start < end {
-    prices_are_won_or_tied(terms, prices, start, end - 1)
-    one_winner_at_most(terms, prices, start, end - 1, terms.size)
-    won_or_tied(terms, prices.at(end - 1))
+    points_are_won_or_tied(contracts, month, side, start, end - 1)
+    one_winner_at_most(contracts, month, side, start, end - 1, contracts.size)
+    won_or_tied(contracts, month, side.at(end - 1))
   }
 }
 
@@ -112,7 +151,7 @@ proof fn months_are_won_or_tied(contracts: [Contract], area: Area) {
   month = area.end_month - 1
   if month >= area.first_month {
     months_are_won_or_tied(contracts, Area { ..area, end_month: month })
-    prices_are_won_or_tied(terms_in(contracts, month), area.prices, area.start, area.end)
+    points_are_won_or_tied(contracts, month, area.side, area.start, area.end)
   }
 }
 
