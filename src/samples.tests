@@ -1,7 +1,8 @@
 // Contracts for the tests of several modules.
 import sim
 import ./contract { Contract, FeeBase, max_years }
-import ./grid { Prices }
+import ./grid { Prices, Rates }
+import ./growth { max_growth }
 import ./money { BasisPoints, max_cents }
 import ./sheet { Contracts, max_contracts }
 
@@ -63,6 +64,24 @@ pub fn any_rivals(prices: Prices) -> Contracts {
   var rivals = List.filled(sim.one_of([1, 2, 2, 3, 3, 5, 8, max_contracts]), common)
   for edit rival in rivals {
     for _ in 0..Sim.below(5) { change_a_term(edit rival, prices) }
+  }
+
+  rivals
+}
+
+// Up to `most` rates.
+pub fn any_rates(most: Size) -> Rates {
+  step = sim.one_of([1, 1 + Sim.below(max_growth)])
+  first = sim.one_of([-max_growth, -step, Sim.below(2 * max_growth + 1) - max_growth])
+  Rates { first, limit: min(first + Sim.below(most * step), max_growth), step }
+}
+
+// Rivals whose homes have one value, or nearly so, or not. At 20% for 60 years, any of them fits.
+pub fn any_homes() -> Contracts {
+  value = Sim.below(sim.one_of([100, 8000_00]))
+  var rivals = any_rivals(Prices { first: 0, limit: 2 * value, step: 1 })
+  for edit rival in rivals {
+    rival.home_value = value + Sim.below(sim.one_of([1, 3, value + 1]))
   }
 
   rivals

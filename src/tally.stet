@@ -14,14 +14,14 @@ pub fn Tally.empty(contracts: Size) -> Tally {
 
 pub fn Tally.ties(self) -> Int { @points - @wins.sum() }
 
-// One contract's costs at neighboring prices.
-type Tile = [Int; tile_size]
+// One contract's costs at neighboring prices or rates.
+pub type Tile = [Int; tile_size]
 
 // Stands in place of a winner's index.
-const tie = 255
+pub const tie = 255
 
 // Whether a contract's cost at one place in the tiles is below those of the first `rivals` others.
-spec fn is_least(tiles: [Tile], at: Int, contract: Int, rivals: Int) -> Bool {
+pub spec fn is_least(tiles: [Tile], at: Int, contract: Int, rivals: Int) -> Bool {
   require 0 <= at < tile_size, 0 <= contract < tiles.size, rivals <= tiles.size
 
   every other in 0..rivals { other == contract or tiles[contract][at] < tiles[other][at] }
@@ -39,7 +39,7 @@ spec fn is_lead(tiles: [Tile], at: Int, seen: Int, least: Int, winner: Int) -> B
 
 // Finds the contract that's cheapest at each of the first `count` prices. It finishes its last
 // vector, so what it leaves past `count` means nothing.
-simd fn find_winners(tiles: [Tile], count: Size, edit winners: [u8; tile_size]) {
+pub simd fn find_winners(tiles: [Tile], count: Size, edit winners: [u8; tile_size]) {
   require 1 <= tiles.size <= max_contracts, count <= tile_size
   claim every at in 0..count {
     every contract in 0..tiles.size {

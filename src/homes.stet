@@ -1,0 +1,138 @@
+// Counts the wins at each growth rate, month by month, into a column of the map.
+import ./column { Column }
+import ./contract { Contract, Month, Terms }
+import ./grid { Rates }
+import ./growth { Growth, anniversary_value }
+import ./growth_vector { fill_growth_costs, pass_anniversary }
+import ./market { cost_in }
+import ./money { Cents }
+import ./tally { Tile, find_winners, tie }
+import ./vector { tile_size }
+import ./wins { month_wins, wins_point }
+
+// Each home's value at each rate, on one anniversary. Every point that's counted has to have a
+// resale price.
+pub type Homes {
+  pub readonly contracts: [Contract],
+  pub readonly rates: Rates,
+  pub readonly years: Size = 0,
+  growths: List<Growth>,
+  values: List<List<Cents>>,  // by contract, and then by rate
+}
+  claim @growths.size == @rates.count() and @values.size == @contracts.size
+  claim every index in 0..@growths.size { @growths[index] == @rates.at(index) }
+  claim every index in 0..@contracts.size {
+    are_values_of(@values[index], @contracts[index], @growths, @years)
+  }
+
+spec fn are_values_of(values: [Cents], contract: Contract, growths: [Growth], years: Int) -> Bool {
+  contract.home_value is some(value)
+    and values.size == growths.size
+    and every at in 0..values.size { values[at] == anniversary_value(value, growths[at], years) }
+}
+
+pub fn Homes.new(contracts: [Contract], rates: Rates) -> Homes {
+  claim result.contracts == contracts and result.rates == rates and result.years == 0
+
+  growths: List<Growth> = List.filled_by(rates.count(), index => rates.at(index))
+  var values = List<List<Cents>>()
+  for contract in contracts {
+    value = contract.home_value else panic("each home has a value")
+    values.push(List.filled(growths.size, value))
+  }
+
+  Homes { contracts, rates, growths, values }
+}
+
+fn Homes.pass_year(edit self) {
+  claim @years == old @years + 1
+
+  for index in 0..@values.size { pass_anniversary(edit @values[index], @growths) }
+  @years += 1
+}
+
+// Finds the winners at `count` rates, from index `start` on. `tiles` is scratch space.
+fn Homes.judge_tile(
+  self,
+  month: Month,
+  start: Size,
+  count: Size,
+  edit tiles: [Tile],
+  edit winners: [u8; tile_size],
+) {
+  require @years == month / 12, tiles.size == @contracts.size
+  require count <= tile_size, start + count <= @rates.count()
+  claim every at in 0..count {
+    every contract in 0..@contracts.size {
+      (winners[at] == contract)
+        == wins_point(@contracts, contract, month, :rates(@rates), start + at)
+    }
+  }
+
+  growths = @growths[start..start + count]
+  for index, contract in @contracts {
+    invariant every done in 0..index {
+      every at in 0..count {
+        tiles[done][at] == cost_in(@contracts[done], month, :growth(@rates.at(start + at)))
+      }
+    }
+
+    values = @values[index][start..start + count]
+    fill_growth_costs(
+      contract.terms(month),
+      values,
+      growths,
+      month % 12,
+      edit tiles[index][..count],
+    )
+  }
+
+  find_winners(tiles, count, edit winners)
+}
+
+// Whether a column has gained a month's wins at the rates whose indexes are below `end`.
+pub spec fn gains_month(
+  before: Column,
+  after: Column,
+  contracts: [Contract],
+  month: Month,
+  rates: Rates,
+  end: Int,
+) -> Bool {
+  every contract in 0..contracts.size {
+    every band in 0..after.slots() {
+      (first, limit) = (after.start(band), min(after.start(band + 1), end))
+      after.wins(contract, band)
+        == before.wins(contract, band)
+          + month_wins(contracts, contract, month, :rates(rates), first, limit)
+    }
+  }
+}
+
+// Adds to a column the wins at every rate in a month, which can't be in an earlier year than the
+// last one that was counted.
+pub fn Homes.count_month(edit self, month: Month, edit column: Column) {
+  require @years <= month / 12
+  proved require column.contract_count == @contracts.size and column.price_count == @rates.count()
+  claim @years == month / 12
+  claim gains_month(old column, column, @contracts, month, @rates, @rates.count())
+
+  while @years < month / 12 { @pass_year() }
+
+  var tiles = List.filled(@contracts.size, [0; tile_size]), winners = [u8(0); tile_size], start = 0
+  while start < @rates.count() {
+    invariant gains_month(old column, column, @contracts, month, @rates, start)
+
+    count = min(@rates.count() - start, tile_size)
+    @judge_tile(month, start, count, edit tiles, edit winners)
+    for at in 0..count {
+      invariant gains_month(old column, column, @contracts, month, @rates, start + at)
+
+      if winners[at] != tie {
+        column.add_wins(winners[at], (start + at) / column.band_size, 1)
+      }
+    }
+
+    start += count
+  }
+}
