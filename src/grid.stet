@@ -88,9 +88,9 @@ pub fn Side.at(self, index: Size) -> Market {
   }
 }
 
-pub data Grid { months: Months, prices: Prices }
+pub data Grid { months: Months, side: Side }
 
-pub fn Grid.points(self) -> Int { @months.count() * @prices.count() }
+pub fn Grid.points(self) -> Int { @months.count() * @side.count() }
 
 // Unless the user says otherwise, the grid covers the first 40 years, and prices $100 apart from
 // half the lowest entry price to three times the highest.

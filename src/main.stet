@@ -66,7 +66,7 @@ fn grid_for(contracts: Contracts, bounds: Bounds) -> Grid {
 
   Grid {
     months: Months { first: bounds.from_month, last: bounds.to_month },
-    prices: Prices { first, limit, step },
+    side: :prices(Prices { first, limit, step }),
   }
 }
 

@@ -1,7 +1,7 @@
-// Draws the map of which contract costs least. Months run across it, and prices run up it.
+// Draws the map of which contract costs least. Months run across it, and prices or rates run up it.
 import ./column { BandSize, Mark }
-import ./grid { Months, Prices }
-import ./money { column_text, dollars_text }
+import ./grid { Months, Side }
+import ./money { Cents, column_text, dollars_text }
 import ./sheet { max_contracts }
 import ./survey { Survey, is_true_of }
 import ./wins { wins_throughout }
@@ -13,12 +13,13 @@ const max_rows = 32
 // The room that a label on the month axis needs.
 const label_width = 5
 
-// Returns how many prices each row stands for. It's a round number, so that the labels are too.
-pub fn prices_per_row(prices: Prices) -> BandSize {
+// Returns how many prices or rates each row stands for. It's a round number, so that the labels are
+// too.
+pub fn points_per_row(side: Side) -> BandSize {
   var scale = 1
   loop {
     for size in [scale, 2 * scale, 5 * scale / 2, 4 * scale, 5 * scale] {
-      if prices.count() <= size * max_rows { return size }
+      if side.count() <= size * max_rows { return size }
     }
 
     scale *= 10
@@ -123,11 +124,18 @@ fn add_row(edit map: Text, survey: Survey, columns: Columns, band: Size, in_colo
   map.push('\n')
 }
 
-// Each row is labeled with its lowest price.
-fn price_labels(survey: Survey) -> List<Text> {
-  lowest = List.filled_by(survey.band_count, band => survey.grid.prices.at(band * survey.band_size))
+fn price_labels(lowest: [Cents]) -> List<Text> {
   has_cents = lowest.any(price => price % 100 != 0)
   lowest.map(price => if has_cents { "${column_text(price)}" } else { dollars_text(price) })
+}
+
+// Returns the side's heading, and each row's label, which is its lowest price or rate.
+fn side_labels(survey: Survey) -> (Text, List<Text>) {
+  starts = List.filled_by(survey.band_count, band => band * survey.band_size)
+  match survey.grid.side {
+    :prices(prices) => ("Resale from", price_labels(starts.map(start => prices.at(start))))
+    :rates(rates) => ("Growth from", starts.map(start => "{column_text(rates.at(start))}%"))
+  }
 }
 
 fn add_centered(edit line: Text, label: Str, at: Int) {
@@ -156,8 +164,7 @@ fn month_axis(months: Months, columns: Columns, margin: Size) -> Text {
 
 pub fn draw(survey: Survey, in_color: Bool = false) -> Text {
   columns = Columns(survey.grid.months, survey.column_months)
-  labels = price_labels(survey)
-  heading = "Resale from"
+  (heading, labels) = side_labels(survey)
   var margin = heading.size
   for label in labels { margin = max(margin, label.size) }
 

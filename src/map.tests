@@ -1,5 +1,5 @@
 import ./contract { Contract, Month }
-import ./grid { Grid }
+import ./grid { Grid, Prices, Rates }
 import ./money { max_cents }
 import ./samples { classic, village_csv }
 
@@ -16,7 +16,7 @@ test "each point of a small grid is drawn in its place" {
   rival.departure_yearly.fill(4_00)
   grid = Grid {
     months: Months { first: 2, last: 5 },
-    prices: Prices { first: 602_000_00, limit: 608_000_00, step: 2000_00 },
+    side: :prices(Prices { first: 602_000_00, limit: 608_000_00, step: 2000_00 }),
   }
 
   expect draw(Survey([classic(), rival], grid, 1)) == """
@@ -35,7 +35,7 @@ test "color changes none of the map's letters" {
   contracts = sheet.read(village_csv)
   grid = Grid {
     months: Months { first: 1, last: 100 },
-    prices: Prices { first: 400_000_00, limit: 900_000_00, step: 50_000_00 },
+    side: :prices(Prices { first: 400_000_00, limit: 900_000_00, step: 50_000_00 }),
   }
 
   survey = Survey(contracts, grid, 2, 9)
@@ -47,7 +47,7 @@ test "color changes none of the map's letters" {
 test "any months fit across the terminal" (one: Month, other: Month) {
   grid = Grid {
     months: Months { first: min(one, other), last: max(one, other) },
-    prices: Prices { first: max_cents - 1, limit: max_cents, step: 1 },
+    side: :prices(Prices { first: max_cents - 1, limit: max_cents, step: 1 }),
   }
 
   lines = draw(Survey([classic()], grid, 1, months_per_column(grid.months))).lines()
@@ -56,7 +56,7 @@ test "any months fit across the terminal" (one: Month, other: Month) {
 }
 
 test "any prices fit in the rows" (prices: Prices) {
-  rows = prices.count().ceil_div(prices_per_row(prices))
+  rows = prices.count().ceil_div(points_per_row(:prices(prices)))
   expect min(prices.count(), max_rows / 2) <= rows <= max_rows
 }
 
@@ -66,9 +66,20 @@ test "in color, each contract has its own, and a row ends in the normal one" {
   rival = Contract { ..classic(), refurbishment: 0 }
   grid = Grid {
     months: Months { first: 1, last: 1 },
-    prices: Prices { first: 0, limit: 0, step: 1 },
+    side: :prices(Prices { first: 0, limit: 0, step: 1 }),
   }
 
   expect draw(Survey([classic(), rival], grid, 1), in_color: true).lines()[1]
     == "         $0 |\u{1b}[38;5;16;48;5;221mBBBBB\u{1b}[0m"
+}
+
+test "a row of rates is labeled with its lowest, to two decimals" {
+  grid = Grid {
+    months: Months { first: 1, last: 1 },
+    side: :rates(Rates { first: -55, limit: 1_00, step: 5 }),
+  }
+
+  home = Contract { ..classic(), home_value: 600_000_00 }
+  expect draw(Survey([home], grid, 11)).lines()[..4]
+    == ["Growth from", "      0.55% |AAAAA", "      0.00% |AAAAA", "     -0.55% |AAAAA"]
 }

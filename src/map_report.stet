@@ -1,6 +1,7 @@
 // All that the map command prints: the grid, the map, each contract's score and the verdict.
 import unicode
-import ./grid { Grid }
+import ./grid { Grid, Side }
+import ./growth { growth_text }
 import ./map
 import ./market { same_price_note }
 import ./money { dollars_text }
@@ -12,12 +13,21 @@ const key = """
   without winning them all, and = marks a cell where ties lead.
   """
 
+fn side_text(side: Side) -> Text {
+  match side {
+    :prices(prices) => "Resold at {dollars_text(prices.first)} to {dollars_text(prices.last())}, "
+      + "in steps of {dollars_text(prices.step)}"
+    :rates(rates) =>
+      "Home values changing by {growth_text(rates.first)} to {growth_text(rates.last())} "
+        + "a year, in steps of {growth_text(rates.step)}"
+  }
+}
+
 fn heading(grid: Grid) -> Text {
-  (months, prices) = (grid.months, grid.prices)
   """
     Which contract costs least
-    Leaving in each month from {months.first} to {months.last}
-    Resold at {dollars_text(prices.first)} to {dollars_text(prices.last())}, in steps of {dollars_text(prices.step)}
+    Leaving in each month from {grid.months.first} to {grid.months.last}
+    {side_text(grid.side)}
     """
 }
 
@@ -62,8 +72,8 @@ fn verdict(survey: Survey) -> Text {
 
 pub fn report(contracts: Contracts, grid: Grid, in_color: Bool) -> Text {
   survey =
-    Survey(contracts, grid, map.prices_per_row(grid.prices), map.months_per_column(grid.months))
+    Survey(contracts, grid, map.points_per_row(grid.side), map.months_per_column(grid.months))
   drawing = map.draw(survey, in_color)
-  note = same_price_note(contracts)
+  note = if grid.side is :prices(_) { same_price_note(contracts) } else { "" }
   "{heading(grid)}\n\n{drawing}\n{key}\n\n{scores(survey)}\n{verdict(survey)}\n{note}"
 }

@@ -6,6 +6,7 @@ import ./contest { Contest, wins_in_lanes }
 import ./contract { Contract, Month, max_months }
 import ./curve { Curve, advance, all_end_before, covers }
 import ./grid { Grid, Prices, Side }
+import ./homes { Homes }
 import ./market { cost_in }
 import ./sheet { max_contracts }
 import ./tally { Tally }
@@ -19,7 +20,7 @@ import ./wins {
 pub type Survey {
   pub readonly contracts: [Contract],
   pub readonly grid: Grid,
-  pub readonly band_size: BandSize,  // how many prices are in each band, but for the last
+  pub readonly band_size: BandSize,  // how many prices or rates are in each band, but for the last
   pub readonly band_count: Size,
   pub readonly column_count: Size,
   pub readonly column_months: Month,  // how many months are in each column, but for the last
@@ -36,7 +37,7 @@ pub type Survey {
   }
 
   // The cells fill the grid.
-  claim @band_count == @grid.prices.count().ceil_div(@band_size)
+  claim @band_count == @grid.side.count().ceil_div(@band_size)
   claim @column_count == @grid.months.count().ceil_div(@column_months)
   claim has_marks(@marks, @contracts, @grid, @band_size, @column_months, @band_count, @column_count)
 
@@ -55,17 +56,17 @@ pub spec fn wins_month(contracts: [Contract], winner: Int, month: Month, side: S
 
 pub spec fn wins_grid(contracts: [Contract], winner: Int, grid: Grid) -> Bool {
   0 <= winner < contracts.size and every month in grid.months.first..grid.months.last + 1 {
-    wins_month(contracts, winner, month, :prices(grid.prices))
+    wins_month(contracts, winner, month, grid.side)
   }
 }
 
 pub spec fn whole_area(grid: Grid) -> Area {
   Area {
-    side: :prices(grid.prices),
+    side: grid.side,
     first_month: grid.months.first,
     end_month: grid.months.last + 1,
     start: 0,
-    end: grid.prices.count(),
+    end: grid.side.count(),
   }
 }
 
@@ -78,11 +79,11 @@ pub spec fn cell_area(
   band: Int,
 ) -> Area {
   Area {
-    side: :prices(grid.prices),
+    side: grid.side,
     first_month: grid.months.first + column * column_months,
     end_month: min(grid.months.first + (column + 1) * column_months, grid.months.last + 1),
     start: band * band_size,
-    end: min((band + 1) * band_size, grid.prices.count()),
+    end: min((band + 1) * band_size, grid.side.count()),
   }
 }
 
@@ -115,7 +116,7 @@ pub spec fn is_true_of(mark: Mark, contracts: [Contract], cell: Area) -> Bool {
 }
 
 // Counts the months in `start..end` into an empty column, and moves the curves on past them.
-inline fn count_column(
+inline fn count_prices(
   contracts: [Contract],
   prices: Prices,
   start: Month,
@@ -166,6 +167,75 @@ inline fn count_column(
   }
 }
 
+// Counts the months in `start..end` into an empty column, and moves the homes on to the last of
+// them.
+fn count_rates(start: Month, end: Int, edit homes: Homes, edit column: Column) {
+  proved require start < end <= max_months + 1 and homes.years <= start / 12
+  proved require column.contract_count == homes.contracts.size
+    and column.price_count == homes.rates.count()
+  proved require column.is_empty()
+  claim homes.years <= end / 12
+  claim holds_months(column, homes.contracts, :rates(homes.rates), start, end)
+
+  for month in start..end {
+    invariant homes.years <= month / 12
+    invariant holds_months(column, homes.contracts, :rates(homes.rates), start, month)
+
+    homes.count_month(month, edit column)
+  }
+}
+
+// What's carried from one column to the next.
+type Counter = by_price(Prices, curves: List<Curve>, Contest) | by_growth(Homes)
+
+spec fn Counter.side(self) -> Side {
+  match self {
+    :by_price(prices, _, _) => :prices(prices)
+    :by_growth(homes) => :rates(homes.rates)
+  }
+}
+
+// Whether a counter is for these contracts, and can count `month` next.
+spec fn Counter.is_ready(self, contracts: [Contract], month: Month) -> Bool {
+  match self {
+    :by_price(_, curves, _) => all_end_before(curves, contracts, month)
+    :by_growth(homes) => homes.contracts == contracts and homes.years <= month / 12
+  }
+}
+
+fn Counter.new(contracts: [Contract], grid: Grid) -> Counter {
+  claim result.side() == grid.side and result.is_ready(contracts, grid.months.first)
+
+  match grid.side {
+    :prices(prices) => {
+      curves = contracts.map(contract => Curve.before(contract, grid.months.first))
+      :by_price(prices, curves, Contest())
+    }
+    :rates(rates) => :by_growth(Homes(contracts, rates))
+  }
+}
+
+inline fn Counter.count_column(
+  edit self,
+  contracts: [Contract],
+  start: Month,
+  end: Int,
+  edit column: Column,
+) {
+  proved require start < end <= max_months + 1 and @is_ready(contracts, start)
+  proved require column.contract_count == contracts.size and column.price_count == @side().count()
+  proved require column.is_empty()
+  claim @side() == (old self).side()
+  claim if end <= max_months { @is_ready(contracts, end) }
+  claim holds_months(column, contracts, @side(), start, end)
+
+  match edit self {
+    :by_price(prices, curves, contest) =>
+      count_prices(contracts, prices, start, end, edit curves, edit contest, edit column)
+    :by_growth(homes) => count_rates(start, end, edit homes, edit column)
+  }
+}
+
 // This stays on one core. Threads would take longer to start than most surveys do to finish.
 pub fn Survey.new(
   contracts: [Contract],
@@ -178,9 +248,8 @@ pub fn Survey.new(
   claim result.contracts == contracts and result.grid == grid
   claim result.band_size == band_size and result.column_months == column_months
 
-  (months, prices) = (grid.months, grid.prices)
-  var curves = contracts.map(contract => Curve.before(contract, months.first))
-  var column = Column(contracts.size, prices.count(), band_size), contest = Contest()
+  (months, side) = (grid.months, grid.side)
+  var column = Column(contracts.size, side.count(), band_size), counter = Counter(contracts, grid)
   var marks = List<Mark>(), total = Tally.empty(contracts.size)
   column_count = months.count().ceil_div(column_months)
   marks.reserve(column_count * column.band_count)
@@ -189,8 +258,9 @@ pub fn Survey.new(
 
     // The columns so far have their marks, and the total has the months before `next`.
     invariant has_marks(marks, contracts, grid, band_size, column_months, column.band_count, number)
-    invariant if next <= months.last { all_end_before(curves, contracts, next) }
-    invariant total.points == (next - months.first) * prices.count()
+    invariant counter.side() == side
+    invariant if next <= months.last { counter.is_ready(contracts, next) }
+    invariant total.points == (next - months.first) * side.count()
     invariant every contract in 0..contracts.size {
       total.wins[contract]
         == wins_in(contracts, contract, Area { ..whole_area(grid), end_month: next })
@@ -198,12 +268,12 @@ pub fn Survey.new(
 
     start = months.first + number * column_months
     end = min(start + column_months, months.last + 1)
-    count_column(contracts, prices, start, end, edit curves, edit contest, edit column)
+    counter.count_column(contracts, start, end, edit column)
     prove every contract in 0..contracts.size {
       wins_in(contracts, contract, Area { ..whole_area(grid), end_month: end })
         == total.wins[contract] + column.wins_below(contract, column.slots())
     } by {
-      bands_add_up(column, contracts, :prices(prices), start, end, contract, column.slots())
+      bands_add_up(column, contracts, side, start, end, contract, column.slots())
       months_split(contracts, contract, Area { ..whole_area(grid), end_month: end }, start)
     }
 
@@ -217,11 +287,10 @@ pub fn Survey.new(
   } by {
     full_count_wins_all(contracts, winner, whole_area(grid))
     prove every month in months.first..months.last + 1 {
-      wins_month(contracts, winner, month, :prices(prices)) == every index in 0..prices.count() {
-        wins_point(contracts, winner, month, :prices(prices), index)
-      }
+      wins_month(contracts, winner, month, side)
+        == every index in 0..side.count() { wins_point(contracts, winner, month, side, index) }
     } by {
-      month_is_its_points(contracts, winner, month, :prices(prices))
+      month_is_its_points(contracts, winner, month, side)
     }
   }
 

@@ -1,14 +1,15 @@
 import sim
-import ./grid { Months }
+import ./grid { Months, Rates }
 import ./contract { max_months }
-import ./samples { any_prices, any_rivals, classic, district_csv }
+import ./market { resales }
+import ./samples { any_homes, any_prices, any_rates, any_rivals, classic, district_csv }
 import ./sheet { Contracts }
 
 // Months 1 to 24, and 41 prices from $500,000 to $700,000.
 fn small_grid() -> Grid {
   Grid {
     months: Months { first: 1, last: 24 },
-    prices: Prices { first: 500_000_00, limit: 700_000_00, step: 5000_00 },
+    side: :prices(Prices { first: 500_000_00, limit: 700_000_00, step: 5000_00 }),
   }
 }
 
@@ -58,8 +59,9 @@ fn plain_cell(contracts: Contracts, grid: Grid, band_size: Size, band: Size) -> 
   var tally = Tally.empty(contracts.size)
   for month in grid.months.first..=grid.months.last {
     terms = contracts.map(contract => contract.terms(month))
-    for index in band * band_size..min((band + 1) * band_size, grid.prices.count()) {
-      costs = terms.map(offer => offer.cost(grid.prices.at(index)))
+    for index in band * band_size..min((band + 1) * band_size, grid.side.count()) {
+      prices = resales(contracts, month, grid.side.at(index))
+      costs = List.filled_by(terms.size, contract => terms[contract].cost(prices[contract]))
       cheapest = costs.find_min_by(cost => cost) else panic("there's a contract")
       tally.points += 1
       if costs.count(cost => cost == costs[cheapest]) == 1 { tally.wins[cheapest] += 1 }
@@ -100,7 +102,7 @@ fn expect_plain_survey(
 test "a district's survey matches working out every point" {
   grid = Grid {
     months: Months { first: 70, last: 110 },
-    prices: Prices { first: 300_000_00, limit: 900_000_00, step: 4999_99 },
+    side: :prices(Prices { first: 300_000_00, limit: 900_000_00, step: 4999_99 }),
   }
 
   expect_plain_survey(sheet.read(district_csv), grid, 10, 12)
@@ -111,8 +113,29 @@ test "any survey matches working out every point" (first: Month) {
   months = Months { first, last: min(first + Sim.below(14), max_months) }
   expect_plain_survey(
     any_rivals(prices),
-    Grid { months, prices },
+    Grid { months, side: :prices(prices) },
     1 + Sim.below(prices.count()),
     1 + Sim.below(12),
   )
+}
+
+test "any survey by growth matches working out every point" (first: Month) {
+  rates = any_rates(12)
+  months = Months { first, last: min(first + Sim.below(14), max_months) }
+  expect_plain_survey(
+    any_homes(),
+    Grid { months, side: :rates(rates) },
+    1 + Sim.below(rates.count()),
+    1 + Sim.below(12),
+  )
+}
+
+test "a tie at one rate is enough to spoil the verdict" {
+  // The rival keeps more of a gain, so it wins wherever there's growth.
+  home = Contract { ..classic(), home_value: 600_000_00 }
+  first = each(0, 1)
+  grid = Grid { ..small_grid(), side: :rates(Rates { first, limit: 6_00, step: 1 }) }
+  survey = Survey([home, Contract { ..home, gain_share: 100_00 }], grid, 20)
+  expect survey.total.wins == [0, 24 * 600]
+  expect survey.always_cheaper() == if first == 0 { none } else { 1 }
 }

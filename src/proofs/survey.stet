@@ -107,7 +107,7 @@ proof fn cell_has_points(
   band: Int,
 ) {
   require 0 <= column < grid.months.count().ceil_div(column_months),
-    0 <= band < grid.prices.count().ceil_div(band_size)
+    0 <= band < grid.side.count().ceil_div(band_size)
 
   spec cell = cell_area(grid, band_size, column_months, column, band)
   claim cell.is_on_grid() and cell.first_month < cell.end_month and cell.start < cell.end
@@ -137,11 +137,11 @@ proof fn column_is_marked(
 ) {
   spec (band_size, bands) = (column.band_size, column.band_count)
 
-  require column.contract_count == contracts.size, column.price_count == grid.prices.count()
+  require column.contract_count == contracts.size, column.price_count == grid.side.count()
   require 0 <= number < grid.months.count().ceil_div(column_months)
   require start == grid.months.first + number * column_months,
     end == min(start + column_months, grid.months.last + 1)
-  require holds_months(column, contracts, :prices(grid.prices), start, end)
+  require holds_months(column, contracts, grid.side, start, end)
   require has_marks(earlier, contracts, grid, band_size, column_months, bands, number)
   require column.adds_marks(end - start, earlier, marks, bands)
 
