@@ -1,4 +1,4 @@
-// Counts the wins in one column of the map, with a band of prices in each SIMD lane.
+// Counts the wins in one column of the map, with a band of prices or rates in each SIMD lane.
 part proofs/column
 
 import masks
@@ -36,33 +36,33 @@ fn mark_of(points: Int, ties: Int, leader: Int, leader_wins: Int) -> Mark {
   if leader_wins > ties { :wins_most(u8(leader)) } else { :tied }
 }
 
-// Neighboring bands. Each has the prices whose indexes are in `start..end`.
+// Neighboring bands. Each has the points whose indexes are in `start..end`.
 data Block { start: [Size; lanes], end: [Size; lanes], wins: [[Int; lanes]; max_contracts] }
 
-// The index of a band's first price, which is also where the band below it ends.
-pub spec fn band_start(price_count: Int, band_size: Int, band: Int) -> Int {
-  min(band * band_size, price_count)
+// The index of a band's first point, which is also where the band below it ends.
+pub spec fn band_start(side_count: Int, band_size: Int, band: Int) -> Int {
+  min(band * band_size, side_count)
 }
 
 pub type Column {
   pub readonly contract_count: Size,
-  pub readonly price_count: Size,
-  pub readonly band_size: BandSize,  // how many prices are in each band, but for the last
+  pub readonly side_count: Size,
+  pub readonly band_size: BandSize,  // how many points are in each band, but for the last
   pub readonly band_count: Size,
   blocks: List<Block>,
   winners: u64 = 0,  // a bit for each contract whose wins may not all be 0
 }
   claim 1 <= @contract_count <= max_contracts
-  claim @band_count == @price_count.ceil_div(@band_size)
+  claim @band_count == @side_count.ceil_div(@band_size)
     and @blocks.size == @band_count.ceil_div(lanes)
   claim every contract in @contract_count..64 { not has_bit(@winners, contract) }
-  claim every number, block in @blocks { has_bands(block, number, @price_count, @band_size) }
+  claim every number, block in @blocks { has_bands(block, number, @side_count, @band_size) }
   claim every block in @blocks { has_wins_of(block, @winners) }
 
-// The column's bands, and after them a few spare ones that have no prices.
+// The column's bands, and after them a few spare ones that have no points.
 pub spec fn Column.slots(self) -> Int { @blocks.size * lanes }
 
-pub spec fn Column.start(self, band: Int) -> Int { band_start(@price_count, @band_size, band) }
+pub spec fn Column.start(self, band: Int) -> Int { band_start(@side_count, @band_size, band) }
 
 // A contract's wins so far in a band.
 pub spec fn Column.wins(self, contract: Int, band: Int) -> Int {
@@ -99,15 +99,15 @@ pub spec fn Column.is_empty(self) -> Bool {
   }
 }
 
-pub fn Column.new(contract_count: Size, price_count: Size, band_size: BandSize) -> Column {
+pub fn Column.new(contract_count: Size, side_count: Size, band_size: BandSize) -> Column {
   require 1 <= contract_count <= max_contracts
-  claim result.contract_count == contract_count and result.price_count == price_count
+  claim result.contract_count == contract_count and result.side_count == side_count
   claim result.band_size == band_size and result.is_empty()
 
-  band_count = price_count.ceil_div(band_size)
+  band_count = side_count.ceil_div(band_size)
   empty = Block {
-    start: [price_count; lanes],
-    end: [price_count; lanes],
+    start: [side_count; lanes],
+    end: [side_count; lanes],
     wins: [[0; lanes]; max_contracts],
   }
 
@@ -117,17 +117,17 @@ pub fn Column.new(contract_count: Size, price_count: Size, band_size: BandSize) 
       block.wins == empty.wins and every lane in 0..lanes {
         slot = number * lanes + lane
         block.start[lane]
-            == (if slot < band { band_start(price_count, band_size, slot) } else { price_count })
+            == (if slot < band { band_start(side_count, band_size, slot) } else { side_count })
           and block.end[lane]
-            == if slot < band { band_start(price_count, band_size, slot + 1) } else { price_count }
+            == if slot < band { band_start(side_count, band_size, slot + 1) } else { side_count }
       }
     }
 
     blocks[band / lanes].start[band % lanes] = band * band_size
-    blocks[band / lanes].end[band % lanes] = min((band + 1) * band_size, price_count)
+    blocks[band / lanes].end[band % lanes] = min((band + 1) * band_size, side_count)
   }
 
-  Column { contract_count, price_count, band_size, band_count, blocks }
+  Column { contract_count, side_count, band_size, band_count, blocks }
 }
 
 pub fn Column.add_wins(edit self, contract: Size, band: Size, wins: Size) {
@@ -143,7 +143,7 @@ pub fn Column.add_wins(edit self, contract: Size, band: Size, wins: Size) {
   @winners |= u64(1) << contract
 }
 
-// Gives a contract a win at each of the prices whose indexes are in `start..end`.
+// Gives a contract a win at each of the points whose indexes are in `start..end`.
 pub simd fn Column.add_run(edit self, contract: Size, start: Size, end: Size) {
   require contract < @contract_count
   claim every other in 0..@contract_count {
@@ -294,7 +294,7 @@ pub spec fn Column.adds_marks(
 pub simd fn Column.finish(edit self, months: Size, edit marks: List<Mark>, edit total: Tally) {
   require total.wins.size == @contract_count
   claim (old self).adds_marks(months, old marks, marks, @band_count)
-  claim total.points == old total.points + months * @price_count
+  claim total.points == old total.points + months * @side_count
   claim every contract in 0..@contract_count {
     total.wins[contract] == (old total.wins)[contract] + (old self).wins_below(contract, @slots())
   }

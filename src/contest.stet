@@ -90,7 +90,7 @@ fn Contest.settle(
   edit column: Column,
 ) {
   spec terms = lane_terms(curves, stretch.lane)
-  proved require column.contract_count == curves.size and column.price_count == prices.count()
+  proved require column.contract_count == curves.size and column.side_count == prices.count()
   proved require keeps_cheapest(stretch, terms, prices)
   claim adds_wins(old column, column, terms, prices, stretch.start, stretch.end)
 
@@ -133,7 +133,7 @@ inline fn Contest.count_stretch(
   edit column: Column,
 ) {
   spec terms = lane_terms(curves, stretch.lane)
-  proved require column.contract_count == curves.size and column.price_count == prices.count()
+  proved require column.contract_count == curves.size and column.side_count == prices.count()
   proved require keeps_cheapest(stretch, terms, prices)
   claim adds_wins(old column, column, terms, prices, stretch.start, stretch.end)
 
@@ -186,7 +186,7 @@ pub inline fn Contest.count_months(
   prices: Prices,
   edit column: Column,
 ) {
-  proved require column.contract_count == curves.size and column.price_count == prices.count()
+  proved require column.contract_count == curves.size and column.side_count == prices.count()
   proved require all_follow_terms(curves)
   claim every contract in 0..curves.size {
     every band in 0..column.slots() {

@@ -113,7 +113,7 @@ pub spec fn gains_month(
 // last one that was counted.
 pub fn Homes.count_month(edit self, month: Month, edit column: Column) {
   require @years <= month / 12
-  proved require column.contract_count == @contracts.size and column.price_count == @rates.count()
+  proved require column.contract_count == @contracts.size and column.side_count == @rates.count()
   claim @years == month / 12
   claim gains_month(old column, column, @contracts, month, @rates, @rates.count())
 

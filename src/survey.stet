@@ -126,7 +126,7 @@ inline fn count_prices(
   edit column: Column,
 ) {
   proved require start < end <= max_months + 1 and all_end_before(curves, contracts, start)
-  proved require column.contract_count == contracts.size and column.price_count == prices.count()
+  proved require column.contract_count == contracts.size and column.side_count == prices.count()
   proved require column.is_empty()
   claim if end <= max_months { all_end_before(curves, contracts, end) }
   claim holds_months(column, contracts, :prices(prices), start, end)
@@ -172,7 +172,7 @@ inline fn count_prices(
 fn count_rates(start: Month, end: Int, edit homes: Homes, edit column: Column) {
   proved require start < end <= max_months + 1 and homes.years <= start / 12
   proved require column.contract_count == homes.contracts.size
-    and column.price_count == homes.rates.count()
+    and column.side_count == homes.rates.count()
   proved require column.is_empty()
   claim homes.years <= end / 12
   claim holds_months(column, homes.contracts, :rates(homes.rates), start, end)
@@ -223,7 +223,7 @@ inline fn Counter.count_column(
   edit column: Column,
 ) {
   proved require start < end <= max_months + 1 and @is_ready(contracts, start)
-  proved require column.contract_count == contracts.size and column.price_count == @side().count()
+  proved require column.contract_count == contracts.size and column.side_count == @side().count()
   proved require column.is_empty()
   claim @side() == (old self).side()
   claim if end <= max_months { @is_ready(contracts, end) }

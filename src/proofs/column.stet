@@ -1,11 +1,11 @@
 // How a column's blocks and standings hold its wins.
 part of column
 
-// Whether a block's lanes have their bands' prices. A spare lane has none.
-spec fn has_bands(block: Block, number: Int, price_count: Int, band_size: Int) -> Bool {
+// Whether a block's lanes have their bands' points. A spare lane has none.
+spec fn has_bands(block: Block, number: Int, side_count: Int, band_size: Int) -> Bool {
   every lane in 0..lanes {
-    block.start[lane] == band_start(price_count, band_size, number * lanes + lane)
-      and block.end[lane] == band_start(price_count, band_size, number * lanes + lane + 1)
+    block.start[lane] == band_start(side_count, band_size, number * lanes + lane)
+      and block.end[lane] == band_start(side_count, band_size, number * lanes + lane + 1)
   }
 }
 

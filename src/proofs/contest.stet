@@ -123,7 +123,7 @@ proof fn lone_contender_wins_all(
 
 spec fn has_same_bands(before: Column, after: Column) -> Bool {
   after.contract_count == before.contract_count
-    and after.price_count == before.price_count
+    and after.side_count == before.side_count
     and after.band_size == before.band_size
     and after.slots() == before.slots()
 }
@@ -237,7 +237,7 @@ proof fn all_is_swept(
   prices: Prices,
   starts: [Size; lanes],
 ) {
-  require 0 <= count <= lanes, every lane in 0..count { starts[lane] == before.price_count }
+  require 0 <= count <= lanes, every lane in 0..count { starts[lane] == before.side_count }
   require has_swept(before, after, curves, count, prices, starts)
   claim every contract in 0..before.contract_count {
     every band in 0..before.slots() {

@@ -137,7 +137,7 @@ proof fn column_is_marked(
 ) {
   spec (band_size, bands) = (column.band_size, column.band_count)
 
-  require column.contract_count == contracts.size, column.price_count == grid.side.count()
+  require column.contract_count == contracts.size, column.side_count == grid.side.count()
   require 0 <= number < grid.months.count().ceil_div(column_months)
   require start == grid.months.first + number * column_months,
     end == min(start + column_months, grid.months.last + 1)
