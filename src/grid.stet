@@ -1,7 +1,9 @@
 // The leaving months, and the resale prices or growth rates, at which contracts are compared.
-import ./contract { Month }
-import ./growth { Growth, max_growth }
-import ./market { Market }
+import ./contract { Contract, Month }
+import ./growth {
+  Growth, GrowthStep, max_growth, more_growth_never_lowers, value_on_leaving, value_peaks_at_an_end,
+}
+import ./market { Market, resale_in, resales }
 import ./money { Cents, max_cents }
 import ./sheet { Contracts }
 
@@ -39,8 +41,6 @@ pub fn Prices.last(self) -> Cents {
 
   @at(@count() - 1)
 }
-
-pub type GrowthStep = Int where 1 <= it <= max_growth
 
 // Evenly spaced growth rates, from `first` to as near `limit` as the steps come without passing it.
 pub data Rates { first: Growth, limit: Growth, step: GrowthStep } where first <= limit
@@ -92,10 +92,50 @@ pub data Grid { months: Months, side: Side }
 
 pub fn Grid.points(self) -> Int { @months.count() * @side.count() }
 
+// Whether a contract's home has a resale price at every grid point.
+pub spec fn Grid.can_resell(self, contract: Contract) -> Bool {
+  every month in @months.first..@months.last + 1 {
+    every index in 0..@side.count() { resale_in(contract, month, @side.at(index)) is not none }
+  }
+}
+
+proof fn corner_decides(grid: Grid, contract: Contract) {
+  claim grid.can_resell(contract)
+    == (resale_in(contract, grid.months.last, grid.side.at(grid.side.count() - 1)) is not none)
+
+  if grid.side is :rates(rates) and contract.home_value is some(value) {
+    prove every month in grid.months.first..grid.months.last + 1 {
+      every index in 0..rates.count() {
+        value_on_leaving(value, rates.at(index), month)
+          <= max(value, value_on_leaving(value, rates.last(), grid.months.last))
+      }
+    } by {
+      more_growth_never_lowers(value, rates.at(index), rates.last(), month)
+      value_peaks_at_an_end(value, rates.last(), month, grid.months.last)
+    }
+  }
+}
+
+// Fails for the first contract that lacks a resale price at some grid point. If one is too large
+// anywhere, it's too large in the last month at the highest rate.
+pub fn Grid.check_resales(self, contracts: [Contract]) {
+  claim succeeds == every contract in contracts { @can_resell(contract) }
+
+  prove every contract in contracts {
+    @can_resell(contract)
+      == (resale_in(contract, @months.last, @side.at(@side.count() - 1)) is not none)
+  } by {
+    corner_decides(self, contract)
+  }
+
+  _ = resales(contracts, @months.last, @side.at(@side.count() - 1))
+}
+
 // Unless the user says otherwise, the grid covers the first 40 years, and prices $100 apart from
-// half the lowest entry price to three times the highest.
+// half the lowest entry price to three times the highest, or else rates from -2% to 8%.
 pub const usual_last_month = 480
 pub const usual_step = 100_00
+pub const usual_rates = Rates { first: -2_00, limit: 8_00, step: 1 }
 
 pub fn usual_first_price(contracts: Contracts, step: Step) -> Cents {
   lowest = contracts.map(contract => contract.entry_price).min() else panic("there's a contract")

@@ -27,6 +27,22 @@ pub GrowthPercent is FromText {
   }
 }
 
+// The gap between the rates on a grid.
+pub type GrowthStep = Int where 1 <= it <= max_growth
+pub data StepPercent { points: GrowthStep }
+
+pub StepPercent is Shown {
+  fn text(self) -> Text { growth_text(@points) }
+}
+
+pub StepPercent is FromText {
+  misfit = "must be a percentage from 0.01% to 20% with at most two decimals, such as 0.25%"
+
+  fn read(text: Str) -> StepPercent? {
+    StepPercent { points: try GrowthStep.of((try Percent.read(text)).points) }
+  }
+}
+
 pub type Twelfths = Int where 0 <= it <= 12
 
 // A value after one change, of some twelfths of the yearly rate. The change's size is rounded down
@@ -52,7 +68,7 @@ pub spec fn value_on_leaving(value: Cents, growth: Growth, month: Month) -> Int 
 }
 
 // A home that's rising is never worth less than it was, and one that's falling is never worth more.
-pub proof fn years_keep_direction(value: Cents, growth: Growth, earlier: Int, later: Int) {
+proof fn years_keep_direction(value: Cents, growth: Growth, earlier: Int, later: Int) {
   require 0 <= earlier <= later
   decreases later
   claim if growth >= 0 {
@@ -93,6 +109,17 @@ pub proof fn more_growth_never_lowers(value: Cents, slow: Growth, fast: Growth, 
   (low, high) =
     (anniversary_value(value, slow, month / 12), anniversary_value(value, fast, month / 12))
   change_keeps_order(low, high, slow, fast, month % 12)
+}
+
+// A home that doesn't fall is worth most at the end of a stay, and one that does, at its start.
+pub proof fn value_peaks_at_an_end(value: Cents, growth: Growth, month: Month, last: Month) {
+  require month <= last
+  claim value_on_leaving(value, growth, month) <= max(value, value_on_leaving(value, growth, last))
+
+  years_keep_direction(value, growth, 0, month / 12)
+  if month / 12 < last / 12 {
+    years_keep_direction(value, growth, month / 12 + 1, last / 12)
+  }
 }
 
 // At 0%, a home resells for exactly its value.

@@ -4,8 +4,8 @@ import io
 import system
 import terminal
 import ./contract { Month }
-import ./grid { Grid, Months, Prices }
-import ./growth { GrowthPercent }
+import ./grid { Grid, Months, Prices, Rates }
+import ./growth { Growth, GrowthPercent, StepPercent }
 import ./map_report
 import ./market { Market, NoResale }
 import ./money { Dollars, dollars_text }
@@ -14,7 +14,7 @@ import ./statement_text
 
 // Compares what it costs to leave a retirement village under each contract in a CSV file.
 type Command =
-  // draw which contract costs least, by leaving month and resale price
+  // draw which contract costs least, by leaving month and resale price or growth rate
   | map(file: cli.File, Bounds)
   | statement(file: cli.File, Point)  // print each contract's worked statement at one point
 
@@ -23,10 +23,24 @@ data Bounds {
   to_month: Month = grid.usual_last_month,  // the last leaving month
   from_price: Dollars?,  // the lowest resale price (default: half the lowest entry price)
   to_price: Dollars?,  // the highest (default: three times the highest entry price)
-  step: Dollars = Dollars { cents: grid.usual_step },  // the gap between resale prices
+  step: Dollars?,  // the gap between resale prices (default: $100)
+  by_growth: Bool,  // compare by the yearly change in each home's value, and not by price
+  from_growth: GrowthPercent?,  // the lowest rate (default: -2%)
+  to_growth: GrowthPercent?,  // the highest (default: 8%)
+  growth_step: StepPercent?,  // the gap between rates (default: 0.01%)
 }
   where from_month <= to_month, "--from-month is after --to-month",
-    step.cents > 0, "--step must be at least 0.01"
+    by_growth or from_growth is none, "--from-growth needs --by-growth",
+    by_growth or to_growth is none, "--to-growth needs --by-growth",
+    by_growth or growth_step is none, "--growth-step needs --by-growth",
+    not by_growth or from_price is none, "--from-price can't be used with --by-growth",
+    not by_growth or to_price is none, "--to-price can't be used with --by-growth",
+    not by_growth or step is none, "--step can't be used with --by-growth",
+    step?.cents != 0, "--step must be at least 0.01",
+    first_rate(from_growth) <= rate_limit(to_growth), "--from-growth is above --to-growth"
+
+fn first_rate(given: GrowthPercent?) -> Growth { given?.points else grid.usual_rates.first }
+fn rate_limit(given: GrowthPercent?) -> Growth { given?.points else grid.usual_rates.limit }
 
 data Point {
   month: Month,            // leave at the end of month N of the stay
@@ -40,6 +54,9 @@ Bounds is cli.Cli {
   from_price as "--from-price AMOUNT"
   to_price as "--to-price AMOUNT"
   step as "--step AMOUNT"
+  from_growth as "--from-growth RATE"
+  to_growth as "--to-growth RATE"
+  growth_step as "--growth-step RATE"
 }
 
 Point is cli.Cli {
@@ -53,8 +70,8 @@ fn read_contracts(file: cli.File) -> Contracts {
   sheet.read(text) catch e { fail Refusal { message: "{file.text()}: {e}" } }
 }
 
-fn grid_for(contracts: Contracts, bounds: Bounds) -> Grid {
-  step = bounds.step.cents
+fn prices_for(contracts: Contracts, bounds: Bounds) -> Prices {
+  step = bounds.step?.cents else grid.usual_step
   first = bounds.from_price?.cents else grid.usual_first_price(contracts, step)
   limit = bounds.to_price?.cents else grid.usual_price_limit(contracts)
   if first > limit {
@@ -64,9 +81,25 @@ fn grid_for(contracts: Contracts, bounds: Bounds) -> Grid {
     }
   }
 
+  Prices { first, limit, step }
+}
+
+fn rates_for(bounds: Bounds) -> Rates {
+  Rates {
+    first: first_rate(bounds.from_growth),
+    limit: rate_limit(bounds.to_growth),
+    step: bounds.growth_step?.points else grid.usual_rates.step,
+  }
+}
+
+fn grid_for(contracts: Contracts, bounds: Bounds) -> Grid {
   Grid {
     months: Months { first: bounds.from_month, last: bounds.to_month },
-    side: :prices(Prices { first, limit, step }),
+    side: if bounds.by_growth {
+      :rates(rates_for(bounds))
+    } else {
+      :prices(prices_for(contracts, bounds))
+    },
   }
 }
 
@@ -91,7 +124,9 @@ fn run(command: Command) -> Text {
       }
 
       in_color = terminal.palette(:output) is :ansi256 | :true_color
-      map_report.report(contracts, grid_for(contracts, bounds), in_color)
+      map_report.report(contracts, grid_for(contracts, bounds), in_color) catch NoResale(e) {
+        fail refusal_for(e, file)
+      }
     }
     :statement(file, point) => {
       contracts = read_contracts(file)

@@ -6,6 +6,8 @@ const expected_map: Str = embed "../test/expected/map.txt"
 const expected_statement: Str = embed "../test/expected/statement.txt"
 const expected_rising: Str = embed "../test/expected/statement_rising.txt"
 const expected_falling: Str = embed "../test/expected/statement_falling.txt"
+const expected_twins: Str = embed "../test/expected/map_twins.txt"
+const expected_note: Str = embed "../test/expected/map_note.txt"
 
 fn with_tool(scene: fn()) {
   scenarios.run(
@@ -136,5 +138,73 @@ test "a statement by growth needs a rate in range, home values and prices that f
     // Small still fits, and Discount doesn't, but comes later in the file.
     expect run_command("statement homes.csv --month 492 --growth 20%")
       == refused(2, "the home under Large would resell for over $1,000,000,000")
+  })
+}
+
+test "a map by growth stops at the last step that doesn't pass --to-growth" with scenarios {
+  with_tool(() => {
+    write_homes(["Small"], ["Twin,450000,520,3%,entry,0%,6%,30%,100%,100%,25000,450000"])
+    rates = "--from-growth -3% --to-growth 4% --growth-step 1.5%"
+    expect run_command("map x.csv --by-growth --from-month 10 --to-month 14 {rates}")
+      == CommandResult { stdout: expected_twins }
+  })
+}
+
+test "a map by price warns that the entry prices differ" with scenarios {
+  with_tool(() => {
+    write_file("x.csv", homes_csv.lines()[..3].map(line => line.cut_last(',').0).join("\n"))
+    expect run_command(
+      "map x.csv --to-month 24 --from-price 400000 --to-price 900000 --step 100000"
+    ) == CommandResult { stdout: expected_note }
+  })
+}
+
+test "an option for the other kind of map is refused by name" with scenarios {
+  with_tool(() => {
+    for option in ["--from-growth", "--to-growth", "--growth-step"] {
+      expect run_command("map homes.csv {option} 9%")
+        == refused(2, "{option} needs --by-growth (see --help)")
+    }
+
+    for option in ["--from-price", "--to-price", "--step"] {
+      expect run_command("map homes.csv --by-growth {option} 100")
+        == refused(2, "{option} can't be used with --by-growth (see --help)")
+    }
+  })
+}
+
+test "rates that make no grid end with 2, before the file is read" with scenarios {
+  with_tool(() => {
+    for rates in ["--from-growth 8.01%", "--to-growth -2.01%", "--from-growth 1% --to-growth 0%"] {
+      expect run_command("map x.csv --by-growth {rates}")
+        == refused(2, "--from-growth is above --to-growth (see --help)")
+    }
+
+    for step in ["0%", "-1%", "20.01%", "0.015%", "1"] {
+      result = run_command("map x.csv --by-growth --growth-step {step}")
+      expect result.exit_code == 2 and result.stdout.is_empty()
+      expect result.stderr.starts_with(
+        "exit-costs: --growth-step must be a percentage from 0.01% to 20%"
+      )
+    }
+  })
+}
+
+test "a map by growth needs home values, and prices that fit at every grid point" with scenarios {
+  with_tool(() => {
+    expect run_command("map village.csv --by-growth")
+      == refused(1, "village.csv: comparing by growth needs the column home_value")
+
+    write_homes(["Small", "Large"])
+    expect run_command("map x.csv --by-growth --to-growth 20%")
+      == refused(2, "the home under Large would resell for over $1,000,000,000")
+
+    // Large is the first to pass the limit, but Small comes first in the file.
+    expect run_command("map x.csv --by-growth --to-growth 20% --to-month 720")
+      == refused(2, "the home under Small would resell for over $1,000,000,000")
+
+    // No step lands on 20%.
+    rates = "--from-growth -1% --to-growth 20% --growth-step 11%"
+    expect run_command("map x.csv --by-growth --from-month 480 {rates}").exit_code == 0
   })
 }

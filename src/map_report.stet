@@ -71,6 +71,9 @@ fn verdict(survey: Survey) -> Text {
 }
 
 pub fn report(contracts: Contracts, grid: Grid, in_color: Bool) -> Text {
+  claim succeeds == every contract in contracts { grid.can_resell(contract) }
+
+  grid.check_resales(contracts)
   survey =
     Survey(contracts, grid, map.points_per_row(grid.side), map.months_per_column(grid.months))
   drawing = map.draw(survey, in_color)
