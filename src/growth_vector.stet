@@ -37,17 +37,29 @@ inline fn lane_changed(value: Cents, growth: Growth, twelfths: Twelfths) -> Cent
   if growth < 0 { value - size } else { value + size }
 }
 
-inline fn lane_cost(terms: Terms, resale: Cents) -> Int {
-  claim result == terms.cost(resale)
+// A month's terms as plain numbers. The loop isn't vectorized if it reads a `Terms` itself.
+data LaneTerms {
+  fixed: Size,  // all that doesn't depend on the resale price
+  entry_price: Cents,
+  fee_rate: Rate,  // 0 if the departure fee is on the entry price
+  gain_rate: Rate,
+  loss_rate: Rate,
+}
 
-  base = if terms.departure_base is :entry { terms.entry_price } else { resale }
-  is_gain = resale >= terms.entry_price
-  share_rate = if is_gain { terms.gain_rate } else { terms.loss_rate }
-  share = lane_portion((resale - terms.entry_price).abs(), share_rate)
-  terms.fees_paid
-    + terms.refurbishment
-    + lane_portion(base, terms.departure_rate)
-    + if is_gain { -share } else { share }
+inline fn LaneTerms.new(terms: Terms) -> LaneTerms {
+  LaneTerms {
+    fixed: terms.fees_paid + terms.refurbishment + terms.departure_fee(0),
+    entry_price: terms.entry_price,
+    fee_rate: if terms.departure_base is :resale { terms.departure_rate } else { 0 },
+    gain_rate: terms.gain_rate,
+    loss_rate: terms.loss_rate,
+  }
+}
+
+inline fn LaneTerms.cost(self, resale: Cents) -> Int {
+  is_gain = resale >= @entry_price
+  share = lane_portion((resale - @entry_price).abs(), if is_gain { @gain_rate } else { @loss_rate })
+  @fixed + lane_portion(resale, @fee_rate) + if is_gain { -share } else { share }
 }
 
 // Moves a home's value at each rate on by a year.
@@ -78,7 +90,8 @@ pub simd fn fill_growth_costs(
   }
 
   simd512.enable()
+  lane_terms = LaneTerms(terms)
   for at in 0..costs.size {
-    costs[at] = lane_cost(terms, lane_changed(values[at], growths[at], months))
+    costs[at] = lane_terms.cost(lane_changed(values[at], growths[at], months))
   }
 }
