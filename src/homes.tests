@@ -1,9 +1,8 @@
 import sim
 import ./column { Mark }
 import ./contract { max_months }
-import ./market { resales }
 import ./samples { any_homes, any_rates, homes_csv }
-import ./statement { Statement }
+import ./statement { statements_in }
 import ./tally { Tally }
 import ./sheet
 
@@ -18,11 +17,7 @@ fn counted_wins(edit homes: Homes, month: Month) -> List<Int> {
 fn statements_wins(contracts: [Contract], rates: Rates, month: Month) -> List<Int> {
   var wins = List.filled(contracts.size, 0)
   for growth in rates.first..=rates.limit by rates.step {
-    var costs = List<Int>()
-    for index, price in resales(contracts, month, :growth(growth)) {
-      costs.push(Statement(contracts[index], month, price).cost.total)
-    }
-
+    costs = statements_in(contracts, month, :growth(growth)).map(statement => statement.cost.total)
     for index, cost in costs {
       if costs.count(other => other <= cost) == 1 { wins[index] += 1 }
     }

@@ -2,6 +2,7 @@
 import ./contract {
   Contract, FeeBase, Month, Terms, fees_in_years, is_within_cap, max_years, months_stayed,
 }
+import ./market { Market, cost_in, resale_in, resales }
 import ./money { Cents, Rate, rate_of, whole_rate }
 
 // What a line is for, with the figures that a resident needs to check it.
@@ -27,6 +28,7 @@ fn Account.add(edit self, item: Item, cents: Int) {
 }
 
 pub data Statement {
+  resale: Cents,
   paid_back: Account,  // negative if the resident owes money on leaving
   cost: Account,
 }
@@ -95,6 +97,8 @@ fn cost_account(contract: Contract, month: Month, paid_back: Int) -> Account {
 }
 
 pub fn Statement.new(contract: Contract, month: Month, resale: Cents) -> Statement {
+  claim result.resale == resale
+
   // The statement comes to the cost that the map compares.
   claim result.cost.total == contract.terms(month).cost(resale)
   claim result.cost.total
@@ -108,5 +112,25 @@ pub fn Statement.new(contract: Contract, month: Month, resale: Cents) -> Stateme
   claim every line in result.cost.lines { is_worked(line, contract, month, resale) }
 
   paid_back = paid_back_account(contract, contract.terms(month), resale)
-  Statement { cost: cost_account(contract, month, paid_back.total), paid_back }
+  Statement { resale, cost: cost_account(contract, month, paid_back.total), paid_back }
+}
+
+// Returns each contract's statement, or fails for the first that has no resale price.
+pub fn statements_in(contracts: [Contract], month: Month, market: Market) -> List<Statement> {
+  claim succeeds == every contract in contracts { resale_in(contract, month, market) is not none }
+  claim if succeeds { result.size == contracts.size }
+
+  // Each is the statement at the price that it shows, and comes to the cost that a map compares.
+  claim if succeeds {
+    every index, contract in contracts {
+      resale_in(contract, month, market) == result[index].resale
+        and result[index] == Statement(contract, month, result[index].resale)
+        and result[index].cost.total == cost_in(contract, month, market)
+    }
+  }
+
+  prices = resales(contracts, month, market)
+  var statements = List<Statement>()
+  for index, contract in contracts { statements.push(Statement(contract, month, prices[index])) }
+  statements
 }

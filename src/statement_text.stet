@@ -2,10 +2,10 @@
 import unicode
 import ./contract { Month }
 import ./growth { growth_text }
-import ./market { Market, resales, same_price_note }
+import ./market { Market, same_price_note }
 import ./money { Cents, column_text, dollars_text, rate_text }
 import ./sheet { Contracts, letter }
-import ./statement { Account, Item, Statement }
+import ./statement { Account, Item, Statement, statements_in }
 
 fn stay_text(month: Month) -> Text {
   years = (month / 12).with_noun("year", "years")
@@ -79,14 +79,12 @@ fn value_line(value: Cents, resale: Cents) -> Text {
 }
 
 pub fn report(contracts: Contracts, month: Month, market: Market) -> Text {
-  prices = resales(contracts, month, market)
-  statements =
-    List.filled_by(contracts.size, index => Statement(contracts[index], month, prices[index]))
+  statements = statements_in(contracts, month, market)
   var text = "Leaving after {stay_text(month)} (month {month}), with {market_text(market)}\n\n"
   for index, statement in statements {
     text.add("{letter(index)}  {contracts[index].name}\n")
     if market is :growth(_) and contracts[index].home_value is some(value) {
-      text.add(value_line(value, prices[index]))
+      text.add(value_line(value, statement.resale))
     }
 
     text.add("{unicode.format_table(statement_rows(statement), [:left, :right])}\n")
