@@ -26,3 +26,20 @@ grep -q '^No contract is always cheaper' map.txt
 
 "$PROGRAM" statement contracts.csv --month 720 --price 1000000000 > statement.txt
 grep -q '^Z  n26  *-999,999,999.99  721,999,999,999.99  *cheapest$' statement.txt
+
+# By growth, the finest grid has 4,001 rates. At 20% for 60 years, $17,747.03 is the most that fits.
+sed '1s/$/,home_value/; 2,$s/$/,17747.03/' contracts.csv > homes.csv
+rates='--by-growth --to-month 720 --from-growth -20% --to-growth 20%'
+"$PROGRAM" map homes.csv $rates > map.txt
+grep -q '^Z  n26  *2,880,720  100.0%$' map.txt
+grep -q '^n26 is always cheaper' map.txt
+
+"$PROGRAM" statement homes.csv --month 720 --growth 20% > statement.txt
+grep -q 'resold for \$999,999,975.60$' statement.txt
+
+sed '$s/17747.03/17747.04/' homes.csv > too_large.csv
+code=0
+"$PROGRAM" map too_large.csv $rates > map.txt 2> error.txt || code=$?
+[ "$code" = 2 ]
+[ ! -s map.txt ]
+grep -q 'n26 would resell for over' error.txt

@@ -10,7 +10,7 @@ import re
 import subprocess
 from collections import Counter
 from fractions import Fraction
-from math import ceil
+from math import ceil, trunc
 
 MAX_CENTS = 100_000_000_000
 
@@ -44,7 +44,7 @@ def save(contracts):
             return value
         if column == "departure_yearly":
             return " ".join(hundredths(rate) + "%" for rate in value)
-        is_amount = column in ("entry_price", "monthly_fee", "refurbishment")
+        is_amount = column in ("entry_price", "monthly_fee", "refurbishment", "home_value")
         return hundredths(value) + ("" if is_amount else "%")
 
     with open("contracts.csv", "w", newline="") as file:
@@ -78,18 +78,35 @@ def costs(contract, month, prices):
         yield entry + fees_paid - paid_back
 
 
-def run(command, options):
+def resale(contract, month, growth):
+    value = contract["home_value"]
+    for months in [12] * (month // 12) + [month % 12]:
+        value += trunc(Fraction(value * growth * months, 12 * 10_000))
+    return value
+
+
+def percent_text(growth):
+    return ("-" if growth < 0 else "") + hundredths(abs(growth)) + "%"
+
+
+def attempt(command, options):
     arguments = [os.environ["PROGRAM"], command, "contracts.csv", *options.split()]
-    return subprocess.run(arguments, check=True, capture_output=True, text=True).stdout
+    return subprocess.run(arguments, capture_output=True, text=True)
+
+
+def run(command, options):
+    result = attempt(command, options)
+    assert result.returncode == 0, result
+    return result.stdout
 
 
 def numbers(pattern, output):
     return [int(re.sub("[,.]", "", found)) for found in re.findall(pattern, output, re.MULTILINE)]
 
 
-def winners(contracts, month, prices):
-    """The cheapest contract's number at each price, or None for a tie."""
-    points = zip(*(costs(contract, month, prices) for contract in contracts))
+def winners(contracts, month, resales):
+    """Given each contract's prices, the cheapest one's number at each point, or None for a tie."""
+    points = zip(*(costs(contract, month, prices) for contract, prices in zip(contracts, resales)))
     return [point.index(min(point)) if point.count(min(point)) == 1 else None for point in points]
 
 
@@ -102,16 +119,16 @@ def symbol(cell):
     return chr(ord("A" if counts[leader] == len(cell) else "a") + leader)
 
 
-def check_cells(output, by_month, prices):
+def check_cells(output, by_month, side):
     """Each row is read as a resident would: from its label up to the label above it."""
-    rows = re.findall(r"^ *\$([\d,.]+) \|(.*)$", output, re.MULTILINE)[::-1]
-    starts = [prices.index(int(Fraction(label.replace(",", "")) * 100)) for label, _ in rows]
+    rows = re.findall(r"^ *(\$[\d,.]+|-?\d+\.\d\d%) \|(.*)$", output, re.MULTILINE)[::-1]
+    starts = [side.index(int(Fraction(re.sub("[$,%]", "", label)) * 100)) for label, _ in rows]
     assert starts[0] == 0, output
 
     months_each = ceil(len(by_month) / 60)
     columns = [by_month[at:at + months_each] for at in range(0, len(by_month), months_each)]
     width = min(60 // len(columns), 5)
-    for (label, drawn), start, end in zip(rows, starts, starts[1:] + [len(prices)]):
+    for (label, drawn), start, end in zip(rows, starts, starts[1:] + [len(side)]):
         cells = [[won for month in column for won in month[start:end]] for column in columns]
         assert drawn == "".join(symbol(cell) * width for cell in cells), (label, output)
 
@@ -131,21 +148,65 @@ def check_axis(output, months):
         assert [12 * int(year) for year in years.split()] == numbers(r"\d+", labels), output
 
 
-def check_map(contracts, months, prices):
-    by_month = [winners(contracts, month, prices) for month in months]
+def check_drawn(output, contracts, by_month, months, side):
     wins = [sum(month.count(number) for month in by_month) for number in range(len(contracts))]
     ties = sum(month.count(None) for month in by_month)
+    assert numbers(r"^[A-Z=]  \S+ +([\d,]+) ", output) == wins + [ties], (wins, ties, output)
+    always = [number for number, won in enumerate(wins) if won == len(months) * len(side)]
+    assert numbers(r"^n(\d+) is always cheaper", output) == always, output
+    check_cells(output, by_month, side)
+    check_axis(output, months)
 
+
+def check_note(output, contracts):
+    values = {contract.get("home_value", contract["entry_price"]) for contract in contracts}
+    assert output.splitlines()[-1].startswith("Note: ") == (len(values) > 1), output
+
+
+def check_map(contracts, months, prices):
+    by_month = [winners(contracts, month, [prices] * len(contracts)) for month in months]
     output = run(
         "map",
         f"--from-month {months[0]} --to-month {months[-1]} --step {hundredths(prices.step)} "
         f"--from-price {hundredths(prices[0])} --to-price {hundredths(prices[-1])}",
     )
-    assert numbers(r"^[A-Z=]  \S+ +([\d,]+) ", output) == wins + [ties], (wins, ties, output)
-    always = [number for number, won in enumerate(wins) if won == len(months) * len(prices)]
-    assert numbers(r"^n(\d+) is always cheaper", output) == always, output
-    check_cells(output, by_month, prices)
-    check_axis(output, months)
+    check_drawn(output, contracts, by_month, months, prices)
+    check_note(output, contracts)
+
+
+def run_by_growth(command, options, highest):
+    """Given each contract's highest resale price, returns the output, or None if it's refused."""
+    too_large = [number for number, price in enumerate(highest) if price > MAX_CENTS]
+    if not too_large:
+        output = run(command, options)
+        assert "Note: " not in output, output
+        return output
+
+    result = attempt(command, options)
+    assert (result.returncode, result.stdout) == (2, ""), result
+    assert numbers(r" n(\d+) ", result.stderr) == too_large[:1], result
+    return None
+
+
+def check_growth_map(contracts, months, rates):
+    resales = [
+        [[resale(contract, month, growth) for growth in rates] for contract in contracts]
+        for month in months
+    ]
+    output = run_by_growth(
+        "map",
+        f"--by-growth --from-month {months[0]} --to-month {months[-1]} "
+        f"--from-growth {percent_text(rates[0])} --to-growth {percent_text(rates.stop - 1)} "
+        f"--growth-step {percent_text(rates.step)}",
+        [max(map(max, by_month)) for by_month in zip(*resales)],
+    )
+    if output is None:
+        return
+
+    heading = re.search(r"by (\S+)% to (\S+)% a year, in steps of (\S+)%", output).groups()
+    assert [Fraction(rate) * 100 for rate in heading] == [rates[0], rates[-1], rates.step], output
+    by_month = [winners(contracts, *point) for point in zip(months, resales)]
+    check_drawn(output, contracts, by_month, months, rates)
 
 
 def check_default_grid(contracts):
@@ -161,7 +222,7 @@ def check_default_grid(contracts):
     assert numbers(r"\(all grid points\) +(\S+)$", output) == [480 * len(prices)], output
 
 
-def check_working(output, contracts, price):
+def check_working(output, contracts, prices):
     """Works out each line from its printed figures, as a resident would."""
     def cents(amount):
         return Fraction(re.sub("[$,]", "", amount)) * 100
@@ -170,7 +231,7 @@ def check_working(output, contracts, price):
         return sum(map(Fraction, percent.split())) * amount // 100
 
     statements = re.split(r"^[A-Z]  n\d+$", output, flags=re.MULTILINE)[1:]
-    for contract, text in zip(contracts, statements, strict=True):
+    for contract, price, text in zip(contracts, prices, statements, strict=True):
         side, percent, change, amount = re.search(r"of (gain|loss): (.*)% of (\S+) +(\S+)", text).groups()
         sign = 1 if side == "gain" else -1
         assert sign * cents(change) == price - contract["entry_price"], text
@@ -198,12 +259,30 @@ def check_ranking(output, totals):
         assert more.replace(",", "") == (hundredths(extra) if extra else best), output
 
 
+def check_printed(output, contracts, month, prices):
+    expected = [next(costs(contract, month, [price])) for contract, price in zip(contracts, prices)]
+    assert numbers(r"= Total cost.* (\S+)$", output) == expected, (expected, output)
+    check_working(output, contracts, prices)
+    check_ranking(output, expected)
+
+
 def check_statement(contracts, month, price):
     output = run("statement", f"--month {month} --price {hundredths(price)}")
-    expected = [next(costs(contract, month, [price])) for contract in contracts]
-    assert numbers(r"= Total cost.* (\S+)$", output) == expected, (expected, output)
-    check_working(output, contracts, price)
-    check_ranking(output, expected)
+    check_printed(output, contracts, month, [price] * len(contracts))
+    check_note(output, contracts)
+
+
+def check_growth_statement(contracts, month, growth):
+    prices = [resale(contract, month, growth) for contract in contracts]
+    output = run_by_growth("statement", f"--month {month} --growth {percent_text(growth)}", prices)
+    if output is None:
+        return
+
+    shown = re.findall(r"Valued at \$(\S+) on moving in, and resold for \$(\S+)", output)
+    assert [[Fraction(amount.replace(",", "")) * 100 for amount in line] for line in shown] == [
+        [contract["home_value"], price] for contract, price in zip(contracts, prices)
+    ], output
+    check_printed(output, contracts, month, prices)
 
 
 for seed in range(60):
@@ -270,3 +349,30 @@ for seed, month_count in enumerate([60, 61, 130, 481, 599, 720], 100):
     prices = range(first, first + count * step, step)
     save(contracts)
     check_map(contracts, range(month, month + month_count), prices)
+
+# By growth. Small homes and near twins make ties, and large homes pass the highest resale price.
+# Over 512 rates, a month takes more than one tile.
+for seed in range(200, 280):
+    print("seed", seed)
+    rng = random.Random(seed)
+    count, month_count = rng.choice([(1, 3), (9, 130), (37, 14), (70, 3), (600, 2), (1100, 1)])
+    step = rng.randint(1, rng.choice([1, min(4000 // count, 2000)]))
+    first = rng.choice([-2000, rng.randint(-2000, 2001 - count * step), 2001 - count * step])
+    rates = range(first, first + count * step, step)
+    month = rng.choice([1, 11, rng.randint(1, 721 - month_count), 721 - month_count])
+
+    value = rng.choice([300, 1_000_000, 60_000_000, MAX_CENTS])
+    contracts = [
+        random_contract(rng, value // 2, value) | {"home_value": rng.randint(value // 2, value)}
+        for _ in range(rng.choice([2, 3, 26 if count * month_count < 300 else 4]))
+    ]
+    if seed % 2 == 0:
+        contracts = [dict(contracts[0]) for _ in contracts]
+        for contract in contracts:
+            term = rng.choice(["entry_price", "gain_share", "loss_share", "home_value"])
+            contract[term] = abs(contract[term] - rng.randint(0, 2))
+
+    save(contracts)
+    check_growth_map(contracts, range(month, month + month_count), rates)
+    check_growth_statement(contracts, month, rng.choice(rates))
+    check_statement(contracts, month, value)
