@@ -1,7 +1,8 @@
 # Retirement Village Exit Costs
 
-`exit-costs` compares retirement village contracts at every leaving month and resale price on a fine
-grid. It draws a map of which contract costs least, and prints a worked statement for any point.
+`exit-costs` compares retirement village contracts at every leaving month and resale price, or
+growth rate, on a fine grid. It draws a map of which contract costs least, and prints a worked
+statement for any point.
 
     stet build -o tmp/exit-costs
 
@@ -26,13 +27,26 @@ A capital wins every grid point in its cell, a small letter only leads there, an
 ties lead. By default the grid has months 1 to 480, and prices $100 apart from half the lowest entry
 price to three times the highest. `map --help` lists the options that change it.
 
-Every contract is given the same resale price, so only compare contracts for one home, or for homes
-that would resell alike. Otherwise the cheaper home gets credit for a gain that it wouldn't make.
+## Homes of different value
+
+Comparing by price gives every home the same resale price, so a cheaper home gets credit for a gain
+that it wouldn't make. The output ends with a note if the homes seem to differ. Give each one's
+`home_value`, as [examples/homes.csv](examples/homes.csv) does, and compare by growth instead:
+
+    tmp/exit-costs map examples/homes.csv --by-growth
+    tmp/exit-costs map examples/homes.csv --by-growth --from-growth -5% --to-growth 5% --growth-step 0.5%
+    tmp/exit-costs statement examples/homes.csv --month 120 --growth 4%
+
+Each home starts at its own value, which changes by the rate on each anniversary, and by a twelfth of
+it for each month left over. Gain and loss are still measured from the entry price. A rate is from -20%
+to 20%, and by default a map has those from -2% to 8%, 0.01% apart. If a home would resell for more than
+$1,000,000,000, the command is refused, so ask for a lower rate or fewer months.
 
 ## Entering contracts
 
 Copy [examples/village.csv](examples/village.csv), whose contracts are made up, and give each
-contract a row. Every column is required, so write `0` or `0%` for a term that doesn't apply.
+contract a row. Every column but `home_value` is required, so write `0` or `0%` for a term that
+doesn't apply.
 
 | Column | Example | Meaning |
 |-|-|-|
@@ -47,13 +61,22 @@ contract a row. Every column is required, so write `0` or `0%` for a term that d
 | `gain_share` | 50% | The resident's share of a resale above the entry price |
 | `loss_share` | 50% | The resident's share of a resale below it |
 | `refurbishment` | 25000 | Charged on leaving |
+| `home_value` | 620000 | What the home would resell for on moving in. It's needed to compare by growth. If the column is there, every row must fill it. |
 
     paid back  = entry price + share of gain - share of loss - departure fee - refurbishment
     total cost = entry price + monthly fees - paid back
 
+These terms can't be entered, so a contract that has one can't be compared exactly:
+
+- A cap in dollars, or a cap on one price when the departure fee is on the other.
+- A departure fee for each year "or part of a year", or one that grows by the day.
+- Monthly fees that go on after leaving, or whose rise differs from year to year.
+- A refurbishment charge, or a share of gain or loss, that depends on the length of the stay.
+- Any other charge, such as a commission on the resale. Add a fixed one to `refurbishment`.
+
 There can be up to 26 contracts, 720 months and $1,000,000,000 in any amount. The exit code is 1 for a
-file that can't be used, 2 for a wrong option and 3 if output was lost. [NOTES.md](NOTES.md) has the
-assumptions, and the rules for rounding.
+file that can't be used, 2 for a wrong option or too large a resale price, and 3 if output was lost.
+[NOTES.md](NOTES.md) has the assumptions, and the rules for rounding.
 
 ## What's proved, and what's tested
 
@@ -71,8 +94,18 @@ Proved of the amounts, for every contract, month and price:
 - SIMD and plain amounts agree exactly, both across prices and from one month's terms to the next's.
 - Once a row's cells have been read, each becomes the right term of its contract.
 
-Proved of the map, for every set of contracts and every grid. These are about the tuned code that it
-runs, and [src/wins.stet](src/wins.stet) says what they mean by a win and a tie:
+Proved of growth, for every home, month and rate:
+
+- A resale price follows the rule above, with each change's size rounded down to a cent.
+- A higher rate never gives a lower resale price, and at 0% a home resells for exactly its value.
+- A statement at a rate has the same lines and totals as the statement at its own resale price, and its
+  total cost is the one that the map compares.
+- SIMD and plain amounts agree exactly across rates.
+- Resale prices are refused for a statement or a map if, and only if, a home has no value, or would pass
+  $1,000,000,000 at one of its points.
+
+Proved of the map, for every set of contracts and every grid of prices or rates. These are about the
+tuned code that it runs, and [src/wins.stet](src/wins.stet) says what they mean by a win and a tie:
 
 - The verdict's sentence calls a contract always cheaper if, and only if, it costs less than each of the
   others at every grid point.
@@ -92,11 +125,12 @@ Only tested:
 
 - Reading the file's text and the options, and refusing what's wrong with them, such as two contracts
   with one name.
+- Which contract a refusal names, its exit code, and when the note about one resale price is printed.
 - Choosing the default grid and the size of the map's cells, and passing them on to the proved code.
 - The rest of what's printed: the statements' text and their ranking, the table of scores, and the map's
   small letters, `=` signs, colors, labels and order of rows. A separate model in Python checks the built
-  program on random contracts: a statement's working, total costs and ranking, and a map's default grid,
-  counts, verdict, month axis and every cell.
+  program on random contracts: a statement's resale prices, working, total costs and ranking, a price
+  map's default grid, and either map's counts, verdict, month axis and every cell.
 
 Speed and memory aren't proved or tested. The figures below were measured by hand.
 
@@ -115,3 +149,7 @@ That's 20 contracts at 864 million points. On one core with AVX-512 it takes abo
 about 1.5 ms. A finer grid takes no more memory, and takes longer only where contracts are close. The
 slowest case that's been timed is 26 contracts that were made to differ only in their rounding, at every
 cent up to $1,000,000,000 for 720 months, which takes about 20 s.
+
+A growth map works out every point, with a rate in each lane. The default one for three homes takes
+about 9 ms. The largest has 26 contracts at 2.9 million points, and takes about 0.2 s and 2 MB, or
+0.4 s with only AVX2.
