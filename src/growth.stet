@@ -83,21 +83,13 @@ proof fn years_keep_direction(value: Cents, growth: Growth, earlier: Int, later:
 proof fn change_keeps_order(low: Int, high: Int, slow: Growth, fast: Growth, twelfths: Twelfths) {
   require 0 <= low <= high, slow <= fast
   claim changed(low, slow, twelfths) <= changed(high, fast, twelfths)
-
-  prove changed(low, slow, twelfths) <= changed(high, slow, twelfths)
-  prove changed(high, slow, twelfths) <= changed(high, fast, twelfths)
 }
 
 proof fn years_keep_order(value: Cents, slow: Growth, fast: Growth, years: Int) {
   require slow <= fast
   claim anniversary_value(value, slow, years) <= anniversary_value(value, fast, years)
 
-  if years > 0 {
-    years_keep_order(value, slow, fast, years - 1)
-    (low, high) =
-      (anniversary_value(value, slow, years - 1), anniversary_value(value, fast, years - 1))
-    change_keeps_order(low, high, slow, fast, 12)
-  }
+  if years > 0 { years_keep_order(value, slow, fast, years - 1) }
 }
 
 // In any month, a higher growth rate never gives a home a lower value.

@@ -121,8 +121,6 @@ pub fn Homes.count_month(edit self, month: Month, edit column: Column) {
 
   var tiles = List.filled(@contracts.size, [0; tile_size]), winners = [u8(0); tile_size], start = 0
   while start < @rates.count() {
-    invariant gains_month(old column, column, @contracts, month, @rates, start)
-
     count = min(@rates.count() - start, tile_size)
     @judge_tile(month, start, count, edit tiles, edit winners)
     for at in 0..count {

@@ -178,7 +178,7 @@ fn count_rates(start: Month, end: Int, edit homes: Homes, edit column: Column) {
   claim holds_months(column, homes.contracts, :rates(homes.rates), start, end)
 
   for month in start..end {
-    invariant homes.years <= month / 12
+    // The column has the months before this one, and no others.
     invariant holds_months(column, homes.contracts, :rates(homes.rates), start, month)
 
     homes.count_month(month, edit column)

@@ -170,6 +170,7 @@ proof fn winner_gets_capital(mark: Mark, contracts: [Contract], cell: Area, winn
 
   full_count_wins_all(contracts, winner, cell)
   if mark is :wins_all(leader) {
+    // Both win the cell's first point, so they're the same contract.
     prove wins_point(contracts, winner, cell.first_month, cell.side, cell.start)
       and wins_point(contracts, leader, cell.first_month, cell.side, cell.start)
   } else {
