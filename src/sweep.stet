@@ -317,7 +317,7 @@ pub type Sweep {
   pub readonly prices: Prices,
   // the index of each lane's first price that isn't covered yet
   pub readonly starts: [Size; lanes],
-  side_count: Size,
+  price_count: Size,
   // A lane that's idle waits at the limit, where it has no rivals to look for.
   from: [Cents; lanes],
   busy: u64,         // a bit for each lane that has prices left
@@ -326,15 +326,15 @@ pub type Sweep {
   safe_until: [Cents; lanes] = [0; lanes],
 }
   claim 1 <= @curves.size <= max_contracts and all_follow_terms(@curves)
-  claim @side_count == @prices.count()
+  claim @price_count == @prices.count()
   claim every lane in 0..lanes {
-    @starts[lane] <= @side_count and @from[lane] <= @prices.limit
+    @starts[lane] <= @price_count and @from[lane] <= @prices.limit
   }
   claim every lane in 0..64 {
-    has_bit(@busy, lane) == (lane < lanes and @starts[lane] < @side_count)
+    has_bit(@busy, lane) == (lane < lanes and @starts[lane] < @price_count)
   }
   claim every lane in 0..lanes {
-    if @starts[lane] < @side_count { @from[lane] == @prices.at(@starts[lane]) }
+    if @starts[lane] < @price_count { @from[lane] == @prices.at(@starts[lane]) }
   }
   claim every lane in 0..64 {
     if has_bit(@waiting, lane) { has_bit(@busy, lane) }
@@ -355,11 +355,11 @@ pub fn Sweep.new(curves: [Curve], count: Size, prices: Prices) -> Sweep {
     result.starts[lane] == if lane < count { 0 } else { prices.count() }
   }
 
-  side_count = prices.count()
-  var from: [Cents; lanes] = [prices.limit; lanes], starts: [Size; lanes] = [side_count; lanes]
+  price_count = prices.count()
+  var from: [Cents; lanes] = [prices.limit; lanes], starts: [Size; lanes] = [price_count; lanes]
   from[..count].fill(prices.first)
   starts[..count].fill(0)
-  Sweep { curves, prices, starts, side_count, from, busy: (u64(1) << count) - 1 }
+  Sweep { curves, prices, starts, price_count, from, busy: (u64(1) << count) - 1 }
 }
 
 pub inline fn Sweep.next(edit self) -> Stretch? {
@@ -394,7 +394,7 @@ pub inline fn Sweep.next(edit self) -> Stretch? {
   }
 
   end = (until - @prices.first) / @prices.step + 1
-  prove start < end <= @side_count
+  prove start < end <= @price_count
   prove every index in start..end {
     is_shortlist(lane_terms(@curves, lane), contenders, @prices.at(index))
   } by {
@@ -404,6 +404,6 @@ pub inline fn Sweep.next(edit self) -> Stretch? {
   @starts[lane] = end
   @from[lane] = min(@prices.first + end * @prices.step, @prices.limit)
   @waiting = masks.clear_first_set_bit(@waiting)
-  @busy ^= u64(Int(end == @side_count)) << lane
+  @busy ^= u64(Int(end == @price_count)) << lane
   Stretch { lane, start, end, contenders }
 }
