@@ -2,11 +2,14 @@
 
 ## Open questions
 
-None.
+- **What should happen when a minimum departure fee is more than the contract's cap?** The minimum says
+  to pay it, and SPEC.md says that a fee never passes its cap. For now the cap wins, as it does over a
+  fee that starts above it: the resident pays the cap from the first month. So a cap of 0% leaves no fee,
+  whatever the minimum. The other choices are to refuse such a contract, or to change rule 1.
 
 ## Rules that must always hold
 
-1. My departure fee never passes my contract's cap.
+1. My departure fee never passes my contract's cap, even if its minimum does.
 2. My statement adds up to the cent.
 3. A contract is called always cheaper only if it beats every other one at every grid point. A tie
    isn't a win.
@@ -21,6 +24,8 @@ None.
    for exactly its value.
 9. My statement at a growth rate has the same amounts, to the cent, as my statement at the resale
    price that it shows.
+10. A map, by price or by growth, counts my minimum departure fee exactly as my statement does.
+11. With a minimum of 0, or without its column, I get the answers that my other terms give, and as fast.
 
 ## Other rules
 
@@ -52,6 +57,19 @@ None.
   is the last step that doesn't pass `--to-price`, and the map's heading gives it.
 - A statement's price needn't be on any grid.
 - If two contracts lead a cell equally, it shows the small letter of the one that's first in the file.
+
+### The minimum departure fee
+
+- The `departure_minimum` column is optional, with or without `home_value`. If it's there, every row must
+  fill it with an amount, which is 0 for no minimum.
+- If the departure fee, once it's capped and rounded, is less than the minimum, the resident pays the
+  minimum. The percentage still builds up from its own start, and takes over when it reaches the minimum.
+- When the minimum is charged, the statement's line says so, and gives the percentage that it replaced.
+  A fee that equals the minimum is shown as a percentage.
+- A minimum is above the cap if it's more than the cap's share of the entry price, rounded down to a
+  cent. The fee is then the cap in every month, and its line gives the cap's percentage.
+- These are refused with exit 1, naming the line and the column: a blank or unreadable minimum, and one
+  above 0 where `departure_base` is `resale`.
 
 ### Comparing by growth
 
