@@ -35,6 +35,7 @@ fn parallel_terms(entry_price: Cents) -> Terms {
     fees_paid: 1000 - entry_price * rate / whole_rate,
     departure_base: if rate == 0 { sim.one_of(FeeBase.all) } else { :resale },
     departure_rate: rate,
+    least_fee: 0,
     gain_rate: rate + 30_000,
     loss_rate: rate + 30_000,
     refurbishment: Sim.below(2),

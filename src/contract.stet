@@ -19,8 +19,9 @@ pub data Contract {
   departure_start: BasisPoints,                // owed from the first day
   departure_yearly: [BasisPoints; max_years],  // added during each year, a twelfth each month
   departure_cap: BasisPoints,
-  gain_share: BasisPoints,  // the resident's
-  loss_share: BasisPoints,  // the resident's
+  departure_minimum: Cents = 0,  // only for a fee on the entry price
+  gain_share: BasisPoints,       // the resident's
+  loss_share: BasisPoints,       // the resident's
   refurbishment: Cents,
   home_value: Cents? = none,  // what the home would resell for on moving in
 }
@@ -105,12 +106,18 @@ pub fn Contract.departure_rate(self, month: Month) -> Rate {
   min(accrued, rate_of(@departure_cap))
 }
 
+// The least that the departure fee can be. A fee never passes its cap, even to reach its minimum.
+pub fn Contract.least_fee(self) -> Cents {
+  min(@departure_minimum, portion(@entry_price, rate_of(@departure_cap)))
+}
+
 // A contract as it stands in one leaving month, when only the resale price is still unknown.
 pub data Terms {
   entry_price: Cents,
   fees_paid: FeesPaid,
   departure_base: FeeBase,
   departure_rate: Rate,
+  least_fee: Cents,  // only for a fee on the entry price
   gain_rate: Rate,
   loss_rate: Rate,
   refurbishment: Cents,
@@ -122,6 +129,7 @@ pub fn Contract.terms(self, month: Month) -> Terms {
     fees_paid: @fees_paid(month),
     departure_base: @departure_base,
     departure_rate: @departure_rate(month),
+    least_fee: @least_fee(),
     gain_rate: rate_of(@gain_share),
     loss_rate: rate_of(@loss_share),
     refurbishment: @refurbishment,
@@ -130,7 +138,7 @@ pub fn Contract.terms(self, month: Month) -> Terms {
 
 pub fn Terms.departure_fee(self, resale: Cents) -> Cents {
   match @departure_base {
-    :entry => portion(@entry_price, @departure_rate)
+    :entry => max(portion(@entry_price, @departure_rate), @least_fee)
     :resale => portion(resale, @departure_rate)
   }
 }
@@ -150,14 +158,21 @@ pub fn Terms.cost(self, resale: Cents) -> Int {
   @fees_paid + @departure_fee(resale) + @refurbishment - @resale_share(resale)
 }
 
+// The departure fee as the README gives it, in the contract's own figures.
+pub spec fn fee_due(contract: Contract, month: Month, resale: Cents) -> Int {
+  base = if contract.departure_base is :entry { contract.entry_price } else { resale }
+  by_rate = base * contract.departure_rate(month) / (12 * 10_000)
+  if contract.departure_base is :resale or by_rate >= contract.departure_minimum { return by_rate }
+  min(contract.departure_minimum, base * contract.departure_cap / 10_000)
+}
+
 // The cost is the README's sum, in the contract's own percentages, each rounded down to a cent.
 pub proof fn cost_follows_contract(contract: Contract, month: Month, resale: Cents) {
   spec entry = contract.entry_price
-  spec base = if contract.departure_base is :entry { entry } else { resale }
   spec paid_back = entry
     + max(resale - entry, 0) * contract.gain_share / 10_000
     - max(entry - resale, 0) * contract.loss_share / 10_000
-    - base * contract.departure_rate(month) / (12 * 10_000)
+    - fee_due(contract, month, resale)
     - contract.refurbishment
   claim contract.terms(month).cost(resale) == entry + contract.fees_paid(month) - paid_back
 }
@@ -170,6 +185,20 @@ pub spec fn is_within_cap(contract: Contract, resale: Cents, fee: Int) -> Bool {
 
 pub proof fn fee_never_passes_cap(contract: Contract, month: Month, resale: Cents) {
   claim is_within_cap(contract, resale, contract.terms(month).departure_fee(resale))
+}
+
+// No stay is short enough to escape a minimum that the cap allows.
+pub proof fn fee_reaches_minimum(contract: Contract, month: Month, resale: Cents) {
+  require contract.departure_base is :entry
+  require is_within_cap(contract, resale, contract.departure_minimum)
+  claim contract.terms(month).departure_fee(resale) >= contract.departure_minimum
+}
+
+// A minimum is never charged on top of the percentage, and a minimum of 0 changes nothing.
+pub proof fn minimum_only_tops_up(contract: Contract, month: Month, resale: Cents) {
+  spec fee = contract.terms(month).departure_fee(resale)
+  spec without = Terms { ..contract.terms(month), least_fee: 0 }.departure_fee(resale)
+  claim without <= fee <= max(without, contract.departure_minimum)
 }
 
 // At one resale price, staying longer never lowers the departure fee, or the total cost.

@@ -17,6 +17,20 @@ test "the cap holds even if the fee starts above it" {
   expect contract.terms(1).departure_fee(0) == 180_000_00
 }
 
+test "the minimum is charged until the percentage reaches it" {
+  contract = Contract { ..classic(), departure_minimum: 30_000_01 }
+  fee_in = [1, 10, 11, 60, 720].map(month => contract.terms(month).departure_fee(0))
+  expect fee_in == [30_000_01, 30_000_01, 33_000_00, 180_000_00, 180_000_00]
+}
+
+test "the cap holds even if the minimum is above it" {
+  // The cap is $180,000.009.
+  departure_minimum = each(180_000_00, 180_000_01, 1_000_000_000_00)
+  contract = Contract { ..classic(), entry_price: 600_000_03, departure_minimum }
+  expect contract.terms(each(1, 60, 720)).departure_fee(0) == 180_000_00
+  expect Contract { ..contract, departure_cap: 0 }.terms(1).departure_fee(0) == 0
+}
+
 test "a gain lowers the cost, and a loss raises it" {
   terms = classic().terms(24)
   expect terms.cost(600_000_00) == 12_000_00 + 72_000_00 + 20_000_00
@@ -41,7 +55,8 @@ fn modeled_cost(contract: Contract, month: Month, resale: Cents) -> Int {
   }
 
   base = if contract.departure_base is :entry { contract.entry_price } else { resale }
-  fee = min(base * twelfths / 12 / 10_000, base * contract.departure_cap / 10_000)
+  minimum = if contract.departure_base is :entry { contract.departure_minimum } else { 0 }
+  fee = min(max(base * twelfths / 12 / 10_000, minimum), base * contract.departure_cap / 10_000)
   gain = max(resale - contract.entry_price, 0) * contract.gain_share / 10_000
   loss = max(contract.entry_price - resale, 0) * contract.loss_share / 10_000
   paid - (contract.entry_price + gain - loss - fee - contract.refurbishment)

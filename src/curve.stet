@@ -27,6 +27,7 @@ pub data Curve {
   fee_slope: [Rate; lanes],          // 0 if the departure fee is on the entry price
   entry_price: Cents,
   departure_base: FeeBase,
+  least_fee: Cents,
   gain_rate: Rate,
   loss_rate: Rate,
   refurbishment: Cents,
@@ -60,6 +61,7 @@ pub fn Curve.before(contract: Contract, month: Month) -> Curve {
     fee_slope: [0; lanes],
     entry_price: contract.entry_price,
     departure_base: contract.departure_base,
+    least_fee: contract.least_fee(),
     gain_rate: rate_of(contract.gain_share),
     loss_rate: rate_of(contract.loss_share),
     refurbishment: contract.refurbishment,
@@ -144,9 +146,11 @@ inline fn Curve.advance(edit self, contract: Contract, first: Month, count: Size
     @departure_rate[lane] = min(rate + early[lane] * early_rate + late[lane] * late_rate, cap)
   }
 
+  // A minimum doesn't depend on the resale price, so it lifts a curve without bending it.
+  least = if @departure_base is :entry { @least_fee * whole_rate } else { 0 }
   for lane in 0..lanes {
-    @entry_level[lane] =
-      (@fees_paid[lane] + @refurbishment) * whole_rate + @entry_price * @departure_rate[lane]
+    @entry_level[lane] = (@fees_paid[lane] + @refurbishment) * whole_rate
+      + max(@entry_price * @departure_rate[lane], least)
   }
 
   if @departure_base is :resale { @fee_slope = @departure_rate }
@@ -183,6 +187,7 @@ pub fn Curve.terms(self, lane: Lane) -> Terms {
     fees_paid: @fees_paid[lane],
     departure_base: @departure_base,
     departure_rate: @departure_rate[lane],
+    least_fee: @least_fee,
     gain_rate: @gain_rate,
     loss_rate: @loss_rate,
     refurbishment: @refurbishment,
@@ -203,7 +208,8 @@ pub spec fn lane_terms(curves: [Curve], lane: Lane) -> [Terms] {
 pub spec fn follows_terms(curve: Curve, lane: Lane) -> Bool {
   terms = curve.terms(lane)
   fixed = (terms.fees_paid + terms.refurbishment) * whole_rate
-  curve.entry_level[lane] == fixed + terms.entry_price * terms.departure_rate
+  least = if terms.departure_base is :entry { terms.least_fee * whole_rate } else { 0 }
+  curve.entry_level[lane] == fixed + max(terms.entry_price * terms.departure_rate, least)
     and curve.fee_slope[lane]
       == if terms.departure_base is :resale { terms.departure_rate } else { 0 }
 }

@@ -30,6 +30,7 @@ test "the largest amounts fit" {
     monthly_fees: [max_cents; max_years],
     departure_base: each(FeeBase.all),
     departure_cap: 100_00,
+    departure_minimum: each(0, max_cents),
     refurbishment: max_cents,
   }
 

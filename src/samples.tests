@@ -40,7 +40,7 @@ fn any_percent() -> BasisPoints { sim.one_of([0, 1, 25_00, 50_00, 100_00, Sim.be
 
 fn change_a_term(edit contract: Contract, prices: Prices) {
   spread = prices.limit - prices.first + 1
-  match Sim.below(9) {
+  match Sim.below(10) {
     0 => contract.entry_price = prices.first + Sim.below(spread)
     1 => contract.monthly_fees.fill(Sim.below(sim.one_of([3, 1 + spread / 100])))
     2 => contract.departure_base = sim.one_of(FeeBase.all)
@@ -49,6 +49,7 @@ fn change_a_term(edit contract: Contract, prices: Prices) {
     5 => contract.departure_cap = any_percent()
     6 => contract.gain_share = any_percent()
     7 => contract.loss_share = any_percent()
+    8 => contract.departure_minimum = Sim.below(sim.one_of([4, 1 + contract.entry_price]))
     else => contract.refurbishment = Sim.below(sim.one_of([4, 1 + spread / 10]))
   }
 }

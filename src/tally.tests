@@ -21,6 +21,7 @@ fn close_terms() -> Terms {
     fees_paid: Sim.below(3),
     departure_base: sim.one_of(FeeBase.all),
     departure_rate: Sim.below(400),
+    least_fee: Sim.below(3),
     gain_rate: Sim.below(400),
     loss_rate: Sim.below(400),
     refurbishment: 0,

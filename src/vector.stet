@@ -101,7 +101,10 @@ simd fn fill_ramps(fixed: Fixed, fee: Ramp, share: Ramp, edit costs: [Int]) {
 
 fn fee_ramp(terms: Terms, first: Cents, step: Cents) -> Ramp {
   match terms.departure_base {
-    :entry => Ramp { start: terms.entry_price * terms.departure_rate, rise: 0 }
+    :entry => Ramp {
+      start: max(terms.entry_price * terms.departure_rate, terms.least_fee * whole_rate),
+      rise: 0,
+    }
     :resale => Ramp { start: first * terms.departure_rate, rise: step * terms.departure_rate }
   }
 }

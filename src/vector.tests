@@ -23,6 +23,7 @@ test "rounding stays exact to the end of a tile, at the largest amounts" {
     fees_paid: 720 * max_cents,
     departure_base: :resale,
     departure_rate: rate,
+    least_fee: 0,
     gain_rate: rate,
     loss_rate: rate,
     refurbishment: max_cents,
@@ -31,6 +32,14 @@ test "rounding stays exact to the end of a tile, at the largest amounts" {
   step = each(1, 119_999, max_cents / 511)
   prices = Prices { first: max_cents - 511 * step, limit: max_cents, step }
   expect_plain_costs(terms, prices, 0, tile_size)
+}
+
+test "a minimum is counted in every lane, if it's even a cent above the rounded fee" {
+  terms = Terms { ..classic().terms(35), entry_price: 600_000_07 }
+  least_fee = each(105_000_00, 105_000_01, 105_000_02, max_cents)
+  expect terms.departure_fee(0) == 105_000_01
+  prices = Prices { first: 599_999_00, limit: max_cents, step: 11 }
+  expect_plain_costs(Terms { ..terms, least_fee }, prices, 0, 19)
 }
 
 test "SIMD and plain amounts agree" (terms: Terms) {
