@@ -1,9 +1,9 @@
 // The worked statement for one contract, leaving month and resale price.
 import ./contract {
-  Contract, FeeBase, Month, Terms, fees_in_years, is_within_cap, max_years, months_stayed,
+  Contract, FeeBase, Month, Terms, fee_due, fees_in_years, is_within_cap, max_years, months_stayed,
 }
 import ./market { Market, cost_in, resale_in, resales }
-import ./money { Cents, Rate, rate_of, whole_rate }
+import ./money { Cents, Rate, portion, rate_of, whole_rate }
 
 // What a line is for, with the figures that a resident needs to check it.
 pub type Item =
@@ -11,6 +11,7 @@ pub type Item =
   | gain_share(rate: Rate, gain: Cents)
   | loss_share(rate: Rate, loss: Cents)
   | departure_fee(rate: Rate, base: FeeBase, is_capped: Bool)
+  | minimum_fee(replaced: Rate)  // in place of a departure fee at this rate of the entry price
   | refurbishment
   | monthly_fees(first_month: Int, months: Int, fee: Cents)
   | paid_back(cents: Int)
@@ -44,16 +45,33 @@ spec fn is_worked(line: Line, contract: Contract, month: Month, resale: Cents) -
     :loss_share(rate, loss) => rate == 12 * contract.loss_share
       and loss == entry - resale
       and -line.cents == loss * rate / whole_rate
-    :departure_fee(rate, base, is_capped) => rate == contract.departure_rate(month)
+    :departure_fee(rate, base, is_capped) => -line.cents == fee_due(contract, month, resale)
+      and (rate == contract.departure_rate(month)
+        or (is_capped and base is :entry and contract.departure_minimum > -line.cents))
       and base == contract.departure_base
       and is_capped == (rate == 12 * contract.departure_cap)
       and -line.cents == (if base is :entry { entry } else { resale }) * rate / whole_rate
+    :minimum_fee(replaced) => replaced == contract.departure_rate(month)
+      and contract.departure_base is :entry
+      and -line.cents == contract.departure_minimum
+      and -line.cents > entry * replaced / whole_rate
     :refurbishment => -line.cents == contract.refurbishment
     :monthly_fees(first, months, fee) => 1 <= first < first + months <= month + 1
       and (every paid in first..first + months { fee == contract.monthly_fees[(paid - 1) / 12] })
       and line.cents == months * fee
     :paid_back(cents) => -line.cents == cents
   }
+}
+
+fn fee_item(contract: Contract, terms: Terms) -> Item {
+  (rate, cap) = (terms.departure_rate, rate_of(contract.departure_cap))
+  if terms.departure_base is :resale or portion(terms.entry_price, rate) >= terms.least_fee {
+    return :departure_fee(rate, terms.departure_base, rate == cap)
+  }
+
+  // If the cap cuts the minimum short, it's the cap that's charged.
+  if terms.least_fee < contract.departure_minimum { return :departure_fee(cap, :entry, true) }
+  :minimum_fee(rate)
 }
 
 fn paid_back_account(contract: Contract, terms: Terms, resale: Cents) -> Account {
@@ -64,13 +82,10 @@ fn paid_back_account(contract: Contract, terms: Terms, resale: Cents) -> Account
     :loss_share(terms.loss_rate, entry - resale)
   }
 
-  is_capped = terms.departure_rate == rate_of(contract.departure_cap)
-  fee: Item = :departure_fee(terms.departure_rate, terms.departure_base, is_capped)
-
   var account = Account {}
   account.add(:entry_price, entry)
   account.add(share, terms.resale_share(resale))
-  account.add(fee, -terms.departure_fee(resale))
+  account.add(fee_item(contract, terms), -terms.departure_fee(resale))
   account.add(:refurbishment, -terms.refurbishment)
   account
 }
@@ -104,7 +119,9 @@ pub fn Statement.new(contract: Contract, month: Month, resale: Cents) -> Stateme
   claim result.cost.total
     == contract.entry_price + contract.fees_paid(month) - result.paid_back.total
   claim every line in result.paid_back.lines {
-    if line.item is :departure_fee(_, _, _) { is_within_cap(contract, resale, -line.cents) }
+    if line.item is :departure_fee(_, _, _) | :minimum_fee(_) {
+      is_within_cap(contract, resale, -line.cents)
+    }
   }
 
   // No charge is shown on another's line.

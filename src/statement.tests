@@ -17,6 +17,23 @@ test "a statement shows each step" {
   expect statement.cost.total == 19_000_00
 }
 
+fn fee_line(departure_minimum: Cents, month: Month) -> Line {
+  Statement(Contract { ..classic(), departure_minimum }, month, 0).paid_back.lines[2]
+}
+
+test "the fee's line is the minimum's only if that's more than the percentage" {
+  expect fee_line(each(0, 29_999_99, 30_000_00), 10)
+    == Line { item: :departure_fee(rate_of(5_00), :entry, false), cents: -30_000_00 }
+  expect fee_line(30_000_01, 10) == Line { item: :minimum_fee(rate_of(5_00)), cents: -30_000_01 }
+}
+
+test "a minimum may equal the cap, but one that's above it is shown as the cap" {
+  capped = Line { item: :departure_fee(rate_of(30_00), :entry, true), cents: -180_000_00 }
+  expect fee_line(180_000_00, 10) == Line { item: :minimum_fee(rate_of(5_00)), cents: -180_000_00 }
+  expect fee_line(180_000_00, 60) == capped
+  expect fee_line(180_000_01, each(10, 60)) == capped
+}
+
 test "a resident can be left owing money" {
   expect Statement(classic(), 60, 100_000_00).paid_back.total == -100_000_00
 }

@@ -22,6 +22,8 @@ fn label(item: Item) -> Text {
       note = if is_capped { " (the cap)" } else { "" }
       "Departure fee: {rate_text(rate)} of the {base} price{note}"
     }
+    :minimum_fee(replaced) =>
+      "Departure fee: the minimum (more than {rate_text(replaced)} of the entry price)"
     :refurbishment => "Refurbishment"
     :monthly_fees(first, 1, _) => "Fee for month {first}"
     :monthly_fees(first, months, fee) =>

@@ -38,6 +38,11 @@ test "a negative total is explained" {
     .contains("(negative: the resident comes out ahead)")
 }
 
+test "a minimum's line gives the percentage that it replaced" {
+  expect report([Contract { ..classic(), departure_minimum: 30_000_00 }], 4, :price(600_000_00))
+    .contains("    Departure fee: the minimum (more than 2% of the entry price)   -30,000.00\n")
+}
+
 test "contracts that cost the same are tied, and one cent breaks the tie" {
   twin = Contract { ..classic(), name: "Twin" }
   dearer = Contract { ..classic(), name: "Dearer", refurbishment: 20_000_01 }
