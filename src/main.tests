@@ -8,6 +8,11 @@ const expected_rising: Str = embed "../test/expected/statement_rising.txt"
 const expected_falling: Str = embed "../test/expected/statement_falling.txt"
 const expected_twins: Str = embed "../test/expected/map_twins.txt"
 const expected_note: Str = embed "../test/expected/map_note.txt"
+const expected_minimum: Str = embed "../test/expected/statement_minimum.txt"
+const expected_minimum_edge: Str = embed "../test/expected/statement_minimum_edge.txt"
+const expected_minimum_growth: Str = embed "../test/expected/statement_minimum_growth.txt"
+const expected_minimum_map: Str = embed "../test/expected/map_minimum.txt"
+const expected_minimum_growth_map: Str = embed "../test/expected/map_minimum_growth.txt"
 
 fn with_tool(scene: fn()) {
   scenarios.run(
@@ -206,5 +211,78 @@ test "a map by growth needs home values, and prices that fit at every grid point
     // No step lands on 20%.
     rates = "--from-growth -1% --to-growth 20% --growth-step 11%"
     expect run_command("map x.csv --by-growth --from-month 480 {rates}").exit_code == 0
+  })
+}
+
+const banksia = "Banksia,600000,520,3%,entry,0%,4%,30%,50%,50%,25000"
+const wattle = "Wattle,600000,520,3%,entry,0%,6%,30%,50%,50%,25000"
+const acacia = "Acacia,640000,700,3%,entry,1%,2.5%,10%,25%,0%,10000"
+const jarrah = "Jarrah,500000,600,3%,resale,3%,6%,35%,100%,100%,20000"
+
+// Writes x.csv, with some optional columns after the required ones.
+fn write_sheet(columns: Str, rows: [Text]) {
+  write_file("x.csv", "{village_csv.lines()[0]},{columns}\n{rows.join("\n")}\n")
+}
+
+test "a minimum makes a short stay dearer, in a statement and on a map" with scenarios {
+  with_tool(() => {
+    write_sheet("departure_minimum", ["{banksia},30000", "{wattle},0"])
+    expect run_command("statement x.csv --month 6 --price 620000")
+      == CommandResult { stdout: expected_minimum }
+    expect run_command(
+      "map x.csv --to-month 20 --from-price 500000 --to-price 800000 --step 100000"
+    ) == CommandResult { stdout: expected_minimum_map }
+  })
+}
+
+test "a cent decides whether the minimum is charged" with scenarios {
+  with_tool(() => {
+    terms = banksia.trim_prefix("Banksia,")
+    write_sheet("departure_minimum", [
+      "Equal,{terms},30000",
+      "Cent over,{terms},\"$30,000.01\"",
+      "Cent under,{terms},29999.99",
+    ])
+    expect run_command("statement x.csv --month 15 --price 590000")
+      == CommandResult { stdout: expected_minimum_edge }
+  })
+}
+
+test "a minimum is counted by growth too" with scenarios {
+  with_tool(() => {
+    rows: List<Text> = ["{banksia},30000,600000", "{acacia},42500.50,655000", "{jarrah},0,500000"]
+    write_sheet("departure_minimum,home_value", rows)
+    expect run_command("statement x.csv --month 19 --growth 4%")
+      == CommandResult { stdout: expected_minimum_growth }
+    expect run_command("map x.csv --by-growth --to-month 60 --growth-step 1%")
+      == CommandResult { stdout: expected_minimum_growth_map }
+  })
+}
+
+test "a minimum that's blank, or for a fee on the resale price, ends with 1" with scenarios {
+  with_tool(() => {
+    write_sheet("departure_minimum", ["{banksia},30000", "{wattle},"])
+    expect run_command("statement x.csv --month 6 --price 620000") == refused(
+      1,
+      "x.csv: line 3: departure_minimum is blank, but every row must fill it if the column is there",
+    )
+
+    rows: List<Text> = [
+      "{banksia},30000,600000",
+      "{acacia},42500.50,655000",
+      "{jarrah},15000,500000",
+    ]
+    write_sheet("departure_minimum,home_value", rows)
+    expect run_command("map x.csv")
+      == refused(1, "x.csv: line 4: departure_minimum must be 0 if departure_base is resale")
+  })
+}
+
+test "minimums of 0 change no answer" with scenarios {
+  with_tool(() => {
+    write_sheet("departure_minimum", village_csv.lines()[1..].map(row => "{row},0"))
+    expect run_command("statement x.csv --month 35 --price 720,000")
+      == CommandResult { stdout: expected_statement }
+    expect run_command("map x.csv --step 50,000") == CommandResult { stdout: expected_map }
   })
 }

@@ -41,6 +41,7 @@ data Row {
   departure_start: Percent,
   departure_yearly: YearlyRates,
   departure_cap: Percent,
+  departure_minimum: Dollars?,  // without the column, no contract has one
   gain_share: Percent,
   loss_share: Percent,
   refurbishment: Dollars,
@@ -49,6 +50,8 @@ data Row {
 
 Row is csv.Csv
 
+const optional_columns: [Str] = ["departure_minimum", "home_value"]
+
 pub type Problem =
   | unknown_column(Text)
   | no_contracts
@@ -56,7 +59,8 @@ pub type Problem =
   | bad_name(line: Int)
   | repeated_name(line: Int)
   | runaway_fee(line: Int)
-  | blank_home_value(line: Int)
+  | blank_cell(line: Int, column: Text)
+  | minimum_on_resale(line: Int)
 
 pub Problem is Shown {
   fn text(self) -> Text {
@@ -69,8 +73,10 @@ pub Problem is Shown {
       :repeated_name(line) => "line {line}: an earlier contract has the same name"
       :runaway_fee(line) =>
         "line {line}: the monthly fee would pass $1,000,000,000 within {max_years} years"
-      :blank_home_value(line) =>
-        "line {line}: home_value is blank, but every row must fill it if the column is there"
+      :blank_cell(line, column) =>
+        "line {line}: {column} is blank, but every row must fill it if the column is there"
+      :minimum_on_resale(line) =>
+        "line {line}: departure_minimum must be 0 if departure_base is resale"
     }
   }
 }
@@ -83,6 +89,7 @@ spec fn follows_row(contract: Contract, row: Row) -> Bool {
     and contract.departure_base == row.departure_base
     and contract.departure_start == row.departure_start.points
     and contract.departure_cap == row.departure_cap.points
+    and contract.departure_minimum == (row.departure_minimum?.cents else 0)
     and contract.gain_share == row.gain_share.points
     and contract.loss_share == row.loss_share.points
     and contract.refurbishment == row.refurbishment.cents
@@ -109,9 +116,17 @@ fn visible_name(name: Str) -> Text {
 fn Row.contract(self, line: Int) -> Contract {
   claim if succeeds { follows_row(result, self) }
 
+  // A minimum isn't counted on the resale price, so it mustn't be accepted there.
+  claim if succeeds {
+    result.departure_base is :entry or result.departure_minimum == 0
+  }
+
   if visible_name(@name).is_empty() or @name.char_list().any(c => c.is_unsafe_to_print()) {
     fail Problem.bad_name(line)
   }
+
+  departure_minimum = @departure_minimum?.cents else 0
+  if departure_minimum > 0 and @departure_base is :resale { fail Problem.minimum_on_resale(line) }
 
   monthly_fees =
     rising_fees(@monthly_fee.cents, @monthly_fee_rise.points) else fail Problem.runaway_fee(line)
@@ -123,6 +138,7 @@ fn Row.contract(self, line: Int) -> Contract {
     departure_start: @departure_start.points,
     departure_yearly: @departure_yearly.by_year(),
     departure_cap: @departure_cap.points,
+    departure_minimum,
     gain_share: @gain_share.points,
     loss_share: @loss_share.points,
     refurbishment: @refurbishment.cents,
@@ -160,9 +176,17 @@ pub fn read(text: Str) -> Contracts {
   while reader.next() {
     if contracts.size == max_contracts { fail Problem.too_many_contracts }
 
-    row = reader.decode<Row>(csv.RecordOptions { allow_missing: ["home_value"], trim_cells: true })
+    row = reader.decode<Row>(csv.RecordOptions {
+      allow_missing: optional_columns,
+      trim_cells: true,
+    })
+
     if row.home_value is none and reader.names.has("home_value") {
-      fail Problem.blank_home_value(reader.line)
+      fail Problem.blank_cell(reader.line, "home_value")
+    }
+
+    if row.departure_minimum is none and reader.names.has("departure_minimum") {
+      fail Problem.blank_cell(reader.line, "departure_minimum")
     }
 
     contracts.push(row.contract(reader.line))

@@ -86,9 +86,31 @@ test "a home's value is read if its column is there" {
 test "if there's a column of home values, every row must fill it" {
   start = "{header()},home_value\n{classic_row},"
   blank = each("", " ", "\"\"")
-  expect read(start + blank) fails Problem.blank_home_value(2)
-  expect read("{start}1\nOld {classic_row},{blank}") fails Problem.blank_home_value(3)
+  expect read(start + blank) fails Problem.blank_cell(2, "home_value")
+  expect read("{start}1\nOld {classic_row},{blank}") fails Problem.blank_cell(3, "home_value")
   expect read(start + each("n/a", "-1", "1000000000.01")) fails csv.RecordError { line: 2, .. }
+}
+
+test "a minimum is read if its column is there, with or without home values" {
+  expect read(sheet_of([classic_row]))[0].departure_minimum == 0
+  expect read(" Departure_Minimum,{header()}\n\"$30,000.01\",{classic_row}")
+    == [Contract { ..classic(), departure_minimum: 30_000_01 }]
+  expect read("{header()},home_value,departure_minimum\n{classic_row},1,2")
+    == [Contract { ..classic(), home_value: 1_00, departure_minimum: 2_00 }]
+}
+
+test "if there's a column of minimums, every row must fill it" {
+  start = "{header()},departure_minimum\n{classic_row},0\nOld {classic_row},"
+  expect read(start + each("", " ", "\"\"")) fails Problem.blank_cell(3, "departure_minimum")
+  expect refusal(start + each("n/a", "-1", "5%", "0.001", "1000000000.01"))
+    == "departure_minimum: must be an amount from 0 to 1,000,000,000, such as 650000 or $1,250.50, on line 3"
+}
+
+test "a fee on the resale price can't have a minimum" {
+  row = classic_row.replace("entry", "resale").replace("30%", each("30%", "0%"))
+  start = "{header()},departure_minimum\n{row},"
+  expect read(start + "$0.00") == read(sheet_of([row]))
+  expect read(start + "0.01") fails Problem.minimum_on_resale(2)
 }
 
 test "an unknown column is refused" {
