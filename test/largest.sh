@@ -43,3 +43,18 @@ code=0
 [ "$code" = 2 ]
 [ ! -s map.txt ]
 grep -q 'n26 would resell for over' error.txt
+
+# With the largest minimums, only the last contract's is a cent less. The percentage passes it in
+# month 719, so the last two months are tied.
+sed '1s/$/,departure_minimum/; 2,$s/$/,1000000000/; s/resale/entry/' homes.csv |
+  sed '$s/999999999.99/1000000000/; $s/1000000000$/999999999.99/' > minimums.csv
+"$PROGRAM" map minimums.csv --to-month 720 --from-price 0 --step 0.01 > map.txt
+grep -q '^Z  n26  *71,800,000,000,718 ' map.txt
+grep -q '^=  (tied)  *200,000,000,002 ' map.txt
+
+"$PROGRAM" map minimums.csv $rates > map.txt
+grep -q '^Z  n26  *2,872,718 ' map.txt
+grep -q '^=  (tied)  *8,002 ' map.txt
+
+"$PROGRAM" statement minimums.csv --month 718 --price 1000000000 > statement.txt
+grep -q 'the minimum (more than 99 553/600% of the entry price)  *-999,999,999.99$' statement.txt

@@ -44,8 +44,8 @@ def save(contracts):
             return value
         if column == "departure_yearly":
             return " ".join(hundredths(rate) + "%" for rate in value)
-        is_amount = column in ("entry_price", "monthly_fee", "refurbishment", "home_value")
-        return hundredths(value) + ("" if is_amount else "%")
+        amounts = ("entry_price", "monthly_fee", "departure_minimum", "refurbishment", "home_value")
+        return hundredths(value) + ("" if column in amounts else "%")
 
     with open("contracts.csv", "w", newline="") as file:
         rows = csv.writer(file)
@@ -54,25 +54,32 @@ def save(contracts):
             rows.writerow([f"n{number}", *(cell(*term) for term in contract.items())])
 
 
-def costs(contract, month, prices):
-    fee, fees_paid, twelfths = contract["monthly_fee"], 0, 0
+def departure_rate(contract, month):
     yearly = contract["departure_yearly"]
+    twelfths = sum(yearly[min(passed // 12, len(yearly) - 1)] for passed in range(month))
+    percent = contract["departure_start"] + Fraction(twelfths, 12)
+    return Fraction(min(percent, contract["departure_cap"]), 10_000)
+
+
+def costs(contract, month, prices):
+    fee, fees_paid = contract["monthly_fee"], 0
     for passed in range(month):
         if passed > 0 and passed % 12 == 0:
             fee += fee * contract["monthly_fee_rise"] // 10_000
         fees_paid += fee
-        twelfths += yearly[min(passed // 12, len(yearly) - 1)]
 
-    percent = contract["departure_start"] + Fraction(twelfths, 12)
-    rate = Fraction(min(percent, contract["departure_cap"]), 10_000)
+    rate = departure_rate(contract, month)
     entry = contract["entry_price"]
     for price in prices:
         base = entry if contract["departure_base"] == "entry" else price
+        departure_fee = base * rate.numerator // rate.denominator
+        if departure_fee < contract.get("departure_minimum", 0):
+            departure_fee = min(contract["departure_minimum"], base * contract["departure_cap"] // 10_000)
         paid_back = (
             entry
             + max(price - entry, 0) * contract["gain_share"] // 10_000
             - max(entry - price, 0) * contract["loss_share"] // 10_000
-            - base * rate.numerator // rate.denominator
+            - departure_fee
             - contract["refurbishment"]
         )
         yield entry + fees_paid - paid_back
@@ -222,7 +229,7 @@ def check_default_grid(contracts):
     assert numbers(r"\(all grid points\) +(\S+)$", output) == [480 * len(prices)], output
 
 
-def check_working(output, contracts, prices):
+def check_working(output, contracts, month, prices):
     """Works out each line from its printed figures, as a resident would."""
     def cents(amount):
         return Fraction(re.sub("[$,]", "", amount)) * 100
@@ -237,8 +244,18 @@ def check_working(output, contracts, prices):
         assert sign * cents(change) == price - contract["entry_price"], text
         assert sign * cents(amount) == share(percent, cents(change)), text
 
-        percent, base, amount = re.search(r"Departure fee: (.*)% of the (\w+) .* (\S+)", text).groups()
-        assert -cents(amount) == share(percent, contract["entry_price"] if base == "entry" else price), text
+        is_minimum, percent, base, amount = re.search(
+            r"Departure fee: (the minimum \(more than )?(.*)% of the (\w+) .* (\S+)", text
+        ).groups()
+        entry, minimum = contract["entry_price"], contract.get("departure_minimum", 0)
+        rate, cap = departure_rate(contract, month), entry * contract["departure_cap"] // 10_000
+        assert bool(is_minimum) == (trunc(entry * rate) < minimum <= cap), text
+        if is_minimum:
+            assert sum(map(Fraction, percent.split())) == 100 * rate, text
+            assert (base, -cents(amount)) == ("entry", minimum), text
+        else:
+            assert -cents(amount) == share(percent, entry if base == "entry" else price), text
+
         assert numbers(r"Refurbishment +(\S+)", text) == [-contract["refurbishment"]], text
         for first, last, count, fee, amount in re.findall(r"(\d+) to (\d+): (\d+) x (\S+) +(\S+)", text):
             assert int(last) - int(first) + 1 == int(count), text
@@ -262,7 +279,7 @@ def check_ranking(output, totals):
 def check_printed(output, contracts, month, prices):
     expected = [next(costs(contract, month, [price])) for contract, price in zip(contracts, prices)]
     assert numbers(r"= Total cost.* (\S+)$", output) == expected, (expected, output)
-    check_working(output, contracts, prices)
+    check_working(output, contracts, month, prices)
     check_ranking(output, expected)
 
 
@@ -376,3 +393,34 @@ for seed in range(200, 280):
     check_growth_map(contracts, range(month, month + month_count), rates)
     check_growth_statement(contracts, month, rng.choice(rates))
     check_statement(contracts, month, value)
+
+# With minimums. Each is within a cent of the cap, or of the fee in one of the months, or is anywhere.
+# Near twins make ties, and 20 months take several turns of the SIMD lanes.
+for seed in range(300, 360):
+    print("seed", seed)
+    rng = random.Random(seed)
+    value = rng.choice([3000, 1_000_000, 60_000_000, MAX_CENTS // 2])
+    first = rng.choice([1, 1, rng.randint(1, 60), 701])
+    months = range(first, first + rng.choice([3, 20]))
+
+    contracts = [
+        random_contract(rng, value // 2, value) | {"home_value": rng.randint(value // 2, value)}
+        for _ in range(rng.choice([2, 3, 5]))
+    ]
+    contracts[0]["departure_base"] = "entry"
+    if seed % 2 == 0:
+        contracts = [dict(contracts[0]) for _ in contracts]
+    for contract in contracts:
+        entry = contract["entry_price"]
+        fee = trunc(entry * departure_rate(contract, rng.choice(months)))
+        cap = entry * contract["departure_cap"] // 10_000
+        near = rng.choice([0, fee, fee, cap, rng.randint(fee, cap), rng.randint(0, entry)])
+        is_allowed = contract["departure_base"] == "entry"
+        contract["departure_minimum"] = max(near + rng.randint(-1, 1), 0) if is_allowed else 0
+
+    save(contracts)
+    check_map(contracts, months, range(0, 2 * value, value // 100 + 1))
+    check_growth_map(contracts, months, range(-300, 101, 10))
+    for month in (months[0], rng.choice(months)):
+        check_statement(contracts, month, value)
+        check_growth_statement(contracts, month, rng.randint(-300, 100))
