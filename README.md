@@ -45,8 +45,8 @@ $1,000,000,000, the command is refused, so ask for a lower rate or fewer months.
 ## Entering contracts
 
 Copy [examples/village.csv](examples/village.csv), whose contracts are made up, and give each
-contract a row. Every column but `home_value` is required, so write `0` or `0%` for a term that
-doesn't apply.
+contract a row. Every column but `departure_minimum` and `home_value` is required, so write `0` or `0%`
+for a term that doesn't apply.
 
 | Column | Example | Meaning |
 |-|-|-|
@@ -58,6 +58,7 @@ doesn't apply.
 | `departure_start` | 0% | The departure fee on the first day |
 | `departure_yearly` | 12% 8% 5% | What it adds in each year, a twelfth each month. The last figure repeats. |
 | `departure_cap` | 33% | The most that it can be |
+| `departure_minimum` | 30000 | The least that it can be, in dollars, for a fee on the entry price. If the column is there, every row must fill it, with `0` for no minimum. |
 | `gain_share` | 50% | The resident's share of a resale above the entry price |
 | `loss_share` | 50% | The resident's share of a resale below it |
 | `refurbishment` | 25000 | Charged on leaving |
@@ -66,9 +67,18 @@ doesn't apply.
     paid back  = entry price + share of gain - share of loss - departure fee - refurbishment
     total cost = entry price + monthly fees - paid back
 
+While the percentage comes to less than the minimum, the resident pays the minimum, and the statement
+says so:
+
+    Departure fee: the minimum (more than 2% of the entry price)   -30,000.00
+
+A fee never passes its cap. If the minimum is more than the cap, the resident pays the cap from the
+first month, and the statement shows that. For a contract that has no cap, write `100%`, and not `0%`.
+
 These terms can't be entered, so a contract that has one can't be compared exactly:
 
 - A cap in dollars, or a cap on one price when the departure fee is on the other.
+- A minimum for a departure fee that's on the resale price. A row that has one is refused.
 - A departure fee for each year "or part of a year", or one that grows by the day.
 - Monthly fees that go on after leaving, or whose rise differs from year to year.
 - A refurbishment charge, or a share of gain or loss, that depends on the length of the stay.
@@ -83,6 +93,9 @@ file that can't be used, 2 for a wrong option or too large a resale price, and 3
 Proved of the amounts, for every contract, month and price:
 
 - A departure fee never passes its contract's cap, in a month's terms or in a statement.
+- A fee on the entry price is never less than its minimum, unless that's above the cap, when it's the cap.
+- A minimum is never added to the percentage: it only replaces a smaller fee. A minimum of 0 leaves the
+  fee as the percentage gives it.
 - At one resale price, staying longer never lowers the departure fee or the total cost.
 - Each month adds one monthly fee, and a twelfth of that year's departure percentage until the cap.
 - On each anniversary the monthly fee goes up by its rise, rounded down to a cent.
@@ -90,9 +103,11 @@ Proved of the amounts, for every contract, month and price:
   than the whole of it.
 - Each total in a statement is the sum of its lines, to the cent, and its total cost is the plain amount
   that the map compares.
-- Each line of a statement has the contract's own figures, and they work out to that line's amount.
+- Each line of a statement has the contract's own figures, and they work out to that line's amount. A
+  line for the minimum has the month's percentage, which comes to less.
 - SIMD and plain amounts agree exactly, both across prices and from one month's terms to the next's.
-- Once a row's cells have been read, each becomes the right term of its contract.
+- Once a row's cells have been read, each becomes the right term of its contract, and no fee on the
+  resale price is accepted with a minimum.
 
 Proved of growth, for every home, month and rate:
 
@@ -124,7 +139,7 @@ stop, and tests try the largest amounts and the finest grid.
 Only tested:
 
 - Reading the file's text and the options, and refusing what's wrong with them, such as two contracts
-  with one name.
+  with one name, or a blank minimum.
 - Which contract a refusal names, its exit code, and when the note about one resale price is printed.
 - Choosing the default grid and the size of the map's cells, and passing them on to the proved code.
 - The rest of what's printed: the statements' text and their ranking, the table of scores, and the map's
