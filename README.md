@@ -90,46 +90,52 @@ file that can't be used, 2 for a wrong option or too large a resale price, and 3
 
 ## What's proved, and what's tested
 
+The proofs cover the working out of amounts and winners. Reading the file and the options, and printing
+the answers, are only tested, except where a line below says otherwise.
+
 Proved of the amounts, for every contract, month and price:
 
-- A departure fee never passes its contract's cap, in a month's terms or in a statement.
-- A fee on the entry price is never less than its minimum, unless that's above the cap, when it's the cap.
-- A minimum is never added to the percentage: it only replaces a smaller fee. A minimum of 0 leaves the
-  fee as the percentage gives it.
+- A departure fee never passes its contract's cap, in a map or in a statement.
+- A fee on the entry price is never less than its minimum. But if the minimum is above the cap, the fee
+  is the cap.
+- A minimum is never added to the percentage: it only replaces a smaller fee. A minimum of 0 changes
+  nothing.
 - At one resale price, staying longer never lowers the departure fee or the total cost.
-- Each month adds one monthly fee, and a twelfth of that year's departure percentage until the cap.
+- Each month adds one monthly fee. It also adds a twelfth of that year's departure percentage, until the
+  cap is reached.
 - On each anniversary the monthly fee goes up by its rise, rounded down to a cent.
-- The total cost is the sum that's given above. A resident's share of a gain or a loss is never more
-  than the whole of it.
-- Each total in a statement is the sum of its lines, to the cent, and its total cost is the plain amount
-  that the map compares.
+- The total cost follows the two sums under "Entering contracts". A resident's share of a gain or a loss
+  is never more than the whole of it.
+- Each total in a statement is the sum of its lines, to the cent, and its total cost is the one that the
+  map compares.
 - Each line of a statement has the contract's own figures, and they work out to that line's amount. A
   line for the minimum has the month's percentage, which comes to less.
-- SIMD and plain amounts agree exactly, both across prices and from one month's terms to the next's.
-- Once a row's cells have been read, each becomes the right term of its contract, and no fee on the
-  resale price is accepted with a minimum.
+- The map's fast (SIMD) arithmetic gives exactly the same amounts as the statement's plain arithmetic.
+- Once a row's cells have been read, each becomes the right term of its contract. A minimum is never
+  accepted for a fee on the resale price.
 
 Proved of growth, for every home, month and rate:
 
-- A resale price follows the rule above, with each change's size rounded down to a cent.
+- A resale price follows the rule under "Homes of different value", with the size of each rise or fall
+  rounded down to a cent.
 - A higher rate never gives a lower resale price, and at 0% a home resells for exactly its value.
-- A statement at a rate has the same lines and totals as the statement at its own resale price, and its
-  total cost is the one that the map compares.
-- SIMD and plain amounts agree exactly across rates.
-- Resale prices are refused for a statement or a map if, and only if, a home has no value, or would pass
-  $1,000,000,000 at one of its points.
+- A statement at a rate has the same lines and totals as a statement at the resale price that it shows.
+- A map by growth compares exactly the total costs that the statements give.
+- Once the file and the options are accepted, a statement or a map by growth is refused if, and only
+  if, a home has no value, or would resell for over $1,000,000,000 at a point that was asked for.
 
-Proved of the map, for every set of contracts and every grid of prices or rates. These are about the
-tuned code that it runs, and [src/wins.stet](src/wins.stet) says what they mean by a win and a tie:
+Proved of the map, for every set of contracts and every grid of prices or rates. A contract wins a grid
+point if it costs less there than each of the others, so a tie isn't a win
+([src/wins.stet](src/wins.stet)):
 
-- The verdict's sentence calls a contract always cheaper if, and only if, it costs less than each of the
-  others at every grid point.
+- The verdict's sentence calls a contract always cheaper if, and only if, it wins every grid point.
 - The counts of each contract's wins, of ties and of grid points are exact.
-- A cell is marked with a contract's capital if, and only if, that contract wins all of it. Otherwise
-  it's marked for the first contract with the most wins there, or as tied if none has more wins than
-  there are ties.
-- In a row that's drawn without color, each capital stands in just the cells that its contract wins
-  outright.
+- A contract gets its capital letter in a cell if, and only if, it wins every point there. This is proved
+  as far as the letters in a row without color. That a map in color, as on most terminals, has the same
+  letters is only tested.
+- Any other cell goes to the contract with the most wins there, or the first in the file if several have
+  as many. It counts as tied if no contract has more wins than there are ties. Drawing these as small
+  letters and `=` is only tested.
 - The comparison always comes to an end.
 
 Checked at run time: that no sum overflows and no index is out of range, where the compiler can't tell.
@@ -138,14 +144,17 @@ stop, and tests try the largest amounts and the finest grid.
 
 Only tested:
 
-- Reading the file's text and the options, and refusing what's wrong with them, such as two contracts
-  with one name, or a blank minimum.
+- Reading the file's text and the options: that a good file is accepted with all of its rows, and that a
+  mistake is refused, such as two contracts with one name, or a blank minimum.
 - Which contract a refusal names, its exit code, and when the note about one resale price is printed.
 - Choosing the default grid and the size of the map's cells, and passing them on to the proved code.
-- The rest of what's printed: the statements' text and their ranking, the table of scores, and the map's
-  small letters, `=` signs, colors, labels and order of rows. A separate model in Python checks the built
-  program on random contracts: a statement's resale prices, working, total costs and ranking, a price
-  map's default grid, and either map's counts, verdict, month axis and every cell.
+- Printing the statements' words and figures, and ranking them from the cheapest.
+- Putting the map together: its rows, columns, colors and labels, the table of scores, and the verdict
+  below them.
+
+A separate model in Python checks the built program on random contracts. It checks a statement's resale
+prices, working, total costs and ranking, and a price map's default grid. For either map, without color,
+it checks the counts, the verdict, the month axis and every cell.
 
 Speed and memory aren't proved or tested. The figures below were measured by hand.
 
