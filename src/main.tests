@@ -286,3 +286,22 @@ test "minimums of 0 change no answer" with scenarios {
     expect run_command("map x.csv --step 50,000") == CommandResult { stdout: expected_map }
   })
 }
+
+test "a cap of 0% that would wipe out a departure fee ends with 1" with scenarios {
+  with_tool(() => {
+    refusal = refused(
+      1,
+      "x.csv: line 2: departure_cap is 0%, but the contract has a departure fee (write 100% for no cap)",
+    )
+
+    write_sheet("departure_minimum", [
+      "Oak,600000,500,3%,entry,0%,4%,0%,50%,50%,20000,30000",
+      "Elm,600000,500,3%,entry,0%,2%,10%,50%,50%,20000,0",
+    ])
+    expect run_command("map x.csv") == refusal
+
+    row = "Oak,600000,500,3%,resale,0%,0% 4%,0%,50%,50%,20000"
+    write_file("x.csv", "{village_csv.lines()[0]}\n{row}\n")
+    expect run_command("statement x.csv --month 6 --price 600000") == refusal
+  })
+}
