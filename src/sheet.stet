@@ -160,7 +160,19 @@ fn clear_empty_rows(text: Str) -> Text {
   lines.join("\n")
 }
 
+// Whether a contract's terms give a departure fee that its cap leaves no room for.
+spec fn has_lost_fee(contract: Contract) -> Bool {
+  contract.departure_cap == 0
+    and (contract.departure_start > 0
+      or contract.departure_minimum > 0
+      or any year in 0..max_years { contract.departure_yearly[year] > 0 })
+}
+
 pub fn read(text: Str) -> Contracts {
+  claim if succeeds {
+    every contract in result { not has_lost_fee(contract) }
+  }
+
   cleared = clear_empty_rows(text)
   if cleared.is_blank() { fail Problem.no_contracts }
   var reader = csv.named_reader(cleared, ',')

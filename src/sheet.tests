@@ -113,6 +113,21 @@ test "a fee on the resale price can't have a minimum" {
   expect read(start + "0.01") fails Problem.minimum_on_resale(2)
 }
 
+test "a fee that a row gives is charged in the end, or the row is refused for its cap" {
+  (start, minimum) = (each("0%", "0.01%"), each("0", "0.01"))
+  yearly = each("0%", "0% 0.00%", "0.01% 0%", "0% 0.01% 0%", "{"0% ".repeat(59)}0.01%")
+  cap = each("0%", "0.00%", "0.01%", "100%")
+  row = "Oak,600000,500,0%,entry,{start},{yearly},{cap},0%,0%,0,{minimum}"
+  gives_fee = "{start}{yearly}{minimum}".contains("1")
+  contracts = read("{header()},departure_minimum\n{row}") catch e {
+    expect gives_fee and not cap.contains("1")
+    expect "{e}".starts_with("line 2: departure_cap ")
+    return
+  }
+
+  expect (contracts[0].terms(720).departure_fee(0) > 0) == gives_fee
+}
+
 test "an unknown column is refused" {
   expect read("{header()},legal_fee\n{classic_row},900") fails Problem.unknown_column("legal_fee")
 }
