@@ -2,10 +2,7 @@
 
 ## Open questions
 
-- **What should happen when a minimum departure fee is more than the contract's cap?** The minimum says
-  to pay it, and SPEC.md says that a fee never passes its cap. For now the cap wins, as it does over a
-  fee that starts above it: the resident pays the cap from the first month. So a cap of 0% leaves no fee,
-  whatever the minimum. The other choices are to refuse such a contract, or to change rule 1.
+None.
 
 ## Rules that must always hold
 
@@ -46,6 +43,8 @@
   and each year's rise in the monthly fee. The departure fee's rate itself is never rounded.
 - If the deductions come to more than the entry price, the resident owes the rest. It isn't waived.
 - A departure fee that starts above its cap is charged at the cap.
+- A cap of 0% is refused with exit 1 if `departure_start`, any figure of `departure_yearly` or the minimum
+  is above 0. The message names the line and `departure_cap`, and says to write `100%` for no cap.
 - An amount or a percentage has at most two decimal places, and a percentage needs its `%`.
 - A comma in an amount can only separate thousands, so `12,50` and `0,500` are refused.
 - A contract is refused if its monthly fee would pass $1,000,000,000 within 60 years.

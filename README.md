@@ -45,8 +45,8 @@ $1,000,000,000, the command is refused, so ask for a lower rate or fewer months.
 ## Entering contracts
 
 Copy [examples/village.csv](examples/village.csv), whose contracts are made up, and give each
-contract a row. Every column but `departure_minimum` and `home_value` is required, so write `0` or `0%`
-for a term that doesn't apply.
+contract a row. Every column but `departure_minimum` and `home_value` is required. Write `0` or `0%`
+for a fee, a rise or a share that doesn't apply, but `100%` for a contract that has no cap.
 
 | Column | Example | Meaning |
 |-|-|-|
@@ -57,7 +57,7 @@ for a term that doesn't apply.
 | `departure_base` | entry | The price that the departure fee and its cap are percentages of: `entry` or `resale` |
 | `departure_start` | 0% | The departure fee on the first day |
 | `departure_yearly` | 12% 8% 5% | What it adds in each year, a twelfth each month. The last figure repeats. |
-| `departure_cap` | 33% | The most that it can be |
+| `departure_cap` | 33% | The most that it can be, or `100%` for no cap. A cap of `0%` is refused if there's a departure fee. |
 | `departure_minimum` | 30000 | The least that it can be, in dollars, for a fee on the entry price. If the column is there, every row must fill it, with `0` for no minimum. |
 | `gain_share` | 50% | The resident's share of a resale above the entry price |
 | `loss_share` | 50% | The resident's share of a resale below it |
@@ -73,7 +73,7 @@ says so:
     Departure fee: the minimum (more than 2% of the entry price)   -30,000.00
 
 A fee never passes its cap. If the minimum is more than the cap, the resident pays the cap from the
-first month, and the statement shows that. For a contract that has no cap, write `100%`, and not `0%`.
+first month, and the statement shows that.
 
 These terms can't be entered, so a contract that has one can't be compared exactly:
 
@@ -112,7 +112,7 @@ Proved of the amounts, for every contract, month and price:
   line for the minimum has the month's percentage, which comes to less.
 - The map's fast (SIMD) arithmetic gives exactly the same amounts as the statement's plain arithmetic.
 - Once a row's cells have been read, each becomes the right term of its contract. A minimum is never
-  accepted for a fee on the resale price.
+  accepted for a fee on the resale price, nor a cap of 0% for a contract that has a departure fee.
 
 Proved of growth, for every home, month and rate:
 

@@ -61,6 +61,7 @@ pub type Problem =
   | runaway_fee(line: Int)
   | blank_cell(line: Int, column: Text)
   | minimum_on_resale(line: Int)
+  | zero_cap(line: Int)
 
 pub Problem is Shown {
   fn text(self) -> Text {
@@ -77,6 +78,8 @@ pub Problem is Shown {
         "line {line}: {column} is blank, but every row must fill it if the column is there"
       :minimum_on_resale(line) =>
         "line {line}: departure_minimum must be 0 if departure_base is resale"
+      :zero_cap(line) => "line {line}: departure_cap is 0%, but the contract has a departure fee "
+        + "(write 100% for no cap)"
     }
   }
 }
@@ -130,6 +133,12 @@ fn Row.contract(self, line: Int) -> Contract {
 
   monthly_fees =
     rising_fees(@monthly_fee.cents, @monthly_fee_rise.points) else fail Problem.runaway_fee(line)
+
+  has_fee = @departure_start.points > 0
+    or @departure_yearly.rates.any(points => points > 0)
+    or departure_minimum > 0
+  if has_fee and @departure_cap.points == 0 { fail Problem.zero_cap(line) }
+
   Contract {
     name: @name,
     entry_price: @entry_price.cents,

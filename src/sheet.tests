@@ -107,7 +107,7 @@ test "if there's a column of minimums, every row must fill it" {
 }
 
 test "a fee on the resale price can't have a minimum" {
-  row = classic_row.replace("entry", "resale").replace("30%", each("30%", "0%"))
+  row = classic_row.replace("entry", "resale").replace("6%,30%", each("6%,30%", "0%,0%"))
   start = "{header()},departure_minimum\n{row},"
   expect read(start + "$0.00") == read(sheet_of([row]))
   expect read(start + "0.01") fails Problem.minimum_on_resale(2)

@@ -38,7 +38,7 @@ def random_contract(rng, entry, spread):
     }
 
 
-def save(contracts):
+def write(contracts):
     def cell(column, value):
         if column == "departure_base":
             return value
@@ -52,6 +52,22 @@ def save(contracts):
         rows.writerow(["name", *contracts[0]])
         for number, contract in enumerate(contracts):
             rows.writerow([f"n{number}", *(cell(*term) for term in contract.items())])
+
+
+def save(contracts):
+    """A cap of 0% is refused if there's a departure fee, so each such contract then gives up its fee."""
+    for line, contract in enumerate(contracts, 2):
+        start, minimum = contract["departure_start"], contract.get("departure_minimum", 0)
+        if contract["departure_cap"] == 0 and any([start, *contract["departure_yearly"], minimum]):
+            write(contracts)
+            result = attempt("map", "")
+            assert (result.returncode, result.stdout) == (1, ""), result
+            assert f"line {line}: departure_cap " in result.stderr, result
+            contract.update(departure_start=0, departure_yearly=[0])
+            if minimum:
+                contract["departure_minimum"] = 0
+
+    write(contracts)
 
 
 def departure_rate(contract, month):
