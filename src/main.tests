@@ -10,6 +10,7 @@ const expected_twins: Str = embed "../test/expected/map_twins.txt"
 const expected_note: Str = embed "../test/expected/map_note.txt"
 const expected_minimum: Str = embed "../test/expected/statement_minimum.txt"
 const expected_minimum_edge: Str = embed "../test/expected/statement_minimum_edge.txt"
+const expected_minimum_capped: Str = embed "../test/expected/statement_minimum_capped.txt"
 const expected_minimum_growth: Str = embed "../test/expected/statement_minimum_growth.txt"
 const expected_minimum_map: Str = embed "../test/expected/map_minimum.txt"
 const expected_minimum_growth_map: Str = embed "../test/expected/map_minimum_growth.txt"
@@ -303,5 +304,17 @@ test "a cap of 0% that would wipe out a departure fee ends with 1" with scenario
     row = "Oak,600000,500,3%,resale,0%,0% 4%,0%,50%,50%,20000"
     write_file("x.csv", "{village_csv.lines()[0]}\n{row}\n")
     expect run_command("statement x.csv --month 6 --price 600000") == refusal
+  })
+}
+
+test "a statement mentions a minimum that's above the cap" with scenarios {
+  with_tool(() => {
+    write_sheet("departure_minimum", [
+      "Above,90000,500,3%,entry,0%,2%,10%,50%,50%,2000,15000",
+      "Equal,90000,500,3%,entry,0%,2%,10%,50%,50%,2000,9000",
+      "No fee,90000,900,3%,entry,0%,0%,0%,0%,0%,2000,0",
+    ])
+    expect run_command("statement x.csv --month 6 --price 92000")
+      == CommandResult { stdout: expected_minimum_capped }
   })
 }
