@@ -46,8 +46,8 @@ spec fn is_worked(line: Line, contract: Contract, month: Month, resale: Cents) -
       and loss == entry - resale
       and -line.cents == loss * rate / whole_rate
     :departure_fee(rate, base, is_capped) => -line.cents == fee_due(contract, month, resale)
-      and (rate == contract.departure_rate(month)
-        or (is_capped and base is :entry and contract.departure_minimum > -line.cents))
+      and rate == contract.departure_rate(month)
+      and (base is :resale or -line.cents >= contract.departure_minimum)
       and base == contract.departure_base
       and is_capped == (rate == 12 * contract.departure_cap)
       and -line.cents == (if base is :entry { entry } else { resale }) * rate / whole_rate

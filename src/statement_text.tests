@@ -1,6 +1,6 @@
 import ./contract { Contract }
 import ./growth { Growth, resale_price }
-import ./money { Dollars }
+import ./money { Dollars, Percent, max_cents }
 import ./samples { classic }
 
 // Reads the amount at the end of a printed line.
@@ -41,6 +41,21 @@ test "a negative total is explained" {
 test "a minimum's line gives the percentage that it replaced" {
   expect report([Contract { ..classic(), departure_minimum: 30_000_00 }], 4, :price(600_000_00))
     .contains("    Departure fee: the minimum (more than 2% of the entry price)   -30,000.00\n")
+}
+
+test "a minimum is mentioned in every month that it's above the cap or the percentage" (
+  terms: Contract,
+  month: Month,
+) {
+  cap = terms.entry_price * terms.departure_cap / 100_00
+  by_rate = terms.entry_price * terms.departure_rate(month) / (12 * 100_00)
+  departure_minimum = (each(by_rate, cap) + each(-1, 0, 1)).clamp(0, max_cents)
+  contract = Contract { ..terms, name: "Any", departure_base: :entry, departure_minimum }
+  text = report([contract], month, :price(0))
+  capped = "{Percent { points: terms.departure_cap }} of the entry price"
+  expect text.contains("fee: {capped} (the cap, which is below the minimum) ")
+    == (departure_minimum > cap)
+  expect text.contains("minimum") == (departure_minimum > by_rate)
 }
 
 test "contracts that cost the same are tied, and one cent breaks the tie" {
