@@ -66,7 +66,8 @@ None.
 - When the minimum is charged, the statement's line says so, and gives the percentage that it replaced.
   A fee that equals the minimum is shown as a percentage.
 - A minimum is above the cap if it's more than the cap's share of the entry price, rounded down to a
-  cent. The fee is then the cap in every month, and its line gives the cap's percentage.
+  cent. The fee is then the cap in every month, and its line gives the cap's percentage, and says that
+  it's below the minimum.
 - These are refused with exit 1, naming the line and the column: a blank or unreadable minimum, and one
   above 0 where `departure_base` is `resale`.
 

@@ -73,7 +73,9 @@ says so:
     Departure fee: the minimum (more than 2% of the entry price)   -30,000.00
 
 A fee never passes its cap. If the minimum is more than the cap, the resident pays the cap from the
-first month, and the statement shows that.
+first month, and the statement says that too:
+
+    Departure fee: 10% of the entry price (the cap, which is below the minimum)   -9,000.00
 
 These terms can't be entered, so a contract that has one can't be compared exactly:
 
@@ -109,7 +111,8 @@ Proved of the amounts, for every contract, month and price:
 - Each total in a statement is the sum of its lines, to the cent, and its total cost is the one that the
   map compares.
 - Each line of a statement has the contract's own figures, and they work out to that line's amount. A
-  line for the minimum has the month's percentage, which comes to less.
+  line for the minimum has the month's percentage, which comes to less. A fee that's below the minimum
+  always gets the line for a cap that's below it.
 - The map's fast (SIMD) arithmetic gives exactly the same amounts as the statement's plain arithmetic.
 - Once a row's cells have been read, each becomes the right term of its contract. A minimum is never
   accepted for a fee on the resale price, nor a cap of 0% for a contract that has a departure fee.

@@ -12,6 +12,7 @@ pub type Item =
   | loss_share(rate: Rate, loss: Cents)
   | departure_fee(rate: Rate, base: FeeBase, is_capped: Bool)
   | minimum_fee(replaced: Rate)  // in place of a departure fee at this rate of the entry price
+  | capped_minimum(cap: Rate)    // the cap, in place of a minimum that's above it
   | refurbishment
   | monthly_fees(first_month: Int, months: Int, fee: Cents)
   | paid_back(cents: Int)
@@ -55,6 +56,10 @@ spec fn is_worked(line: Line, contract: Contract, month: Month, resale: Cents) -
       and contract.departure_base is :entry
       and -line.cents == contract.departure_minimum
       and -line.cents > entry * replaced / whole_rate
+    :capped_minimum(cap) => cap == 12 * contract.departure_cap
+      and contract.departure_base is :entry
+      and -line.cents == entry * cap / whole_rate
+      and -line.cents < contract.departure_minimum
     :refurbishment => -line.cents == contract.refurbishment
     :monthly_fees(first, months, fee) => 1 <= first < first + months <= month + 1
       and (every paid in first..first + months { fee == contract.monthly_fees[(paid - 1) / 12] })
@@ -65,13 +70,12 @@ spec fn is_worked(line: Line, contract: Contract, month: Month, resale: Cents) -
 
 fn fee_item(contract: Contract, terms: Terms) -> Item {
   (rate, cap) = (terms.departure_rate, rate_of(contract.departure_cap))
-  if terms.departure_base is :resale or portion(terms.entry_price, rate) >= terms.least_fee {
+  minimum = contract.departure_minimum
+  if terms.departure_base is :resale or portion(terms.entry_price, rate) >= minimum {
     return :departure_fee(rate, terms.departure_base, rate == cap)
   }
 
-  // If the cap cuts the minimum short, it's the cap that's charged.
-  if terms.least_fee < contract.departure_minimum { return :departure_fee(cap, :entry, true) }
-  :minimum_fee(rate)
+  if terms.least_fee < minimum { :capped_minimum(cap) } else { :minimum_fee(rate) }
 }
 
 fn paid_back_account(contract: Contract, terms: Terms, resale: Cents) -> Account {
@@ -119,7 +123,7 @@ pub fn Statement.new(contract: Contract, month: Month, resale: Cents) -> Stateme
   claim result.cost.total
     == contract.entry_price + contract.fees_paid(month) - result.paid_back.total
   claim every line in result.paid_back.lines {
-    if line.item is :departure_fee(_, _, _) | :minimum_fee(_) {
+    if line.item is :departure_fee(_, _, _) | :minimum_fee(_) | :capped_minimum(_) {
       is_within_cap(contract, resale, -line.cents)
     }
   }

@@ -31,7 +31,8 @@ test "a minimum may equal the cap, but one that's above it is shown as the cap" 
   capped = Line { item: :departure_fee(rate_of(30_00), :entry, true), cents: -180_000_00 }
   expect fee_line(180_000_00, 10) == Line { item: :minimum_fee(rate_of(5_00)), cents: -180_000_00 }
   expect fee_line(180_000_00, 60) == capped
-  expect fee_line(180_000_01, each(10, 60)) == capped
+  expect fee_line(180_000_01, each(10, 60))
+    == Line { item: :capped_minimum(rate_of(30_00)), cents: -180_000_00 }
 }
 
 test "a resident can be left owing money" {

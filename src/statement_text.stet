@@ -24,6 +24,8 @@ fn label(item: Item) -> Text {
     }
     :minimum_fee(replaced) =>
       "Departure fee: the minimum (more than {rate_text(replaced)} of the entry price)"
+    :capped_minimum(cap) =>
+      "Departure fee: {rate_text(cap)} of the entry price (the cap, which is below the minimum)"
     :refurbishment => "Refurbishment"
     :monthly_fees(first, 1, _) => "Fee for month {first}"
     :monthly_fees(first, months, fee) =>

@@ -266,6 +266,7 @@ def check_working(output, contracts, month, prices):
         entry, minimum = contract["entry_price"], contract.get("departure_minimum", 0)
         rate, cap = departure_rate(contract, month), entry * contract["departure_cap"] // 10_000
         assert bool(is_minimum) == (trunc(entry * rate) < minimum <= cap), text
+        assert ("(the cap, which is below the minimum)" in text) == (minimum > cap), text
         if is_minimum:
             assert sum(map(Fraction, percent.split())) == 100 * rate, text
             assert (base, -cents(amount)) == ("entry", minimum), text
