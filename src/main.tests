@@ -318,3 +318,23 @@ test "a statement mentions a minimum that's above the cap" with scenarios {
       == CommandResult { stdout: expected_minimum_capped }
   })
 }
+
+test "a home value of 0 ends with 1, in every command" with scenarios {
+  with_tool(() => {
+    write_sheet("home_value", [
+      "Oak,600000,500,3%,resale,0%,6%,30%,0%,0%,20000,0",
+      "Elm,600000,500,3%,entry,0%,2%,10%,0%,0%,20000,600000",
+    ])
+    for command in [
+      "map x.csv --by-growth",
+      "map x.csv",
+      "statement x.csv --month 6 --growth 4%",
+      "statement x.csv --month 6 --price 600000",
+    ] {
+      expect run_command(command) == refused(
+        1,
+        "x.csv: line 2: home_value is 0, but must be what the home would resell for on moving in",
+      )
+    }
+  })
+}
