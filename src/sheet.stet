@@ -182,6 +182,11 @@ pub fn read(text: Str) -> Contracts {
     every contract in result { not has_lost_fee(contract) }
   }
 
+  // No home is taken to be worthless.
+  claim if succeeds {
+    every contract in result { contract.home_value != 0 }
+  }
+
   cleared = clear_empty_rows(text)
   if cleared.is_blank() { fail Problem.no_contracts }
   var reader = csv.named_reader(cleared, ',')
