@@ -62,7 +62,7 @@ for a fee, a rise or a share that doesn't apply, but `100%` for a contract that 
 | `gain_share` | 50% | The resident's share of a resale above the entry price |
 | `loss_share` | 50% | The resident's share of a resale below it |
 | `refurbishment` | 25000 | Charged on leaving |
-| `home_value` | 620000 | What the home would resell for on moving in. It's needed to compare by growth. If the column is there, every row must fill it. |
+| `home_value` | 620000 | What the home would resell for on moving in. It's needed to compare by growth. If the column is there, every row must fill it, and `0` is refused. If you don't know a value, give an estimate, or leave the column out and compare by price. |
 
     paid back  = entry price + share of gain - share of loss - departure fee - refurbishment
     total cost = entry price + monthly fees - paid back
@@ -115,7 +115,8 @@ Proved of the amounts, for every contract, month and price:
   always gets the line for a cap that's below it.
 - The map's fast (SIMD) arithmetic gives exactly the same amounts as the statement's plain arithmetic.
 - Once a row's cells have been read, each becomes the right term of its contract. A minimum is never
-  accepted for a fee on the resale price, nor a cap of 0% for a contract that has a departure fee.
+  accepted for a fee on the resale price, nor a cap of 0% for a contract that has a departure fee, nor a
+  home value of 0.
 
 Proved of growth, for every home, month and rate:
 

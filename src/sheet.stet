@@ -62,6 +62,7 @@ pub type Problem =
   | blank_cell(line: Int, column: Text)
   | minimum_on_resale(line: Int)
   | zero_cap(line: Int)
+  | zero_home_value(line: Int)
 
 pub Problem is Shown {
   fn text(self) -> Text {
@@ -80,6 +81,8 @@ pub Problem is Shown {
         "line {line}: departure_minimum must be 0 if departure_base is resale"
       :zero_cap(line) => "line {line}: departure_cap is 0%, but the contract has a departure fee "
         + "(write 100% for no cap)"
+      :zero_home_value(line) =>
+        "line {line}: home_value is 0, but must be what the home would resell for on moving in"
     }
   }
 }
@@ -138,6 +141,7 @@ fn Row.contract(self, line: Int) -> Contract {
     or @departure_yearly.rates.any(points => points > 0)
     or departure_minimum > 0
   if has_fee and @departure_cap.points == 0 { fail Problem.zero_cap(line) }
+  if @home_value?.cents == 0 { fail Problem.zero_home_value(line) }
 
   Contract {
     name: @name,

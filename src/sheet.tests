@@ -91,6 +91,12 @@ test "if there's a column of home values, every row must fill it" {
   expect read(start + each("n/a", "-1", "1000000000.01")) fails csv.RecordError { line: 2, .. }
 }
 
+test "a home is worth at least a cent, however its value is written" {
+  start = "{header()},home_value\n{classic_row},1\nOld {classic_row},"
+  expect read(start + each("0", "$0", "0.00", " 000 ")) fails Problem.zero_home_value(3)
+  expect read(start + "0.01")[1].home_value == 1
+}
+
 test "a minimum is read if its column is there, with or without home values" {
   expect read(sheet_of([classic_row]))[0].departure_minimum == 0
   expect read(" Departure_Minimum,{header()}\n\"$30,000.01\",{classic_row}")
