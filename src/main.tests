@@ -14,6 +14,8 @@ const expected_minimum_capped: Str = embed "../test/expected/statement_minimum_c
 const expected_minimum_growth: Str = embed "../test/expected/statement_minimum_growth.txt"
 const expected_minimum_map: Str = embed "../test/expected/map_minimum.txt"
 const expected_minimum_growth_map: Str = embed "../test/expected/map_minimum_growth.txt"
+const expected_high_values: Str = embed "../test/expected/map_high_values.txt"
+const expected_low_values: Str = embed "../test/expected/map_low_values.txt"
 
 fn with_tool(scene: fn()) {
   scenarios.run(
@@ -336,5 +338,23 @@ test "a home value of 0 ends with 1, in every command" with scenarios {
         "x.csv: line 2: home_value is 0, but must be what the home would resell for on moving in",
       )
     }
+  })
+}
+
+test "the usual prices reach homes that are worth more, or less, than they cost" with scenarios {
+  with_tool(() => {
+    write_sheet("home_value", [
+      "Oak,200000,500,0%,entry,0%,4%,30%,0%,0%,0,800000",
+      "Elm,200000,500,0%,entry,0%,4%,30%,50%,0%,210000,800000",
+    ])
+    expect run_command("map x.csv --to-month 60 --step 50000")
+      == CommandResult { stdout: expected_high_values }
+
+    write_sheet("home_value", [
+      "Oak,600000,500,3%,entry,0%,4%,30%,50%,100%,20000,250000",
+      "Elm,600000,500,3%,entry,0%,6%,30%,50%,0%,20000,250000",
+    ])
+    expect run_command("map x.csv --to-month 12 --step 100000")
+      == CommandResult { stdout: expected_low_values }
   })
 }
