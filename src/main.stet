@@ -71,6 +71,19 @@ fn read_contracts(file: cli.File) -> Contracts {
 }
 
 fn prices_for(contracts: Contracts, bounds: Bounds) -> Prices {
+  // An end that the user didn't give leaves out no home's value, to within a step.
+  claim if succeeds {
+    every contract in contracts {
+      if contract.home_value is some(value) {
+        (bounds.from_price is not none or result.first <= value)
+          and (bounds.to_price is not none or value < result.last() + result.step)
+      }
+    }
+  }
+
+  // The defaults always make a grid.
+  claim if bounds.from_price is none and bounds.to_price is none { succeeds }
+
   step = bounds.step?.cents else grid.usual_step
   first = bounds.from_price?.cents else grid.usual_first_price(contracts, step)
   limit = bounds.to_price?.cents else grid.usual_price_limit(contracts)
