@@ -23,6 +23,7 @@ None.
    price that it shows.
 10. A map, by price or by growth, counts my minimum departure fee exactly as my statement does.
 11. With a minimum of 0, or without its column, I get the answers that my other terms give, and as fast.
+12. The default prices cover every home's value, to within a step.
 
 ## Other rules
 
@@ -31,8 +32,9 @@ None.
 - A cap is a percentage of the price that its departure fee is charged on.
 - A part of a year counts in twelfths, and never as a whole year.
 - Each contract has to give its share of a loss, as well as of a gain.
-- The default price grid has the first 40 years, and runs from half the lowest entry price to three
-  times the highest, whatever the home values are. "Always cheaper" speaks only of the grid used.
+- The default price grid has the first 40 years, and runs from half the lowest to three times the
+  highest of all the entry prices and home values together, but not past $1,000,000,000. "Always cheaper"
+  speaks only of the grid used.
 - Every grid point gets its exact winner, but needn't be worked out one by one.
 - Blank rows, spaces around a cell and the case of a heading are forgiven. A blank column, `Entry` for
   `entry`, semicolons between cells and text that isn't UTF-8 are refused.

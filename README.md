@@ -25,7 +25,7 @@ example:
 
 A capital wins every grid point in its cell, a small letter only leads there, and `=` is a cell where
 ties lead. By default the grid has months 1 to 480, and prices $100 apart from half the lowest entry
-price to three times the highest. `map --help` lists the options that change it.
+price or home value to three times the highest. `map --help` lists the options that change it.
 
 ## Homes of different value
 
@@ -141,6 +141,7 @@ point if it costs less there than each of the others, so a tie isn't a win
   as many. It counts as tied if no contract has more wins than there are ties. Drawing these as small
   letters and `=` is only tested.
 - The comparison always comes to an end.
+- The default prices cover every home's value, to within a step.
 
 Checked at run time: that no sum overflows and no index is out of range, where the compiler can't tell.
 A failed check would stop the program before it printed anything. The proofs cover the runs that don't
@@ -151,7 +152,7 @@ Only tested:
 - Reading the file's text and the options: that a good file is accepted with all of its rows, and that a
   mistake is refused, such as two contracts with one name, or a blank minimum.
 - Which contract a refusal names, its exit code, and when the note about one resale price is printed.
-- Choosing the default grid and the size of the map's cells, and passing them on to the proved code.
+- The exact ends of the default grid, the size of the map's cells, and passing them on to the proved code.
 - Printing the statements' words and figures, and ranking them from the cheapest.
 - Putting the map together: its rows, columns, colors and labels, the table of scores, and the verdict
   below them.

@@ -26,6 +26,9 @@ pub data Contract {
   home_value: Cents? = none,  // what the home would resell for on moving in
 }
 
+// What the home is worth on moving in, as far as the file says.
+pub fn Contract.likely_value(self) -> Cents { @home_value else @entry_price }
+
 // The monthly fee after some anniversaries. Each adds the rise, rounded down to a cent.
 pub spec fn risen_fee(first: Cents, yearly_rise: BasisPoints, years: Int) -> Int {
   claim result >= first

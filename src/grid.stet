@@ -132,17 +132,20 @@ pub fn Grid.check_resales(self, contracts: [Contract]) {
 }
 
 // Unless the user says otherwise, the grid covers the first 40 years, and prices $100 apart from
-// half the lowest entry price to three times the highest, or else rates from -2% to 8%.
+// half the lowest entry price or home value to three times the highest, or else rates from -2% to
+// 8%.
 pub const usual_last_month = 480
 pub const usual_step = 100_00
 pub const usual_rates = Rates { first: -2_00, limit: 8_00, step: 1 }
 
 pub fn usual_first_price(contracts: Contracts, step: Step) -> Cents {
-  lowest = contracts.map(contract => contract.entry_price).min() else panic("there's a contract")
+  lowest = contracts.map(contract => min(contract.entry_price, contract.likely_value())).min()
+    else panic("there's a contract")
   lowest / 2 / step * step
 }
 
 pub fn usual_price_limit(contracts: Contracts) -> Cents {
-  highest = contracts.map(contract => contract.entry_price).max() else panic("there's a contract")
+  highest = contracts.map(contract => max(contract.entry_price, contract.likely_value())).max()
+    else panic("there's a contract")
   min(3 * highest, max_cents)
 }

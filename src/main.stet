@@ -19,10 +19,11 @@ type Command =
   | statement(file: cli.File, Point)  // print each contract's worked statement at one point
 
 data Bounds {
-  from_month: Month = 1,  // the first leaving month
+  from_month: Month = 1,                    // the first leaving month
   to_month: Month = grid.usual_last_month,  // the last leaving month
-  from_price: Dollars?,  // the lowest resale price (default: half the lowest entry price)
-  to_price: Dollars?,  // the highest (default: three times the highest entry price)
+  // the lowest resale price (default: half the lowest entry price or home value)
+  from_price: Dollars?,
+  to_price: Dollars?,  // the highest (default: three times the highest entry price or home value)
   step: Dollars?,  // the gap between resale prices (default: $100)
   by_growth: Bool,  // compare by the yearly change in each home's value, and not by price
   from_growth: GrowthPercent?,  // the lowest rate (default: -2%)

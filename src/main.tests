@@ -358,3 +358,20 @@ test "the usual prices reach homes that are worth more, or less, than they cost"
       == CommandResult { stdout: expected_low_values }
   })
 }
+
+test "home values move only the ends that aren't given, and the help says how" with scenarios {
+  with_tool(() => {
+    write_sheet("home_value", ["{banksia},250150", "{wattle},400000000"])
+    for (options, prices) in [
+      ("", "$125,000 to $1,000,000,000"),
+      (" --from-price 500000", "$500,000 to $1,000,000,000"),
+      (" --to-price 200000", "$125,000 to $200,000"),
+    ] {
+      expect run_command("map x.csv --to-month 1{options}").stdout.contains("Resold at {prices}, ")
+    }
+
+    help = run_command("map --help").stdout
+    expect help.contains("price (default: half the lowest entry price or home value)\n")
+    expect help.contains("(default: three times the highest entry price or home value)\n")
+  })
+}

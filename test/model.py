@@ -233,9 +233,10 @@ def check_growth_map(contracts, months, rates):
 
 
 def check_default_grid(contracts):
-    entries = [contract["entry_price"] for contract in contracts]
-    first = min(entries) // 2 // 100_00 * 100_00
-    prices = range(first, min(3 * max(entries), MAX_CENTS) + 1, 100_00)
+    amounts = [contract["entry_price"] for contract in contracts]
+    amounts += [contract["home_value"] for contract in contracts if "home_value" in contract]
+    first = min(amounts) // 2 // 100_00 * 100_00
+    prices = range(first, min(3 * max(amounts), MAX_CENTS) + 1, 100_00)
     output = run("map", "")
     heading = (
         "Leaving in each month from 1 to 480\n"
@@ -410,6 +411,7 @@ for seed in range(200, 280):
     check_growth_map(contracts, range(month, month + month_count), rates)
     check_growth_statement(contracts, month, rng.choice(rates))
     check_statement(contracts, month, value)
+    check_default_grid(contracts)
 
 # With minimums. Each is within a cent of the cap, or of the fee in one of the months, or is anywhere.
 # Near twins make ties, and 20 months take several turns of the SIMD lanes.
