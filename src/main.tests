@@ -16,6 +16,7 @@ const expected_minimum_map: Str = embed "../test/expected/map_minimum.txt"
 const expected_minimum_growth_map: Str = embed "../test/expected/map_minimum_growth.txt"
 const expected_high_values: Str = embed "../test/expected/map_high_values.txt"
 const expected_low_values: Str = embed "../test/expected/map_low_values.txt"
+const expected_ties: Str = embed "../test/expected/map_ties.txt"
 
 fn with_tool(scene: fn()) {
   scenarios.run(
@@ -373,5 +374,17 @@ test "home values move only the ends that aren't given, and the help says how" w
     help = run_command("map --help").stdout
     expect help.contains("price (default: half the lowest entry price or home value)\n")
     expect help.contains("(default: three times the highest entry price or home value)\n")
+  })
+}
+
+test "a map with a tied cell says which contracts tie" with scenarios {
+  with_tool(() => {
+    write_sheet("departure_minimum", [
+      "Oak,600000,500,3%,entry,0%,6%,30%,50%,50%,20000,0",
+      "Ash,600000,500,3%,entry,0%,6%,30%,50%,50%,20000,30000",
+      "Elm,600000,900,3%,entry,0%,4%,35%,50%,50%,20000,0",
+    ])
+    expect run_command("map x.csv --to-month 480 --step 100000")
+      == CommandResult { stdout: expected_ties }
   })
 }

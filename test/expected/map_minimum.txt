@@ -13,9 +13,9 @@ Resale from
 A capital letter wins every grid point in its cell. A small letter leads there
 without winning them all, and = marks a cell where ties lead.
 
-   Contract           Cheapest at  Share
-A  Banksia                     40  50.0%
-B  Wattle                      36  45.0%
+   Contract           Cheapest at  Share  Tied cheapest at
+A  Banksia                     40  50.0%                 4
+B  Wattle                      36  45.0%                 4
 =  (tied)                       4   5.0%
    (all grid points)           80
 

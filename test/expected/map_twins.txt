@@ -14,9 +14,9 @@ Growth from
 A capital letter wins every grid point in its cell. A small letter leads there
 without winning them all, and = marks a cell where ties lead.
 
-   Contract           Cheapest at  Share
-A  Small                       10  40.0%
-B  Twin                        10  40.0%
+   Contract           Cheapest at  Share  Tied cheapest at
+A  Small                       10  40.0%                 5
+B  Twin                        10  40.0%                 5
 =  (tied)                       5  20.0%
    (all grid points)           25
 
