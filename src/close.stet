@@ -4,9 +4,9 @@ part proofs/close
 import ./contract { Terms }
 import ./grid { Prices, Step }
 import ./money { Cents, Rate, whole_rate }
-import ./tally { count_wins }
+import ./tally { count_ties, count_wins }
 import ./vector { lanes }
-import ./wins { is_cheapest, wins_at, wins_between, wins_split }
+import ./wins { Win, has_win, is_cheapest, wins_at, wins_between, wins_split }
 
 // Returns the index of the contract that costs least, or none for a tie.
 fn winner_at(terms: [Terms], resale: Cents) -> Int? {
@@ -50,16 +50,21 @@ fn compare_each_price(
   start: Size,
   end: Size,
   times: Size,
+  kind: Win,
   edit wins: [Int],
 ) {
   require wins.size == terms.size, start <= end <= prices.count()
   claim every contract in 0..terms.size {
     wins[contract]
-      == (old wins)[contract] + times * wins_between(terms, contract, prices, start, end)
+      == (old wins)[contract] + times * wins_between(terms, contract, prices, start, end, kind)
   }
 
-  if end - start >= lanes {
-    counted = count_wins(terms, prices, start, end).wins
+  if kind is :shared or end - start >= lanes {
+    counted = match kind {
+      :outright => count_wins(terms, prices, start, end).wins
+      :shared => count_ties(terms, prices, start, end)
+    }
+
     for contract in 0..terms.size { wins[contract] += times * counted[contract] }
     return
   }
@@ -68,7 +73,7 @@ fn compare_each_price(
   for at in start..end {
     invariant every contract in 0..terms.size {
       wins[contract]
-        == (old wins)[contract] + times * wins_between(terms, contract, prices, start, at)
+        == (old wins)[contract] + times * wins_between(terms, contract, prices, start, at, kind)
     }
 
     if winner_at(terms, prices.at(at)) is some(winner) { wins[winner] += times }
@@ -132,31 +137,38 @@ fn period(terms: [Terms], first: Cents, last: Cents, step: Step) -> Size? {
 
 // Compares one month's terms at the prices whose indexes are in `start..end`, and adds each
 // contract's wins to `wins`.
-pub fn award_wins(terms: [Terms], prices: Prices, start: Size, end: Size, edit wins: [Int]) {
+pub fn award_wins(
+  terms: [Terms],
+  prices: Prices,
+  start: Size,
+  end: Size,
+  kind: Win,
+  edit wins: [Int],
+) {
   require terms.size >= 1, wins.size == terms.size, start < end <= prices.count()
   claim every contract in 0..terms.size {
-    wins[contract] == (old wins)[contract] + wins_between(terms, contract, prices, start, end)
+    wins[contract] == (old wins)[contract] + wins_between(terms, contract, prices, start, end, kind)
   }
 
   count = end - start
   if count < lanes {
-    return compare_each_price(terms, prices, start, end, 1, edit wins)
+    return compare_each_price(terms, prices, start, end, 1, kind, edit wins)
   }
 
   size = min(period(terms, prices.at(start), prices.at(end - 1), prices.step) else count, count)
   (repeats, cut) = (count / size, start + count % size)
-  prove wins_repeat(terms, prices, start, end, size) by {
-    if size < count { pace_repeats_wins(terms, prices, start, end, size) }
+  prove wins_repeat(terms, prices, start, end, size, kind) by {
+    if size < count { pace_repeats_wins(terms, prices, start, end, size, kind) }
   }
 
   prove every contract in 0..terms.size {
-    wins_between(terms, contract, prices, start, end)
-      == (repeats + 1) * wins_between(terms, contract, prices, start, cut)
-        + repeats * wins_between(terms, contract, prices, cut, start + size)
+    wins_between(terms, contract, prices, start, end, kind)
+      == (repeats + 1) * wins_between(terms, contract, prices, start, cut, kind)
+        + repeats * wins_between(terms, contract, prices, cut, start + size, kind)
   } by {
-    periods_add_up(terms, contract, prices, start, end, size, repeats, cut)
+    periods_add_up(terms, contract, prices, start, end, size, repeats, cut, kind)
   }
 
-  compare_each_price(terms, prices, start, cut, repeats + 1, edit wins)
-  compare_each_price(terms, prices, cut, start + size, repeats, edit wins)
+  compare_each_price(terms, prices, start, cut, repeats + 1, kind, edit wins)
+  compare_each_price(terms, prices, cut, start + size, repeats, kind, edit wins)
 }

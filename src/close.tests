@@ -3,23 +3,31 @@ import ./contract { FeeBase, Month }
 import ./money { max_cents }
 import ./samples { any_prices, any_rivals, classic }
 
-fn awarded(terms: [Terms], prices: Prices, start: Size, end: Size) -> List<Int> {
+fn awarded(
+  terms: [Terms],
+  prices: Prices,
+  start: Size,
+  end: Size,
+  kind: Win = :outright,
+) -> List<Int> {
   var totals = List.filled(terms.size, 0)
-  award_wins(terms, prices, start, end, edit totals)
+  award_wins(terms, prices, start, end, kind, edit totals)
   totals
 }
 
 fn expect_plain_wins(terms: [Terms], prices: Prices) {
   start = Sim.below(prices.count())
-  var wins = List.filled(terms.size, 0)
+  var wins = List.filled(terms.size, 0), ties = List.filled(terms.size, 0)
   for at in start..prices.count() {
     costs = terms.map(offer => offer.cost(prices.at(at)))
     for index, cost in costs {
       if costs.count(other => other <= cost) == 1 { wins[index] += 1 }
+      if cost == costs.min() and costs.count(other => other == cost) > 1 { ties[index] += 1 }
     }
   }
 
   expect awarded(terms, prices, start, prices.count()) == wins
+  expect awarded(terms, prices, start, prices.count(), :shared) == ties
 }
 
 test "any contracts get the wins that plain arithmetic gives" (month: Month) {
@@ -55,4 +63,5 @@ test "a win that only rounding gives is counted at every cent up to a billion do
   prices = Prices { first: 1, limit: max_cents, step: 1 }
   expect awarded([higher, lower], prices, 0, max_cents) == [0, max_cents / 2]
   expect awarded([lower, lower], prices, 0, max_cents) == [0, 0]
+  expect awarded([higher, lower], prices, 0, max_cents, :shared) == [max_cents / 2, max_cents / 2]
 }

@@ -5,6 +5,7 @@ import masks
 import ./sheet { max_contracts }
 import ./tally { Tally }
 import ./vector { lanes }
+import ./wins { Win }
 
 pub type BandSize = Size where it >= 1
 
@@ -45,6 +46,7 @@ pub spec fn band_start(side_count: Int, band_size: Int, band: Int) -> Int {
 }
 
 pub type Column {
+  pub readonly kind: Win,  // which wins it counts
   pub readonly contract_count: Size,
   pub readonly side_count: Size,
   pub readonly band_size: BandSize,  // how many points are in each band, but for the last
@@ -99,10 +101,15 @@ pub spec fn Column.is_empty(self) -> Bool {
   }
 }
 
-pub fn Column.new(contract_count: Size, side_count: Size, band_size: BandSize) -> Column {
+pub fn Column.new(
+  contract_count: Size,
+  side_count: Size,
+  band_size: BandSize,
+  kind: Win = :outright,
+) -> Column {
   require 1 <= contract_count <= max_contracts
   claim result.contract_count == contract_count and result.side_count == side_count
-  claim result.band_size == band_size and result.is_empty()
+  claim result.band_size == band_size and result.kind == kind and result.is_empty()
 
   band_count = side_count.ceil_div(band_size)
   empty = Block {
@@ -127,7 +134,14 @@ pub fn Column.new(contract_count: Size, side_count: Size, band_size: BandSize) -
     blocks[band / lanes].end[band % lanes] = min((band + 1) * band_size, side_count)
   }
 
-  Column { contract_count, side_count, band_size, band_count, blocks }
+  Column { kind, contract_count, side_count, band_size, band_count, blocks }
+}
+
+pub fn Column.counted(self, contract: Size, band: Size) -> Int {
+  require contract < @contract_count, band < @band_count
+  claim result == @wins(contract, band)
+
+  @blocks[band / lanes].wins[contract][band % lanes]
 }
 
 pub fn Column.add_wins(edit self, contract: Size, band: Size, wins: Size) {
@@ -141,6 +155,21 @@ pub fn Column.add_wins(edit self, contract: Size, band: Size, wins: Size) {
 
   @blocks[band / lanes].wins[contract][band % lanes] += wins
   @winners |= u64(1) << contract
+}
+
+// Gives one more win to each contract that has a bit in `contracts`.
+pub fn Column.add_to_each(edit self, contracts: u64, band: Size) {
+  require band < @band_count
+  claim every contract in 0..@contract_count {
+    every slot in 0..@slots() {
+      @wins(contract, slot)
+        == (old self).wins(contract, slot) + Int(slot == band and has_bit(contracts, contract))
+    }
+  }
+
+  for contract in 0..@contract_count {
+    if (contracts >> contract) & 1 == 1 { @add_wins(contract, band, 1) }
+  }
 }
 
 // Gives a contract a win at each of the points whose indexes are in `start..end`.

@@ -10,7 +10,7 @@ import ./grid { Prices }
 import ./money { Cents }
 import ./sweep { Stretch, Sweep, all_follow_terms, keeps_cheapest }
 import ./vector { lanes }
-import ./wins { is_cheapest, is_shortlist, wins_between }
+import ./wins { Win, has_win, is_cheapest, is_shortlist, wins_between }
 
 // Scratch space for the contenders in a stretch.
 pub type Contest { indexes: List<Size> = [], terms: List<Terms> = [], wins: List<Int> = [] }
@@ -54,7 +54,7 @@ inline fn Contest.settle_band(
     every at in 0..@indexes.size {
       column.wins(@indexes[at], slot)
         == (old column).wins(@indexes[at], slot)
-          + if slot == band { wins_between(@terms, at, prices, start, end) } else { 0 }
+          + if slot == band { wins_between(@terms, at, prices, start, end, column.kind) } else { 0 }
     }
   }
 
@@ -66,7 +66,7 @@ inline fn Contest.settle_band(
 
   @wins.clear()
   @wins.grow_to(@terms.size, 0)
-  award_wins(@terms, prices, start, end, edit @wins)
+  award_wins(@terms, prices, start, end, column.kind, edit @wins)
   for done, wins in @wins {
     invariant every slot in 0..column.slots() {
       every at in 0..@indexes.size {
@@ -110,13 +110,19 @@ fn Contest.settle(
       every slot in 0..column.slots() {
         column.wins(contract, slot)
           == before.wins(contract, slot)
-            + if slot == band { wins_between(terms, contract, prices, start, end) } else { 0 }
+            + if slot == band {
+              wins_between(terms, contract, prices, start, end, column.kind)
+            } else {
+              0
+            }
       }
     } by {
       if @indexes.find(contract) is some(at) {
-        contender_wins_alike(@indexes, @terms, terms, stretch.contenders, prices, start, end, at)
+        contender_wins_alike(
+          @indexes, @terms, terms, stretch.contenders, prices, start, end, at, column.kind,
+        )
       } else {
-        outsider_wins_none(terms, stretch.contenders, prices, start, end, contract)
+        outsider_wins_none(terms, stretch.contenders, prices, start, end, contract, column.kind)
       }
     }
 
@@ -141,15 +147,16 @@ inline fn Contest.count_stretch(
     return @settle(stretch, curves, prices, edit column)
   }
 
+  // A lone contender has nobody to tie with.
   winner = masks.first_set_bit(stretch.contenders)
-  column.add_run(winner, stretch.start, stretch.end)
+  if column.kind is :outright { column.add_run(winner, stretch.start, stretch.end) }
 
   prove every contract in 0..curves.size {
     every band in 0..column.slots() {
       (start, end) =
         (max(stretch.start, column.start(band)), min(stretch.end, column.start(band + 1)))
-      wins_between(terms, contract, prices, start, end)
-        == if contract == winner { max(end - start, 0) } else { 0 }
+      wins_between(terms, contract, prices, start, end, column.kind)
+        == if contract == winner and column.kind is :outright { max(end - start, 0) } else { 0 }
     }
   } by {
     lone_contender_wins_all(
@@ -160,6 +167,7 @@ inline fn Contest.count_stretch(
       max(stretch.start, column.start(band)),
       min(stretch.end, column.start(band + 1)),
       contract,
+      column.kind,
     )
   }
 }
@@ -172,10 +180,11 @@ pub spec fn wins_in_lanes(
   prices: Prices,
   start: Int,
   end: Int,
+  kind: Win,
 ) -> Int {
   if not 1 <= count <= lanes { return 0 }
-  wins_in_lanes(curves, count - 1, contract, prices, start, end)
-    + wins_between(lane_terms(curves, count - 1), contract, prices, start, end)
+  wins_in_lanes(curves, count - 1, contract, prices, start, end, kind)
+    + wins_between(lane_terms(curves, count - 1), contract, prices, start, end, kind)
 }
 
 // Adds to a column the wins at every price, in the months of the curves' first `count` lanes.
@@ -198,6 +207,7 @@ pub inline fn Contest.count_months(
           prices,
           column.start(band),
           column.start(band + 1),
+          column.kind,
         )
     }
   }

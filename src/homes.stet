@@ -6,7 +6,7 @@ import ./growth { Growth, anniversary_value }
 import ./growth_vector { fill_growth_costs, pass_anniversary }
 import ./market { cost_in }
 import ./money { Cents }
-import ./tally { Tile, find_winners, tie }
+import ./tally { Tile, find_ties, find_winners, tie }
 import ./vector { tile_size }
 import ./wins { month_wins, wins_point }
 
@@ -51,21 +51,13 @@ fn Homes.pass_year(edit self) {
   @years += 1
 }
 
-// Finds the winners at `count` rates, from index `start` on. `tiles` is scratch space.
-fn Homes.judge_tile(
-  self,
-  month: Month,
-  start: Size,
-  count: Size,
-  edit tiles: [Tile],
-  edit winners: [u8; tile_size],
-) {
+// Fills in each contract's costs at `count` rates, from index `start` on.
+fn Homes.fill_tiles(self, month: Month, start: Size, count: Size, edit tiles: [Tile]) {
   require @years == month / 12, tiles.size == @contracts.size
   require count <= tile_size, start + count <= @rates.count()
-  claim every at in 0..count {
-    every contract in 0..@contracts.size {
-      (winners[at] == contract)
-        == wins_point(@contracts, contract, month, :rates(@rates), start + at)
+  claim every contract in 0..@contracts.size {
+    every at in 0..count {
+      tiles[contract][at] == cost_in(@contracts[contract], month, :growth(@rates.at(start + at)))
     }
   }
 
@@ -86,8 +78,6 @@ fn Homes.judge_tile(
       edit tiles[index][..count],
     )
   }
-
-  find_winners(tiles, count, edit winners)
 }
 
 // Whether a column has gained a month's wins at the rates whose indexes are below `end`.
@@ -104,7 +94,7 @@ pub spec fn gains_month(
       (first, limit) = (after.start(band), min(after.start(band + 1), end))
       after.wins(contract, band)
         == before.wins(contract, band)
-          + month_wins(contracts, contract, month, :rates(rates), first, limit)
+          + month_wins(contracts, contract, month, :rates(rates), first, limit, after.kind)
     }
   }
 }
@@ -122,12 +112,26 @@ pub fn Homes.count_month(edit self, month: Month, edit column: Column) {
   var tiles = List.filled(@contracts.size, [0; tile_size]), winners = [u8(0); tile_size], start = 0
   while start < @rates.count() {
     count = min(@rates.count() - start, tile_size)
-    @judge_tile(month, start, count, edit tiles, edit winners)
-    for at in 0..count {
-      invariant gains_month(old column, column, @contracts, month, @rates, start + at)
+    @fill_tiles(month, start, count, edit tiles)
+    match column.kind {
+      :outright => {
+        find_winners(tiles, count, edit winners)
+        for at in 0..count {
+          invariant gains_month(old column, column, @contracts, month, @rates, start + at)
 
-      if winners[at] != tie {
-        column.add_wins(winners[at], (start + at) / column.band_size, 1)
+          if winners[at] != tie {
+            column.add_wins(winners[at], (start + at) / column.band_size, 1)
+          }
+        }
+      }
+      :shared => {
+        var tied = [u64(0); tile_size]
+        find_ties(tiles, count, edit tied)
+        for at in 0..count {
+          invariant gains_month(old column, column, @contracts, month, @rates, start + at)
+
+          column.add_to_each(tied[at], (start + at) / column.band_size)
+        }
       }
     }
 

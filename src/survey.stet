@@ -12,7 +12,7 @@ import ./sheet { max_contracts }
 import ./tally { Tally }
 import ./vector { lanes }
 import ./wins {
-  Area, full_count_wins_all, months_split, side_splits, terms_decide_prices, ties_are_the_rest,
+  Area, Win, full_count_wins_all, months_split, side_splits, terms_decide_prices, ties_are_the_rest,
   ties_in, wins_in, wins_point, wins_throughout,
 }
 
@@ -30,7 +30,7 @@ pub type Survey {
   claim @total.wins.size == @contracts.size and 1 <= @contracts.size <= max_contracts
   claim @total.points == @grid.points()
   claim every contract in 0..@contracts.size {
-    @total.wins[contract] == wins_in(@contracts, contract, whole_area(@grid))
+    @total.wins[contract] == wins_in(@contracts, contract, whole_area(@grid), :outright)
   }
   claim every winner in 0..@contracts.size {
     (@total.wins[winner] == @total.points) == wins_grid(@contracts, winner, @grid)
@@ -98,19 +98,19 @@ pub spec fn is_true_of(mark: Mark, contracts: [Contract], cell: Area) -> Bool {
   match mark {
     :wins_all(winner) => wins_throughout(contracts, winner, cell)
     :wins_most(leader) => {
-      most = wins_in(contracts, leader, cell)
+      most = wins_in(contracts, leader, cell, :outright)
       leader < contracts.size
         and ties_in(contracts, cell) < most < cell.points()
         and every other in 0..contracts.size {
           if other < leader {
-            wins_in(contracts, other, cell) < most
+            wins_in(contracts, other, cell, :outright) < most
           } else {
-            wins_in(contracts, other, cell) <= most
+            wins_in(contracts, other, cell, :outright) <= most
           }
         }
     }
     :tied => every contract in 0..contracts.size {
-      wins_in(contracts, contract, cell) <= ties_in(contracts, cell)
+      wins_in(contracts, contract, cell, :outright) <= ties_in(contracts, cell)
     }
   }
 }
@@ -144,22 +144,36 @@ inline fn count_prices(
     prove holds_months(column, contracts, :prices(prices), start, first + count) by {
       prove every contract in 0..contracts.size {
         every band in 0..column.slots() {
-          column.wins(contract, band) == wins_in(contracts, contract, Area {
-            side: :prices(prices),
-            first_month: start,
-            end_month: first + count,
-            start: column.start(band),
-            end: column.start(band + 1),
-          })
+          column.wins(contract, band) == wins_in(
+            contracts,
+            contract,
+            Area {
+              side: :prices(prices),
+              first_month: start,
+              end_month: first + count,
+              start: column.start(band),
+              end: column.start(band + 1),
+            },
+            column.kind,
+          )
         }
       } by {
-        lanes_are_months(curves, contracts, count, count, contract, prices, Area {
-          side: :prices(prices),
-          first_month: start,
-          end_month: first,
-          start: column.start(band),
-          end: column.start(band + 1),
-        })
+        lanes_are_months(
+          curves,
+          contracts,
+          count,
+          count,
+          contract,
+          prices,
+          Area {
+            side: :prices(prices),
+            first_month: start,
+            end_month: first,
+            start: column.start(band),
+            end: column.start(band + 1),
+          },
+          column.kind,
+        )
       }
     }
 
@@ -263,14 +277,14 @@ pub fn Survey.new(
     invariant total.points == (next - months.first) * side.count()
     invariant every contract in 0..contracts.size {
       total.wins[contract]
-        == wins_in(contracts, contract, Area { ..whole_area(grid), end_month: next })
+        == wins_in(contracts, contract, Area { ..whole_area(grid), end_month: next }, :outright)
     }
 
     start = months.first + number * column_months
     end = min(start + column_months, months.last + 1)
     counter.count_column(contracts, start, end, edit column)
     prove every contract in 0..contracts.size {
-      wins_in(contracts, contract, Area { ..whole_area(grid), end_month: end })
+      wins_in(contracts, contract, Area { ..whole_area(grid), end_month: end }, :outright)
         == total.wins[contract] + column.wins_below(contract, column.slots())
     } by {
       bands_add_up(column, contracts, side, start, end, contract, column.slots())
@@ -287,8 +301,9 @@ pub fn Survey.new(
   } by {
     full_count_wins_all(contracts, winner, whole_area(grid))
     prove every month in months.first..months.last + 1 {
-      wins_month(contracts, winner, month, side)
-        == every index in 0..side.count() { wins_point(contracts, winner, month, side, index) }
+      wins_month(contracts, winner, month, side) == every index in 0..side.count() {
+        wins_point(contracts, winner, month, side, index, :outright)
+      }
     } by {
       month_is_its_points(contracts, winner, month, side)
     }
@@ -331,6 +346,24 @@ pub fn Survey.ties(self) -> Int {
 
   proof ties_are_the_rest(@contracts, whole_area(@grid), @total.wins)
   @total.ties()
+}
+
+pub fn Survey.has_tied_cell(self) -> Bool { @marks.has(:tied) }
+
+// Returns at how many grid points each contract shares the lowest cost. Few maps show this, so it
+// goes over the grid again, as a single cell, and isn't counted along with the outright wins.
+pub fn Survey.shared_wins(self) -> List<Int> {
+  claim terminates
+  claim result.size == @contracts.size
+  claim every contract in 0..@contracts.size {
+    result[contract] == wins_in(@contracts, contract, whole_area(@grid), :shared)
+  }
+
+  (months, side) = (@grid.months, @grid.side)
+  var column = Column(@contracts.size, side.count(), side.count(), :shared)
+  var counter = Counter(@contracts, @grid)
+  counter.count_column(@contracts, months.first, months.last + 1, edit column)
+  List.filled_by(@contracts.size, contract => column.counted(contract, 0))
 }
 
 // Returns the index of the contract that wins at every grid point, if there is one.

@@ -25,6 +25,7 @@ test "twins tie everywhere, and neither is always cheaper" {
   survey = Survey([classic(), dearer, classic()], small_grid(), 7)
   expect survey.always_cheaper() is none
   expect survey.total.ties() == 24 * 41
+  expect survey.shared_wins() == [24 * 41, 0, 24 * 41]
 }
 
 test "a tie or a loss at one corner of the grid is enough to spoil the verdict" {
@@ -71,6 +72,22 @@ fn plain_cell(contracts: Contracts, grid: Grid, band_size: Size, band: Size) -> 
   tally
 }
 
+fn plain_ties(contracts: Contracts, grid: Grid) -> List<Int> {
+  var ties = List.filled(contracts.size, 0)
+  for month in grid.months.first..=grid.months.last {
+    terms = contracts.map(contract => contract.terms(month))
+    for index in 0..grid.side.count() {
+      prices = resales(contracts, month, grid.side.at(index))
+      costs = List.filled_by(terms.size, contract => terms[contract].cost(prices[contract]))
+      least = costs.min()
+      if costs.count(cost => cost == least) == 1 { continue }
+      for contract, cost in costs { ties[contract] += Int(cost == least) }
+    }
+  }
+
+  ties
+}
+
 fn plain_mark(tally: Tally) -> Mark {
   leader = tally.wins.find_max_by(wins => wins) else panic("there's a contract")
   if tally.wins[leader] == tally.points { return :wins_all(u8(leader)) }
@@ -97,6 +114,7 @@ fn expect_plain_survey(
   }
 
   expect survey.total == total
+  expect survey.shared_wins() == plain_ties(contracts, grid)
 }
 
 test "a district's survey matches working out every point" {

@@ -1,4 +1,4 @@
-// Counts the grid points that each contract wins.
+// Counts the grid points that each contract wins, or ties for.
 import ./contract { Terms }
 import ./grid { Prices }
 import ./sheet { max_contracts }
@@ -74,6 +74,80 @@ pub simd fn find_winners(tiles: [Tile], count: Size, edit winners: [u8; tile_siz
   }
 }
 
+// Whether no contract costs less than this one at a place in the tiles, and another costs the same.
+pub spec fn shares_least(tiles: [Tile], at: Int, contract: Int) -> Bool {
+  require 0 <= at < tile_size, 0 <= contract < tiles.size
+
+  (every other in 0..tiles.size { tiles[contract][at] <= tiles[other][at] })
+    and any other in 0..tiles.size {
+      other != contract and tiles[contract][at] == tiles[other][at]
+    }
+}
+
+// Whether `least` is the lowest of the first `seen` contracts' costs, and `cheapest` has a bit for
+// each one that costs that.
+spec fn are_cheapest(tiles: [Tile], at: Int, seen: Int, least: Int, cheapest: u64) -> Bool {
+  require 0 <= at < tile_size, seen <= tiles.size
+
+  cheapest != 0
+    and (every contract in 0..seen { least <= tiles[contract][at] })
+    and every contract in 0..64 {
+      has_bit(cheapest, contract) == (contract < seen and tiles[contract][at] == least)
+    }
+}
+
+// Sets a bit for each contract that ties for cheapest, at each of the first `count` prices. It too
+// finishes its last vector.
+pub simd fn find_ties(tiles: [Tile], count: Size, edit tied: [u64; tile_size]) {
+  require 1 <= tiles.size <= max_contracts, count <= tile_size
+  claim every at in 0..count {
+    every contract in 0..tiles.size {
+      has_bit(tied[at], contract) == shares_least(tiles, at, contract)
+    }
+  }
+
+  for block in 0..count.ceil_div(lanes) {
+    at = block * lanes
+    var least = [0; lanes], cheapest = [u64(1); lanes]
+    for lane in 0..lanes { least[lane] = tiles[0][at + lane] }
+    for contract in 1..tiles.size {
+      invariant every lane in 0..lanes {
+        are_cheapest(tiles, at + lane, contract, least[lane], cheapest[lane])
+      }
+
+      bit = u64(1) << contract
+      for lane in 0..lanes {
+        cost = tiles[contract][at + lane]
+        kept = if cost < least[lane] { 0 } else { cheapest[lane] }
+        cheapest[lane] = kept | if cost <= least[lane] { bit } else { 0 }
+        least[lane] = min(least[lane], cost)
+      }
+    }
+
+    for lane in 0..lanes {
+      tied[at + lane] = if cheapest[lane].is_power_of_two() { 0 } else { cheapest[lane] }
+    }
+  }
+}
+
+// Fills in each contract's costs at `count` prices, from index `start` on.
+fn fill_tiles(terms: [Terms], prices: Prices, start: Size, count: Size, edit tiles: [Tile]) {
+  require tiles.size == terms.size, 1 <= count <= tile_size, start + count <= prices.count()
+  claim every contract in 0..terms.size {
+    every at in 0..count {
+      tiles[contract][at] == terms[contract].cost(prices.at(start + at))
+    }
+  }
+
+  for contract in 0..terms.size {
+    invariant every done in 0..contract {
+      every at in 0..count { tiles[done][at] == terms[done].cost(prices.at(start + at)) }
+    }
+
+    fill_costs(terms[contract], prices, start, edit tiles[contract][..count])
+  }
+}
+
 // Finds the winners at `count` prices, from index `start` on. `tiles` is scratch space.
 fn judge_tile(
   terms: [Terms],
@@ -87,18 +161,11 @@ fn judge_tile(
   require 1 <= count <= tile_size, start + count <= prices.count()
   claim every at in 0..count {
     every contract in 0..terms.size {
-      (winners[at] == contract) == wins_at(terms, contract, prices, start + at)
+      (winners[at] == contract) == wins_at(terms, contract, prices, start + at, :outright)
     }
   }
 
-  for contract in 0..terms.size {
-    invariant every done in 0..contract {
-      every at in 0..count { tiles[done][at] == terms[done].cost(prices.at(start + at)) }
-    }
-
-    fill_costs(terms[contract], prices, start, edit tiles[contract][..count])
-  }
-
+  fill_tiles(terms, prices, start, count, edit tiles)
   find_winners(tiles, count, edit winners)
 }
 
@@ -112,12 +179,12 @@ proof fn winners_add_up(
 ) {
   require start <= at
   require every step in 0..winners.size {
-    (winners[step] == contract) == wins_at(terms, contract, prices, at + step)
+    (winners[step] == contract) == wins_at(terms, contract, prices, at + step, :outright)
   }
 
   decreases winners.size
-  claim wins_between(terms, contract, prices, start, at + winners.size)
-    == wins_between(terms, contract, prices, start, at)
+  claim wins_between(terms, contract, prices, start, at + winners.size, :outright)
+    == wins_between(terms, contract, prices, start, at, :outright)
       + winners.count(winner => winner == contract)
 
   if winners.size > 0 {
@@ -130,7 +197,7 @@ pub fn count_wins(terms: [Terms], prices: Prices, start: Size, end: Size) -> Tal
   require 1 <= terms.size <= max_contracts, start <= end <= prices.count()
   claim result.points == end - start and result.wins.size == terms.size
   claim every contract in 0..terms.size {
-    result.wins[contract] == wins_between(terms, contract, prices, start, end)
+    result.wins[contract] == wins_between(terms, contract, prices, start, end, :outright)
   }
 
   var tiles = List.filled(terms.size, [0; tile_size]), winners = [u8(0); tile_size]
@@ -146,6 +213,7 @@ pub fn count_wins(terms: [Terms], prices: Prices, start: Size, end: Size) -> Tal
           prices,
           start,
           if other < contract { at + count } else { at },
+          :outright,
         )
       }
 
@@ -157,4 +225,64 @@ pub fn count_wins(terms: [Terms], prices: Prices, start: Size, end: Size) -> Tal
   }
 
   Tally { points: end - start, wins }
+}
+
+proof fn ties_add_up(
+  terms: [Terms],
+  contract: Int,
+  prices: Prices,
+  start: Int,
+  at: Int,
+  tied: [u64],
+) {
+  require start <= at, 0 <= contract < max_contracts
+  require every step in 0..tied.size {
+    has_bit(tied[step], contract) == wins_at(terms, contract, prices, at + step, :shared)
+  }
+
+  decreases tied.size
+  claim wins_between(terms, contract, prices, start, at + tied.size, :shared)
+    == wins_between(terms, contract, prices, start, at, :shared)
+      + tied.count(bits => (bits >> contract) & 1 == 1)
+
+  if tied.size > 0 {
+    ties_add_up(terms, contract, prices, start, at, tied[..tied.size - 1])
+  }
+}
+
+// Returns at how many of the prices whose indexes are in `start..end` each contract ties for
+// cheapest.
+pub fn count_ties(terms: [Terms], prices: Prices, start: Size, end: Size) -> List<Int> {
+  require 1 <= terms.size <= max_contracts, start <= end <= prices.count()
+  claim result.size == terms.size
+  claim every contract in 0..terms.size {
+    result[contract] == wins_between(terms, contract, prices, start, end, :shared)
+  }
+
+  var tiles = List.filled(terms.size, [0; tile_size]), tied = [u64(0); tile_size]
+  var ties = List.filled(terms.size, 0), at = start
+  while at < end {
+    count = min(end - at, tile_size)
+    fill_tiles(terms, prices, at, count, edit tiles)
+    find_ties(tiles, count, edit tied)
+    for contract in 0..terms.size {
+      invariant ties.size == terms.size and every other in 0..terms.size {
+        ties[other] == wins_between(
+          terms,
+          other,
+          prices,
+          start,
+          if other < contract { at + count } else { at },
+          :shared,
+        )
+      }
+
+      proof ties_add_up(terms, contract, prices, start, at, tied[..count])
+      ties[contract] += tied[..count].count(bits => (bits >> contract) & 1 == 1)
+    }
+
+    at += count
+  }
+
+  ties
 }

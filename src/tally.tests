@@ -43,3 +43,13 @@ test "any of 26 contracts can win, even after dearer ones have tied" {
   tally = count_wins(terms, Prices { first: 0, limit: 1_000_000_00, step: 1000_00 }, 0, 515)
   expect tally.wins[winner] == 515 and tally.wins.sum() == 515
 }
+
+test "only the cheapest of 26 contracts tie, even after dearer ones have" {
+  var terms = List.filled(max_contracts, classic().terms(12)), ties = List.filled(max_contracts, 0)
+  for contract in [each(0, 2, 24), 25] {
+    terms[contract].refurbishment -= 1
+    ties[contract] = 515
+  }
+
+  expect count_ties(terms, Prices { first: 0, limit: 1_000_000_00, step: 1000_00 }, 0, 515) == ties
+}

@@ -7,6 +7,10 @@ import ./grid { Prices, Side }
 import ./market { Market, cost_in }
 import ./money { Cents }
 
+// Which points are counted for a contract: those where it alone costs least, or those where it ties
+// for that. The map's letters and its verdict only go by outright wins.
+pub type Win = outright | shared
+
 // Whether a contract costs less than each of the others.
 pub spec fn is_cheapest(terms: [Terms], contract: Int, resale: Cents) -> Bool {
   0 <= contract < terms.size and every other in 0..terms.size {
@@ -14,10 +18,26 @@ pub spec fn is_cheapest(terms: [Terms], contract: Int, resale: Cents) -> Bool {
   }
 }
 
-pub spec fn wins_at(terms: [Terms], contract: Int, prices: Prices, index: Int) -> Bool {
+// Whether no contract costs less than this one, and another costs the same.
+pub spec fn is_tied_cheapest(terms: [Terms], contract: Int, resale: Cents) -> Bool {
+  0 <= contract < terms.size
+    and (every other in 0..terms.size { terms[contract].cost(resale) <= terms[other].cost(resale) })
+    and any other in 0..terms.size {
+      other != contract and terms[contract].cost(resale) == terms[other].cost(resale)
+    }
+}
+
+pub spec fn has_win(terms: [Terms], contract: Int, resale: Cents, kind: Win) -> Bool {
+  match kind {
+    :outright => is_cheapest(terms, contract, resale)
+    :shared => is_tied_cheapest(terms, contract, resale)
+  }
+}
+
+pub spec fn wins_at(terms: [Terms], contract: Int, prices: Prices, index: Int, kind: Win) -> Bool {
   opaque
 
-  0 <= index < prices.count() and is_cheapest(terms, contract, prices.at(index))
+  0 <= index < prices.count() and has_win(terms, contract, prices.at(index), kind)
 }
 
 // How many a contract wins of the prices whose indexes are in `start..end`.
@@ -27,13 +47,14 @@ pub spec fn wins_between(
   prices: Prices,
   start: Int,
   end: Int,
+  kind: Win,
 ) -> Int {
   decreases end - start
   claim 0 <= result <= max(end - start, 0)
 
   if end <= start { return 0 }
-  wins_between(terms, contract, prices, start, end - 1)
-    + Int(wins_at(terms, contract, prices, end - 1))
+  wins_between(terms, contract, prices, start, end - 1, kind)
+    + Int(wins_at(terms, contract, prices, end - 1, kind))
 }
 
 // Each contract's terms in a leaving month.
@@ -59,16 +80,35 @@ pub spec fn is_cheapest_in(
   }
 }
 
+// Whether no contract costs less than this one, and another costs the same.
+pub spec fn is_tied_cheapest_in(
+  contracts: [Contract],
+  contract: Int,
+  month: Month,
+  market: Market,
+) -> Bool {
+  if not 0 <= contract < contracts.size { return false }
+  cost = cost_in(contracts[contract], month, market)
+  (every other in 0..contracts.size { cost <= cost_in(contracts[other], month, market) })
+    and any other in 0..contracts.size {
+      other != contract and cost == cost_in(contracts[other], month, market)
+    }
+}
+
 pub spec fn wins_point(
   contracts: [Contract],
   contract: Int,
   month: Month,
   side: Side,
   index: Int,
+  kind: Win,
 ) -> Bool {
   opaque
 
-  0 <= index < side.count() and is_cheapest_in(contracts, contract, month, side.at(index))
+  0 <= index < side.count() and match kind {
+    :outright => is_cheapest_in(contracts, contract, month, side.at(index))
+    :shared => is_tied_cheapest_in(contracts, contract, month, side.at(index))
+  }
 }
 
 // How many a contract wins of a month's points whose indexes are in `start..end`.
@@ -79,13 +119,14 @@ pub spec fn month_wins(
   side: Side,
   start: Int,
   end: Int,
+  kind: Win,
 ) -> Int {
   decreases end - start
   claim 0 <= result <= max(end - start, 0)
 
   if end <= start { return 0 }
-  month_wins(contracts, contract, month, side, start, end - 1)
-    + Int(wins_point(contracts, contract, month, side, end - 1))
+  month_wins(contracts, contract, month, side, start, end - 1, kind)
+    + Int(wins_point(contracts, contract, month, side, end - 1, kind))
 }
 
 // A part of a grid: the months in `first_month..end_month`, at the prices or rates whose indexes
@@ -93,14 +134,14 @@ pub spec fn month_wins(
 pub spec data Area { side: Side, first_month: Int, end_month: Int, start: Int, end: Int }
 
 // How many of an area's points a contract wins.
-pub spec fn wins_in(contracts: [Contract], contract: Int, area: Area) -> Int {
+pub spec fn wins_in(contracts: [Contract], contract: Int, area: Area, kind: Win) -> Int {
   decreases area.end_month - area.first_month
   claim result >= 0
 
   month = area.end_month - 1
   if month < area.first_month or not 1 <= month <= max_months { return 0 }
-  wins_in(contracts, contract, Area { ..area, end_month: month })
-    + month_wins(contracts, contract, month, area.side, area.start, area.end)
+  wins_in(contracts, contract, Area { ..area, end_month: month }, kind)
+    + month_wins(contracts, contract, month, area.side, area.start, area.end, kind)
 }
 
 pub spec fn Area.points(self) -> Int { (@end_month - @first_month) * (@end - @start) }
@@ -115,7 +156,7 @@ pub spec fn wins_throughout(contracts: [Contract], contract: Int, area: Area) ->
     and area.is_on_grid()
     and every month in area.first_month..area.end_month {
       every index in area.start..area.end {
-        wins_point(contracts, contract, month, area.side, index)
+        wins_point(contracts, contract, month, area.side, index, :outright)
       }
     }
 }

@@ -87,37 +87,53 @@ proof fn parallel_keeps_pace(
 }
 
 // Whether each price in `start..end` has the same winner as the one that's `size` steps before it.
-spec fn wins_repeat(terms: [Terms], prices: Prices, start: Int, end: Int, size: Int) -> Bool {
+spec fn wins_repeat(
+  terms: [Terms],
+  prices: Prices,
+  start: Int,
+  end: Int,
+  size: Int,
+  kind: Win,
+) -> Bool {
   every contract in 0..terms.size {
     every index in start + size..end {
-      wins_at(terms, contract, prices, index) == wins_at(terms, contract, prices, index - size)
+      wins_at(terms, contract, prices, index, kind)
+        == wins_at(terms, contract, prices, index - size, kind)
     }
   }
 }
 
-proof fn same_gaps_same_winner(terms: [Terms], contract: Int, low: Cents, high: Cents) {
+proof fn same_gaps_same_winner(terms: [Terms], contract: Int, low: Cents, high: Cents, kind: Win) {
   require terms.size >= 1
   require every offer in terms {
     offer.cost(high) - terms[0].cost(high) == offer.cost(low) - terms[0].cost(low)
   }
 
-  claim is_cheapest(terms, contract, high) == is_cheapest(terms, contract, low)
+  claim has_win(terms, contract, high, kind) == has_win(terms, contract, low, kind)
 }
 
-proof fn pace_repeats_wins(terms: [Terms], prices: Prices, start: Size, end: Size, size: Size) {
+proof fn pace_repeats_wins(
+  terms: [Terms],
+  prices: Prices,
+  start: Size,
+  end: Size,
+  size: Size,
+  kind: Win,
+) {
   require terms.size >= 1, start < end <= prices.count()
   require every offer in terms {
     keeps_pace(offer, terms[0], prices.at(start), prices.at(end - 1), size * prices.step)
   }
 
-  claim wins_repeat(terms, prices, start, end, size)
+  claim wins_repeat(terms, prices, start, end, size, kind)
 
   prove every contract in 0..terms.size {
     every index in start + size..end {
-      wins_at(terms, contract, prices, index) == wins_at(terms, contract, prices, index - size)
+      wins_at(terms, contract, prices, index, kind)
+        == wins_at(terms, contract, prices, index - size, kind)
     }
   } by {
-    same_gaps_same_winner(terms, contract, prices.at(index - size), prices.at(index))
+    same_gaps_same_winner(terms, contract, prices.at(index - size), prices.at(index), kind)
   }
 }
 
@@ -130,15 +146,16 @@ proof fn periods_are_alike(
   end: Int,
   size: Int,
   from: Int,
+  kind: Win,
 ) {
-  require wins_repeat(terms, prices, start, end, size), 0 <= contract < terms.size
+  require wins_repeat(terms, prices, start, end, size, kind), 0 <= contract < terms.size
   require size >= 1, start <= from <= end - size
   decreases from - start
-  claim wins_between(terms, contract, prices, from, from + size)
-    == wins_between(terms, contract, prices, start, start + size)
+  claim wins_between(terms, contract, prices, from, from + size, kind)
+    == wins_between(terms, contract, prices, start, start + size, kind)
 
   if from > start {
-    periods_are_alike(terms, contract, prices, start, end, size, from - 1)
+    periods_are_alike(terms, contract, prices, start, end, size, from - 1, kind)
   }
 }
 
@@ -151,19 +168,20 @@ proof fn periods_add_up(
   size: Int,
   repeats: Int,
   cut: Int,
+  kind: Win,
 ) {
-  require wins_repeat(terms, prices, start, end, size), 0 <= contract < terms.size
+  require wins_repeat(terms, prices, start, end, size, kind), 0 <= contract < terms.size
   require size >= 1, repeats >= 0, start <= cut <= start + size, cut + repeats * size <= end
   decreases repeats
-  claim wins_between(terms, contract, prices, start, cut + repeats * size)
-    == (repeats + 1) * wins_between(terms, contract, prices, start, cut)
-      + repeats * wins_between(terms, contract, prices, cut, start + size)
+  claim wins_between(terms, contract, prices, start, cut + repeats * size, kind)
+    == (repeats + 1) * wins_between(terms, contract, prices, start, cut, kind)
+      + repeats * wins_between(terms, contract, prices, cut, start + size, kind)
 
   if repeats > 0 {
     from = cut + (repeats - 1) * size
-    periods_add_up(terms, contract, prices, start, end, size, repeats - 1, cut)
-    periods_are_alike(terms, contract, prices, start, end, size, from)
-    wins_split(terms, contract, prices, start, from, from + size)
-    wins_split(terms, contract, prices, start, cut, start + size)
+    periods_add_up(terms, contract, prices, start, end, size, repeats - 1, cut, kind)
+    periods_are_alike(terms, contract, prices, start, end, size, from, kind)
+    wins_split(terms, contract, prices, start, from, from + size, kind)
+    wins_split(terms, contract, prices, start, cut, start + size, kind)
   }
 }

@@ -44,10 +44,11 @@ proof fn contender_wins_at(
   contenders: u64,
   resale: Cents,
   at: Int,
+  kind: Win,
 ) {
   require lists_contenders(indexes, listed, terms, contenders, 64), 0 <= at < indexes.size
   require is_shortlist(terms, contenders, resale)
-  claim is_cheapest(listed, at, resale) == is_cheapest(terms, indexes[at], resale)
+  claim has_win(listed, at, resale, kind) == has_win(terms, indexes[at], resale, kind)
 
   if is_cheapest(listed, at, resale) {
     prove every other in 0..terms.size {
@@ -68,16 +69,17 @@ proof fn contender_wins_alike(
   start: Int,
   end: Int,
   at: Int,
+  kind: Win,
 ) {
   require lists_contenders(indexes, listed, terms, contenders, 64), 0 <= at < indexes.size
   require is_shortlist_between(terms, contenders, prices, start, end)
   decreases end - start
-  claim wins_between(listed, at, prices, start, end)
-    == wins_between(terms, indexes[at], prices, start, end)
+  claim wins_between(listed, at, prices, start, end, kind)
+    == wins_between(terms, indexes[at], prices, start, end, kind)
 
   if start < end {
-    contender_wins_alike(indexes, listed, terms, contenders, prices, start, end - 1, at)
-    contender_wins_at(indexes, listed, terms, contenders, prices.at(end - 1), at)
+    contender_wins_alike(indexes, listed, terms, contenders, prices, start, end - 1, at, kind)
+    contender_wins_at(indexes, listed, terms, contenders, prices.at(end - 1), at, kind)
   }
 }
 
@@ -88,14 +90,15 @@ proof fn outsider_wins_none(
   start: Int,
   end: Int,
   contract: Int,
+  kind: Win,
 ) {
   require is_shortlist_between(terms, contenders, prices, start, end),
     not has_bit(contenders, contract)
   decreases end - start
-  claim wins_between(terms, contract, prices, start, end) == 0
+  claim wins_between(terms, contract, prices, start, end, kind) == 0
 
   if start < end {
-    outsider_wins_none(terms, contenders, prices, start, end - 1, contract)
+    outsider_wins_none(terms, contenders, prices, start, end - 1, contract, kind)
   }
 }
 
@@ -107,16 +110,17 @@ proof fn lone_contender_wins_all(
   start: Int,
   end: Int,
   contract: Int,
+  kind: Win,
 ) {
   require start >= end or is_shortlist_between(terms, contenders, prices, start, end)
   require 0 <= winner < terms.size,
     every bit in 0..64 { has_bit(contenders, bit) == (bit == winner) }
   decreases end - start
-  claim wins_between(terms, contract, prices, start, end)
-    == if contract == winner { max(end - start, 0) } else { 0 }
+  claim wins_between(terms, contract, prices, start, end, kind)
+    == if contract == winner and kind is :outright { max(end - start, 0) } else { 0 }
 
   if start < end {
-    lone_contender_wins_all(terms, contenders, winner, prices, start, end - 1, contract)
+    lone_contender_wins_all(terms, contenders, winner, prices, start, end - 1, contract, kind)
     unfold is_shortlist(terms, contenders, prices.at(end - 1))
   }
 }
@@ -125,6 +129,7 @@ spec fn has_same_bands(before: Column, after: Column) -> Bool {
   after.contract_count == before.contract_count
     and after.side_count == before.side_count
     and after.band_size == before.band_size
+    and after.kind == before.kind
     and after.slots() == before.slots()
 }
 
@@ -147,6 +152,7 @@ spec fn adds_wins(
           prices,
           max(start, before.start(band)),
           min(end, before.start(band + 1)),
+          before.kind,
         )
     }
   }
@@ -162,11 +168,12 @@ proof fn band_wins_split(
   start: Int,
   middle: Int,
   end: Int,
+  kind: Win,
 ) {
   require start <= middle <= end
-  claim wins_between(terms, contract, prices, max(start, low), min(end, high))
-    == wins_between(terms, contract, prices, max(start, low), min(middle, high))
-      + wins_between(terms, contract, prices, max(middle, low), min(end, high))
+  claim wins_between(terms, contract, prices, max(start, low), min(end, high), kind)
+    == wins_between(terms, contract, prices, max(start, low), min(middle, high), kind)
+      + wins_between(terms, contract, prices, max(middle, low), min(end, high), kind)
 }
 
 proof fn added_wins_join(
@@ -194,14 +201,16 @@ spec fn swept_wins(
   prices: Prices,
   low: Int,
   high: Int,
+  kind: Win,
 ) -> Int {
   if not 1 <= count <= lanes { return 0 }
-  swept_wins(curves, count - 1, starts, contract, prices, low, high) + wins_between(
+  swept_wins(curves, count - 1, starts, contract, prices, low, high, kind) + wins_between(
     lane_terms(curves, count - 1),
     contract,
     prices,
     low,
     min(starts[count - 1], high),
+    kind,
   )
 }
 
@@ -224,6 +233,7 @@ spec fn has_swept(
           prices,
           before.start(band),
           before.start(band + 1),
+          before.kind,
         )
     }
   }
@@ -249,6 +259,7 @@ proof fn all_is_swept(
           prices,
           before.start(band),
           before.start(band + 1),
+          before.kind,
         )
     }
   }
@@ -270,23 +281,24 @@ proof fn one_lane_moves(
   prices: Prices,
   low: Int,
   high: Int,
+  kind: Win,
 ) {
   require 0 <= count <= lanes, low >= 0, moves_one_lane(earlier, later, stretch)
 
   spec terms = lane_terms(curves, stretch.lane)
-  claim swept_wins(curves, count, later, contract, prices, low, high)
-    == swept_wins(curves, count, earlier, contract, prices, low, high)
+  claim swept_wins(curves, count, later, contract, prices, low, high, kind)
+    == swept_wins(curves, count, earlier, contract, prices, low, high, kind)
       + if stretch.lane < count {
-        wins_between(terms, contract, prices, max(stretch.start, low), min(stretch.end, high))
+        wins_between(terms, contract, prices, max(stretch.start, low), min(stretch.end, high), kind)
       } else {
         0
       }
 
   if count > 0 {
-    one_lane_moves(curves, count - 1, earlier, later, stretch, contract, prices, low, high)
+    one_lane_moves(curves, count - 1, earlier, later, stretch, contract, prices, low, high, kind)
   }
 
-  band_wins_split(terms, contract, prices, low, high, 0, stretch.start, stretch.end)
+  band_wins_split(terms, contract, prices, low, high, 0, stretch.start, stretch.end, kind)
 }
 
 proof fn stretch_is_swept(
@@ -323,6 +335,7 @@ proof fn stretch_is_swept(
           prices,
           before.start(band),
           before.start(band + 1),
+          before.kind,
         )
     }
   } by {
@@ -336,6 +349,7 @@ proof fn stretch_is_swept(
       prices,
       before.start(band),
       before.start(band + 1),
+      before.kind,
     )
   }
 }

@@ -12,8 +12,12 @@ spec fn holds_months(
   every contract in 0..contracts.size {
     every band in 0..column.slots() {
       (start, end) = (column.start(band), column.start(band + 1))
-      column.wins(contract, band)
-        == wins_in(contracts, contract, Area { side, first_month, end_month, start, end })
+      column.wins(contract, band) == wins_in(
+        contracts,
+        contract,
+        Area { side, first_month, end_month, start, end },
+        column.kind,
+      )
     }
   }
 }
@@ -27,6 +31,7 @@ proof fn lanes_are_months(
   contract: Int,
   prices: Prices,
   area: Area,
+  kind: Win,
 ) {
   require area.side == :prices(prices)
   require 1 <= count <= lanes, 0 <= used <= count, curves.size == contracts.size
@@ -35,12 +40,12 @@ proof fn lanes_are_months(
     covers(curves[index], contracts[index], area.end_month, count)
   }
 
-  claim wins_in(contracts, contract, Area { ..area, end_month: area.end_month + used })
-    == wins_in(contracts, contract, area)
-      + wins_in_lanes(curves, used, contract, prices, area.start, area.end)
+  claim wins_in(contracts, contract, Area { ..area, end_month: area.end_month + used }, kind)
+    == wins_in(contracts, contract, area, kind)
+      + wins_in_lanes(curves, used, contract, prices, area.start, area.end, kind)
 
   if used > 0 {
-    lanes_are_months(curves, contracts, count, used - 1, contract, prices, area)
+    lanes_are_months(curves, contracts, count, used - 1, contract, prices, area, kind)
     terms_decide_prices(
       contracts,
       contract,
@@ -48,6 +53,7 @@ proof fn lanes_are_months(
       prices,
       area.start,
       area.end,
+      kind,
     )
   }
 }
@@ -62,10 +68,10 @@ proof fn bands_add_up(
   bands: Int,
 ) {
   require holds_months(column, contracts, side, first_month, end_month)
-  require 0 <= contract < contracts.size, 0 <= bands <= column.slots()
+  require column.kind is :outright, 0 <= contract < contracts.size, 0 <= bands <= column.slots()
 
   spec area = Area { side, first_month, end_month, start: 0, end: column.start(bands) }
-  claim column.wins_below(contract, bands) == wins_in(contracts, contract, area)
+  claim column.wins_below(contract, bands) == wins_in(contracts, contract, area, :outright)
 
   if bands == 0 {
     side_splits(contracts, contract, area, 0)
@@ -77,8 +83,9 @@ proof fn bands_add_up(
 
 proof fn month_is_its_points(contracts: [Contract], winner: Int, month: Month, side: Side) {
   require 0 <= winner < contracts.size
-  claim wins_month(contracts, winner, month, side)
-    == every index in 0..side.count() { wins_point(contracts, winner, month, side, index) }
+  claim wins_month(contracts, winner, month, side) == every index in 0..side.count() {
+    wins_point(contracts, winner, month, side, index, :outright)
+  }
 }
 
 // Whether `marks` has the marks of the first `columns` columns, and nothing else.
@@ -117,7 +124,10 @@ proof fn exact_wins_give_true_mark(mark: Mark, wins: [Int], contracts: [Contract
   require is_mark_for(mark, wins, cell.points()),
     cell.is_on_grid(),
     wins.size == contracts.size >= 1
-  require every contract in 0..wins.size { wins[contract] == wins_in(contracts, contract, cell) }
+  require every contract in 0..wins.size {
+    wins[contract] == wins_in(contracts, contract, cell, :outright)
+  }
+
   claim is_true_of(mark, contracts, cell)
 
   ties_are_the_rest(contracts, cell, wins)
@@ -138,6 +148,7 @@ proof fn column_is_marked(
   spec (band_size, bands) = (column.band_size, column.band_count)
 
   require column.contract_count == contracts.size, column.side_count == grid.side.count()
+  require column.kind is :outright
   require 0 <= number < grid.months.count().ceil_div(column_months)
   require start == grid.months.first + number * column_months,
     end == min(start + column_months, grid.months.last + 1)
@@ -171,10 +182,11 @@ proof fn winner_gets_capital(mark: Mark, contracts: [Contract], cell: Area, winn
   full_count_wins_all(contracts, winner, cell)
   if mark is :wins_all(leader) {
     // Both win the cell's first point, so they're the same contract.
-    prove wins_point(contracts, winner, cell.first_month, cell.side, cell.start)
-      and wins_point(contracts, leader, cell.first_month, cell.side, cell.start)
+    prove wins_point(contracts, winner, cell.first_month, cell.side, cell.start, :outright)
+      and wins_point(contracts, leader, cell.first_month, cell.side, cell.start, :outright)
   } else {
-    wins = range_list(0, contracts.size).map(contract => wins_in(contracts, contract, cell))
+    wins =
+      range_list(0, contracts.size).map(contract => wins_in(contracts, contract, cell, :outright))
     ties_are_the_rest(contracts, cell, wins)
     prove wins.sum() >= wins[winner]
   }

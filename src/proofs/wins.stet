@@ -8,14 +8,17 @@ pub proof fn wins_split(
   start: Int,
   middle: Int,
   end: Int,
+  kind: Win,
 ) {
   require start <= middle <= end
   decreases end - middle
-  claim wins_between(terms, contract, prices, start, end)
-    == wins_between(terms, contract, prices, start, middle)
-      + wins_between(terms, contract, prices, middle, end)
+  claim wins_between(terms, contract, prices, start, end, kind)
+    == wins_between(terms, contract, prices, start, middle, kind)
+      + wins_between(terms, contract, prices, middle, end, kind)
 
-  if middle < end { wins_split(terms, contract, prices, start, middle, end - 1) }
+  if middle < end {
+    wins_split(terms, contract, prices, start, middle, end - 1, kind)
+  }
 }
 
 // Where every home has the same price, a month's terms are all that's needed to count its wins.
@@ -26,23 +29,24 @@ pub proof fn terms_decide_prices(
   prices: Prices,
   start: Int,
   end: Int,
+  kind: Win,
 ) {
   decreases end - start
-  claim month_wins(contracts, contract, month, :prices(prices), start, end)
-    == wins_between(terms_in(contracts, month), contract, prices, start, end)
+  claim month_wins(contracts, contract, month, :prices(prices), start, end, kind)
+    == wins_between(terms_in(contracts, month), contract, prices, start, end, kind)
 
   if start < end {
-    terms_decide_prices(contracts, contract, month, prices, start, end - 1)
-    prove wins_point(contracts, contract, month, :prices(prices), end - 1)
-      == wins_at(terms_in(contracts, month), contract, prices, end - 1)
+    terms_decide_prices(contracts, contract, month, prices, start, end - 1, kind)
+    prove wins_point(contracts, contract, month, :prices(prices), end - 1, kind)
+      == wins_at(terms_in(contracts, month), contract, prices, end - 1, kind)
   }
 }
 
 pub proof fn full_count_wins_all(contracts: [Contract], contract: Int, area: Area) {
   require 0 <= contract < contracts.size, area.is_on_grid()
   decreases area.end_month - area.first_month
-  claim 0 <= wins_in(contracts, contract, area) <= area.points()
-  claim (wins_in(contracts, contract, area) == area.points())
+  claim 0 <= wins_in(contracts, contract, area, :outright) <= area.points()
+  claim (wins_in(contracts, contract, area, :outright) == area.points())
     == wins_throughout(contracts, contract, area)
 
   month = area.end_month - 1
@@ -54,9 +58,9 @@ pub proof fn full_count_wins_all(contracts: [Contract], contract: Int, area: Are
 pub proof fn months_split(contracts: [Contract], contract: Int, area: Area, middle: Int) {
   require 1 <= area.first_month <= middle <= area.end_month <= max_months + 1
   decreases area.end_month - middle
-  claim wins_in(contracts, contract, area)
-    == wins_in(contracts, contract, Area { ..area, end_month: middle })
-      + wins_in(contracts, contract, Area { ..area, first_month: middle })
+  claim wins_in(contracts, contract, area, :outright)
+    == wins_in(contracts, contract, Area { ..area, end_month: middle }, :outright)
+      + wins_in(contracts, contract, Area { ..area, first_month: middle }, :outright)
 
   if middle < area.end_month {
     months_split(contracts, contract, Area { ..area, end_month: area.end_month - 1 }, middle)
@@ -66,9 +70,9 @@ pub proof fn months_split(contracts: [Contract], contract: Int, area: Area, midd
 pub proof fn side_splits(contracts: [Contract], contract: Int, area: Area, middle: Int) {
   require area.start <= middle <= area.end
   decreases area.end_month - area.first_month
-  claim wins_in(contracts, contract, area)
-    == wins_in(contracts, contract, Area { ..area, end: middle })
-      + wins_in(contracts, contract, Area { ..area, start: middle })
+  claim wins_in(contracts, contract, area, :outright)
+    == wins_in(contracts, contract, Area { ..area, end: middle }, :outright)
+      + wins_in(contracts, contract, Area { ..area, start: middle }, :outright)
 
   month = area.end_month - 1
   if month >= area.first_month and 1 <= month <= max_months {
@@ -87,14 +91,14 @@ proof fn one_winner_at_most(
 ) {
   require 0 <= seen <= contracts.size, 0 <= start <= index < side.count()
   claim range_list(0, seen)
-      .sum(contract => month_wins(contracts, contract, month, side, start, index + 1))
+      .sum(contract => month_wins(contracts, contract, month, side, start, index + 1, :outright))
     == range_list(0, seen)
-        .sum(contract => month_wins(contracts, contract, month, side, start, index))
+        .sum(contract => month_wins(contracts, contract, month, side, start, index, :outright))
       + Int(any contract in 0..seen { is_cheapest_in(contracts, contract, month, side.at(index)) })
 
   if seen > 0 {
     one_winner_at_most(contracts, month, side, start, index, seen - 1)
-    unfold wins_point(contracts, seen - 1, month, side, index)
+    unfold wins_point(contracts, seen - 1, month, side, index, :outright)
   }
 }
 
@@ -130,7 +134,7 @@ proof fn points_are_won_or_tied(
   require contracts.size >= 1, 0 <= start <= end <= side.count()
   decreases end - start
   claim range_list(0, contracts.size)
-        .sum(contract => month_wins(contracts, contract, month, side, start, end))
+        .sum(contract => month_wins(contracts, contract, month, side, start, end, :outright))
       + month_ties(contracts, month, side, start, end)
     == end - start
 
@@ -144,7 +148,7 @@ proof fn points_are_won_or_tied(
 proof fn months_are_won_or_tied(contracts: [Contract], area: Area) {
   require contracts.size >= 1, area.is_on_grid()
   decreases area.end_month - area.first_month
-  claim range_list(0, contracts.size).sum(contract => wins_in(contracts, contract, area))
+  claim range_list(0, contracts.size).sum(contract => wins_in(contracts, contract, area, :outright))
       + ties_in(contracts, area)
     == area.points()
 
@@ -158,7 +162,10 @@ proof fn months_are_won_or_tied(contracts: [Contract], area: Area) {
 // The points that no contract wins are just the tied ones.
 pub proof fn ties_are_the_rest(contracts: [Contract], area: Area, wins: [Int]) {
   require contracts.size >= 1, area.is_on_grid(), wins.size == contracts.size
-  require every contract in 0..wins.size { wins[contract] == wins_in(contracts, contract, area) }
+  require every contract in 0..wins.size {
+    wins[contract] == wins_in(contracts, contract, area, :outright)
+  }
+
   claim area.points() - wins.sum() == ties_in(contracts, area)
 
   months_are_won_or_tied(contracts, area)
