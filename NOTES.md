@@ -24,6 +24,9 @@ None.
 10. A map, by price or by growth, counts my minimum departure fee exactly as my statement does.
 11. With a minimum of 0, or without its column, I get the answers that my other terms give, and as fast.
 12. The default prices cover every home's value, to within a step.
+13. A contract's count of ties is exactly the number of grid points where my statement calls it "tied
+    cheapest".
+14. Counting who ties makes a map with no `=` cell no slower.
 
 ## Other rules
 
@@ -58,6 +61,8 @@ None.
   is the last step that doesn't pass `--to-price`, and the map's heading gives it.
 - A statement's price needn't be on any grid.
 - If two contracts lead a cell equally, it shows the small letter of the one that's first in the file.
+- The column "Tied cheapest at" is there only if the map has a `=` cell. It then counts the whole grid,
+  even ties in cells that have a letter, and is left empty in the last two rows.
 
 ### The minimum departure fee
 

@@ -27,6 +27,16 @@ A capital wins every grid point in its cell, a small letter only leads there, an
 ties lead. By default the grid has months 1 to 480, and prices $100 apart from half the lowest entry
 price or home value to three times the highest. `map --help` lists the options that change it.
 
+A tie is no win. So if the map has a `=` cell, the table also says at how many grid points each contract
+shares the lowest cost:
+
+       Contract           Cheapest at  Share  Tied cheapest at
+    A  Oak                          0   0.0%             6,512
+    B  Ash                          0   0.0%             6,512
+    C  Elm                      1,168  15.2%                 0
+    =  (tied)                   6,512  84.8%
+       (all grid points)        7,680
+
 ## Homes of different value
 
 Comparing by price gives every home the same resale price, so a cheaper home gets credit for a gain

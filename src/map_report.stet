@@ -47,9 +47,14 @@ fn scores(survey: Survey) -> Text {
     rows.push([letter(index), name, wins.with_commas(), share_text(wins, total.points)])
   }
 
+  if survey.has_tied_cell() {
+    rows[0].push("Tied cheapest at")
+    for index, ties in survey.shared_wins() { rows[1 + index].push(ties.with_commas()) }
+  }
+
   rows.push(["=", "(tied)", survey.ties().with_commas(), share_text(survey.ties(), total.points)])
   rows.push(["", "(all grid points)", total.points.with_commas()])
-  unicode.format_table(rows, [:left, :left, :right, :right])
+  unicode.format_table(rows, [:left, :left, :right, :right, :right])
 }
 
 fn verdict(survey: Survey) -> Text {

@@ -22,6 +22,7 @@ grep -q '^Z  n26  *72,000,000,000,720  100.0%$' map.txt
 head -n 26 contracts.csv > twins.csv
 "$PROGRAM" map twins.csv --to-month 720 --from-price 0 --step 0.01 > map.txt
 grep -q '^=  (tied)  *72,000,000,000,720  100.0%$' map.txt
+[ "$(grep -c '^[A-Y]  n.* 0.0%  *72,000,000,000,720$' map.txt)" = 25 ]
 grep -q '^No contract is always cheaper' map.txt
 
 "$PROGRAM" statement contracts.csv --month 720 --price 1000000000 > statement.txt
@@ -36,6 +37,10 @@ grep -q '^n26 is always cheaper' map.txt
 
 "$PROGRAM" statement homes.csv --month 720 --growth 20% > statement.txt
 grep -q 'resold for \$999,999,975.60$' statement.txt
+
+head -n 26 homes.csv > twins.csv
+"$PROGRAM" map twins.csv $rates > map.txt
+[ "$(grep -c '^[A-Y]  n.* 0.0%  *2,880,720$' map.txt)" = 25 ]
 
 sed '$s/17747.03/17747.04/' homes.csv > too_large.csv
 code=0

@@ -127,10 +127,14 @@ def numbers(pattern, output):
     return [int(re.sub("[,.]", "", found)) for found in re.findall(pattern, output, re.MULTILINE)]
 
 
-def winners(contracts, month, resales):
-    """Given each contract's prices, the cheapest one's number at each point, or None for a tie."""
+def places_of(wanted, amounts):
+    return tuple(number for number, amount in enumerate(amounts) if amount == wanted)
+
+
+def cheapest(contracts, month, resales):
+    """Given each contract's prices, the numbers of those that have the lowest cost at each point."""
     points = zip(*(costs(contract, month, prices) for contract, prices in zip(contracts, resales)))
-    return [point.index(min(point)) if point.count(min(point)) == 1 else None for point in points]
+    return [places_of(min(point), point) for point in points]
 
 
 def symbol(cell):
@@ -171,7 +175,18 @@ def check_axis(output, months):
         assert [12 * int(year) for year in years.split()] == numbers(r"\d+", labels), output
 
 
-def check_drawn(output, contracts, by_month, months, side):
+def check_ties(output, contracts, lowest):
+    """A map that has a tied cell says how often each contract shares the lowest cost."""
+    ties = Counter(number for month in lowest for point in month if len(point) > 1 for number in point)
+    has_column = bool(re.search(r"\|.*=", output))
+    assert ("Share  Tied cheapest at\n" in output) == has_column, output
+    expected = [ties[number] for number in range(len(contracts))] if has_column else []
+    assert numbers(r"^[A-Z=]  .*% +([\d,]+)$", output) == expected, (expected, output)
+
+
+def check_drawn(output, contracts, lowest, months, side):
+    check_ties(output, contracts, lowest)
+    by_month = [[point[0] if len(point) == 1 else None for point in month] for month in lowest]
     wins = [sum(month.count(number) for month in by_month) for number in range(len(contracts))]
     ties = sum(month.count(None) for month in by_month)
     assert numbers(r"^[A-Z=]  \S+ +([\d,]+) ", output) == wins + [ties], (wins, ties, output)
@@ -187,13 +202,13 @@ def check_note(output, contracts):
 
 
 def check_map(contracts, months, prices):
-    by_month = [winners(contracts, month, [prices] * len(contracts)) for month in months]
+    lowest = [cheapest(contracts, month, [prices] * len(contracts)) for month in months]
     output = run(
         "map",
         f"--from-month {months[0]} --to-month {months[-1]} --step {hundredths(prices.step)} "
         f"--from-price {hundredths(prices[0])} --to-price {hundredths(prices[-1])}",
     )
-    check_drawn(output, contracts, by_month, months, prices)
+    check_drawn(output, contracts, lowest, months, prices)
     check_note(output, contracts)
 
 
@@ -228,8 +243,8 @@ def check_growth_map(contracts, months, rates):
 
     heading = re.search(r"by (\S+)% to (\S+)% a year, in steps of (\S+)%", output).groups()
     assert [Fraction(rate) * 100 for rate in heading] == [rates[0], rates[-1], rates.step], output
-    by_month = [winners(contracts, *point) for point in zip(months, resales)]
-    check_drawn(output, contracts, by_month, months, rates)
+    lowest = [cheapest(contracts, *point) for point in zip(months, resales)]
+    check_drawn(output, contracts, lowest, months, rates)
 
 
 def check_default_grid(contracts):
