@@ -144,6 +144,9 @@ point if it costs less there than each of the others, so a tie isn't a win
 
 - The verdict's sentence calls a contract always cheaper if, and only if, it wins every grid point.
 - The counts of each contract's wins, of ties and of grid points are exact.
+- A contract's count under "Tied cheapest at" is exactly the number of grid points where no other's total
+  cost is lower, and another's is the same. That a statement prints "tied cheapest" at just those points,
+  and that the column is shown just when there's a `=` cell, are only tested.
 - A contract gets its capital letter in a cell if, and only if, it wins every point there. This is proved
   as far as the letters in a row without color. That a map in color, as on most terminals, has the same
   letters is only tested.
@@ -169,7 +172,7 @@ Only tested:
 
 A separate model in Python checks the built program on random contracts. It checks a statement's resale
 prices, working, total costs and ranking, and a price map's default grid. For either map, without color,
-it checks the counts, the verdict, the month axis and every cell.
+it checks the counts of wins and ties, the verdict, the month axis and every cell.
 
 Speed and memory aren't proved or tested. The figures below were measured by hand.
 

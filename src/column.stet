@@ -168,6 +168,14 @@ pub fn Column.add_to_each(edit self, contracts: u64, band: Size) {
   }
 
   for contract in 0..@contract_count {
+    invariant every other in 0..@contract_count {
+      every slot in 0..@slots() {
+        @wins(other, slot)
+          == (old self).wins(other, slot)
+            + Int(slot == band and other < contract and has_bit(contracts, other))
+      }
+    }
+
     if (contracts >> contract) & 1 == 1 { @add_wins(contract, band, 1) }
   }
 }

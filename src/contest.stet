@@ -149,6 +149,8 @@ inline fn Contest.count_stretch(
 
   // A lone contender has nobody to tie with.
   winner = masks.first_set_bit(stretch.contenders)
+  prove every bit in 0..64 { has_bit(stretch.contenders, bit) == (bit == winner) }
+  prove winner < curves.size
   if column.kind is :outright { column.add_run(winner, stretch.start, stretch.end) }
 
   prove every contract in 0..curves.size {

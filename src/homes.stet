@@ -116,6 +116,13 @@ pub fn Homes.count_month(edit self, month: Month, edit column: Column) {
     match column.kind {
       :outright => {
         find_winners(tiles, count, edit winners)
+        prove every at in 0..count {
+          every contract in 0..@contracts.size {
+            (winners[at] == contract)
+              == wins_point(@contracts, contract, month, :rates(@rates), start + at, :outright)
+          }
+        }
+
         for at in 0..count {
           invariant gains_month(old column, column, @contracts, month, @rates, start + at)
 
@@ -127,6 +134,13 @@ pub fn Homes.count_month(edit self, month: Month, edit column: Column) {
       :shared => {
         var tied = [u64(0); tile_size]
         find_ties(tiles, count, edit tied)
+        prove every at in 0..count {
+          every contract in 0..@contracts.size {
+            has_bit(tied[at], contract)
+              == wins_point(@contracts, contract, month, :rates(@rates), start + at, :shared)
+          }
+        }
+
         for at in 0..count {
           invariant gains_month(old column, column, @contracts, month, @rates, start + at)
 

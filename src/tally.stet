@@ -1,4 +1,5 @@
 // Counts the grid points that each contract wins, or ties for.
+import masks
 import ./contract { Terms }
 import ./grid { Prices }
 import ./sheet { max_contracts }
@@ -96,6 +97,24 @@ spec fn are_cheapest(tiles: [Tile], at: Int, seen: Int, least: Int, cheapest: u6
     }
 }
 
+proof fn two_bits_make_a_tie(tiles: [Tile], at: Int, least: Int, cheapest: u64) {
+  require 0 <= at < tile_size, tiles.size <= max_contracts
+  require are_cheapest(tiles, at, tiles.size, least, cheapest)
+  claim every contract in 0..tiles.size {
+    shares_least(tiles, at, contract)
+      == (has_bit(cheapest, contract) and not cheapest.is_power_of_two())
+  }
+
+  first = masks.first_set_bit(cheapest)
+  rest = masks.clear_first_set_bit(cheapest)
+  prove has_bit(cheapest, first)
+  prove cheapest.is_power_of_two() == (rest == 0)
+  if rest != 0 {
+    second = masks.first_set_bit(rest)
+    prove second != first and has_bit(cheapest, second)
+  }
+}
+
 // Sets a bit for each contract that ties for cheapest, at each of the first `count` prices. It too
 // finishes its last vector.
 pub simd fn find_ties(tiles: [Tile], count: Size, edit tied: [u64; tile_size]) {
@@ -125,6 +144,13 @@ pub simd fn find_ties(tiles: [Tile], count: Size, edit tied: [u64; tile_size]) {
     }
 
     for lane in 0..lanes {
+      invariant every done in 0..at + lane {
+        every contract in 0..tiles.size {
+          has_bit(tied[done], contract) == shares_least(tiles, done, contract)
+        }
+      }
+
+      proof two_bits_make_a_tie(tiles, at + lane, least[lane], cheapest[lane])
       tied[at + lane] = if cheapest[lane].is_power_of_two() { 0 } else { cheapest[lane] }
     }
   }
