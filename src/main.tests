@@ -17,6 +17,7 @@ const expected_minimum_growth_map: Str = embed "../test/expected/map_minimum_gro
 const expected_high_values: Str = embed "../test/expected/map_high_values.txt"
 const expected_low_values: Str = embed "../test/expected/map_low_values.txt"
 const expected_ties: Str = embed "../test/expected/map_ties.txt"
+const expected_spaces: Str = embed "../test/expected/statement_spaces.txt"
 
 fn with_tool(scene: fn()) {
   scenarios.run(
@@ -386,5 +387,17 @@ test "a map with a tied cell says which contracts tie" with scenarios {
     ])
     expect run_command("map x.csv --to-month 480 --step 100000")
       == CommandResult { stdout: expected_ties }
+  })
+}
+
+test "no-break spaces from a web page are forgiven" with scenarios {
+  with_tool(() => {
+    headings = village_csv.lines()[0].replace("entry_price", "entry_price\u{a0}")
+    row =
+      "Banksia\u{a0},600000\u{a0},\u{a0}520,3%\u{202f},entry\u{a0},0%,12%\u{a0}8% 5%,30%,50%,50%,"
+        + "\"\u{a0}$25,000\""
+    write_file("x.csv", "{headings}\n{row}\n")
+    expect run_command("statement x.csv --month 18 --price 650000")
+      == CommandResult { stdout: expected_spaces }
   })
 }
