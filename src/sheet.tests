@@ -204,6 +204,33 @@ test "names are the same just when they read the same" (one: Name, other: Name) 
   )
 }
 
+// From one to three spaces, of any of Unicode's kinds.
+fn any_gap() -> Text {
+  List.filled_by(1 + Sim.below(3), _ => "{any_char("Space_Separator")}").join("")
+}
+
+test "any space is read as a plain one is, around a cell and between figures" (is_quoted: Bool) {
+  lines = [
+    "{header()},departure_minimum,home_value",
+    "Oak,1,2,3%,entry,4%,5% 6% 7%,8%,9%,10%,11,12,13",
+  ]
+  quote = if is_quoted { "\"" } else { "" }
+  var spaced = ""
+  for line in lines {
+    cells = line.split(',')
+      .map(cell => "{quote}{any_gap()}{cell.replace(" ", any_gap())}{any_gap()}{quote}")
+    spaced.add(cells.join(",") + "\n")
+  }
+
+  expect read(spaced) == read(lines.join("\n"))
+  expect read(spaced.replace("13", "")) fails Problem.blank_cell(2, "home_value")
+}
+
+test "no space is forgiven inside an amount or a percentage" (is_amount: Bool) {
+  (whole, split) = if is_amount { ("600000", "600{any_gap()}000") } else { ("6%", "6{any_gap()}%") }
+  expect read(sheet_of([classic_row.replace(whole, split)])) fails csv.RecordError { line: 2, .. }
+}
+
 test "a file holds from 1 to 26 contracts" {
   rows = List.filled_by(27, number => "{number}{classic_row}")
   expect read(sheet_of(rows[..26])).size == 26
