@@ -41,6 +41,9 @@ None.
 - Every grid point gets its exact winner, but needn't be worked out one by one.
 - Blank rows, spaces around a cell and the case of a heading are forgiven. A blank column, `Entry` for
   `entry`, semicolons between cells and text that isn't UTF-8 are refused.
+- Any Unicode space, such as a no-break one, is forgiven where a plain one is: around a cell or a heading,
+  and between the figures of `departure_yearly`. One inside an amount, or outside a cell's quotes, is
+  refused. A character of no width, such as U+200B, doesn't count as a space there.
 - A leaving date is a count of months since moving in. Leaving in month 12 means leaving at its end,
   after 12 monthly fees and a full year of the departure fee.
 - Monthly fees stop on leaving, and the home is resold at once.

@@ -20,7 +20,7 @@ YearlyRates is FromText {
 
   fn read(text: Str) -> YearlyRates? {
     var rates = List<BasisPoints>()
-    for word in text.words() { rates.push((try Percent.read(word)).points) }
+    for word in unicode.words(text) { rates.push((try Percent.read(word)).points) }
     if 1 <= rates.size <= max_years { YearlyRates { rates } } else { none }
   }
 }
@@ -159,18 +159,27 @@ fn Row.contract(self, line: Int) -> Contract {
   }
 }
 
+// A tab, or any of Unicode's spaces. A line end inside a quoted cell isn't one.
+fn is_padding(c: Char) -> Bool { c.is_space() and c is not '\n'..='\r' }
+
+// Returns the same rows on the same lines, without the spaces around each cell. The reader's own
+// trimming only knows ASCII.
+//
 // A spreadsheet saves an empty row as a line of commas, which a reader with column names would take
 // for the headings or a contract. This leaves blank lines instead, which it skips but still counts.
-fn clear_empty_rows(text: Str) -> Text {
-  var lines = text.lines(), reader = csv.reader(text, ',')
+fn tidy(text: Str) -> Text {
+  // The reader skips one byte-order mark, but a file that was saved twice may have two.
+  var reader = csv.reader(text.trim_prefix("\u{feff}"), ','), tidied = "", next_line = 1
   while reader.next() {
-    if reader.row.all(cell => cell.is_blank()) {
-      last_line = reader.line + reader.row.sum(cell => cell.count("\n"))
-      for line in reader.line..=last_line { lines[line - 1] = "" }
-    }
+    if reader.row.all(cell => cell.is_blank()) { continue }
+
+    tidied.add("\n".repeat(reader.line - next_line))
+    cells = reader.row.map(cell => Text(unicode.trim_where(cell, is_padding)))
+    csv.add_exact_row(edit tidied, cells, ',')
+    next_line = reader.line + 1 + cells.sum(cell => cell.count("\n"))
   }
 
-  lines.join("\n")
+  tidied
 }
 
 // Whether a contract's terms give a departure fee that its cap leaves no room for.
@@ -191,10 +200,10 @@ pub fn read(text: Str) -> Contracts {
     every contract in result { contract.home_value != 0 }
   }
 
-  cleared = clear_empty_rows(text)
-  if cleared.is_blank() { fail Problem.no_contracts }
-  var reader = csv.named_reader(cleared, ',')
-  reader.rename_columns(name => name.trim().lower_ascii())
+  tidied = tidy(text)
+  if tidied.is_empty() { fail Problem.no_contracts }
+  var reader = csv.named_reader(tidied, ',')
+  reader.rename_columns(name => unicode.trim(name).lower_ascii())
 
   // A column that was skipped could be a charge that the association expects to be counted.
   known = csv.column_names<Row>()
@@ -206,11 +215,7 @@ pub fn read(text: Str) -> Contracts {
   while reader.next() {
     if contracts.size == max_contracts { fail Problem.too_many_contracts }
 
-    row = reader.decode<Row>(csv.RecordOptions {
-      allow_missing: optional_columns,
-      trim_cells: true,
-    })
-
+    row = reader.decode<Row>(csv.RecordOptions { allow_missing: optional_columns })
     if row.home_value is none and reader.names.has("home_value") {
       fail Problem.blank_cell(reader.line, "home_value")
     }

@@ -27,6 +27,7 @@ test "a file is read as a spreadsheet saves it" {
   row = `Classic ,"$600,000.00",$500, 0.00%,entry,0%,6%,30%,50%,100%,"20,000"`
   text = "\u{feff}{header().replace("name,", "Name, ")}\r\n{row}\r\n,,,,,,,,,,\r\n"
   expect read(text) == [classic()]
+  expect read("\u{feff}{text}") == [classic()]
 }
 
 test "an empty row is skipped above the headings, or if it's only a space" {
@@ -224,6 +225,16 @@ test "any space is read as a plain one is, around a cell and between figures" (i
 
   expect read(spaced) == read(lines.join("\n"))
   expect read(spaced.replace("13", "")) fails Problem.blank_cell(2, "home_value")
+}
+
+test "a cell may have a tab beside it, but not a line end" {
+  expect read(sheet_of([classic_row.replace("600000", "\t600000\u{a0}\t")])) == [classic()]
+  expect read(sheet_of([classic_row.replace("Classic", "\"Classic\n\"")])) fails Problem.bad_name(2)
+}
+
+test "a refusal's line counts the line ends inside earlier cells" {
+  row = classic_row.replace("6%", "\"\u{a0}6%{each("\n", "\r\n")}6%\"")
+  expect read(sheet_of([row, "", classic_row])) fails Problem.repeated_name(5)
 }
 
 test "no space is forgiven inside an amount or a percentage" (is_amount: Bool) {
