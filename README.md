@@ -96,6 +96,14 @@ These terms can't be entered, so a contract that has one can't be compared exact
 - A refurbishment charge, or a share of gain or loss, that depends on the length of the stay.
 - Any other charge, such as a commission on the resale. Add a fixed one to `refurbishment`.
 
+There are other limits:
+
+- Interest on the entry price isn't counted. A contract that ties up more of your money can be called
+  always cheaper, though that money could have earned more than it saves you.
+- A file that's cut short can go unnoticed, if it ends after a row or inside a row's last amount.
+- An unquoted comma can go unnoticed. If a row also leaves out a cell, `25,000` is read as `25` and `000`.
+  Write `25000` or `"25,000"`, and check a statement against the contract.
+
 There can be up to 26 contracts, 720 months and $1,000,000,000 in any amount. The exit code is 1 for a
 file that can't be used, 2 for a wrong option or too large a resale price, and 3 if output was lost.
 [NOTES.md](NOTES.md) has the assumptions, and the rules for rounding.
@@ -195,3 +203,6 @@ cent up to $1,000,000,000 for 720 months, which takes about 20 s.
 A growth map works out every point, with a rate in each lane. The default one for three homes takes
 about 9 ms. The largest has 26 contracts at 2.9 million points, and takes about 0.2 s and 2 MB, or
 0.4 s with only AVX2.
+
+A map that has a `=` cell goes over its grid a second time, to count each contract's ties, and so takes
+two or three times as long. Other maps skip that.
