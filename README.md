@@ -204,5 +204,5 @@ A growth map works out every point, with a rate in each lane. The default one fo
 about 9 ms. The largest has 26 contracts at 2.9 million points, and takes about 0.2 s and 2 MB, or
 0.4 s with only AVX2.
 
-A map that has a `=` cell goes over its grid a second time, to count each contract's ties, and so takes
-two or three times as long. Other maps skip that.
+A map that has a `=` cell goes over its grid a second time, to count each contract's ties, and so can
+take up to about three times as long. Other maps skip that.

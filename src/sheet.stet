@@ -121,6 +121,7 @@ fn visible_name(name: Str) -> Text {
 
 fn Row.contract(self, line: Int) -> Contract {
   claim if succeeds { follows_row(result, self) }
+  claim if succeeds { not has_lost_fee(result) and result.home_value != 0 }
 
   // A minimum isn't counted on the resale price, so it mustn't be accepted there.
   claim if succeeds {
@@ -213,6 +214,10 @@ pub fn read(text: Str) -> Contracts {
 
   var contracts = List<Contract>(), names = Set<Text>()
   while reader.next() {
+    invariant every contract in contracts {
+      not has_lost_fee(contract) and contract.home_value != 0
+    }
+
     if contracts.size == max_contracts { fail Problem.too_many_contracts }
 
     row = reader.decode<Row>(csv.RecordOptions { allow_missing: optional_columns })
