@@ -63,12 +63,6 @@ fn Homes.fill_tiles(self, month: Month, start: Size, count: Size, edit tiles: [T
 
   growths = @growths[start..start + count]
   for index, contract in @contracts {
-    invariant every done in 0..index {
-      every at in 0..count {
-        tiles[done][at] == cost_in(@contracts[done], month, :growth(@rates.at(start + at)))
-      }
-    }
-
     values = @values[index][start..start + count]
     fill_growth_costs(
       contract.terms(month),

@@ -214,6 +214,7 @@ pub fn read(text: Str) -> Contracts {
 
   var contracts = List<Contract>(), names = Set<Text>()
   while reader.next() {
+    // Each row was checked as it became a contract.
     invariant every contract in contracts {
       not has_lost_fee(contract) and contract.home_value != 0
     }

@@ -1,5 +1,4 @@
 // Counts the grid points that each contract wins, or ties for.
-import masks
 import ./contract { Terms }
 import ./grid { Prices }
 import ./sheet { max_contracts }
@@ -104,15 +103,6 @@ proof fn two_bits_make_a_tie(tiles: [Tile], at: Int, least: Int, cheapest: u64) 
     shares_least(tiles, at, contract)
       == (has_bit(cheapest, contract) and not cheapest.is_power_of_two())
   }
-
-  first = masks.first_set_bit(cheapest)
-  rest = masks.clear_first_set_bit(cheapest)
-  prove has_bit(cheapest, first)
-  prove cheapest.is_power_of_two() == (rest == 0)
-  if rest != 0 {
-    second = masks.first_set_bit(rest)
-    prove second != first and has_bit(cheapest, second)
-  }
 }
 
 // Sets a bit for each contract that ties for cheapest, at each of the first `count` prices. It too
@@ -166,10 +156,6 @@ fn fill_tiles(terms: [Terms], prices: Prices, start: Size, count: Size, edit til
   }
 
   for contract in 0..terms.size {
-    invariant every done in 0..contract {
-      every at in 0..count { tiles[done][at] == terms[done].cost(prices.at(start + at)) }
-    }
-
     fill_costs(terms[contract], prices, start, edit tiles[contract][..count])
   }
 }
@@ -232,6 +218,7 @@ pub fn count_wins(terms: [Terms], prices: Prices, start: Size, end: Size) -> Tal
     count = min(end - at, tile_size)
     judge_tile(terms, prices, at, count, edit tiles, edit winners)
     for contract in 0..terms.size {
+      // The contracts before this one have had the tile counted.
       invariant wins.size == terms.size and every other in 0..terms.size {
         wins[other] == wins_between(
           terms,
@@ -292,6 +279,7 @@ pub fn count_ties(terms: [Terms], prices: Prices, start: Size, end: Size) -> Lis
     fill_tiles(terms, prices, at, count, edit tiles)
     find_ties(tiles, count, edit tied)
     for contract in 0..terms.size {
+      // The contracts before this one have had the tile counted.
       invariant ties.size == terms.size and every other in 0..terms.size {
         ties[other] == wins_between(
           terms,
