@@ -84,7 +84,8 @@ None.
 ### Comparing by growth
 
 - The `home_value` column is optional. If it's there, every row must fill it, even to compare by
-  price. A blank value, or one of 0, is refused with exit 1 in every command, naming the line and the column.
+  price. A blank value, or one of 0, is refused with exit 1 in every command, naming the line and the
+  column.
 - Comparing by growth without that column is refused with exit 1, naming it.
 - A growth rate is from -20% to 20%, and a step from 0.01% to 20%. A `+` is refused, as it is in any
   other number, and `-0%` is 0%.

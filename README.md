@@ -173,7 +173,8 @@ Only tested:
 - Reading the file's text and the options: that a good file is accepted with all of its rows, and that a
   mistake is refused, such as two contracts with one name, or a blank minimum.
 - Which contract a refusal names, its exit code, and when the note about one resale price is printed.
-- The exact ends of the default grid, the size of the map's cells, and passing them on to the proved code.
+- Choosing the default grid's exact ends and the size of the map's cells, and passing them on to the
+  proved code.
 - Printing the statements' words and figures, and ranking them from the cheapest.
 - Putting the map together: its rows, columns, colors and labels, the table of scores, and the verdict
   below them.
@@ -204,5 +205,5 @@ A growth map works out every point, with a rate in each lane. The default one fo
 about 9 ms. The largest has 26 contracts at 2.9 million points, and takes about 0.2 s and 2 MB, or
 0.4 s with only AVX2.
 
-A map that has a `=` cell goes over its grid a second time, to count each contract's ties, and so can
-take up to about three times as long. Other maps skip that.
+A map that has a `=` cell goes over its grid a second time, to count each contract's ties, and so takes
+longer: four times as long at most, in the cases that were timed. Other maps skip that.

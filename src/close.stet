@@ -59,6 +59,7 @@ fn compare_each_price(
       == (old wins)[contract] + times * wins_between(terms, contract, prices, start, end, kind)
   }
 
+  // Ties are seldom counted, so they have no shortcut for a few prices.
   if kind is :shared or end - start >= lanes {
     counted = match kind {
       :outright => count_wins(terms, prices, start, end).wins

@@ -137,6 +137,7 @@ pub fn Column.new(
   Column { kind, contract_count, side_count, band_size, band_count, blocks }
 }
 
+// Reads `wins`, which only proofs can call.
 pub fn Column.counted(self, contract: Size, band: Size) -> Int {
   require contract < @contract_count, band < @band_count
   claim result == @wins(contract, band)
