@@ -1,6 +1,6 @@
 // These tests run the real main on a simulated machine.
 import server/scenarios { CommandResult, run_command, write_file }
-import ./samples { homes_csv, village_csv }
+import ./samples { homes_csv, sheet_of, village_csv }
 
 const expected_map: Str = embed "../test/expected/map.txt"
 const expected_statement: Str = embed "../test/expected/statement.txt"
@@ -28,12 +28,16 @@ fn with_tool(scene: fn()) {
   )
 }
 
-// Writes x.csv, with some of the contracts in homes.csv and then some other rows.
-fn write_homes(names: [Str], others: [Str] = []) {
-  lines = homes_csv.lines()
-  rows = lines.filter(line => names.has(line.cut(',').0))
-  write_file("x.csv", ([lines[0]] + rows + others).join("\n"))
-}
+fn write_sheet(rows: [Text], extra: [Str] = []) { write_file("x.csv", sheet_of(rows, extra)) }
+
+// These rows have just the required columns.
+const banksia = "Banksia,600000,520,3%,entry,0%,4%,30%,50%,50%,25000"
+const wattle = "Wattle,600000,520,3%,entry,0%,6%,30%,50%,50%,25000"
+const acacia = "Acacia,640000,700,3%,entry,1%,2.5%,10%,25%,0%,10000"
+const jarrah = "Jarrah,500000,600,3%,resale,3%,6%,35%,100%,100%,20000"
+const small = "Small,450000,520,3%,entry,0%,6%,30%,50%,50%,25000"
+const large = "Large,800000,520,3%,entry,0%,2%,10%,50%,50%,25000"
+const discount = "Discount,500000,600,3%,resale,3%,6%,35%,100%,100%,20000"
 
 fn refused(exit_code: u8, message: Str) -> CommandResult {
   CommandResult { exit_code, stderr: "exit-costs: {message}\n" }
@@ -66,7 +70,7 @@ test "a file that can't be used ends with 1" with scenarios {
     expect run_command("statement x.csv --month 1 --price 1")
       == refused(1, "x.csv: no such file or folder")
 
-    write_file("x.csv", village_csv.replace("Wattle Fixed", "banksia classic"))
+    write_sheet([banksia, wattle.replace("Wattle", "banksia")])
     expect run_command("statement x.csv --month 1 --price 1")
       == refused(1, "x.csv: line 3: an earlier contract has the same name")
   })
@@ -111,19 +115,20 @@ test "an empty grid ends with 2" with scenarios {
 
 test "a lone contract isn't called always cheaper" with scenarios {
   with_tool(() => {
-    write_file("one.csv", village_csv.lines()[..2].join("\n"))
-    expect run_command("map one.csv")
-      == refused(1, "one.csv: a map needs at least two contracts to compare")
+    write_sheet([banksia])
+    expect run_command("map x.csv")
+      == refused(1, "x.csv: a map needs at least two contracts to compare")
   })
 }
 
 test "a statement by growth resells each home for its own price" with scenarios {
   with_tool(() => {
-    write_homes(["Small", "Large"])
+    write_sheet(["{small},450000", "{large},800000"], ["home_value"])
     expect run_command("statement x.csv --month 30 --growth 4%")
       == CommandResult { stdout: expected_rising }
 
-    write_homes(["Discount"], ["Upfront,700000,600,3%,entry,0%,1%,5%,50%,25%,0,612345.67"])
+    upfront = "Upfront,700000,600,3%,entry,0%,1%,5%,50%,25%,0"
+    write_sheet(["{discount},612345.67", "{upfront},612345.67"], ["home_value"])
     expect run_command("statement x.csv --month 19 --growth -1.75%")
       == CommandResult { stdout: expected_falling }
   })
@@ -153,7 +158,8 @@ test "a statement by growth needs a rate in range, home values and prices that f
 
 test "a map by growth stops at the last step that doesn't pass --to-growth" with scenarios {
   with_tool(() => {
-    write_homes(["Small"], ["Twin,450000,520,3%,entry,0%,6%,30%,100%,100%,25000,450000"])
+    twin = "Twin,450000,520,3%,entry,0%,6%,30%,100%,100%,25000"
+    write_sheet(["{small},450000", "{twin},450000"], ["home_value"])
     rates = "--from-growth -3% --to-growth 4% --growth-step 1.5%"
     expect run_command("map x.csv --by-growth --from-month 10 --to-month 14 {rates}")
       == CommandResult { stdout: expected_twins }
@@ -162,7 +168,7 @@ test "a map by growth stops at the last step that doesn't pass --to-growth" with
 
 test "a map by price warns that the entry prices differ" with scenarios {
   with_tool(() => {
-    write_file("x.csv", homes_csv.lines()[..3].map(line => line.cut_last(',').0).join("\n"))
+    write_sheet([small, large])
     expect run_command(
       "map x.csv --to-month 24 --from-price 400000 --to-price 900000 --step 100000"
     ) == CommandResult { stdout: expected_note }
@@ -205,7 +211,7 @@ test "a map by growth needs home values, and prices that fit at every grid point
     expect run_command("map village.csv --by-growth")
       == refused(1, "village.csv: comparing by growth needs the column home_value")
 
-    write_homes(["Small", "Large"])
+    write_sheet(["{small},450000", "{large},800000"], ["home_value"])
     expect run_command("map x.csv --by-growth --to-growth 20%")
       == refused(2, "the home under Large would resell for over $1,000,000,000")
 
@@ -219,19 +225,9 @@ test "a map by growth needs home values, and prices that fit at every grid point
   })
 }
 
-const banksia = "Banksia,600000,520,3%,entry,0%,4%,30%,50%,50%,25000"
-const wattle = "Wattle,600000,520,3%,entry,0%,6%,30%,50%,50%,25000"
-const acacia = "Acacia,640000,700,3%,entry,1%,2.5%,10%,25%,0%,10000"
-const jarrah = "Jarrah,500000,600,3%,resale,3%,6%,35%,100%,100%,20000"
-
-// Writes x.csv, with some optional columns after the required ones.
-fn write_sheet(columns: Str, rows: [Text]) {
-  write_file("x.csv", "{village_csv.lines()[0]},{columns}\n{rows.join("\n")}\n")
-}
-
 test "a minimum makes a short stay dearer, in a statement and on a map" with scenarios {
   with_tool(() => {
-    write_sheet("departure_minimum", ["{banksia},30000", "{wattle},0"])
+    write_sheet(["{banksia},30000", "{wattle},0"], ["departure_minimum"])
     expect run_command("statement x.csv --month 6 --price 620000")
       == CommandResult { stdout: expected_minimum }
     expect run_command(
@@ -243,11 +239,10 @@ test "a minimum makes a short stay dearer, in a statement and on a map" with sce
 test "a cent decides whether the minimum is charged" with scenarios {
   with_tool(() => {
     terms = banksia.trim_prefix("Banksia,")
-    write_sheet("departure_minimum", [
-      "Equal,{terms},30000",
-      "Cent over,{terms},\"$30,000.01\"",
-      "Cent under,{terms},29999.99",
-    ])
+    write_sheet(
+      ["Equal,{terms},30000", "Cent over,{terms},\"$30,000.01\"", "Cent under,{terms},29999.99"],
+      ["departure_minimum"],
+    )
     expect run_command("statement x.csv --month 15 --price 590000")
       == CommandResult { stdout: expected_minimum_edge }
   })
@@ -256,7 +251,7 @@ test "a cent decides whether the minimum is charged" with scenarios {
 test "a minimum is counted by growth too" with scenarios {
   with_tool(() => {
     rows: List<Text> = ["{banksia},30000,600000", "{acacia},42500.50,655000", "{jarrah},0,500000"]
-    write_sheet("departure_minimum,home_value", rows)
+    write_sheet(rows, ["departure_minimum", "home_value"])
     expect run_command("statement x.csv --month 19 --growth 4%")
       == CommandResult { stdout: expected_minimum_growth }
     expect run_command("map x.csv --by-growth --to-month 60 --growth-step 1%")
@@ -266,7 +261,7 @@ test "a minimum is counted by growth too" with scenarios {
 
 test "a minimum that's blank, or for a fee on the resale price, ends with 1" with scenarios {
   with_tool(() => {
-    write_sheet("departure_minimum", ["{banksia},30000", "{wattle},"])
+    write_sheet(["{banksia},30000", "{wattle},"], ["departure_minimum"])
     expect run_command("statement x.csv --month 6 --price 620000") == refused(
       1,
       "x.csv: line 3: departure_minimum is blank, but every row must fill it if the column is there",
@@ -277,7 +272,7 @@ test "a minimum that's blank, or for a fee on the resale price, ends with 1" wit
       "{acacia},42500.50,655000",
       "{jarrah},15000,500000",
     ]
-    write_sheet("departure_minimum,home_value", rows)
+    write_sheet(rows, ["departure_minimum", "home_value"])
     expect run_command("map x.csv")
       == refused(1, "x.csv: line 4: departure_minimum must be 0 if departure_base is resale")
   })
@@ -285,7 +280,7 @@ test "a minimum that's blank, or for a fee on the resale price, ends with 1" wit
 
 test "minimums of 0 change no answer" with scenarios {
   with_tool(() => {
-    write_sheet("departure_minimum", village_csv.lines()[1..].map(row => "{row},0"))
+    write_sheet(village_csv.lines()[1..].map(row => "{row},0"), ["departure_minimum"])
     expect run_command("statement x.csv --month 35 --price 720,000")
       == CommandResult { stdout: expected_statement }
     expect run_command("map x.csv --step 50,000") == CommandResult { stdout: expected_map }
@@ -299,25 +294,30 @@ test "a cap of 0% that would wipe out a departure fee ends with 1" with scenario
       "x.csv: line 2: departure_cap is 0%, but the contract has a departure fee (write 100% for no cap)",
     )
 
-    write_sheet("departure_minimum", [
-      "Oak,600000,500,3%,entry,0%,4%,0%,50%,50%,20000,30000",
-      "Elm,600000,500,3%,entry,0%,2%,10%,50%,50%,20000,0",
-    ])
+    write_sheet(
+      [
+        "Oak,600000,500,3%,entry,0%,4%,0%,50%,50%,20000,30000",
+        "Elm,600000,500,3%,entry,0%,2%,10%,50%,50%,20000,0",
+      ],
+      ["departure_minimum"],
+    )
     expect run_command("map x.csv") == refusal
 
-    row = "Oak,600000,500,3%,resale,0%,0% 4%,0%,50%,50%,20000"
-    write_file("x.csv", "{village_csv.lines()[0]}\n{row}\n")
+    write_sheet(["Oak,600000,500,3%,resale,0%,0% 4%,0%,50%,50%,20000"])
     expect run_command("statement x.csv --month 6 --price 600000") == refusal
   })
 }
 
 test "a statement mentions a minimum that's above the cap" with scenarios {
   with_tool(() => {
-    write_sheet("departure_minimum", [
-      "Above,90000,500,3%,entry,0%,2%,10%,50%,50%,2000,15000",
-      "Equal,90000,500,3%,entry,0%,2%,10%,50%,50%,2000,9000",
-      "No fee,90000,900,3%,entry,0%,0%,0%,0%,0%,2000,0",
-    ])
+    write_sheet(
+      [
+        "Above,90000,500,3%,entry,0%,2%,10%,50%,50%,2000,15000",
+        "Equal,90000,500,3%,entry,0%,2%,10%,50%,50%,2000,9000",
+        "No fee,90000,900,3%,entry,0%,0%,0%,0%,0%,2000,0",
+      ],
+      ["departure_minimum"],
+    )
     expect run_command("statement x.csv --month 6 --price 92000")
       == CommandResult { stdout: expected_minimum_capped }
   })
@@ -325,10 +325,13 @@ test "a statement mentions a minimum that's above the cap" with scenarios {
 
 test "a home value of 0 ends with 1, in every command" with scenarios {
   with_tool(() => {
-    write_sheet("home_value", [
-      "Oak,600000,500,3%,resale,0%,6%,30%,0%,0%,20000,0",
-      "Elm,600000,500,3%,entry,0%,2%,10%,0%,0%,20000,600000",
-    ])
+    write_sheet(
+      [
+        "Oak,600000,500,3%,resale,0%,6%,30%,0%,0%,20000,0",
+        "Elm,600000,500,3%,entry,0%,2%,10%,0%,0%,20000,600000",
+      ],
+      ["home_value"],
+    )
     for command in [
       "map x.csv --by-growth",
       "map x.csv",
@@ -345,17 +348,23 @@ test "a home value of 0 ends with 1, in every command" with scenarios {
 
 test "the usual prices reach homes that are worth more, or less, than they cost" with scenarios {
   with_tool(() => {
-    write_sheet("home_value", [
-      "Oak,200000,500,0%,entry,0%,4%,30%,0%,0%,0,800000",
-      "Elm,200000,500,0%,entry,0%,4%,30%,50%,0%,210000,800000",
-    ])
+    write_sheet(
+      [
+        "Oak,200000,500,0%,entry,0%,4%,30%,0%,0%,0,800000",
+        "Elm,200000,500,0%,entry,0%,4%,30%,50%,0%,210000,800000",
+      ],
+      ["home_value"],
+    )
     expect run_command("map x.csv --to-month 60 --step 50000")
       == CommandResult { stdout: expected_high_values }
 
-    write_sheet("home_value", [
-      "Oak,600000,500,3%,entry,0%,4%,30%,50%,100%,20000,250000",
-      "Elm,600000,500,3%,entry,0%,6%,30%,50%,0%,20000,250000",
-    ])
+    write_sheet(
+      [
+        "Oak,600000,500,3%,entry,0%,4%,30%,50%,100%,20000,250000",
+        "Elm,600000,500,3%,entry,0%,6%,30%,50%,0%,20000,250000",
+      ],
+      ["home_value"],
+    )
     expect run_command("map x.csv --to-month 12 --step 100000")
       == CommandResult { stdout: expected_low_values }
   })
@@ -363,7 +372,7 @@ test "the usual prices reach homes that are worth more, or less, than they cost"
 
 test "home values move only the ends that aren't given, and the help says how" with scenarios {
   with_tool(() => {
-    write_sheet("home_value", ["{banksia},250150", "{wattle},400000000"])
+    write_sheet(["{banksia},250150", "{wattle},400000000"], ["home_value"])
     for (options, prices) in [
       ("", "$125,000 to $1,000,000,000"),
       (" --from-price 500000", "$500,000 to $1,000,000,000"),
@@ -380,11 +389,14 @@ test "home values move only the ends that aren't given, and the help says how" w
 
 test "a map with a tied cell says which contracts tie" with scenarios {
   with_tool(() => {
-    write_sheet("departure_minimum", [
-      "Oak,600000,500,3%,entry,0%,6%,30%,50%,50%,20000,0",
-      "Ash,600000,500,3%,entry,0%,6%,30%,50%,50%,20000,30000",
-      "Elm,600000,900,3%,entry,0%,4%,35%,50%,50%,20000,0",
-    ])
+    write_sheet(
+      [
+        "Oak,600000,500,3%,entry,0%,6%,30%,50%,50%,20000,0",
+        "Ash,600000,500,3%,entry,0%,6%,30%,50%,50%,20000,30000",
+        "Elm,600000,900,3%,entry,0%,4%,35%,50%,50%,20000,0",
+      ],
+      ["departure_minimum"],
+    )
     expect run_command("map x.csv --to-month 480 --step 100000")
       == CommandResult { stdout: expected_ties }
   })
@@ -392,11 +404,10 @@ test "a map with a tied cell says which contracts tie" with scenarios {
 
 test "no-break spaces from a web page are forgiven" with scenarios {
   with_tool(() => {
-    headings = village_csv.lines()[0].replace("entry_price", "entry_price\u{a0}")
     row =
       "Banksia\u{a0},600000\u{a0},\u{a0}520,3%\u{202f},entry\u{a0},0%,12%\u{a0}8% 5%,30%,50%,50%,"
         + "\"\u{a0}$25,000\""
-    write_file("x.csv", "{headings}\n{row}\n")
+    write_file("x.csv", sheet_of([row]).replace("entry_price", "entry_price\u{a0}"))
     expect run_command("statement x.csv --month 18 --price 650000")
       == CommandResult { stdout: expected_spaces }
   })

@@ -27,6 +27,12 @@ pub const village_csv: Str = embed "../examples/village.csv"
 pub const homes_csv: Str = embed "../examples/homes.csv"
 pub const district_csv: Str = embed "../examples/district.csv"
 
+// A file's text, with the required columns and then the `extra` ones.
+pub fn sheet_of(rows: [Text], extra: [Str] = []) -> Text {
+  headings = village_csv.lines()[0].split(',').list() + extra
+  "{headings.join(",")}\n{rows.map(row => "{row}\n").join("")}"
+}
+
 // Up to `most` prices. Small steps make ties, and large ones reach the largest amounts.
 pub fn any_prices(most: Size) -> Prices {
   count = 1 + Sim.below(most)

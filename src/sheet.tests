@@ -1,11 +1,13 @@
 import sim
-import ./samples { classic, village_csv }
+import ./samples { classic, sheet_of, village_csv }
 
 const classic_row = "Classic,600000,500,0%,entry,0%,6%,30%,50%,100%,20000"
 
-fn header() -> Str { village_csv.lines()[0] }
-
-fn sheet_of(rows: [Text]) -> Text { "{header()}\n{rows.join("\n")}\n" }
+// A sheet with a classic contract for each of an optional column's cells. Its last line has no end.
+fn with_column(column: Str, cells: [Str]) -> Text {
+  rows = List.filled_by(cells.size, index => "{index} {classic_row},{cells[index]}")
+  sheet_of(rows, [column]).trim_suffix("\n")
+}
 
 fn refusal(text: Str) -> Text {
   _ = read(text) catch e { return "{e}" }
@@ -25,7 +27,7 @@ test "each column goes to its own term" {
 
 test "a file is read as a spreadsheet saves it" {
   row = `Classic ,"$600,000.00",$500, 0.00%,entry,0%,6%,30%,50%,100%,"20,000"`
-  text = "\u{feff}{header().replace("name,", "Name, ")}\r\n{row}\r\n,,,,,,,,,,\r\n"
+  text = "\u{feff}" + sheet_of([row, ",,,,,,,,,,"]).replace("name,", "Name, ").replace("\n", "\r\n")
   expect read(text) == [classic()]
   expect read("\u{feff}{text}") == [classic()]
 }
@@ -72,52 +74,58 @@ test "a blank or unreadable term is refused" {
 }
 
 test "a missing column is refused" {
-  var names = header().split(',').list(), cells = classic_row.split(',').list()
   column = each(0..11)
-  _ = (names.remove(column), cells.remove(column))
-  expect read("{names.join(",")}\n{cells.join(",")}") fails csv.RecordError { .. }
+  lines = sheet_of([classic_row]).lines().map(line => {
+    var cells = line.split(',').list()
+    _ = cells.remove(column)
+    cells.join(",")
+  })
+
+  expect read(lines.join("\n")) fails csv.RecordError { .. }
 }
 
 test "a home's value is read if its column is there" {
   expect read(sheet_of([classic_row]))[0].home_value is none
-  expect read(" Home_Value,{header()}\n\"$612,345.67\",{classic_row}")
+  expect read(" Home_Value," + sheet_of(["\"$612,345.67\",{classic_row}"]))
     == [Contract { ..classic(), home_value: 612_345_67 }]
 }
 
 test "if there's a column of home values, every row must fill it" {
-  start = "{header()},home_value\n{classic_row},"
   blank = each("", " ", "\"\"")
-  expect read(start + blank) fails Problem.blank_cell(2, "home_value")
-  expect read("{start}1\nOld {classic_row},{blank}") fails Problem.blank_cell(3, "home_value")
-  expect read(start + each("n/a", "-1", "1000000000.01")) fails csv.RecordError { line: 2, .. }
+  expect read(with_column("home_value", [blank])) fails Problem.blank_cell(2, "home_value")
+  expect read(with_column("home_value", ["1", blank])) fails Problem.blank_cell(3, "home_value")
+
+  unreadable = with_column("home_value", [each("n/a", "-1", "1000000000.01")])
+  expect read(unreadable) fails csv.RecordError { line: 2, .. }
 }
 
 test "a home is worth at least a cent, however its value is written" {
-  start = "{header()},home_value\n{classic_row},1\nOld {classic_row},"
-  expect read(start + each("0", "$0", "0.00", " 000 ")) fails Problem.zero_home_value(3)
-  expect read(start + "0.01")[1].home_value == 1
+  zero = each("0", "$0", "0.00", " 000 ")
+  expect read(with_column("home_value", ["1", zero])) fails Problem.zero_home_value(3)
+  expect read(with_column("home_value", ["1", "0.01"]))[1].home_value == 1
 }
 
 test "a minimum is read if its column is there, with or without home values" {
   expect read(sheet_of([classic_row]))[0].departure_minimum == 0
-  expect read(" Departure_Minimum,{header()}\n\"$30,000.01\",{classic_row}")
+  expect read(" Departure_Minimum," + sheet_of(["\"$30,000.01\",{classic_row}"]))
     == [Contract { ..classic(), departure_minimum: 30_000_01 }]
-  expect read("{header()},home_value,departure_minimum\n{classic_row},1,2")
+  expect read(sheet_of(["{classic_row},1,2"], ["home_value", "departure_minimum"]))
     == [Contract { ..classic(), home_value: 1_00, departure_minimum: 2_00 }]
 }
 
 test "if there's a column of minimums, every row must fill it" {
-  start = "{header()},departure_minimum\n{classic_row},0\nOld {classic_row},"
-  expect read(start + each("", " ", "\"\"")) fails Problem.blank_cell(3, "departure_minimum")
-  expect refusal(start + each("n/a", "-1", "5%", "0.001", "1000000000.01"))
+  blank = with_column("departure_minimum", ["0", each("", " ", "\"\"")])
+  expect read(blank) fails Problem.blank_cell(3, "departure_minimum")
+
+  unreadable = each("n/a", "-1", "5%", "0.001", "1000000000.01")
+  expect refusal(with_column("departure_minimum", ["0", unreadable]))
     == "departure_minimum: must be an amount from 0 to 1,000,000,000, such as 650000 or $1,250.50, on line 3"
 }
 
 test "a fee on the resale price can't have a minimum" {
   row = classic_row.replace("entry", "resale").replace("6%,30%", each("6%,30%", "0%,0%"))
-  start = "{header()},departure_minimum\n{row},"
-  expect read(start + "$0.00") == read(sheet_of([row]))
-  expect read(start + "0.01") fails Problem.minimum_on_resale(2)
+  expect read(sheet_of(["{row},$0.00"], ["departure_minimum"])) == read(sheet_of([row]))
+  expect read(sheet_of(["{row},0.01"], ["departure_minimum"])) fails Problem.minimum_on_resale(2)
 }
 
 test "a fee that a row gives is charged in the end, or the row is refused for its cap" {
@@ -126,7 +134,7 @@ test "a fee that a row gives is charged in the end, or the row is refused for it
   cap = each("0%", "0.00%", "0.01%", "100%")
   row = "Oak,600000,500,0%,entry,{start},{yearly},{cap},0%,0%,0,{minimum}"
   gives_fee = "{start}{yearly}{minimum}".contains("1")
-  contracts = read("{header()},departure_minimum\n{row}") catch e {
+  contracts = read(sheet_of([row], ["departure_minimum"])) catch e {
     expect gives_fee and not cap.contains("1")
     expect "{e}".starts_with("line 2: departure_cap ")
     return
@@ -136,13 +144,12 @@ test "a fee that a row gives is charged in the end, or the row is refused for it
 }
 
 test "an unknown column is refused" {
-  expect read("{header()},legal_fee\n{classic_row},900") fails Problem.unknown_column("legal_fee")
+  expect read(with_column("legal_fee", ["900"])) fails Problem.unknown_column("legal_fee")
 }
 
 test "a column that's given twice is refused, since one of its terms would be ignored" {
   name = each("refurbishment", " Refurbishment")
-  expect refusal("{header()},{name}\n{classic_row},900")
-    == "two columns have the same name, on line 1"
+  expect refusal(with_column(name, ["900"])) == "two columns have the same name, on line 1"
 }
 
 test "a row with a cell too few or too many is refused" {
@@ -211,19 +218,17 @@ fn any_gap() -> Text {
 }
 
 test "any space is read as a plain one is, around a cell and between figures" (is_quoted: Bool) {
-  lines = [
-    "{header()},departure_minimum,home_value",
-    "Oak,1,2,3%,entry,4%,5% 6% 7%,8%,9%,10%,11,12,13",
-  ]
+  row = "Oak,1,2,3%,entry,4%,5% 6% 7%,8%,9%,10%,11,12,13"
+  text = sheet_of([row], ["departure_minimum", "home_value"])
   quote = if is_quoted { "\"" } else { "" }
   var spaced = ""
-  for line in lines {
+  for line in text.lines() {
     cells = line.split(',')
       .map(cell => "{quote}{any_gap()}{cell.replace(" ", any_gap())}{any_gap()}{quote}")
     spaced.add(cells.join(",") + "\n")
   }
 
-  expect read(spaced) == read(lines.join("\n"))
+  expect read(spaced) == read(text)
   expect read(spaced.replace("13", "")) fails Problem.blank_cell(2, "home_value")
 }
 
