@@ -27,6 +27,15 @@ pub const village_csv: Str = embed "../examples/village.csv"
 pub const homes_csv: Str = embed "../examples/homes.csv"
 pub const district_csv: Str = embed "../examples/district.csv"
 
+// These rows have just the required columns.
+pub const banksia = "Banksia,600000,520,3%,entry,0%,4%,30%,50%,50%,25000"
+pub const wattle = "Wattle,600000,520,3%,entry,0%,6%,30%,50%,50%,25000"
+pub const acacia = "Acacia,640000,700,3%,entry,1%,2.5%,10%,25%,0%,10000"
+pub const jarrah = "Jarrah,500000,600,3%,resale,3%,6%,35%,100%,100%,20000"
+pub const small = "Small,450000,520,3%,entry,0%,6%,30%,50%,50%,25000"
+pub const large = "Large,800000,520,3%,entry,0%,2%,10%,50%,50%,25000"
+pub const discount = "Discount,500000,600,3%,resale,3%,6%,35%,100%,100%,20000"
+
 // A file's text, with the required columns and then the `extra` ones.
 pub fn sheet_of(rows: [Text], extra: [Str] = []) -> Text {
   headings = village_csv.lines()[0].split(',').list() + extra
