@@ -174,6 +174,14 @@ test "a name can't differ from another, or from none, just by what can't be seen
   expect read(sheet_of([classic_row.replace("Classic", "\u{200b}")])) fails Problem.bad_name(2)
 }
 
+test "a name can't hold a tab or a direction mark, but a blank Braille pattern counts as seen" {
+  marked = classic_row.replace("Classic", each("Oak\tCourt", "Oak\u{200e}Court", "Oak\u{200e}"))
+  expect read(sheet_of([marked])) fails Problem.bad_name(2)
+
+  rows = ["Oak", "Oak\u{2800}", "\u{2800}"].map(name => classic_row.replace("Classic", name))
+  expect read(sheet_of(rows)).size == 3
+}
+
 // Any character that has a Unicode property, but for those that a name may never hold.
 fn any_char(property: Str) -> Char {
   ranges = unicode.property_ranges(property) else panic("it's one of Unicode's")

@@ -35,7 +35,7 @@ test "a statement by growth needs a rate in range, home values and prices that f
 
 test "an empty grid ends with 2" with scenarios {
   with_tool(() => {
-    expect run_command("map village.csv --from-month 9 --to-month 8")
+    expect run_command("map village.csv --from-month {each("9 --to-month 8", "500")}")
       == refused(2, "--from-month is after --to-month (see --help)")
     expect run_command("map village.csv --step 0")
       == refused(2, "--step must be at least 0.01 (see --help)")

@@ -16,7 +16,7 @@ test "a file that can't be used ends with 1" with scenarios {
 
 test "a lone contract isn't called always cheaper" with scenarios {
   with_tool(() => {
-    write_sheet([banksia])
+    write_sheet(["Oak,600000,500,3%,entry,0%,6%,30%,50%,50%,20000"])
     expect run_command("map x.csv")
       == refused(1, "x.csv: a map needs at least two contracts to compare")
   })
@@ -82,5 +82,19 @@ test "a home value of 0 ends with 1, in every command" with scenarios {
         "x.csv: line 2: home_value is 0, but must be what the home would resell for on moving in",
       )
     }
+  })
+}
+
+test "a refusal's line counts the empty rows above it" with scenarios {
+  with_tool(() => {
+    write_sheet([
+      "Oak Court,600000,500,3%,entry,0%,6%,30%,50%,50%,20000",
+      ",,,,,,,,,,",
+      "",
+      "Elm,600000,500,3%,entry,0%,6%,30%,50%,50%,20000",
+      "OAK  court,600000,500,3%,entry,0%,6%,30%,50%,50%,20000",
+    ])
+    expect run_command("map x.csv")
+      == refused(1, "x.csv: line 6: an earlier contract has the same name")
   })
 }

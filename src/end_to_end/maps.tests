@@ -92,3 +92,48 @@ test "a map with a tied cell says which contracts tie" with scenarios {
     expect run_command("map x.csv --to-month 480 --step 100000") == prints("map_ties.txt")
   })
 }
+
+test "a few ties spoil the verdict, and no share is rounded to all or none" with scenarios {
+  with_tool(() => {
+    write_sheet([
+      "Oak,600000,500,3%,entry,0%,6%,30%,50%,50%,20000",
+      "Elm,600000,500,3%,entry,0%,6%,30%,100%,50%,20000",
+    ])
+    expect run_command("map x.csv --to-month 6 --from-price 600000 --to-price 899900")
+      == prints("map_few_ties.txt")
+  })
+}
+
+test "ties that rounding decides are counted at every cent" with scenarios {
+  with_tool(() => {
+    write_sheet([
+      "Oak,600000,500,0%,entry,6%,0%,6%,25%,50%,20000",
+      "Ash,600000.01,500,0%,entry,6%,0%,6%,25%,50%,20000",
+      "Elm,600000,500,0%,entry,6%,0%,6%,25%,25%,20000",
+    ])
+    expect run_command(
+      "map x.csv --to-month 3 --from-price 599990 --to-price 600009.99 --step 0.01"
+    ) == prints("map_cent_ties.txt")
+  })
+}
+
+test "a map by growth says which contracts tie" with scenarios {
+  with_tool(() => {
+    write_sheet(
+      [
+        "Oak,600000,500,3%,entry,0%,6%,30%,50%,50%,20000,600000",
+        "Ash,600000,500,3%,entry,0%,6%,30%,50%,0%,20000,600000",
+        "Elm,600000,500,3%,entry,0%,6%,30%,0%,0%,20000,600000",
+        "Fir,450000,500,3%,entry,0%,4%,30%,0%,100%,32000,450000",
+      ],
+      ["home_value"],
+    )
+    expect run_command("map x.csv --by-growth --to-month 30") == prints("map_growth_ties.txt")
+  })
+}
+
+test "a month may have a +" with scenarios {
+  with_tool(() => {
+    expect run_command("map village.csv --to-month=+5").stdout.contains("each month from 1 to 5\n")
+  })
+}

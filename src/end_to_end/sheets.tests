@@ -43,3 +43,18 @@ test "no-break spaces from a web page are forgiven" with scenarios {
       == prints("statement_spaces.txt")
   })
 }
+
+test "a sheet may have its columns in any order, quotes and empty rows" with scenarios {
+  with_tool(() => {
+    lines = [
+      "\u{feff},,,,,,,,,,",
+      "Refurbishment,Name,Entry_Price,MONTHLY_FEE,monthly_fee_rise,departure_base,departure_cap,departure_start,departure_yearly,loss_share,gain_share",
+      "",
+      `"$25,000","Oak, Stage ""2""","$600,000.00",$520.50, 3.00% ,entry,30%,0%,12% 8% 5%,100%,50%`,
+      ",,,",
+    ]
+    write_file("x.csv", lines.join("\r\n") + "\r\n")
+    expect run_command("statement x.csv --month 31 --price 650000")
+      == prints("statement_spreadsheet.txt")
+  })
+}

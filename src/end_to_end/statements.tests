@@ -48,3 +48,24 @@ test "a statement mentions a minimum that's above the cap" with scenarios {
       == prints("statement_minimum_capped.txt")
   })
 }
+
+test "a resident who bears a large loss owes money on leaving" with scenarios {
+  with_tool(() => {
+    write_sheet([
+      "Oak,600000,500,3%,entry,0%,6%,30%,50%,100%,20000",
+      "Elm,600000,650,2.5%,resale,3%,12% 8% 5%,25%,100%,0%,0",
+    ])
+    expect run_command("statement x.csv --month 61 --price 100000") == prints("statement_owed.txt")
+  })
+}
+
+test "residents who come out ahead are ranked too, and a cent breaks a tie" with scenarios {
+  with_tool(() => {
+    write_sheet([
+      "Oak,600000,500,3%,entry,0%,6%,30%,50%,50%,20000.01",
+      "Ash,600000,500,3%,entry,0%,6%,30%,50%,50%,20000",
+      "Elm,600000,1500,3%,entry,0%,6%,30%,50%,0%,19000",
+    ])
+    expect run_command("statement x.csv --month 1 --price 900000") == prints("statement_ahead.txt")
+  })
+}
