@@ -4,7 +4,7 @@ part proofs/close
 import ./contract { Terms }
 import ./grid { Prices, Step }
 import ./money { Cents, Rate, whole_rate }
-import ./tally { count_ties, count_wins }
+import ./tally { count_wins }
 import ./vector { lanes }
 import ./wins { Win, has_win, is_cheapest, wins_at, wins_between, wins_split }
 
@@ -43,8 +43,8 @@ fn winner_at(terms: [Terms], resale: Cents) -> Int? {
 }
 
 // Adds to `wins` each contract's wins at the prices whose indexes are in `start..end`, `times`
-// over.
-fn compare_each_price(
+// over. Most calls have only a few prices, so this and `award_wins` are inlined.
+inline fn compare_each_price(
   terms: [Terms],
   prices: Prices,
   start: Size,
@@ -59,13 +59,9 @@ fn compare_each_price(
       == (old wins)[contract] + times * wins_between(terms, contract, prices, start, end, kind)
   }
 
-  // Ties are seldom counted, so they have no shortcut for a few prices.
+  // Shared wins are seldom counted, so they have no shortcut for a few prices.
   if kind is :shared or end - start >= lanes {
-    counted = match kind {
-      :outright => count_wins(terms, prices, start, end).wins
-      :shared => count_ties(terms, prices, start, end)
-    }
-
+    counted = count_wins(terms, prices, start, end, kind)
     for contract in 0..terms.size { wins[contract] += times * counted[contract] }
     return
   }
@@ -138,7 +134,7 @@ fn period(terms: [Terms], first: Cents, last: Cents, step: Step) -> Size? {
 
 // Compares one month's terms at the prices whose indexes are in `start..end`, and adds each
 // contract's wins to `wins`.
-pub fn award_wins(
+pub inline fn award_wins(
   terms: [Terms],
   prices: Prices,
   start: Size,

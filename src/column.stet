@@ -3,8 +3,8 @@ part proofs/column
 
 import masks
 import ./sheet { max_contracts }
-import ./tally { Tally }
-import ./vector { lanes }
+import ./tally { Tally, Winners, no_winner }
+import ./vector { lanes, tile_size }
 import ./wins { Win }
 
 pub type BandSize = Size where it >= 1
@@ -159,7 +159,7 @@ pub fn Column.add_wins(edit self, contract: Size, band: Size, wins: Size) {
 }
 
 // Gives one more win to each contract that has a bit in `contracts`.
-pub fn Column.add_to_each(edit self, contracts: u64, band: Size) {
+fn Column.add_to_each(edit self, contracts: u64, band: Size) {
   require band < @band_count
   claim every contract in 0..@contract_count {
     every slot in 0..@slots() {
@@ -178,6 +178,22 @@ pub fn Column.add_to_each(edit self, contracts: u64, band: Size) {
     }
 
     if (contracts >> contract) & 1 == 1 { @add_wins(contract, band, 1) }
+  }
+}
+
+// Gives one more win to each contract that wins at one place in the tiles.
+pub inline fn Column.add_winners(edit self, winners: Winners, at: Size, band: Size) {
+  require at < tile_size, band < @band_count
+  claim every contract in 0..@contract_count {
+    every slot in 0..@slots() {
+      @wins(contract, slot)
+        == (old self).wins(contract, slot) + Int(slot == band and winners.has(at, contract))
+    }
+  }
+
+  match winners {
+    :outright(indexes) => if indexes[at] != no_winner { @add_wins(indexes[at], band, 1) }
+    :shared(bits) => @add_to_each(bits[at], band)
   }
 }
 

@@ -6,7 +6,7 @@ import ./growth { Growth, anniversary_value }
 import ./growth_vector { fill_growth_costs, pass_anniversary }
 import ./market { cost_in }
 import ./money { Cents }
-import ./tally { Tile, find_ties, find_winners, tie }
+import ./tally { Tile, Winners }
 import ./vector { tile_size }
 import ./wins { month_wins, wins_point }
 
@@ -103,44 +103,36 @@ pub fn Homes.count_month(edit self, month: Month, edit column: Column) {
 
   while @years < month / 12 { @pass_year() }
 
-  var tiles = List.filled(@contracts.size, [0; tile_size]), winners = [u8(0); tile_size], start = 0
+  var tiles = List.filled(@contracts.size, [0; tile_size])
+  var winners = Winners(column.kind)
+  var start = 0
   while start < @rates.count() {
+    invariant winners.kind() == column.kind
+
     count = min(@rates.count() - start, tile_size)
     @fill_tiles(month, start, count, edit tiles)
-    match column.kind {
-      :outright => {
-        find_winners(tiles, count, edit winners)
-        prove every at in 0..count {
-          every contract in 0..@contracts.size {
-            (winners[at] == contract)
-              == wins_point(@contracts, contract, month, :rates(@rates), start + at, :outright)
-          }
-        }
-
-        for at in 0..count {
-          invariant gains_month(old column, column, @contracts, month, @rates, start + at)
-
-          if winners[at] != tie {
-            column.add_wins(winners[at], (start + at) / column.band_size, 1)
-          }
-        }
+    winners.find(tiles, count)
+    prove every at in 0..count {
+      every contract in 0..@contracts.size {
+        winners.has(at, contract)
+          == wins_point(@contracts, contract, month, :rates(@rates), start + at, column.kind)
       }
-      :shared => {
-        var tied = [u64(0); tile_size]
-        find_ties(tiles, count, edit tied)
-        prove every at in 0..count {
-          every contract in 0..@contracts.size {
-            has_bit(tied[at], contract)
-              == wins_point(@contracts, contract, month, :rates(@rates), start + at, :shared)
-          }
-        }
+    }
 
-        for at in 0..count {
-          invariant gains_month(old column, column, @contracts, month, @rates, start + at)
+    // Going a band at a time is quicker than finding the band of each rate.
+    var first = start
+    while first < start + count {
+      invariant gains_month(old column, column, @contracts, month, @rates, first)
 
-          column.add_to_each(tied[at], (start + at) / column.band_size)
-        }
+      band = first / column.band_size
+      end = min((band + 1) * column.band_size, start + count)
+      for at in first..end {
+        invariant gains_month(old column, column, @contracts, month, @rates, at)
+
+        column.add_winners(winners, at - start, band)
       }
+
+      first = end
     }
 
     start += count

@@ -1,9 +1,9 @@
-// Counts the grid points that each contract wins, or ties for.
+// Finds who wins at each grid point, a tile at a time, and counts the wins.
 import ./contract { Terms }
 import ./grid { Prices }
 import ./sheet { max_contracts }
 import ./vector { fill_costs, lanes, tile_size }
-import ./wins { wins_at, wins_between }
+import ./wins { Win, wins_at, wins_between }
 
 // A point at which the cheapest contracts tie is won by none of them.
 pub data Tally { points: Int, wins: List<Int> }
@@ -17,8 +17,8 @@ pub fn Tally.ties(self) -> Int { @points - @wins.sum() }
 // One contract's costs at neighboring prices or rates.
 pub type Tile = [Int; tile_size]
 
-// Stands in place of a winner's index.
-pub const tie = 255
+// Stands in place of an outright winner's index, where there's a tie.
+pub const no_winner = 255
 
 // Whether a contract's cost at one place in the tiles is below those of the first `rivals` others.
 pub spec fn is_least(tiles: [Tile], at: Int, contract: Int, rivals: Int) -> Bool {
@@ -31,15 +31,15 @@ pub spec fn is_least(tiles: [Tile], at: Int, contract: Int, rivals: Int) -> Bool
 spec fn is_lead(tiles: [Tile], at: Int, seen: Int, least: Int, winner: Int) -> Bool {
   require 0 <= at < tile_size, seen <= tiles.size
 
-  (winner == tie or 0 <= winner < seen)
+  (winner == no_winner or 0 <= winner < seen)
     and (every contract in 0..seen { least <= tiles[contract][at] })
     and (any contract in 0..seen { least == tiles[contract][at] })
     and every contract in 0..seen { (winner == contract) == is_least(tiles, at, contract, seen) }
 }
 
-// Finds the contract that's cheapest at each of the first `count` prices. It finishes its last
-// vector, so what it leaves past `count` means nothing.
-pub simd fn find_winners(tiles: [Tile], count: Size, edit winners: [u8; tile_size]) {
+// Finds the contract that alone is cheapest at each of the tiles' first `count` places. It finishes
+// its last vector, so what it leaves past `count` means nothing.
+simd fn find_outright_winners(tiles: [Tile], count: Size, edit winners: [u8; tile_size]) {
   require 1 <= tiles.size <= max_contracts, count <= tile_size
   claim every at in 0..count {
     every contract in 0..tiles.size {
@@ -61,7 +61,7 @@ pub simd fn find_winners(tiles: [Tile], count: Size, edit winners: [u8; tile_siz
         winner[lane] = if cost < least[lane] {
           contract
         } else if cost == least[lane] {
-          tie
+          no_winner
         } else {
           winner[lane]
         }
@@ -105,13 +105,13 @@ proof fn two_bits_make_a_tie(tiles: [Tile], at: Int, least: Int, cheapest: u64) 
   }
 }
 
-// Sets a bit for each contract that ties for cheapest, at each of the first `count` prices. It too
-// finishes its last vector.
-pub simd fn find_ties(tiles: [Tile], count: Size, edit tied: [u64; tile_size]) {
+// Sets a bit for each contract that shares the lowest cost, at each of the tiles' first `count`
+// places. It too finishes its last vector.
+simd fn find_shared_winners(tiles: [Tile], count: Size, edit winners: [u64; tile_size]) {
   require 1 <= tiles.size <= max_contracts, count <= tile_size
   claim every at in 0..count {
     every contract in 0..tiles.size {
-      has_bit(tied[at], contract) == shares_least(tiles, at, contract)
+      has_bit(winners[at], contract) == shares_least(tiles, at, contract)
     }
   }
 
@@ -136,13 +136,71 @@ pub simd fn find_ties(tiles: [Tile], count: Size, edit tied: [u64; tile_size]) {
     for lane in 0..lanes {
       invariant every done in 0..at + lane {
         every contract in 0..tiles.size {
-          has_bit(tied[done], contract) == shares_least(tiles, done, contract)
+          has_bit(winners[done], contract) == shares_least(tiles, done, contract)
         }
       }
 
       proof two_bits_make_a_tie(tiles, at + lane, least[lane], cheapest[lane])
-      tied[at + lane] = if cheapest[lane].is_power_of_two() { 0 } else { cheapest[lane] }
+      winners[at + lane] = if cheapest[lane].is_power_of_two() { 0 } else { cheapest[lane] }
     }
+  }
+}
+
+// Who has one kind of win at each place in some tiles. An outright winner takes only a byte, so
+// that its wins, which every map needs, are quick to count.
+pub type Winners =
+  | outright([u8; tile_size])  // a contract's index, or `no_winner`
+  | shared([u64; tile_size])   // a bit for each contract
+
+pub inline fn Winners.new(kind: Win) -> Winners {
+  claim result.kind() == kind
+
+  match kind {
+    :outright => :outright([no_winner; tile_size])
+    :shared => :shared([0; tile_size])
+  }
+}
+
+pub spec fn Winners.kind(self) -> Win {
+  match self {
+    :outright(_) => :outright
+    :shared(_) => :shared
+  }
+}
+
+pub spec fn Winners.has(self, at: Int, contract: Int) -> Bool {
+  0 <= at < tile_size and match self {
+    :outright(indexes) => indexes[at] == contract
+    :shared(bits) => has_bit(bits[at], contract)
+  }
+}
+
+// Finds the winners at the tiles' first `count` places.
+pub inline fn Winners.find(edit self, tiles: [Tile], count: Size) {
+  require 1 <= tiles.size <= max_contracts, count <= tile_size
+  claim @kind() == (old self).kind()
+  claim every at in 0..count {
+    every contract in 0..tiles.size {
+      @has(at, contract) == match @kind() {
+        :outright => is_least(tiles, at, contract, tiles.size)
+        :shared => shares_least(tiles, at, contract)
+      }
+    }
+  }
+
+  match edit self {
+    :outright(indexes) => find_outright_winners(tiles, count, edit indexes)
+    :shared(bits) => find_shared_winners(tiles, count, edit bits)
+  }
+}
+
+// How many of the first `count` places a contract wins.
+inline fn Winners.wins_of(self, contract: Size, count: Size) -> Int {
+  require contract < max_contracts, count <= tile_size
+
+  match self {
+    :outright(indexes) => indexes[..count].count(index => index == u8(contract))
+    :shared(bits) => bits[..count].count(word => (word >> contract) & 1 == 1)
   }
 }
 
@@ -167,136 +225,76 @@ fn judge_tile(
   start: Size,
   count: Size,
   edit tiles: [Tile],
-  edit winners: [u8; tile_size],
+  edit winners: Winners,
 ) {
   require 1 <= terms.size <= max_contracts, tiles.size == terms.size
   require 1 <= count <= tile_size, start + count <= prices.count()
+  claim winners.kind() == (old winners).kind()
   claim every at in 0..count {
     every contract in 0..terms.size {
-      (winners[at] == contract) == wins_at(terms, contract, prices, start + at, :outright)
+      winners.has(at, contract) == wins_at(terms, contract, prices, start + at, winners.kind())
     }
   }
 
   fill_tiles(terms, prices, start, count, edit tiles)
-  find_winners(tiles, count, edit winners)
+  winners.find(tiles, count)
 }
 
 proof fn winners_add_up(
   terms: [Terms],
-  contract: u8,
+  contract: Size,
   prices: Prices,
   start: Int,
   at: Int,
-  winners: [u8],
+  winners: Winners,
+  count: Size,
 ) {
-  require start <= at
-  require every step in 0..winners.size {
-    (winners[step] == contract) == wins_at(terms, contract, prices, at + step, :outright)
+  spec kind = winners.kind()
+
+  require start <= at, contract < max_contracts, count <= tile_size
+  require every step in 0..count {
+    winners.has(step, contract) == wins_at(terms, contract, prices, at + step, kind)
   }
 
-  decreases winners.size
-  claim wins_between(terms, contract, prices, start, at + winners.size, :outright)
-    == wins_between(terms, contract, prices, start, at, :outright)
-      + winners.count(winner => winner == contract)
+  decreases count
 
-  if winners.size > 0 {
-    winners_add_up(terms, contract, prices, start, at, winners[..winners.size - 1])
+  claim wins_between(terms, contract, prices, start, at + count, kind)
+    == wins_between(terms, contract, prices, start, at, kind) + winners.wins_of(contract, count)
+
+  if count > 0 {
+    winners_add_up(terms, contract, prices, start, at, winners, count - 1)
   }
 }
 
-// Compares one month's terms at the prices whose indexes are in `start..end`.
-pub fn count_wins(terms: [Terms], prices: Prices, start: Size, end: Size) -> Tally {
+// Compares one month's terms at the prices whose indexes are in `start..end`, and returns how many
+// wins of one kind each contract has.
+pub fn count_wins(terms: [Terms], prices: Prices, start: Size, end: Size, kind: Win) -> List<Int> {
   require 1 <= terms.size <= max_contracts, start <= end <= prices.count()
-  claim result.points == end - start and result.wins.size == terms.size
+  claim result.size == terms.size
   claim every contract in 0..terms.size {
-    result.wins[contract] == wins_between(terms, contract, prices, start, end, :outright)
+    result[contract] == wins_between(terms, contract, prices, start, end, kind)
   }
 
-  var tiles = List.filled(terms.size, [0; tile_size]), winners = [u8(0); tile_size]
+  var tiles = List.filled(terms.size, [0; tile_size]), winners = Winners(kind)
   var wins = List.filled(terms.size, 0), at = start
   while at < end {
+    invariant winners.kind() == kind
+
     count = min(end - at, tile_size)
     judge_tile(terms, prices, at, count, edit tiles, edit winners)
     for contract in 0..terms.size {
       // The contracts before this one have had the tile counted.
       invariant wins.size == terms.size and every other in 0..terms.size {
-        wins[other] == wins_between(
-          terms,
-          other,
-          prices,
-          start,
-          if other < contract { at + count } else { at },
-          :outright,
-        )
+        counted_to = if other < contract { at + count } else { at }
+        wins[other] == wins_between(terms, other, prices, start, counted_to, kind)
       }
 
-      proof winners_add_up(terms, u8(contract), prices, start, at, winners[..count])
-      wins[contract] += winners[..count].count(winner => winner == u8(contract))
+      proof winners_add_up(terms, contract, prices, start, at, winners, count)
+      wins[contract] += winners.wins_of(contract, count)
     }
 
     at += count
   }
 
-  Tally { points: end - start, wins }
-}
-
-proof fn ties_add_up(
-  terms: [Terms],
-  contract: Int,
-  prices: Prices,
-  start: Int,
-  at: Int,
-  tied: [u64],
-) {
-  require start <= at, 0 <= contract < max_contracts
-  require every step in 0..tied.size {
-    has_bit(tied[step], contract) == wins_at(terms, contract, prices, at + step, :shared)
-  }
-
-  decreases tied.size
-  claim wins_between(terms, contract, prices, start, at + tied.size, :shared)
-    == wins_between(terms, contract, prices, start, at, :shared)
-      + tied.count(bits => (bits >> contract) & 1 == 1)
-
-  if tied.size > 0 {
-    ties_add_up(terms, contract, prices, start, at, tied[..tied.size - 1])
-  }
-}
-
-// Returns at how many of the prices whose indexes are in `start..end` each contract ties for
-// cheapest.
-pub fn count_ties(terms: [Terms], prices: Prices, start: Size, end: Size) -> List<Int> {
-  require 1 <= terms.size <= max_contracts, start <= end <= prices.count()
-  claim result.size == terms.size
-  claim every contract in 0..terms.size {
-    result[contract] == wins_between(terms, contract, prices, start, end, :shared)
-  }
-
-  var tiles = List.filled(terms.size, [0; tile_size]), tied = [u64(0); tile_size]
-  var ties = List.filled(terms.size, 0), at = start
-  while at < end {
-    count = min(end - at, tile_size)
-    fill_tiles(terms, prices, at, count, edit tiles)
-    find_ties(tiles, count, edit tied)
-    for contract in 0..terms.size {
-      // The contracts before this one have had the tile counted.
-      invariant ties.size == terms.size and every other in 0..terms.size {
-        ties[other] == wins_between(
-          terms,
-          other,
-          prices,
-          start,
-          if other < contract { at + count } else { at },
-          :shared,
-        )
-      }
-
-      proof ties_add_up(terms, contract, prices, start, at, tied[..count])
-      ties[contract] += tied[..count].count(bits => (bits >> contract) & 1 == 1)
-    }
-
-    at += count
-  }
-
-  ties
+  wins
 }

@@ -33,23 +33,26 @@ test "SIMD finds the same winners as plain arithmetic" (extra_contracts: u8) {
   prices = Prices { first: 0, limit: 1200, step: 1 }
   start = Sim.below(100)
   end = start + Sim.below(1100)
-  expect count_wins(terms, prices, start, end) == plain_count_wins(terms, prices, start, end)
+  expect count_wins(terms, prices, start, end, :outright)
+    == plain_count_wins(terms, prices, start, end).wins
 }
 
 test "any of 26 contracts can win, even after dearer ones have tied" {
   winner = each(0, 2, 25)
   var terms = List.filled(max_contracts, classic().terms(12))
   terms[winner].refurbishment -= 1
-  tally = count_wins(terms, Prices { first: 0, limit: 1_000_000_00, step: 1000_00 }, 0, 515)
-  expect tally.wins[winner] == 515 and tally.wins.sum() == 515
+  wins =
+    count_wins(terms, Prices { first: 0, limit: 1_000_000_00, step: 1000_00 }, 0, 515, :outright)
+  expect wins[winner] == 515 and wins.sum() == 515
 }
 
 test "only the cheapest of 26 contracts tie, even after dearer ones have" {
-  var terms = List.filled(max_contracts, classic().terms(12)), ties = List.filled(max_contracts, 0)
+  var terms = List.filled(max_contracts, classic().terms(12)), wins = List.filled(max_contracts, 0)
   for contract in [each(0, 2, 24), 25] {
     terms[contract].refurbishment -= 1
-    ties[contract] = 515
+    wins[contract] = 515
   }
 
-  expect count_ties(terms, Prices { first: 0, limit: 1_000_000_00, step: 1000_00 }, 0, 515) == ties
+  prices = Prices { first: 0, limit: 1_000_000_00, step: 1000_00 }
+  expect count_wins(terms, prices, 0, 515, :shared) == wins
 }
