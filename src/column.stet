@@ -23,18 +23,18 @@ spec fn is_first_with_most(wins: [Int], leader: Int) -> Bool {
 pub spec fn is_mark_for(mark: Mark, wins: [Int], points: Int) -> Bool {
   opaque
 
-  ties = points - wins.sum()
+  tied_points = points - wins.sum()
   match mark {
     :wins_all(leader) => leader < wins.size and wins[leader] == points
     :wins_most(leader) =>
-      is_first_with_most(wins, leader) and ties < wins[leader] and wins[leader] != points
-    :tied => every count in wins { count <= ties }
+      is_first_with_most(wins, leader) and tied_points < wins[leader] and wins[leader] != points
+    :tied => every count in wins { count <= tied_points }
   }
 }
 
-fn mark_of(points: Int, ties: Int, leader: Int, leader_wins: Int) -> Mark {
+fn mark_of(points: Int, tied_points: Int, leader: Int, leader_wins: Int) -> Mark {
   if leader_wins == points { return :wins_all(u8(leader)) }
-  if leader_wins > ties { :wins_most(u8(leader)) } else { :tied }
+  if leader_wins > tied_points { :wins_most(u8(leader)) } else { :tied }
 }
 
 // Neighboring bands. Each has the points whose indexes are in `start..end`.

@@ -49,10 +49,11 @@ fn scores(survey: Survey) -> Text {
 
   if survey.has_tied_cell() {
     rows[0].push("Tied cheapest at")
-    for index, ties in survey.shared_wins() { rows[1 + index].push(ties.with_commas()) }
+    for index, wins in survey.shared_wins() { rows[1 + index].push(wins.with_commas()) }
   }
 
-  rows.push(["=", "(tied)", survey.ties().with_commas(), share_text(survey.ties(), total.points)])
+  tied_points = survey.tied_points()
+  rows.push(["=", "(tied)", tied_points.with_commas(), share_text(tied_points, total.points)])
   rows.push(["", "(all grid points)", total.points.with_commas()])
   unicode.format_table(rows, [:left, :left, :right, :right, :right])
 }

@@ -10,21 +10,21 @@ test "a share is only 0% or 100% if it's exactly that" {
 }
 
 // At how many grid points the statement calls each contract tied cheapest.
-fn statements_ties(contracts: Contracts, grid: Grid) -> List<Int> {
-  var ties = List.filled(contracts.size, 0)
+fn statements_shared_wins(contracts: Contracts, grid: Grid) -> List<Int> {
+  var shared_wins = List.filled(contracts.size, 0)
   for month in grid.months.first..=grid.months.last {
     for index in 0..grid.side.count() {
       for line in statement_text.report(contracts, month, grid.side.at(index)).lines() {
-        if line.ends_with(" tied cheapest") { ties[line[0] - 'A'] += 1 }
+        if line.ends_with(" tied cheapest") { shared_wins[line[0] - 'A'] += 1 }
       }
     }
   }
 
-  ties
+  shared_wins
 }
 
 // The table's last column, if it's the one for ties.
-fn printed_ties(output: Str) -> List<Int>? {
+fn printed_shared_wins(output: Str) -> List<Int>? {
   lines = output.lines()
   top = try lines.find_where(line => line.ends_with("  Share  Tied cheapest at"))
   bottom = try lines.find_where(line => line.starts_with("=  (tied)"))
@@ -42,18 +42,19 @@ test "a map with a tied cell counts the ties that its statements give" (first: M
   grid = Grid { months: Months { first, last: min(first + Sim.below(2), max_months) }, side }
 
   // Each cell is one grid point.
-  ties = statements_ties(contracts, grid)
-  expect printed_ties(report(contracts, grid, false)) == if ties.sum() > 0 { ties } else { none }
+  shared_wins = statements_shared_wins(contracts, grid)
+  expect printed_shared_wins(report(contracts, grid, false))
+    == if shared_wins.sum() > 0 { shared_wins } else { none }
 }
 
 test "a tie is counted wherever it is, but only if a cell is tied" {
   // The rival keeps more of a gain, so they tie at the entry price and below it.
   contracts: Contracts = [classic(), Contract { ..classic(), gain_share: 100_00 }]
-  for (first, ties) in [(598_000_00, some(201)), (599_800_00, none)] {
+  for (first, shared_wins) in [(598_000_00, some(201)), (599_800_00, none)] {
     prices = Prices { first, limit: 615_000_00, step: 10_00 }
     output =
       report(contracts, Grid { months: Months { first: 1, last: 1 }, side: :prices(prices) }, false)
-    expect output.contains("|=") == (ties is not none)
-    expect printed_ties(output) == ties.map(count => List.filled(2, count))
+    expect output.contains("|=") == (shared_wins is not none)
+    expect printed_shared_wins(output) == shared_wins.map(count => List.filled(2, count))
   }
 }

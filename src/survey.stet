@@ -13,7 +13,7 @@ import ./tally { Tally }
 import ./vector { lanes }
 import ./wins {
   Area, Win, full_count_wins_all, months_split, side_splits, terms_decide_prices, ties_are_the_rest,
-  ties_in, wins_in, wins_point, wins_throughout,
+  tied_points_in, wins_in, wins_point, wins_throughout,
 }
 
 // Only a mark for each cell of the map is kept, so a finer grid takes no more memory.
@@ -100,7 +100,7 @@ pub spec fn is_true_of(mark: Mark, contracts: [Contract], cell: Area) -> Bool {
     :wins_most(leader) => {
       most = wins_in(contracts, leader, cell, :outright)
       leader < contracts.size
-        and ties_in(contracts, cell) < most < cell.points()
+        and tied_points_in(contracts, cell) < most < cell.points()
         and every other in 0..contracts.size {
           if other < leader {
             wins_in(contracts, other, cell, :outright) < most
@@ -110,7 +110,7 @@ pub spec fn is_true_of(mark: Mark, contracts: [Contract], cell: Area) -> Bool {
         }
     }
     :tied => every contract in 0..contracts.size {
-      wins_in(contracts, contract, cell, :outright) <= ties_in(contracts, cell)
+      wins_in(contracts, contract, cell, :outright) <= tied_points_in(contracts, cell)
     }
   }
 }
@@ -341,11 +341,11 @@ pub fn Survey.mark(self, column: Size, band: Size) -> Mark {
 }
 
 // Returns how many grid points have two or more contracts that share the lowest cost.
-pub fn Survey.ties(self) -> Int {
-  claim result == ties_in(@contracts, whole_area(@grid))
+pub fn Survey.tied_points(self) -> Int {
+  claim result == tied_points_in(@contracts, whole_area(@grid))
 
   proof ties_are_the_rest(@contracts, whole_area(@grid), @total.wins)
-  @total.ties()
+  @total.tied_points()
 }
 
 pub fn Survey.has_tied_cell(self) -> Bool { @marks.has(:tied) }

@@ -24,7 +24,7 @@ test "twins tie everywhere, and neither is always cheaper" {
   dearer = Contract { ..classic(), refurbishment: 30_000_00 }
   survey = Survey([classic(), dearer, classic()], small_grid(), 7)
   expect survey.always_cheaper() is none
-  expect survey.total.ties() == 24 * 41
+  expect survey.total.tied_points() == 24 * 41
   expect survey.shared_wins() == [24 * 41, 0, 24 * 41]
 }
 
@@ -91,7 +91,7 @@ fn plain_ties(contracts: Contracts, grid: Grid) -> List<Int> {
 fn plain_mark(tally: Tally) -> Mark {
   leader = tally.wins.find_max_by(wins => wins) else panic("there's a contract")
   if tally.wins[leader] == tally.points { return :wins_all(u8(leader)) }
-  if tally.wins[leader] > tally.ties() { :wins_most(u8(leader)) } else { :tied }
+  if tally.wins[leader] > tally.tied_points() { :wins_most(u8(leader)) } else { :tied }
 }
 
 fn expect_plain_survey(

@@ -12,7 +12,7 @@ pub fn Tally.empty(contracts: Size) -> Tally {
   Tally { points: 0, wins: List.filled(contracts, 0) }
 }
 
-pub fn Tally.ties(self) -> Int { @points - @wins.sum() }
+pub fn Tally.tied_points(self) -> Int { @points - @wins.sum() }
 
 // One contract's costs at neighboring prices or rates.
 pub type Tile = [Int; tile_size]

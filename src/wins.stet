@@ -7,8 +7,9 @@ import ./grid { Prices, Side }
 import ./market { Market, cost_in }
 import ./money { Cents }
 
-// Which points are counted for a contract: those where it alone costs least, or those where it ties
-// for that. The map's letters and its verdict only go by outright wins.
+// A contract has an outright win at a point where it alone costs least. Any other point is a tied
+// point, where each contract with the lowest cost has a shared win. The map's letters and its
+// verdict only go by outright wins.
 pub type Win = outright | shared
 
 // Whether a contract costs less than each of the others.
@@ -172,7 +173,7 @@ pub spec fn is_tied(contracts: [Contract], month: Month, market: Market) -> Bool
   }
 }
 
-pub spec fn month_ties(
+pub spec fn month_tied_points(
   contracts: [Contract],
   month: Month,
   side: Side,
@@ -183,19 +184,19 @@ pub spec fn month_ties(
   claim result >= 0
 
   if end <= start or not 1 <= end <= side.count() { return 0 }
-  month_ties(contracts, month, side, start, end - 1)
+  month_tied_points(contracts, month, side, start, end - 1)
     + Int(is_tied(contracts, month, side.at(end - 1)))
 }
 
 // How many of an area's points are tied.
-pub spec fn ties_in(contracts: [Contract], area: Area) -> Int {
+pub spec fn tied_points_in(contracts: [Contract], area: Area) -> Int {
   decreases area.end_month - area.first_month
   claim result >= 0
 
   month = area.end_month - 1
   if month < area.first_month or not 1 <= month <= max_months { return 0 }
-  ties_in(contracts, Area { ..area, end_month: month })
-    + month_ties(contracts, month, area.side, area.start, area.end)
+  tied_points_in(contracts, Area { ..area, end_month: month })
+    + month_tied_points(contracts, month, area.side, area.start, area.end)
 }
 
 // Whether each contract costs more than one that has a bit in `contenders`, or has a bit itself.

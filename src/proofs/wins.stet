@@ -135,7 +135,7 @@ proof fn points_are_won_or_tied(
   decreases end - start
   claim range_list(0, contracts.size)
         .sum(contract => month_wins(contracts, contract, month, side, start, end, :outright))
-      + month_ties(contracts, month, side, start, end)
+      + month_tied_points(contracts, month, side, start, end)
     == end - start
 
   if start < end {
@@ -149,7 +149,7 @@ proof fn months_are_won_or_tied(contracts: [Contract], area: Area) {
   require contracts.size >= 1, area.is_on_grid()
   decreases area.end_month - area.first_month
   claim range_list(0, contracts.size).sum(contract => wins_in(contracts, contract, area, :outright))
-      + ties_in(contracts, area)
+      + tied_points_in(contracts, area)
     == area.points()
 
   month = area.end_month - 1
@@ -166,7 +166,7 @@ pub proof fn ties_are_the_rest(contracts: [Contract], area: Area, wins: [Int]) {
     wins[contract] == wins_in(contracts, contract, area, :outright)
   }
 
-  claim area.points() - wins.sum() == ties_in(contracts, area)
+  claim area.points() - wins.sum() == tied_points_in(contracts, area)
 
   months_are_won_or_tied(contracts, area)
 }
