@@ -2,7 +2,7 @@
 part proofs/column
 
 import masks
-import ./sheet { max_contracts }
+import ./contract { max_contracts }
 import ./tally { Tally, Winners, no_winner }
 import ./vector { lanes, tile_size }
 import ./wins { Win }

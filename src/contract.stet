@@ -26,6 +26,17 @@ pub data Contract {
   home_value: Cents? = none,  // what the home would resell for on moving in
 }
 
+// The map has a letter for each contract.
+pub const max_contracts = 26
+pub type Contracts = List<Contract> where 1 <= it.size <= max_contracts
+
+// The letter that stands for a contract on the map and in statements, by its place in the file.
+pub fn letter(index: Int) -> Text {
+  require 0 <= index < max_contracts
+
+  "{Char(u8('A' + index))}"
+}
+
 // What the home is worth on moving in, as far as the file says.
 pub fn Contract.likely_value(self) -> Cents { @home_value else @entry_price }
 

@@ -1,11 +1,10 @@
 // The leaving months, and the resale prices or growth rates, at which contracts are compared.
-import ./contract { Contract, Month }
+import ./contract { Contract, Contracts, Month }
 import ./growth {
   Growth, GrowthStep, max_growth, more_growth_never_lowers, value_on_leaving, value_peaks_at_an_end,
 }
 import ./market { Market, resale_in, resales }
 import ./money { Cents, max_cents }
-import ./sheet { Contracts }
 
 pub data Months { first: Month, last: Month } where first <= last
 

@@ -3,13 +3,13 @@ import cli
 import io
 import system
 import terminal
-import ./contract { Month }
+import ./contract { Contracts, Month }
 import ./grid { Grid, Months, Prices, Rates }
 import ./growth { Growth, GrowthPercent, StepPercent }
 import ./map_report
 import ./market { Market, NoResale }
 import ./money { Dollars, dollars_text }
-import ./sheet { Contracts }
+import ./sheet
 import ./statement_text
 
 // Compares what it costs to leave a retirement village under each contract in a CSV file.

@@ -1,8 +1,8 @@
 // Draws the map of which contract costs least. Months run across it, and prices or rates run up it.
 import ./column { BandSize, Mark }
+import ./contract { max_contracts }
 import ./grid { Months, Side }
 import ./money { Cents, column_text, dollars_text }
-import ./sheet { max_contracts }
 import ./survey { Survey, is_true_of }
 import ./wins { wins_throughout }
 

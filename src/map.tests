@@ -2,6 +2,7 @@ import ./contract { Contract, Month }
 import ./grid { Grid, Prices, Rates }
 import ./money { max_cents }
 import ./samples { classic, village_csv }
+import ./sheet
 
 test "a cell has a capital only if one contract wins all of it" {
   expect symbol(:wins_all(1)) == 'B'

@@ -1,11 +1,11 @@
 // All that the map command prints: the grid, the map, each contract's score and the verdict.
 import unicode
+import ./contract { Contracts, letter }
 import ./grid { Grid, Side }
 import ./growth { growth_text }
 import ./map
 import ./market { same_price_note }
 import ./money { dollars_text }
-import ./sheet { Contracts, letter }
 import ./survey { Survey, wins_grid }
 
 const key = """

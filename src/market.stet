@@ -1,8 +1,7 @@
 // What's assumed about the price that each home resells for.
-import ./contract { Contract, Month }
+import ./contract { Contract, Contracts, Month }
 import ./growth { Growth, resale_price, value_on_leaving }
 import ./money { Cents, dollars_text, max_cents }
-import ./sheet { Contracts }
 
 // Either every home resells for one price, or each one's value changes at one yearly rate.
 pub type Market = price(Cents) | growth(Growth)

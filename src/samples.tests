@@ -1,10 +1,9 @@
 // Contracts for the tests of several modules.
 import sim
-import ./contract { Contract, FeeBase, max_years }
+import ./contract { Contract, Contracts, FeeBase, max_contracts, max_years }
 import ./grid { Prices, Rates }
 import ./growth { max_growth }
 import ./money { BasisPoints, max_cents }
-import ./sheet { Contracts, max_contracts }
 
 // $600,000 and $500 a month, with a departure fee of 6% a year up to 30% of the entry price, half
 // of any gain, all of any loss, and $20,000 for refurbishment.

@@ -1,12 +1,8 @@
 // Reads the association's spreadsheet: a CSV file with a row for each contract.
 import csv
 import unicode
-import ./contract { Contract, FeeBase, max_years, risen_fee, rising_fees }
+import ./contract { Contract, Contracts, FeeBase, max_contracts, max_years, risen_fee, rising_fees }
 import ./money { BasisPoints, Dollars, Percent }
-
-// The map has a letter for each contract.
-pub const max_contracts = 26
-pub type Contracts = List<Contract> where 1 <= it.size <= max_contracts
 
 // What the departure fee adds in each year, as in "12% 8% 5%". The last one goes on until the cap.
 data YearlyRates { rates: List<BasisPoints> } where 1 <= rates.size <= max_years
@@ -238,11 +234,4 @@ pub fn read(text: Str) -> Contracts {
 
   if contracts.is_empty() { fail Problem.no_contracts }
   contracts
-}
-
-// The letter that stands for a contract on the map and in statements, by its place in the file.
-pub fn letter(index: Int) -> Text {
-  require 0 <= index < max_contracts
-
-  "{Char(u8('A' + index))}"
 }

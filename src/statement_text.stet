@@ -1,10 +1,9 @@
 // Prints every contract's statement at one point, and then how they compare.
 import unicode
-import ./contract { Month }
+import ./contract { Contracts, Month, letter }
 import ./growth { growth_text }
 import ./market { Market, same_price_note }
 import ./money { Cents, column_text, dollars_text, rate_text }
-import ./sheet { Contracts, letter }
 import ./statement { Account, Item, Statement, statements_in }
 
 fn stay_text(month: Month) -> Text {

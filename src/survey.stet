@@ -3,12 +3,11 @@ part proofs/survey
 
 import ./column { BandSize, Column, Mark, is_mark_for }
 import ./contest { Contest, wins_in_lanes }
-import ./contract { Contract, Month, max_months }
+import ./contract { Contract, Month, max_contracts, max_months }
 import ./curve { Curve, advance, all_end_before, covers }
 import ./grid { Grid, Prices, Side }
 import ./homes { Homes }
 import ./market { cost_in }
-import ./sheet { max_contracts }
 import ./tally { Tally }
 import ./vector { lanes }
 import ./wins {

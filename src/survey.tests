@@ -1,9 +1,9 @@
 import sim
 import ./grid { Months, Rates }
-import ./contract { max_months }
+import ./contract { Contracts, max_months }
 import ./market { resales }
 import ./samples { any_homes, any_prices, any_rates, any_rivals, classic, district_csv }
-import ./sheet { Contracts }
+import ./sheet
 
 // Months 1 to 24, and 41 prices from $500,000 to $700,000.
 fn small_grid() -> Grid {

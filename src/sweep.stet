@@ -4,14 +4,13 @@
 // Costs are straight lines but for a bend and their rounding. So a contract that leads safely at
 // both ends of a stretch, and at each bend inside it, wins at every price between them.
 import masks
-import ./contract { Terms }
+import ./contract { Terms, max_contracts }
 import ./curve {
   Curve, Lane, Level, Slope, above_any_level, follows_terms, lane_terms, safe_lead,
   safe_lead_is_safe,
 }
 import ./grid { Prices }
 import ./money { Cents, whole_rate }
-import ./sheet { max_contracts }
 import ./vector { lanes }
 import ./wins { is_shortlist }
 

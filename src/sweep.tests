@@ -1,8 +1,8 @@
 import sim
-import ./contract { Month, max_months }
+import ./contract { Contracts, Month, max_months }
 import ./curve { advance }
 import ./samples { any_prices, any_rivals, district_csv }
-import ./sheet { Contracts }
+import ./sheet
 
 fn stretches(contracts: Contracts, first: Month, count: Size, prices: Prices) -> List<Stretch> {
   var curves = contracts.map(contract => Curve.before(contract, first)), found = List<Stretch>()

@@ -1,7 +1,6 @@
 // Finds who wins at each grid point, a tile at a time, and counts the wins.
-import ./contract { Terms }
+import ./contract { Terms, max_contracts }
 import ./grid { Prices }
-import ./sheet { max_contracts }
 import ./vector { fill_costs, lanes, tile_size }
 import ./wins { Win, wins_at, wins_between }
 
