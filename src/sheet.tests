@@ -245,6 +245,15 @@ test "a cell may have a tab beside it, but not a line end" {
   expect read(sheet_of([classic_row.replace("Classic", "\"Classic\n\"")])) fails Problem.bad_name(2)
 }
 
+test "a heading may have a line end beside it, which counts toward a refusal's line" {
+  line_end = each("\n", "\r\n")
+  heading = "\"{line_end}Entry_Price {line_end}\""
+  expect read(sheet_of([classic_row]).replace("entry_price", heading)) == [classic()]
+
+  twins = sheet_of([classic_row, classic_row]).replace("entry_price", heading)
+  expect read(twins) fails Problem.repeated_name(5)
+}
+
 test "a refusal's line counts the line ends inside earlier cells" {
   row = classic_row.replace("6%", "\"\u{a0}6%{each("\n", "\r\n")}6%\"")
   expect read(sheet_of([row, "", classic_row])) fails Problem.repeated_name(5)
@@ -267,6 +276,25 @@ test "a refusal says where the mistake is" {
     == "departure_cap: must be a percentage from 0% to 100% with its sign, such as 30% or 2.75%, on line 2"
   expect refusal(sheet_of([classic_row.replace("500,0%", "500,90%")]))
     == "line 2: the monthly fee would pass $1,000,000,000 within 60 years"
+}
+
+test "a row that has several mistakes is refused for one at a time, in a set order" {
+  // Each step mends the mistake that was just refused.
+  var row = "\u{200e}Classic,1,500,90%,resale,0%,6%,0.00%,0%,0%,0,\"\", "
+  for (problem, wrong, right) in [
+    (Problem.blank_cell(3, "home_value"), " ", "$0"),
+    (Problem.blank_cell(3, "departure_minimum"), "\"\"", "1"),
+    (Problem.bad_name(3), "\u{200e}", ""),
+    (Problem.minimum_on_resale(3), "resale", "entry"),
+    (Problem.runaway_fee(3), "90%", "3%"),
+    (Problem.zero_cap(3), "0.00%", "30%"),
+    (Problem.zero_home_value(3), "$0", "1"),
+    (Problem.repeated_name(3), "Classic", "Oak"),
+  ] {
+    text = sheet_of(["{classic_row},0,1", row], ["departure_minimum", "home_value"])
+    expect refusal(text) == "{problem}"
+    row = row.replace(wrong, right)
+  }
 }
 
 test "a damaged file is read or refused, without a panic" (position: u16, byte: u8?) {
