@@ -1,8 +1,9 @@
 // Reads the association's spreadsheet: a CSV file with a row for each contract.
 import csv
 import unicode
+import ./cells { column_name, trim_cells_and_empty_rows }
 import ./contract { Contract, Contracts, FeeBase, max_contracts, max_years, risen_fee, rising_fees }
-import ./money { BasisPoints, Dollars, Percent }
+import ./money { BasisPoints, Cents, Dollars, Percent }
 
 // What the departure fee adds in each year, as in "12% 8% 5%". The last one goes on until the cap.
 data YearlyRates { rates: List<BasisPoints> } where 1 <= rates.size <= max_years
@@ -46,7 +47,55 @@ data Row {
 
 Row is csv.Csv
 
-const optional_columns: [Str] = ["departure_minimum", "home_value"]
+const optional_columns: [Str] = ["home_value", "departure_minimum"]
+
+fn Row.minimum(self) -> Cents { @departure_minimum?.cents else 0 }
+
+// Returns none if a fee would be too large to be an amount.
+fn Row.monthly_fees(self) -> [Cents; max_years]? {
+  rising_fees(@monthly_fee.cents, @monthly_fee_rise.points)
+}
+
+// Whether each of a contract's terms is the one in its own column of the row.
+spec fn follows_row(contract: Contract, row: Row) -> Bool {
+  rates = row.departure_yearly.rates
+  contract.name == row.name
+    and contract.entry_price == row.entry_price.cents
+    and contract.departure_base == row.departure_base
+    and contract.departure_start == row.departure_start.points
+    and contract.departure_cap == row.departure_cap.points
+    and contract.departure_minimum == (row.departure_minimum?.cents else 0)
+    and contract.gain_share == row.gain_share.points
+    and contract.loss_share == row.loss_share.points
+    and contract.refurbishment == row.refurbishment.cents
+    and contract.home_value == row.home_value?.cents
+    and every year in 0..max_years {
+      contract.monthly_fees[year]
+          == risen_fee(row.monthly_fee.cents, row.monthly_fee_rise.points, year)
+        and contract.departure_yearly[year]
+          == rates[if year < rates.size { year } else { rates.size - 1 }]
+    }
+}
+
+fn Row.contract(self) -> Contract {
+  proved require @monthly_fees() is not none
+  claim follows_row(result, self)
+
+  Contract {
+    name: @name,
+    entry_price: @entry_price.cents,
+    monthly_fees: @monthly_fees() else panic("the row was checked"),
+    departure_base: @departure_base,
+    departure_start: @departure_start.points,
+    departure_yearly: @departure_yearly.by_year(),
+    departure_cap: @departure_cap.points,
+    departure_minimum: @minimum(),
+    gain_share: @gain_share.points,
+    loss_share: @loss_share.points,
+    refurbishment: @refurbishment.cents,
+    home_value: @home_value?.cents,
+  }
+}
 
 pub type Problem =
   | unknown_column(Text)
@@ -83,25 +132,19 @@ pub Problem is Shown {
   }
 }
 
-// Whether each of a contract's terms is the one in its own column of the row.
-spec fn follows_row(contract: Contract, row: Row) -> Bool {
-  rates = row.departure_yearly.rates
-  contract.name == row.name
-    and contract.entry_price == row.entry_price.cents
-    and contract.departure_base == row.departure_base
-    and contract.departure_start == row.departure_start.points
-    and contract.departure_cap == row.departure_cap.points
-    and contract.departure_minimum == (row.departure_minimum?.cents else 0)
-    and contract.gain_share == row.gain_share.points
-    and contract.loss_share == row.loss_share.points
-    and contract.refurbishment == row.refurbishment.cents
-    and contract.home_value == row.home_value?.cents
-    and every year in 0..max_years {
-      contract.monthly_fees[year]
-          == risen_fee(row.monthly_fee.cents, row.monthly_fee_rise.points, year)
-        and contract.departure_yearly[year]
-          == rates[if year < rates.size { year } else { rates.size - 1 }]
-    }
+// A column that was skipped could be a charge that the association expects to be counted.
+fn check_headings(headings: [Text]) {
+  known = csv.column_names<Row>()
+  for heading in headings {
+    if not known.has(heading) { fail Problem.unknown_column(heading) }
+  }
+}
+
+// A `Row` can't tell a blank cell from a column that's left out, so this looks at the cells.
+fn check_optional_cells(reader: csv.Reader) {
+  for column in optional_columns {
+    if reader.get(column) == "" { fail Problem.blank_cell(reader.line, column) }
+  }
 }
 
 // A name as it's read on the screen, where any gap is like another and some characters don't show.
@@ -115,68 +158,25 @@ fn visible_name(name: Str) -> Text {
   unicode.words(shown).join(" ")
 }
 
-fn Row.contract(self, line: Int) -> Contract {
-  claim if succeeds { follows_row(result, self) }
-  claim if succeeds { not has_lost_fee(result) and result.home_value != 0 }
-
-  // A minimum isn't counted on the resale price, so it mustn't be accepted there.
-  claim if succeeds {
-    result.departure_base is :entry or result.departure_minimum == 0
-  }
-
-  if visible_name(@name).is_empty() or @name.char_list().any(c => c.is_unsafe_to_print()) {
+fn check_name(name: Str, line: Int) {
+  if visible_name(name).is_empty() or name.char_list().any(c => c.is_unsafe_to_print()) {
     fail Problem.bad_name(line)
-  }
-
-  departure_minimum = @departure_minimum?.cents else 0
-  if departure_minimum > 0 and @departure_base is :resale { fail Problem.minimum_on_resale(line) }
-
-  monthly_fees =
-    rising_fees(@monthly_fee.cents, @monthly_fee_rise.points) else fail Problem.runaway_fee(line)
-
-  has_fee = @departure_start.points > 0
-    or @departure_yearly.rates.any(points => points > 0)
-    or departure_minimum > 0
-  if has_fee and @departure_cap.points == 0 { fail Problem.zero_cap(line) }
-  if @home_value?.cents == 0 { fail Problem.zero_home_value(line) }
-
-  Contract {
-    name: @name,
-    entry_price: @entry_price.cents,
-    monthly_fees,
-    departure_base: @departure_base,
-    departure_start: @departure_start.points,
-    departure_yearly: @departure_yearly.by_year(),
-    departure_cap: @departure_cap.points,
-    departure_minimum,
-    gain_share: @gain_share.points,
-    loss_share: @loss_share.points,
-    refurbishment: @refurbishment.cents,
-    home_value: @home_value?.cents,
   }
 }
 
-// A tab, or any of Unicode's spaces. A line end inside a quoted cell isn't one.
-fn is_padding(c: Char) -> Bool { c.is_space() and c is not '\n'..='\r' }
+fn check_name_is_new(name: Str, line: Int, edit seen: Set<Text>) {
+  if not seen.add(unicode.name_key(visible_name(name))) { fail Problem.repeated_name(line) }
+}
 
-// Returns the same rows on the same lines, without the spaces around each cell. The reader's own
-// trimming only knows ASCII.
-//
-// A spreadsheet saves an empty row as a line of commas, which a reader with column names would take
-// for the headings or a contract. This leaves blank lines instead, which it skips but still counts.
-fn tidy(text: Str) -> Text {
-  // The reader skips one byte-order mark, but a file that was saved twice may have two.
-  var reader = csv.reader(text.trim_prefix("\u{feff}"), ','), tidied = "", next_line = 1
-  while reader.next() {
-    if reader.row.all(cell => cell.is_blank()) { continue }
+fn check_terms(row: Row, line: Int) {
+  has_fee = row.departure_start.points > 0
+    or row.departure_yearly.rates.any(points => points > 0)
+    or row.minimum() > 0
 
-    tidied.add("\n".repeat(reader.line - next_line))
-    cells = reader.row.map(cell => Text(unicode.trim_where(cell, is_padding)))
-    csv.add_exact_row(edit tidied, cells, ',')
-    next_line = reader.line + 1 + cells.sum(cell => cell.count("\n"))
-  }
-
-  tidied
+  if row.minimum() > 0 and row.departure_base is :resale { fail Problem.minimum_on_resale(line) }
+  if row.monthly_fees() is none { fail Problem.runaway_fee(line) }
+  if has_fee and row.departure_cap.points == 0 { fail Problem.zero_cap(line) }
+  if row.home_value?.cents == 0 { fail Problem.zero_home_value(line) }
 }
 
 // Whether a contract's terms give a departure fee that its cap leaves no room for.
@@ -187,9 +187,18 @@ spec fn has_lost_fee(contract: Contract) -> Bool {
       or any year in 0..max_years { contract.departure_yearly[year] > 0 })
 }
 
+// Whether a contract has a minimum for a fee on the resale price, where it wouldn't be counted.
+spec fn has_lost_minimum(contract: Contract) -> Bool {
+  contract.departure_base is :resale and contract.departure_minimum != 0
+}
+
 pub fn read(text: Str) -> Contracts {
   claim if succeeds {
     every contract in result { not has_lost_fee(contract) }
+  }
+
+  claim if succeeds {
+    every contract in result { not has_lost_minimum(contract) }
   }
 
   // No home is taken to be worthless.
@@ -197,39 +206,27 @@ pub fn read(text: Str) -> Contracts {
     every contract in result { contract.home_value != 0 }
   }
 
-  tidied = tidy(text)
-  if tidied.is_empty() { fail Problem.no_contracts }
-  var reader = csv.named_reader(tidied, ',')
-  reader.rename_columns(name => unicode.trim(name).lower_ascii())
-
-  // A column that was skipped could be a charge that the association expects to be counted.
-  known = csv.column_names<Row>()
-  for name in reader.names {
-    if not known.has(name) { fail Problem.unknown_column(name) }
-  }
+  trimmed = trim_cells_and_empty_rows(text)
+  if trimmed.is_empty() { fail Problem.no_contracts }
+  var reader = csv.named_reader(trimmed, ',')
+  reader.rename_columns(column_name)
+  check_headings(reader.names)
 
   var contracts = List<Contract>(), names = Set<Text>()
   while reader.next() {
-    // Each row was checked as it became a contract.
+    // Each row was checked before it became a contract.
     invariant every contract in contracts {
-      not has_lost_fee(contract) and contract.home_value != 0
+      not has_lost_fee(contract) and not has_lost_minimum(contract) and contract.home_value != 0
     }
 
     if contracts.size == max_contracts { fail Problem.too_many_contracts }
 
     row = reader.decode<Row>(csv.RecordOptions { allow_missing: optional_columns })
-    if row.home_value is none and reader.names.has("home_value") {
-      fail Problem.blank_cell(reader.line, "home_value")
-    }
-
-    if row.departure_minimum is none and reader.names.has("departure_minimum") {
-      fail Problem.blank_cell(reader.line, "departure_minimum")
-    }
-
-    contracts.push(row.contract(reader.line))
-    if not names.add(unicode.name_key(visible_name(row.name))) {
-      fail Problem.repeated_name(reader.line)
-    }
+    check_optional_cells(reader)
+    check_name(row.name, reader.line)
+    check_terms(row, reader.line)
+    check_name_is_new(row.name, reader.line, edit names)
+    contracts.push(row.contract())
   }
 
   if contracts.is_empty() { fail Problem.no_contracts }
