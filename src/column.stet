@@ -5,12 +5,9 @@ import masks
 import ./contract { max_contracts }
 import ./tally { Tally, Winners, no_winner }
 import ./vector { lanes, tile_size }
-import ./wins { Win }
+import ./wins { Mark, Win }
 
 pub type BandSize = Size where it >= 1
-
-// What's drawn for a cell, which may hold many grid points.
-pub type Mark = wins_all(u8) | wins_most(u8) | tied
 
 // Whether no contract has more wins than the leader, and no earlier one has as many.
 spec fn is_first_with_most(wins: [Int], leader: Int) -> Bool {

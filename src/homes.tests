@@ -1,10 +1,10 @@
 import sim
-import ./column { Mark }
 import ./contract { max_months }
 import ./samples { any_homes, any_rates, homes_csv }
 import ./statement { statements_in }
 import ./tally { Tally }
 import ./sheet
+import ./wins { Mark }
 
 fn counted_wins(edit homes: Homes, month: Month) -> List<Int> {
   var column = Column(homes.contracts.size, homes.rates.count(), 7)

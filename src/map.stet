@@ -1,10 +1,10 @@
 // Draws the map of which contract costs least. Months run across it, and prices or rates run up it.
-import ./column { BandSize, Mark }
+import ./column { BandSize }
 import ./contract { max_contracts }
 import ./grid { Months, Side }
 import ./money { Cents, column_text, dollars_text }
-import ./survey { Survey, is_true_of }
-import ./wins { wins_throughout }
+import ./survey { Survey }
+import ./wins { Mark, is_true_of, wins_throughout }
 
 // With its labels, the map fits a terminal that's 80 columns wide.
 const max_width = 60

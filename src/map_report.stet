@@ -6,7 +6,8 @@ import ./growth { growth_text }
 import ./map
 import ./market { same_price_note }
 import ./money { dollars_text }
-import ./survey { Survey, wins_grid }
+import ./survey { Survey }
+import ./wins { wins_grid }
 
 const key = """
   A capital letter wins every grid point in its cell. A small letter leads there

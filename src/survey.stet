@@ -1,18 +1,18 @@
 // Compares the contracts over a whole grid, and gives the verdict.
 part proofs/survey
 
-import ./column { BandSize, Column, Mark, is_mark_for }
+import ./column { BandSize, Column, is_mark_for }
 import ./contest { Contest, wins_in_lanes }
 import ./contract { Contract, Month, max_contracts, max_months }
 import ./curve { Curve, advance, all_end_before, covers }
 import ./grid { Grid, Prices, Side }
 import ./homes { Homes }
-import ./market { cost_in }
 import ./tally { Tally }
 import ./vector { lanes }
 import ./wins {
-  Area, Win, full_count_wins_all, months_split, side_splits, terms_decide_prices, ties_are_the_rest,
-  tied_points_in, wins_in, wins_point, wins_throughout,
+  Area, Mark, Win, cell_area, full_count_wins_all, is_true_of, month_is_its_points, months_split,
+  side_splits, terms_decide_prices, tied_points_in, ties_are_the_rest, whole_area, wins_grid,
+  wins_in, wins_month, wins_point, wins_throughout,
 }
 
 // Only a mark for each cell of the map is kept, so a finer grid takes no more memory.
@@ -40,78 +40,8 @@ pub type Survey {
   claim @column_count == @grid.months.count().ceil_div(@column_months)
   claim has_marks(@marks, @contracts, @grid, @band_size, @column_months, @band_count, @column_count)
 
-// Whether a contract costs less than each of the others in a month, at every price or rate.
-pub spec fn wins_month(contracts: [Contract], winner: Int, month: Month, side: Side) -> Bool {
-  require 0 <= winner < contracts.size
-
-  every index in 0..side.count() {
-    every other in 0..contracts.size {
-      other == winner
-        or cost_in(contracts[winner], month, side.at(index))
-          < cost_in(contracts[other], month, side.at(index))
-    }
-  }
-}
-
-pub spec fn wins_grid(contracts: [Contract], winner: Int, grid: Grid) -> Bool {
-  0 <= winner < contracts.size and every month in grid.months.first..grid.months.last + 1 {
-    wins_month(contracts, winner, month, grid.side)
-  }
-}
-
-pub spec fn whole_area(grid: Grid) -> Area {
-  Area {
-    side: grid.side,
-    first_month: grid.months.first,
-    end_month: grid.months.last + 1,
-    start: 0,
-    end: grid.side.count(),
-  }
-}
-
-// The grid points in one cell of the map.
-pub spec fn cell_area(
-  grid: Grid,
-  band_size: Int,
-  column_months: Int,
-  column: Int,
-  band: Int,
-) -> Area {
-  Area {
-    side: grid.side,
-    first_month: grid.months.first + column * column_months,
-    end_month: min(grid.months.first + (column + 1) * column_months, grid.months.last + 1),
-    start: band * band_size,
-    end: min((band + 1) * band_size, grid.side.count()),
-  }
-}
-
 pub spec fn Survey.cell(self, column: Int, band: Int) -> Area {
   cell_area(@grid, @band_size, @column_months, column, band)
-}
-
-// Whether a mark is the one that the map's key gives a cell.
-pub spec fn is_true_of(mark: Mark, contracts: [Contract], cell: Area) -> Bool {
-  opaque
-
-  match mark {
-    :wins_all(winner) => wins_throughout(contracts, winner, cell)
-    :wins_most(leader) => {
-      most = wins_in(contracts, leader, cell, :outright)
-      leader < contracts.size
-        and tied_points_in(contracts, cell) < most < cell.points()
-        and every other in 0..contracts.size {
-          if other < leader {
-            wins_in(contracts, other, cell, :outright) < most
-          } else {
-            wins_in(contracts, other, cell, :outright) <= most
-          }
-        }
-    }
-    :tied => every contract in 0..contracts.size {
-      wins_in(contracts, contract, cell, :outright) <= tied_points_in(contracts, cell)
-    }
-  }
 }
 
 // Counts the months in `start..end` into an empty column, and moves the curves on past them.

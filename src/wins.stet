@@ -1,11 +1,32 @@
-// What it means to win, one grid point at a time and by the plain arithmetic. None of this runs.
-// It's what the map's counts are proved against, so keep it apart from the code that finds them.
+// What the verdict, the map's marks and its counts mean, one grid point at a time and by the plain
+// arithmetic. None of these functions runs. They're what the map is proved against, so keep them
+// apart from the code that they judge.
 part proofs/wins
 
 import ./contract { Contract, Month, Terms, max_months }
-import ./grid { Prices, Side }
+import ./grid { Grid, Prices, Side }
 import ./market { Market, cost_in }
 import ./money { Cents }
+
+// What "always cheaper" means: a contract costs less than each of the others at every grid point.
+pub spec fn wins_grid(contracts: [Contract], winner: Int, grid: Grid) -> Bool {
+  0 <= winner < contracts.size and every month in grid.months.first..grid.months.last + 1 {
+    wins_month(contracts, winner, month, grid.side)
+  }
+}
+
+// Whether a contract costs less than each of the others in a month, at every price or rate.
+pub spec fn wins_month(contracts: [Contract], winner: Int, month: Month, side: Side) -> Bool {
+  require 0 <= winner < contracts.size
+
+  every index in 0..side.count() {
+    every other in 0..contracts.size {
+      other == winner
+        or cost_in(contracts[winner], month, side.at(index))
+          < cost_in(contracts[other], month, side.at(index))
+    }
+  }
+}
 
 // A contract has an outright win at a point where it alone costs least. Any other point is a tied
 // point, where each contract with the lowest cost has a shared win. The map's letters and its
@@ -134,6 +155,33 @@ pub spec fn month_wins(
 // are in `start..end`.
 pub spec data Area { side: Side, first_month: Int, end_month: Int, start: Int, end: Int }
 
+pub spec fn whole_area(grid: Grid) -> Area {
+  Area {
+    side: grid.side,
+    first_month: grid.months.first,
+    end_month: grid.months.last + 1,
+    start: 0,
+    end: grid.side.count(),
+  }
+}
+
+// The grid points in one cell of the map.
+pub spec fn cell_area(
+  grid: Grid,
+  band_size: Int,
+  column_months: Int,
+  column: Int,
+  band: Int,
+) -> Area {
+  Area {
+    side: grid.side,
+    first_month: grid.months.first + column * column_months,
+    end_month: min(grid.months.first + (column + 1) * column_months, grid.months.last + 1),
+    start: band * band_size,
+    end: min((band + 1) * band_size, grid.side.count()),
+  }
+}
+
 // How many of an area's points a contract wins.
 pub spec fn wins_in(contracts: [Contract], contract: Int, area: Area, kind: Win) -> Int {
   decreases area.end_month - area.first_month
@@ -197,6 +245,33 @@ pub spec fn tied_points_in(contracts: [Contract], area: Area) -> Int {
   if month < area.first_month or not 1 <= month <= max_months { return 0 }
   tied_points_in(contracts, Area { ..area, end_month: month })
     + month_tied_points(contracts, month, area.side, area.start, area.end)
+}
+
+// What's drawn for a cell, which may hold many grid points.
+pub type Mark = wins_all(u8) | wins_most(u8) | tied
+
+// Whether a mark is the one that the map's key gives a cell.
+pub spec fn is_true_of(mark: Mark, contracts: [Contract], cell: Area) -> Bool {
+  opaque
+
+  match mark {
+    :wins_all(winner) => wins_throughout(contracts, winner, cell)
+    :wins_most(leader) => {
+      most = wins_in(contracts, leader, cell, :outright)
+      leader < contracts.size
+        and tied_points_in(contracts, cell) < most < cell.points()
+        and every other in 0..contracts.size {
+          if other < leader {
+            wins_in(contracts, other, cell, :outright) < most
+          } else {
+            wins_in(contracts, other, cell, :outright) <= most
+          }
+        }
+    }
+    :tied => every contract in 0..contracts.size {
+      wins_in(contracts, contract, cell, :outright) <= tied_points_in(contracts, cell)
+    }
+  }
 }
 
 // Whether each contract costs more than one that has a bit in `contenders`, or has a bit itself.

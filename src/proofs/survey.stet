@@ -81,13 +81,6 @@ proof fn bands_add_up(
   }
 }
 
-proof fn month_is_its_points(contracts: [Contract], winner: Int, month: Month, side: Side) {
-  require 0 <= winner < contracts.size
-  claim wins_month(contracts, winner, month, side) == every index in 0..side.count() {
-    wins_point(contracts, winner, month, side, index, :outright)
-  }
-}
-
 // Whether `marks` has the marks of the first `columns` columns, and nothing else.
 spec fn has_marks(
   marks: [Mark],

@@ -42,6 +42,13 @@ pub proof fn terms_decide_prices(
   }
 }
 
+pub proof fn month_is_its_points(contracts: [Contract], winner: Int, month: Month, side: Side) {
+  require 0 <= winner < contracts.size
+  claim wins_month(contracts, winner, month, side) == every index in 0..side.count() {
+    wins_point(contracts, winner, month, side, index, :outright)
+  }
+}
+
 pub proof fn full_count_wins_all(contracts: [Contract], contract: Int, area: Area) {
   require 0 <= contract < contracts.size, area.is_on_grid()
   decreases area.end_month - area.first_month
