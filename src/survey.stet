@@ -2,17 +2,14 @@
 part proofs/survey
 
 import ./column { BandSize, Column, is_mark_for }
-import ./contest { Contest, wins_in_lanes }
-import ./contract { Contract, Month, max_contracts, max_months }
-import ./curve { Curve, advance, all_end_before, covers }
-import ./grid { Grid, Prices, Side }
-import ./homes { Homes }
+import ./contract { Contract, Month, max_contracts }
+import ./counter { Counter, holds_months }
+import ./grid { Grid, Side }
 import ./tally { Tally }
-import ./vector { lanes }
 import ./wins {
-  Area, Mark, Win, cell_area, full_count_wins_all, is_true_of, month_is_its_points, months_split,
-  side_splits, terms_decide_prices, tied_points_in, ties_are_the_rest, whole_area, wins_grid,
-  wins_in, wins_month, wins_point, wins_throughout,
+  Area, Mark, cell_area, full_count_wins_all, full_count_wins_grid, is_true_of, months_split,
+  side_splits, tied_points_in, ties_are_the_rest, whole_area, wins_grid, wins_in, wins_point,
+  wins_throughout,
 }
 
 // Only a mark for each cell of the map is kept, so a finer grid takes no more memory.
@@ -42,141 +39,6 @@ pub type Survey {
 
 pub spec fn Survey.cell(self, column: Int, band: Int) -> Area {
   cell_area(@grid, @band_size, @column_months, column, band)
-}
-
-// Counts the months in `start..end` into an empty column, and moves the curves on past them.
-inline fn count_prices(
-  contracts: [Contract],
-  prices: Prices,
-  start: Month,
-  end: Int,
-  edit curves: [Curve],
-  edit contest: Contest,
-  edit column: Column,
-) {
-  proved require start < end <= max_months + 1 and all_end_before(curves, contracts, start)
-  proved require column.contract_count == contracts.size and column.side_count == prices.count()
-  proved require column.is_empty()
-  claim if end <= max_months { all_end_before(curves, contracts, end) }
-  claim holds_months(column, contracts, :prices(prices), start, end)
-
-  var first: Int = start
-  while first < end {
-    invariant if first <= max_months { all_end_before(curves, contracts, first) }
-
-    // The column has the months before `first`, and no others.
-    invariant holds_months(column, contracts, :prices(prices), start, first)
-
-    count = min(end - first, lanes)
-    advance(edit curves, contracts, first, count)
-    contest.count_months(curves, count, prices, edit column)
-    prove holds_months(column, contracts, :prices(prices), start, first + count) by {
-      prove every contract in 0..contracts.size {
-        every band in 0..column.slots() {
-          column.wins(contract, band) == wins_in(
-            contracts,
-            contract,
-            Area {
-              side: :prices(prices),
-              first_month: start,
-              end_month: first + count,
-              start: column.start(band),
-              end: column.start(band + 1),
-            },
-            column.kind,
-          )
-        }
-      } by {
-        lanes_are_months(
-          curves,
-          contracts,
-          count,
-          count,
-          contract,
-          prices,
-          Area {
-            side: :prices(prices),
-            first_month: start,
-            end_month: first,
-            start: column.start(band),
-            end: column.start(band + 1),
-          },
-          column.kind,
-        )
-      }
-    }
-
-    first += count
-  }
-}
-
-// Counts the months in `start..end` into an empty column, and moves the homes on to the last of
-// them.
-fn count_rates(start: Month, end: Int, edit homes: Homes, edit column: Column) {
-  proved require start < end <= max_months + 1 and homes.years <= start / 12
-  proved require column.contract_count == homes.contracts.size
-    and column.side_count == homes.rates.count()
-  proved require column.is_empty()
-  claim homes.years <= end / 12
-  claim holds_months(column, homes.contracts, :rates(homes.rates), start, end)
-
-  for month in start..end {
-    // The column has the months before this one, and no others.
-    invariant holds_months(column, homes.contracts, :rates(homes.rates), start, month)
-
-    homes.count_month(month, edit column)
-  }
-}
-
-// What's carried from one column to the next.
-type Counter = by_price(Prices, curves: List<Curve>, Contest) | by_growth(Homes)
-
-spec fn Counter.side(self) -> Side {
-  match self {
-    :by_price(prices, _, _) => :prices(prices)
-    :by_growth(homes) => :rates(homes.rates)
-  }
-}
-
-// Whether a counter is for these contracts, and can count `month` next.
-spec fn Counter.is_ready(self, contracts: [Contract], month: Month) -> Bool {
-  match self {
-    :by_price(_, curves, _) => all_end_before(curves, contracts, month)
-    :by_growth(homes) => homes.contracts == contracts and homes.years <= month / 12
-  }
-}
-
-fn Counter.new(contracts: [Contract], grid: Grid) -> Counter {
-  claim result.side() == grid.side and result.is_ready(contracts, grid.months.first)
-
-  match grid.side {
-    :prices(prices) => {
-      curves = contracts.map(contract => Curve.before(contract, grid.months.first))
-      :by_price(prices, curves, Contest())
-    }
-    :rates(rates) => :by_growth(Homes(contracts, rates))
-  }
-}
-
-inline fn Counter.count_column(
-  edit self,
-  contracts: [Contract],
-  start: Month,
-  end: Int,
-  edit column: Column,
-) {
-  proved require start < end <= max_months + 1 and @is_ready(contracts, start)
-  proved require column.contract_count == contracts.size and column.side_count == @side().count()
-  proved require column.is_empty()
-  claim @side() == (old self).side()
-  claim if end <= max_months { @is_ready(contracts, end) }
-  claim holds_months(column, contracts, @side(), start, end)
-
-  match edit self {
-    :by_price(prices, curves, contest) =>
-      count_prices(contracts, prices, start, end, edit curves, edit contest, edit column)
-    :by_growth(homes) => count_rates(start, end, edit homes, edit column)
-  }
 }
 
 // This stays on one core. Threads would take longer to start than most surveys do to finish.
@@ -228,14 +90,7 @@ pub fn Survey.new(
   prove every winner in 0..contracts.size {
     (total.wins[winner] == total.points) == wins_grid(contracts, winner, grid)
   } by {
-    full_count_wins_all(contracts, winner, whole_area(grid))
-    prove every month in months.first..months.last + 1 {
-      wins_month(contracts, winner, month, side) == every index in 0..side.count() {
-        wins_point(contracts, winner, month, side, index, :outright)
-      }
-    } by {
-      month_is_its_points(contracts, winner, month, side)
-    }
+    full_count_wins_grid(contracts, winner, grid)
   }
 
   Survey {

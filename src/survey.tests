@@ -1,5 +1,5 @@
 import sim
-import ./grid { Months, Rates }
+import ./grid { Months, Prices, Rates }
 import ./contract { Contracts, max_months }
 import ./market { resales }
 import ./samples { any_homes, any_prices, any_rates, any_rivals, classic, district_csv }

@@ -1,63 +1,6 @@
 // Why the columns add up to the whole grid.
 part of survey
 
-// Whether each of a column's bands holds just the wins in the months `first_month..end_month`.
-spec fn holds_months(
-  column: Column,
-  contracts: [Contract],
-  side: Side,
-  first_month: Int,
-  end_month: Int,
-) -> Bool {
-  every contract in 0..contracts.size {
-    every band in 0..column.slots() {
-      (start, end) = (column.start(band), column.start(band + 1))
-      column.wins(contract, band) == wins_in(
-        contracts,
-        contract,
-        Area { side, first_month, end_month, start, end },
-        column.kind,
-      )
-    }
-  }
-}
-
-// If the curves hold the months that follow an area, their lanes' wins are those months' wins.
-proof fn lanes_are_months(
-  curves: [Curve],
-  contracts: [Contract],
-  count: Int,
-  used: Int,
-  contract: Int,
-  prices: Prices,
-  area: Area,
-  kind: Win,
-) {
-  require area.side == :prices(prices)
-  require 1 <= count <= lanes, 0 <= used <= count, curves.size == contracts.size
-  require 1 <= area.first_month <= area.end_month, area.end_month + count - 1 <= max_months
-  require every index in 0..curves.size {
-    covers(curves[index], contracts[index], area.end_month, count)
-  }
-
-  claim wins_in(contracts, contract, Area { ..area, end_month: area.end_month + used }, kind)
-    == wins_in(contracts, contract, area, kind)
-      + wins_in_lanes(curves, used, contract, prices, area.start, area.end, kind)
-
-  if used > 0 {
-    lanes_are_months(curves, contracts, count, used - 1, contract, prices, area, kind)
-    terms_decide_prices(
-      contracts,
-      contract,
-      area.end_month + used - 1,
-      prices,
-      area.start,
-      area.end,
-      kind,
-    )
-  }
-}
-
 proof fn bands_add_up(
   column: Column,
   contracts: [Contract],

@@ -42,7 +42,7 @@ pub proof fn terms_decide_prices(
   }
 }
 
-pub proof fn month_is_its_points(contracts: [Contract], winner: Int, month: Month, side: Side) {
+proof fn month_is_its_points(contracts: [Contract], winner: Int, month: Month, side: Side) {
   require 0 <= winner < contracts.size
   claim wins_month(contracts, winner, month, side) == every index in 0..side.count() {
     wins_point(contracts, winner, month, side, index, :outright)
@@ -59,6 +59,21 @@ pub proof fn full_count_wins_all(contracts: [Contract], contract: Int, area: Are
   month = area.end_month - 1
   if month >= area.first_month {
     full_count_wins_all(contracts, contract, Area { ..area, end_month: month })
+  }
+}
+
+pub proof fn full_count_wins_grid(contracts: [Contract], winner: Int, grid: Grid) {
+  require 0 <= winner < contracts.size
+  claim (wins_in(contracts, winner, whole_area(grid), :outright) == grid.points())
+    == wins_grid(contracts, winner, grid)
+
+  full_count_wins_all(contracts, winner, whole_area(grid))
+  prove every month in grid.months.first..grid.months.last + 1 {
+    wins_month(contracts, winner, month, grid.side) == every index in 0..grid.side.count() {
+      wins_point(contracts, winner, month, grid.side, index, :outright)
+    }
+  } by {
+    month_is_its_points(contracts, winner, month, grid.side)
   }
 }
 
