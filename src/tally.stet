@@ -1,4 +1,6 @@
 // Finds who wins at each grid point, a tile at a time, and counts the wins.
+part proofs/tally
+
 import ./contract { Terms, max_contracts }
 import ./grid { Prices }
 import ./vector { fill_costs, lanes, tile_size }
@@ -24,16 +26,6 @@ pub spec fn is_least(tiles: [Tile], at: Int, contract: Int, rivals: Int) -> Bool
   require 0 <= at < tile_size, 0 <= contract < tiles.size, rivals <= tiles.size
 
   every other in 0..rivals { other == contract or tiles[contract][at] < tiles[other][at] }
-}
-
-// Whether `least` and `winner` are right for the first `seen` contracts.
-spec fn is_lead(tiles: [Tile], at: Int, seen: Int, least: Int, winner: Int) -> Bool {
-  require 0 <= at < tile_size, seen <= tiles.size
-
-  (winner == no_winner or 0 <= winner < seen)
-    and (every contract in 0..seen { least <= tiles[contract][at] })
-    and (any contract in 0..seen { least == tiles[contract][at] })
-    and every contract in 0..seen { (winner == contract) == is_least(tiles, at, contract, seen) }
 }
 
 // Finds the contract that alone is cheapest at each of the tiles' first `count` places. It finishes
@@ -81,27 +73,6 @@ pub spec fn shares_least(tiles: [Tile], at: Int, contract: Int) -> Bool {
     and any other in 0..tiles.size {
       other != contract and tiles[contract][at] == tiles[other][at]
     }
-}
-
-// Whether `least` is the lowest of the first `seen` contracts' costs, and `cheapest` has a bit for
-// each one that costs that.
-spec fn are_cheapest(tiles: [Tile], at: Int, seen: Int, least: Int, cheapest: u64) -> Bool {
-  require 0 <= at < tile_size, seen <= tiles.size
-
-  cheapest != 0
-    and (every contract in 0..seen { least <= tiles[contract][at] })
-    and every contract in 0..64 {
-      has_bit(cheapest, contract) == (contract < seen and tiles[contract][at] == least)
-    }
-}
-
-proof fn two_bits_make_a_tie(tiles: [Tile], at: Int, least: Int, cheapest: u64) {
-  require 0 <= at < tile_size, tiles.size <= max_contracts
-  require are_cheapest(tiles, at, tiles.size, least, cheapest)
-  claim every contract in 0..tiles.size {
-    shares_least(tiles, at, contract)
-      == (has_bit(cheapest, contract) and not cheapest.is_power_of_two())
-  }
 }
 
 // Sets a bit for each contract that shares the lowest cost, at each of the tiles' first `count`
@@ -237,32 +208,6 @@ fn judge_tile(
 
   fill_tiles(terms, prices, start, count, edit tiles)
   winners.find(tiles, count)
-}
-
-proof fn winners_add_up(
-  terms: [Terms],
-  contract: Size,
-  prices: Prices,
-  start: Int,
-  at: Int,
-  winners: Winners,
-  count: Size,
-) {
-  spec kind = winners.kind()
-
-  require start <= at, contract < max_contracts, count <= tile_size
-  require every step in 0..count {
-    winners.has(step, contract) == wins_at(terms, contract, prices, at + step, kind)
-  }
-
-  decreases count
-
-  claim wins_between(terms, contract, prices, start, at + count, kind)
-    == wins_between(terms, contract, prices, start, at, kind) + winners.wins_of(contract, count)
-
-  if count > 0 {
-    winners_add_up(terms, contract, prices, start, at, winners, count - 1)
-  }
 }
 
 // Compares one month's terms at the prices whose indexes are in `start..end`, and returns how many
