@@ -1,6 +1,7 @@
 import sim
 import ./contract { FeeBase, Month }
 import ./money { max_cents }
+import ./plain { costs_between, plain_wins }
 import ./samples { any_prices, any_rivals, classic }
 
 fn awarded(
@@ -16,18 +17,11 @@ fn awarded(
 }
 
 fn expect_plain_wins(terms: [Terms], prices: Prices) {
-  start = Sim.below(prices.count())
-  var wins = List.filled(terms.size, 0), ties = List.filled(terms.size, 0)
-  for at in start..prices.count() {
-    costs = terms.map(offer => offer.cost(prices.at(at)))
-    for index, cost in costs {
-      if costs.count(other => other <= cost) == 1 { wins[index] += 1 }
-      if cost == costs.min() and costs.count(other => other == cost) > 1 { ties[index] += 1 }
-    }
+  (start, end) = (Sim.below(prices.count()), prices.count())
+  costs = costs_between(terms, prices, start, end)
+  for kind in Win.all {
+    expect awarded(terms, prices, start, end, kind) == plain_wins(terms.size, costs, kind)
   }
-
-  expect awarded(terms, prices, start, prices.count()) == wins
-  expect awarded(terms, prices, start, prices.count(), :shared) == ties
 }
 
 test "any contracts get the wins that plain arithmetic gives" (month: Month) {

@@ -2,6 +2,7 @@ import sim
 import ./grid { Months, Prices, Rates }
 import ./contract { Contracts, max_months }
 import ./market { resales }
+import ./plain { plain_wins }
 import ./samples { any_homes, any_prices, any_rates, any_rivals, classic, district_csv }
 import ./sheet
 
@@ -55,37 +56,19 @@ test "a cell counts only its own months and prices" {
   }
 }
 
-// Works out every contract's cost at every point of one band.
-fn plain_cell(contracts: Contracts, grid: Grid, band_size: Size, band: Size) -> Tally {
-  var tally = Tally.empty(contracts.size)
+// Works out every contract's cost in each month, at the prices or rates whose indexes are in
+// `start..end`.
+fn costs_in(contracts: Contracts, grid: Grid, start: Size, end: Size) -> List<List<Int>> {
+  var costs = List<List<Int>>()
   for month in grid.months.first..=grid.months.last {
     terms = contracts.map(contract => contract.terms(month))
-    for index in band * band_size..min((band + 1) * band_size, grid.side.count()) {
+    for index in start..end {
       prices = resales(contracts, month, grid.side.at(index))
-      costs = List.filled_by(terms.size, contract => terms[contract].cost(prices[contract]))
-      cheapest = costs.find_min_by(cost => cost) else panic("there's a contract")
-      tally.points += 1
-      if costs.count(cost => cost == costs[cheapest]) == 1 { tally.wins[cheapest] += 1 }
+      costs.push(List.filled_by(terms.size, contract => terms[contract].cost(prices[contract])))
     }
   }
 
-  tally
-}
-
-fn plain_ties(contracts: Contracts, grid: Grid) -> List<Int> {
-  var ties = List.filled(contracts.size, 0)
-  for month in grid.months.first..=grid.months.last {
-    terms = contracts.map(contract => contract.terms(month))
-    for index in 0..grid.side.count() {
-      prices = resales(contracts, month, grid.side.at(index))
-      costs = List.filled_by(terms.size, contract => terms[contract].cost(prices[contract]))
-      least = costs.min()
-      if costs.count(cost => cost == least) == 1 { continue }
-      for contract, cost in costs { ties[contract] += Int(cost == least) }
-    }
-  }
-
-  ties
+  costs
 }
 
 fn plain_mark(tally: Tally) -> Mark {
@@ -106,7 +89,9 @@ fn expect_plain_survey(
     first = grid.months.first + column * column_months
     months = Months { first, last: min(first + column_months - 1, grid.months.last) }
     for band in 0..survey.band_count {
-      cell = plain_cell(contracts, Grid { ..grid, months }, band_size, band)
+      end = min((band + 1) * band_size, grid.side.count())
+      costs = costs_in(contracts, Grid { ..grid, months }, band * band_size, end)
+      cell = Tally { points: costs.size, wins: plain_wins(contracts.size, costs, :outright) }
       expect survey.mark(column, band) == plain_mark(cell)
       total.points += cell.points
       for index, wins in cell.wins { total.wins[index] += wins }
@@ -114,7 +99,9 @@ fn expect_plain_survey(
   }
 
   expect survey.total == total
-  expect survey.shared_wins() == plain_ties(contracts, grid)
+
+  all_costs = costs_in(contracts, grid, 0, grid.side.count())
+  expect survey.shared_wins() == plain_wins(contracts.size, all_costs, :shared)
 }
 
 test "a district's survey matches working out every point" {

@@ -1,18 +1,7 @@
 import sim
 import ./contract { FeeBase }
+import ./plain { costs_between, plain_wins }
 import ./samples { classic }
-
-fn plain_count_wins(terms: [Terms], prices: Prices, start: Size, end: Size) -> Tally {
-  var tally = Tally { points: end - start, wins: List.filled(terms.size, 0) }
-  for index in start..end {
-    costs = terms.map(offer => offer.cost(prices.at(index)))
-    for contract, cost in costs {
-      if costs.count(other => other <= cost) == 1 { tally.wins[contract] += 1 }
-    }
-  }
-
-  tally
-}
 
 // The amounts are so small that contracts often tie, or differ only by their rounding.
 fn close_terms() -> Terms {
@@ -33,8 +22,10 @@ test "SIMD finds the same winners as plain arithmetic" (extra_contracts: u8) {
   prices = Prices { first: 0, limit: 1200, step: 1 }
   start = Sim.below(100)
   end = start + Sim.below(1100)
-  expect count_wins(terms, prices, start, end, :outright)
-    == plain_count_wins(terms, prices, start, end).wins
+  costs = costs_between(terms, prices, start, end)
+  for kind in Win.all {
+    expect count_wins(terms, prices, start, end, kind) == plain_wins(terms.size, costs, kind)
+  }
 }
 
 test "any of 26 contracts can win, even after dearer ones have tied" {
