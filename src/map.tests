@@ -4,11 +4,23 @@ import ./money { max_cents }
 import ./samples { classic, village_csv }
 import ./sheet
 
-test "a cell has a capital only if one contract wins all of it" {
+test "each kind of mark has its own symbol" {
   expect symbol(:wins_all(1)) == 'B'
   expect symbol(:wins_most(1)) == 'b'
   expect symbol(:wins_most(0)) == 'a'
   expect symbol(:tied) == '='
+}
+
+test "a cell is drawn with a capital only if one contract wins all of it" {
+  // The rival keeps more of a gain, so it wins above the entry price, and ties at it.
+  rival = Contract { ..classic(), gain_share: 100_00 }
+  grid = Grid {
+    months: Months { first: 1, last: 1 },
+    side: :prices(Prices { first: 597_000_00, limit: 605_000_00, step: 1000_00 }),
+  }
+
+  expect draw(Survey([classic(), rival], grid, 3)).lines()[1..4]
+    == ["   $603,000 |BBBBB", "   $600,000 |bbbbb", "   $597,000 |====="]
 }
 
 test "each point of a small grid is drawn in its place" {
