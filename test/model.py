@@ -54,20 +54,19 @@ def write(contracts):
             rows.writerow([f"n{number}", *(cell(*term) for term in contract.items())])
 
 
-def save(contracts):
-    """A cap of 0% is refused if there's a departure fee, so each such contract then gives up its fee."""
-    for line, contract in enumerate(contracts, 2):
-        start, minimum = contract["departure_start"], contract.get("departure_minimum", 0)
-        if contract["departure_cap"] == 0 and any([start, *contract["departure_yearly"], minimum]):
-            write(contracts)
-            result = attempt("map", "")
-            assert (result.returncode, result.stdout) == (1, ""), result
-            assert f"line {line}: departure_cap " in result.stderr, result
-            contract.update(departure_start=0, departure_yearly=[0])
-            if minimum:
-                contract["departure_minimum"] = 0
+def has_lost_fee(contract):
+    """Whether it has a departure fee that its cap of 0% leaves no room for."""
+    fees = [contract["departure_start"], *contract["departure_yearly"], contract.get("departure_minimum", 0)]
+    return contract["departure_cap"] == 0 and any(fees)
 
-    write(contracts)
+
+def without_lost_fees(contracts):
+    """Returns contracts that the program accepts: each one that has a lost fee gives it up."""
+    def mended(contract):
+        no_minimum = {"departure_minimum": 0} if "departure_minimum" in contract else {}
+        return contract | {"departure_start": 0, "departure_yearly": [0]} | no_minimum
+
+    return [mended(contract) if has_lost_fee(contract) else contract for contract in contracts]
 
 
 def departure_rate(contract, month):
@@ -112,13 +111,14 @@ def percent_text(growth):
     return ("-" if growth < 0 else "") + hundredths(abs(growth)) + "%"
 
 
-def attempt(command, options):
+def attempt(contracts, command, options):
+    write(contracts)
     arguments = [os.environ["PROGRAM"], command, "contracts.csv", *options.split()]
     return subprocess.run(arguments, capture_output=True, text=True)
 
 
-def run(command, options):
-    result = attempt(command, options)
+def run(contracts, command, options):
+    result = attempt(contracts, command, options)
     assert result.returncode == 0, result
     return result.stdout
 
@@ -139,9 +139,9 @@ def cheapest(contracts, month, resales):
 
 def symbol(cell):
     counts = Counter(cell)
-    ties = counts.pop(None, 0)
+    tied_points = counts.pop(None, 0)
     leader = max(sorted(counts), key=counts.get, default=None)
-    if counts[leader] <= ties:
+    if counts[leader] <= tied_points:
         return "="
     return chr(ord("A" if counts[leader] == len(cell) else "a") + leader)
 
@@ -175,21 +175,21 @@ def check_axis(output, months):
         assert [12 * int(year) for year in years.split()] == numbers(r"\d+", labels), output
 
 
-def check_ties(output, contracts, lowest):
+def check_shared_wins(output, contracts, lowest):
     """A map that has a tied cell says how often each contract shares the lowest cost."""
-    ties = Counter(number for month in lowest for point in month if len(point) > 1 for number in point)
+    shared = Counter(number for month in lowest for point in month if len(point) > 1 for number in point)
     has_column = bool(re.search(r"\|.*=", output))
     assert ("Share  Tied cheapest at\n" in output) == has_column, output
-    expected = [ties[number] for number in range(len(contracts))] if has_column else []
+    expected = [shared[number] for number in range(len(contracts))] if has_column else []
     assert numbers(r"^[A-Z=]  .*% +([\d,]+)$", output) == expected, (expected, output)
 
 
 def check_drawn(output, contracts, lowest, months, side):
-    check_ties(output, contracts, lowest)
+    check_shared_wins(output, contracts, lowest)
     by_month = [[point[0] if len(point) == 1 else None for point in month] for month in lowest]
     wins = [sum(month.count(number) for month in by_month) for number in range(len(contracts))]
-    ties = sum(month.count(None) for month in by_month)
-    assert numbers(r"^[A-Z=]  \S+ +([\d,]+) ", output) == wins + [ties], (wins, ties, output)
+    tied_points = sum(month.count(None) for month in by_month)
+    assert numbers(r"^[A-Z=]  \S+ +([\d,]+) ", output) == wins + [tied_points], (wins, tied_points, output)
     always = [number for number, won in enumerate(wins) if won == len(months) * len(side)]
     assert numbers(r"^n(\d+) is always cheaper", output) == always, output
     check_cells(output, by_month, side)
@@ -201,9 +201,19 @@ def check_note(output, contracts):
     assert output.splitlines()[-1].startswith("Note: ") == (len(values) > 1), output
 
 
+def check_lost_fees(contracts):
+    """Each contract that has a lost fee is refused, once those above it have been mended."""
+    for number, contract in enumerate(contracts):
+        if has_lost_fee(contract):
+            result = attempt(without_lost_fees(contracts[:number]) + contracts[number:], "map", "")
+            assert (result.returncode, result.stdout) == (1, ""), result
+            assert f"line {number + 2}: departure_cap " in result.stderr, result
+
+
 def check_map(contracts, months, prices):
     lowest = [cheapest(contracts, month, [prices] * len(contracts)) for month in months]
     output = run(
+        contracts,
         "map",
         f"--from-month {months[0]} --to-month {months[-1]} --step {hundredths(prices.step)} "
         f"--from-price {hundredths(prices[0])} --to-price {hundredths(prices[-1])}",
@@ -212,15 +222,15 @@ def check_map(contracts, months, prices):
     check_note(output, contracts)
 
 
-def run_by_growth(command, options, highest):
+def run_by_growth(contracts, command, options, highest):
     """Given each contract's highest resale price, returns the output, or None if it's refused."""
     too_large = [number for number, price in enumerate(highest) if price > MAX_CENTS]
     if not too_large:
-        output = run(command, options)
+        output = run(contracts, command, options)
         assert "Note: " not in output, output
         return output
 
-    result = attempt(command, options)
+    result = attempt(contracts, command, options)
     assert (result.returncode, result.stdout) == (2, ""), result
     assert numbers(r" n(\d+) ", result.stderr) == too_large[:1], result
     return None
@@ -232,6 +242,7 @@ def check_growth_map(contracts, months, rates):
         for month in months
     ]
     output = run_by_growth(
+        contracts,
         "map",
         f"--by-growth --from-month {months[0]} --to-month {months[-1]} "
         f"--from-growth {percent_text(rates[0])} --to-growth {percent_text(rates.stop - 1)} "
@@ -252,7 +263,7 @@ def check_default_grid(contracts):
     amounts += [contract["home_value"] for contract in contracts if "home_value" in contract]
     first = min(amounts) // 2 // 100_00 * 100_00
     prices = range(first, min(3 * max(amounts), MAX_CENTS) + 1, 100_00)
-    output = run("map", "")
+    output = run(contracts, "map", "")
     heading = (
         "Leaving in each month from 1 to 480\n"
         f"Resold at ${prices[0] // 100:,} to ${prices[-1] // 100:,}, in steps of $100\n"
@@ -317,14 +328,15 @@ def check_printed(output, contracts, month, prices):
 
 
 def check_statement(contracts, month, price):
-    output = run("statement", f"--month {month} --price {hundredths(price)}")
+    output = run(contracts, "statement", f"--month {month} --price {hundredths(price)}")
     check_printed(output, contracts, month, [price] * len(contracts))
     check_note(output, contracts)
 
 
 def check_growth_statement(contracts, month, growth):
     prices = [resale(contract, month, growth) for contract in contracts]
-    output = run_by_growth("statement", f"--month {month} --growth {percent_text(growth)}", prices)
+    options = f"--month {month} --growth {percent_text(growth)}"
+    output = run_by_growth(contracts, "statement", options, prices)
     if output is None:
         return
 
@@ -335,8 +347,8 @@ def check_growth_statement(contracts, month, growth):
     check_printed(output, contracts, month, prices)
 
 
-for seed in range(60):
-    print("seed", seed)
+def check_any_prices(seed):
+    """Unrelated contracts, in a map and a statement by price."""
     rng = random.Random(seed)
 
     # Small steps make ties, and large ones reach the largest amounts.
@@ -351,15 +363,16 @@ for seed in range(60):
         for _ in range(rng.choice([2, 3, 5, 26 if count < 1000 else 4]))
     ]
     month = rng.choice([1, 11, rng.randint(1, 718), 718])
-    save(contracts)
+    check_lost_fees(contracts)
+    contracts = without_lost_fees(contracts)
     check_map(contracts, range(month, month + 3), prices)
     check_statement(contracts, month + 2, rng.choice(prices))
     check_default_grid(contracts)
 
-# Each price is only worked out where contracts are within a few cents, so these are near twins. Over
-# 16,384 prices, a row of the map takes more than one tile.
-for seed in range(60, 100):
-    print("seed", seed)
+
+def check_near_twins(seed):
+    """Each price is only worked out where contracts are within a few cents, so these are near twins.
+    Over 16,384 prices, a row of the map takes more than one tile."""
     rng = random.Random(seed)
     count, step = rng.choice([700, 3000, 20_000]), rng.choice([1, 1, 7, 100, 2500])
     spread = count * step
@@ -372,14 +385,16 @@ for seed in range(60, 100):
         contract[term] = abs(contract[term] - rng.randint(0, 2))
 
     month = rng.randint(1, 719)
-    save(contracts)
+    check_lost_fees(contracts)
+    contracts = without_lost_fees(contracts)
     check_map(contracts, range(month, month + 2), range(first, first + spread, step))
 
-# Over many months, a column holds from 1 to 12 of them, so it may take two turns of the SIMD lanes,
-# and the last column may be short.
-for seed, month_count in enumerate([60, 61, 130, 481, 599, 720], 100):
-    print("seed", seed)
+
+def check_many_months(seed):
+    """Over many months, a column holds from 1 to 12 of them, so it may take two turns of the SIMD
+    lanes, and the last column may be short."""
     rng = random.Random(seed)
+    month_count = [60, 61, 130, 481, 599, 720][seed % 100]
     count, step = rng.choice([33, 70]), rng.choice([1, 1_000_000])
     first, month = 60_000_000, rng.randint(1, 721 - month_count)
 
@@ -397,13 +412,14 @@ for seed, month_count in enumerate([60, 61, 130, 481, 599, 720], 100):
         refurbishment += saving * (month + (number + 1) * month_count // 3)
 
     prices = range(first, first + count * step, step)
-    save(contracts)
+    check_lost_fees(contracts)
+    contracts = without_lost_fees(contracts)
     check_map(contracts, range(month, month + month_count), prices)
 
-# By growth. Small homes and near twins make ties, and large homes pass the highest resale price.
-# Over 512 rates, a month takes more than one tile.
-for seed in range(200, 280):
-    print("seed", seed)
+
+def check_growth(seed):
+    """By growth. Small homes and near twins make ties, and large homes pass the highest resale price.
+    Over 512 rates, a month takes more than one tile."""
     rng = random.Random(seed)
     count, month_count = rng.choice([(1, 3), (9, 130), (37, 14), (70, 3), (600, 2), (1100, 1)])
     step = rng.randint(1, rng.choice([1, min(4000 // count, 2000)]))
@@ -422,16 +438,17 @@ for seed in range(200, 280):
             term = rng.choice(["entry_price", "gain_share", "loss_share", "home_value"])
             contract[term] = abs(contract[term] - rng.randint(0, 2))
 
-    save(contracts)
+    check_lost_fees(contracts)
+    contracts = without_lost_fees(contracts)
     check_growth_map(contracts, range(month, month + month_count), rates)
     check_growth_statement(contracts, month, rng.choice(rates))
     check_statement(contracts, month, value)
     check_default_grid(contracts)
 
-# With minimums. Each is within a cent of the cap, or of the fee in one of the months, or is anywhere.
-# Near twins make ties, and 20 months take several turns of the SIMD lanes.
-for seed in range(300, 360):
-    print("seed", seed)
+
+def check_minimums(seed):
+    """With minimums. Each is within a cent of the cap, or of the fee in one of the months, or is
+    anywhere. Near twins make ties, and 20 months take several turns of the SIMD lanes."""
     rng = random.Random(seed)
     value = rng.choice([3000, 1_000_000, 60_000_000, MAX_CENTS // 2])
     first = rng.choice([1, 1, rng.randint(1, 60), 701])
@@ -452,9 +469,27 @@ for seed in range(300, 360):
         is_allowed = contract["departure_base"] == "entry"
         contract["departure_minimum"] = max(near + rng.randint(-1, 1), 0) if is_allowed else 0
 
-    save(contracts)
+    check_lost_fees(contracts)
+    contracts = without_lost_fees(contracts)
     check_map(contracts, months, range(0, 2 * value, value // 100 + 1))
     check_growth_map(contracts, months, range(-300, 101, 10))
     for month in (months[0], rng.choice(months)):
         check_statement(contracts, month, value)
         check_growth_statement(contracts, month, rng.randint(-300, 100))
+
+
+def main():
+    for check, seeds in [
+        (check_any_prices, range(60)),
+        (check_near_twins, range(60, 100)),
+        (check_many_months, range(100, 106)),
+        (check_growth, range(200, 280)),
+        (check_minimums, range(300, 360)),
+    ]:
+        for seed in seeds:
+            print(f"{check.__name__}({seed})", flush=True)
+            check(seed)
+
+
+if __name__ == "__main__":
+    main()
