@@ -58,7 +58,7 @@ pub inline fn Counter.count_column(
   match edit self {
     :by_price(prices, curves, contest) =>
       count_prices(contracts, prices, start, end, edit curves, edit contest, edit column)
-    :by_growth(homes) => count_rates(start, end, edit homes, edit column)
+    :by_growth(homes) => count_growth_rates(start, end, edit homes, edit column)
   }
 }
 
@@ -96,7 +96,7 @@ inline fn count_prices(
 
 // Counts the months in `start..end` into an empty column, and moves the homes on to the last of
 // them.
-fn count_rates(start: Month, end: Int, edit homes: Homes, edit column: Column) {
+fn count_growth_rates(start: Month, end: Int, edit homes: Homes, edit column: Column) {
   proved require start < end <= max_months + 1 and homes.years <= start / 12
   proved require column.contract_count == homes.contracts.size
     and column.side_count == homes.rates.count()

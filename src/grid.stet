@@ -42,9 +42,9 @@ pub fn Prices.last(self) -> Cents {
 }
 
 // Evenly spaced growth rates, from `first` to as near `limit` as the steps come without passing it.
-pub data Rates { first: Growth, limit: Growth, step: GrowthStep } where first <= limit
+pub data GrowthRates { first: Growth, limit: Growth, step: GrowthStep } where first <= limit
 
-pub fn Rates.count(self) -> Size {
+pub fn GrowthRates.count(self) -> Size {
   // No step that stays within the limit is left off the grid.
   claim every index in 0..2 * max_growth + 2 {
     (index < result) == (@first + index * @step <= @limit)
@@ -53,7 +53,7 @@ pub fn Rates.count(self) -> Size {
   (@limit - @first) / @step + 1
 }
 
-pub fn Rates.at(self, index: Size) -> Growth {
+pub fn GrowthRates.at(self, index: Size) -> Growth {
   require index < @count()
   claim @first <= result <= @limit and (result - @first) % @step == 0
   claim (result - @first) / @step == index
@@ -61,14 +61,14 @@ pub fn Rates.at(self, index: Size) -> Growth {
   @first + index * @step
 }
 
-pub fn Rates.last(self) -> Growth {
+pub fn GrowthRates.last(self) -> Growth {
   claim result <= @limit < result + @step
 
   @at(@count() - 1)
 }
 
 // What runs up the side of a map.
-pub type Side = prices(Prices) | rates(Rates)
+pub type Side = prices(Prices) | rates(GrowthRates)
 
 pub fn Side.count(self) -> Size {
   match self {
@@ -133,17 +133,17 @@ pub fn Grid.check_resales(self, contracts: [Contract]) {
 // Unless the user says otherwise, the grid covers the first 40 years, and prices $100 apart from
 // half the lowest entry price or home value to three times the highest, or else rates from -2% to
 // 8%.
-pub const usual_last_month = 480
-pub const usual_step = 100_00
-pub const usual_rates = Rates { first: -2_00, limit: 8_00, step: 1 }
+pub const default_last_month = 480
+pub const default_step = 100_00
+pub const default_growth_rates = GrowthRates { first: -2_00, limit: 8_00, step: 1 }
 
-pub fn usual_first_price(contracts: Contracts, step: Step) -> Cents {
+pub fn default_first_price(contracts: Contracts, step: Step) -> Cents {
   lowest = contracts.map(contract => min(contract.entry_price, contract.likely_value())).min()
     else panic("there's a contract")
   lowest / 2 / step * step
 }
 
-pub fn usual_price_limit(contracts: Contracts) -> Cents {
+pub fn default_price_limit(contracts: Contracts) -> Cents {
   highest = contracts.map(contract => max(contract.entry_price, contract.likely_value())).max()
     else panic("there's a contract")
   min(3 * highest, max_cents)

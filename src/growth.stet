@@ -8,38 +8,38 @@ pub const max_growth = 20_00
 pub type Growth = Int where -max_growth <= it <= max_growth
 
 pub fn growth_text(growth: Growth) -> Text {
-  "{if growth < 0 { "-" } else { "" }}{Percent { points: growth.abs() }}"
+  "{if growth < 0 { "-" } else { "" }}{Percent { basis_points: growth.abs() }}"
 }
 
 // A growth rate as it's written on the command line.
-pub data GrowthPercent { points: Growth }
+pub data GrowthPercent { basis_points: Growth }
 
 pub GrowthPercent is Shown {
-  fn text(self) -> Text { growth_text(@points) }
+  fn text(self) -> Text { growth_text(@basis_points) }
 }
 
 pub GrowthPercent is FromText {
   misfit = "must be a percentage from -20% to 20% with at most two decimals, such as 4% or -1.75%"
 
   fn read(text: Str) -> GrowthPercent? {
-    size = (try Percent.read(text.trim_prefix("-"))).points
-    GrowthPercent { points: try Growth.of(if text.starts_with("-") { -size } else { size }) }
+    size = (try Percent.read(text.trim_prefix("-"))).basis_points
+    GrowthPercent { basis_points: try Growth.of(if text.starts_with("-") { -size } else { size }) }
   }
 }
 
 // The gap between the rates on a grid.
 pub type GrowthStep = Int where 1 <= it <= max_growth
-pub data StepPercent { points: GrowthStep }
+pub data StepPercent { basis_points: GrowthStep }
 
 pub StepPercent is Shown {
-  fn text(self) -> Text { growth_text(@points) }
+  fn text(self) -> Text { growth_text(@basis_points) }
 }
 
 pub StepPercent is FromText {
   misfit = "must be a percentage from 0.01% to 20% with at most two decimals, such as 0.25%"
 
   fn read(text: Str) -> StepPercent? {
-    StepPercent { points: try GrowthStep.of((try Percent.read(text)).points) }
+    StepPercent { basis_points: try GrowthStep.of((try Percent.read(text)).basis_points) }
   }
 }
 

@@ -1,6 +1,6 @@
 test "a rate is read with its percent sign, and may be negative" {
   expect ["4%", "-1.75%", "-0.5%", "-0%", "20%", "-20.00%"].map(
-    text => GrowthPercent.read(text)?.points
+    text => GrowthPercent.read(text)?.basis_points
   ) == [4_00, -1_75, -50, 0, 20_00, -20_00]
 }
 
@@ -9,8 +9,8 @@ test "a rate that's doubtful or out of range is refused" {
   expect GrowthPercent.read(text) is none
 }
 
-test "a printed rate reads back" (points: Growth) {
-  expect GrowthPercent.read(growth_text(points)) == GrowthPercent { points }
+test "a printed rate reads back" (growth: Growth) {
+  expect GrowthPercent.read(growth_text(growth)) == GrowthPercent { basis_points: growth }
 }
 
 test "a value compounds on anniversaries, and the months left over make one change" {

@@ -1,7 +1,7 @@
 // Counts the wins at each growth rate, month by month, into a column of the map.
 import ./column { Column }
 import ./contract { Contract, Month, Terms }
-import ./grid { Rates }
+import ./grid { GrowthRates }
 import ./growth { Growth, anniversary_value }
 import ./growth_vector { fill_growth_costs, pass_anniversary }
 import ./market { cost_in }
@@ -14,7 +14,7 @@ import ./wins { month_wins, wins_point }
 // resale price.
 pub type Homes {
   pub readonly contracts: [Contract],
-  pub readonly rates: Rates,
+  pub readonly rates: GrowthRates,
   pub readonly years: Size = 0,
   growths: List<Growth>,
   values: List<List<Cents>>,  // by contract, and then by rate
@@ -31,7 +31,7 @@ spec fn are_values_of(values: [Cents], contract: Contract, growths: [Growth], ye
     and every at in 0..values.size { values[at] == anniversary_value(value, growths[at], years) }
 }
 
-pub fn Homes.new(contracts: [Contract], rates: Rates) -> Homes {
+pub fn Homes.new(contracts: [Contract], rates: GrowthRates) -> Homes {
   claim result.contracts == contracts and result.rates == rates and result.years == 0
 
   growths: List<Growth> = List.filled_by(rates.count(), index => rates.at(index))
@@ -80,7 +80,7 @@ pub spec fn gains_month(
   after: Column,
   contracts: [Contract],
   month: Month,
-  rates: Rates,
+  rates: GrowthRates,
   end: Int,
 ) -> Bool {
   every contract in 0..contracts.size {

@@ -1,7 +1,7 @@
 import sim
 import ./contract { max_months }
 import ./plain { plain_wins }
-import ./samples { any_homes, any_rates, homes_csv }
+import ./samples { any_growth_rates, any_homes, homes_csv }
 import ./statement { statements_in }
 import ./tally { Tally }
 import ./sheet
@@ -15,7 +15,12 @@ fn counted_wins(edit homes: Homes, month: Month) -> List<Int> {
   total.wins
 }
 
-fn expect_statements_wins(edit homes: Homes, contracts: [Contract], rates: Rates, month: Month) {
+fn expect_statements_wins(
+  edit homes: Homes,
+  contracts: [Contract],
+  rates: GrowthRates,
+  month: Month,
+) {
   var costs = List<List<Int>>()
   for growth in rates.first..=rates.limit by rates.step {
     statements = statements_in(contracts, month, :growth(growth))
@@ -26,13 +31,13 @@ fn expect_statements_wins(edit homes: Homes, contracts: [Contract], rates: Rates
 }
 
 test "rates that take more than one tile are all counted" {
-  (contracts, rates) = (sheet.read(homes_csv), Rates { first: -4_00, limit: 2_00, step: 1 })
+  (contracts, rates) = (sheet.read(homes_csv), GrowthRates { first: -4_00, limit: 2_00, step: 1 })
   var homes = Homes(contracts, rates)
   for month in [55, 300] { expect_statements_wins(edit homes, contracts, rates, month) }
 }
 
 test "each month's wins are those of its statements" (first: Month) {
-  (contracts, rates) = (any_homes(), any_rates(10))
+  (contracts, rates) = (any_homes(), any_growth_rates(10))
   var homes = Homes(contracts, rates)
   for month in [first, min(first + 1 + Sim.below(24), max_months)] {
     expect_statements_wins(edit homes, contracts, rates, month)

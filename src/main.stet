@@ -4,7 +4,7 @@ import io
 import system
 import terminal
 import ./contract { Contracts, Month }
-import ./grid { Grid, Months, Prices, Rates }
+import ./grid { Grid, GrowthRates, Months, Prices }
 import ./growth { Growth, GrowthPercent, StepPercent }
 import ./map_report
 import ./market { Market, NoResale }
@@ -19,8 +19,8 @@ type Command =
   | statement(file: cli.File, Point)  // print each contract's worked statement at one point
 
 data Bounds {
-  from_month: Month = 1,                    // the first leaving month
-  to_month: Month = grid.usual_last_month,  // the last leaving month
+  from_month: Month = 1,                      // the first leaving month
+  to_month: Month = grid.default_last_month,  // the last leaving month
   // the lowest resale price (default: half the lowest entry price or home value)
   from_price: Dollars?,
   to_price: Dollars?,  // the highest (default: three times the highest entry price or home value)
@@ -38,10 +38,15 @@ data Bounds {
     not by_growth or to_price is none, "--to-price can't be used with --by-growth",
     not by_growth or step is none, "--step can't be used with --by-growth",
     step?.cents != 0, "--step must be at least 0.01",
-    first_rate(from_growth) <= rate_limit(to_growth), "--from-growth is above --to-growth"
+    first_growth(from_growth) <= growth_limit(to_growth), "--from-growth is above --to-growth"
 
-fn first_rate(given: GrowthPercent?) -> Growth { given?.points else grid.usual_rates.first }
-fn rate_limit(given: GrowthPercent?) -> Growth { given?.points else grid.usual_rates.limit }
+fn first_growth(given: GrowthPercent?) -> Growth {
+  given?.basis_points else grid.default_growth_rates.first
+}
+
+fn growth_limit(given: GrowthPercent?) -> Growth {
+  given?.basis_points else grid.default_growth_rates.limit
+}
 
 data Point {
   month: Month,            // leave at the end of month N of the stay
@@ -85,9 +90,9 @@ fn prices_for(contracts: Contracts, bounds: Bounds) -> Prices {
   // The defaults always make a grid.
   claim if bounds.from_price is none and bounds.to_price is none { succeeds }
 
-  step = bounds.step?.cents else grid.usual_step
-  first = bounds.from_price?.cents else grid.usual_first_price(contracts, step)
-  limit = bounds.to_price?.cents else grid.usual_price_limit(contracts)
+  step = bounds.step?.cents else grid.default_step
+  first = bounds.from_price?.cents else grid.default_first_price(contracts, step)
+  limit = bounds.to_price?.cents else grid.default_price_limit(contracts)
   if first > limit {
     fail Refusal {
       exit_code: 2,
@@ -98,11 +103,11 @@ fn prices_for(contracts: Contracts, bounds: Bounds) -> Prices {
   Prices { first, limit, step }
 }
 
-fn rates_for(bounds: Bounds) -> Rates {
-  Rates {
-    first: first_rate(bounds.from_growth),
-    limit: rate_limit(bounds.to_growth),
-    step: bounds.growth_step?.points else grid.usual_rates.step,
+fn growth_rates_for(bounds: Bounds) -> GrowthRates {
+  GrowthRates {
+    first: first_growth(bounds.from_growth),
+    limit: growth_limit(bounds.to_growth),
+    step: bounds.growth_step?.basis_points else grid.default_growth_rates.step,
   }
 }
 
@@ -110,7 +115,7 @@ fn grid_for(contracts: Contracts, bounds: Bounds) -> Grid {
   Grid {
     months: Months { first: bounds.from_month, last: bounds.to_month },
     side: if bounds.by_growth {
-      :rates(rates_for(bounds))
+      :rates(growth_rates_for(bounds))
     } else {
       :prices(prices_for(contracts, bounds))
     },
@@ -119,7 +124,7 @@ fn grid_for(contracts: Contracts, bounds: Bounds) -> Grid {
 
 fn market_at(point: Point) -> Market {
   if point.price is some(price) { return :price(price.cents) }
-  :growth(point.growth?.points else panic("there's a rate if there's no price"))
+  :growth(point.growth?.basis_points else panic("there's a rate if there's no price"))
 }
 
 fn refusal_for(problem: NoResale, file: cli.File) -> Refusal {

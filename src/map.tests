@@ -1,5 +1,5 @@
 import ./contract { Contract, Month }
-import ./grid { Grid, Prices, Rates }
+import ./grid { Grid, GrowthRates, Prices }
 import ./money { max_cents }
 import ./samples { classic, village_csv }
 import ./sheet
@@ -89,7 +89,7 @@ test "in color, each contract has its own, and a row ends in the normal one" {
 test "a row of rates is labeled with its lowest, to two decimals" {
   grid = Grid {
     months: Months { first: 1, last: 1 },
-    side: :rates(Rates { first: -55, limit: 1_00, step: 5 }),
+    side: :rates(GrowthRates { first: -55, limit: 1_00, step: 5 }),
   }
 
   home = Contract { ..classic(), home_value: 600_000_00 }

@@ -1,7 +1,7 @@
 import sim
 import ./contract { Contract, Month, max_months }
 import ./grid { Months, Prices }
-import ./samples { any_homes, any_prices, any_rates, any_rivals, classic }
+import ./samples { any_growth_rates, any_homes, any_prices, any_rivals, classic }
 import ./statement_text
 
 test "a share is only 0% or 100% if it's exactly that" {
@@ -36,7 +36,7 @@ test "a map with a tied cell counts the ties that its statements give" (first: M
   (contracts, side): (Contracts, Side) = if each(true, false) {
     (any_rivals(prices), :prices(prices))
   } else {
-    (any_homes(), :rates(any_rates(4)))
+    (any_homes(), :rates(any_growth_rates(4)))
   }
 
   grid = Grid { months: Months { first, last: min(first + Sim.below(2), max_months) }, side }

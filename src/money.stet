@@ -13,7 +13,7 @@ pub type BasisPoints = Int where 0 <= it <= 10_000
 pub const whole_rate = 120_000
 pub type Rate = Int where 0 <= it <= whole_rate
 
-pub fn rate_of(points: BasisPoints) -> Rate { points * 12 }
+pub fn rate_of(basis_points: BasisPoints) -> Rate { basis_points * 12 }
 
 // Returns `rate` of `amount`, rounded down to a whole cent.
 pub fn portion(amount: Cents, rate: Rate) -> Cents {
@@ -58,17 +58,17 @@ pub Dollars is FromText {
 }
 
 // A percentage as it's written in a file. It needs its sign, or 0.3 could mean 30% or 0.3%.
-pub data Percent { points: BasisPoints }
+pub data Percent { basis_points: BasisPoints }
 
 pub Percent is Shown {
-  fn text(self) -> Text { rate_text(rate_of(@points)) }
+  fn text(self) -> Text { rate_text(rate_of(@basis_points)) }
 }
 
 pub Percent is FromText {
   misfit = "must be a percentage from 0% to 100% with its sign, such as 30% or 2.75%"
 
   fn read(text: Str) -> Percent? {
-    Percent { points: try BasisPoints.of(try read_hundredths(try text.strip_suffix("%"))) }
+    Percent { basis_points: try BasisPoints.of(try read_hundredths(try text.strip_suffix("%"))) }
   }
 }
 

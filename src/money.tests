@@ -36,15 +36,15 @@ test "every short mix of digits, commas and points is read only as what it has t
 }
 
 test "a percentage needs its sign" {
-  expect Percent.read("2.75%")?.points == 275
-  expect Percent.read("100%")?.points == 10_000
+  expect Percent.read("2.75%")?.basis_points == 275
+  expect Percent.read("100%")?.basis_points == 10_000
   expect Percent.read(each("30", "0.3", "%", "100.01%", "-1%", "3.333%", "3,5%")) is none
 }
 
-test "what's printed reads back" (cents: Cents, points: BasisPoints) {
+test "what's printed reads back" (cents: Cents, basis_points: BasisPoints) {
   expect Dollars.read(dollars_text(cents)) == Dollars { cents }
   expect Dollars.read(column_text(cents)) == Dollars { cents }
-  expect Percent.read(rate_text(rate_of(points))) == Percent { points }
+  expect Percent.read(rate_text(rate_of(basis_points))) == Percent { basis_points }
 }
 
 test "amounts are printed with commas" {

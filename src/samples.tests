@@ -1,7 +1,7 @@
 // Contracts for the tests of several modules.
 import sim
 import ./contract { Contract, Contracts, FeeBase, max_contracts, max_years }
-import ./grid { Prices, Rates }
+import ./grid { GrowthRates, Prices }
 import ./growth { max_growth }
 import ./money { BasisPoints, max_cents }
 
@@ -85,10 +85,10 @@ pub fn any_rivals(prices: Prices) -> Contracts {
 }
 
 // Up to `most` rates.
-pub fn any_rates(most: Size) -> Rates {
+pub fn any_growth_rates(most: Size) -> GrowthRates {
   step = sim.one_of([1, 1 + Sim.below(max_growth)])
   first = sim.one_of([-max_growth, -step, Sim.below(2 * max_growth + 1) - max_growth])
-  Rates { first, limit: min(first + Sim.below(most * step), max_growth), step }
+  GrowthRates { first, limit: min(first + Sim.below(most * step), max_growth), step }
 }
 
 // Rivals whose homes have one value, or nearly so, or not. At 20% for 60 years, any of them fits.

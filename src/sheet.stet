@@ -6,25 +6,30 @@ import ./contract { Contract, Contracts, FeeBase, max_contracts, max_years, rise
 import ./money { BasisPoints, Cents, Dollars, Percent }
 
 // What the departure fee adds in each year, as in "12% 8% 5%". The last one goes on until the cap.
-data YearlyRates { rates: List<BasisPoints> } where 1 <= rates.size <= max_years
+data YearlyPercents { basis_points: List<BasisPoints> } where 1 <= basis_points.size <= max_years
 
-YearlyRates is Shown {
-  fn text(self) -> Text { @rates.map(points => "{Percent { points }}").join(" ") }
-}
-
-YearlyRates is FromText {
-  misfit = "must be a percentage for each of up to 60 years, such as 6% or 12% 8% 5%"
-
-  fn read(text: Str) -> YearlyRates? {
-    var rates = List<BasisPoints>()
-    for word in unicode.words(text) { rates.push((try Percent.read(word)).points) }
-    if 1 <= rates.size <= max_years { YearlyRates { rates } } else { none }
+YearlyPercents is Shown {
+  fn text(self) -> Text {
+    @basis_points.map(basis_points => "{Percent { basis_points }}").join(" ")
   }
 }
 
-fn YearlyRates.by_year(self) -> [BasisPoints; max_years] {
+YearlyPercents is FromText {
+  misfit = "must be a percentage for each of up to 60 years, such as 6% or 12% 8% 5%"
+
+  fn read(text: Str) -> YearlyPercents? {
+    var basis_points = List<BasisPoints>()
+    for word in unicode.words(text) { basis_points.push((try Percent.read(word)).basis_points) }
+    if 1 <= basis_points.size <= max_years { YearlyPercents { basis_points } } else { none }
+  }
+}
+
+fn YearlyPercents.by_year(self) -> [BasisPoints; max_years] {
   var by_year: [BasisPoints; max_years] = [0; max_years]
-  for year in 0..max_years { by_year[year] = @rates[min(year, @rates.size - 1)] }
+  for year in 0..max_years {
+    by_year[year] = @basis_points[min(year, @basis_points.size - 1)]
+  }
+
   by_year
 }
 
@@ -36,7 +41,7 @@ data Row {
   monthly_fee_rise: Percent,
   departure_base: FeeBase,
   departure_start: Percent,
-  departure_yearly: YearlyRates,
+  departure_yearly: YearlyPercents,
   departure_cap: Percent,
   departure_minimum: Dollars?,  // without the column, no contract has one
   gain_share: Percent,
@@ -53,27 +58,27 @@ fn Row.minimum(self) -> Cents { @departure_minimum?.cents else 0 }
 
 // Returns none if a fee would be too large to be an amount.
 fn Row.monthly_fees(self) -> [Cents; max_years]? {
-  rising_fees(@monthly_fee.cents, @monthly_fee_rise.points)
+  rising_fees(@monthly_fee.cents, @monthly_fee_rise.basis_points)
 }
 
 // Whether each of a contract's terms is the one in its own column of the row.
 spec fn follows_row(contract: Contract, row: Row) -> Bool {
-  rates = row.departure_yearly.rates
+  yearly = row.departure_yearly.basis_points
   contract.name == row.name
     and contract.entry_price == row.entry_price.cents
     and contract.departure_base == row.departure_base
-    and contract.departure_start == row.departure_start.points
-    and contract.departure_cap == row.departure_cap.points
+    and contract.departure_start == row.departure_start.basis_points
+    and contract.departure_cap == row.departure_cap.basis_points
     and contract.departure_minimum == (row.departure_minimum?.cents else 0)
-    and contract.gain_share == row.gain_share.points
-    and contract.loss_share == row.loss_share.points
+    and contract.gain_share == row.gain_share.basis_points
+    and contract.loss_share == row.loss_share.basis_points
     and contract.refurbishment == row.refurbishment.cents
     and contract.home_value == row.home_value?.cents
     and every year in 0..max_years {
       contract.monthly_fees[year]
-          == risen_fee(row.monthly_fee.cents, row.monthly_fee_rise.points, year)
+          == risen_fee(row.monthly_fee.cents, row.monthly_fee_rise.basis_points, year)
         and contract.departure_yearly[year]
-          == rates[if year < rates.size { year } else { rates.size - 1 }]
+          == yearly[if year < yearly.size { year } else { yearly.size - 1 }]
     }
 }
 
@@ -86,12 +91,12 @@ fn Row.contract(self) -> Contract {
     entry_price: @entry_price.cents,
     monthly_fees: @monthly_fees() else panic("the row was checked"),
     departure_base: @departure_base,
-    departure_start: @departure_start.points,
+    departure_start: @departure_start.basis_points,
     departure_yearly: @departure_yearly.by_year(),
-    departure_cap: @departure_cap.points,
+    departure_cap: @departure_cap.basis_points,
     departure_minimum: @minimum(),
-    gain_share: @gain_share.points,
-    loss_share: @loss_share.points,
+    gain_share: @gain_share.basis_points,
+    loss_share: @loss_share.basis_points,
     refurbishment: @refurbishment.cents,
     home_value: @home_value?.cents,
   }
@@ -169,13 +174,13 @@ fn check_name_is_new(name: Str, line: Int, edit seen: Set<Text>) {
 }
 
 fn check_terms(row: Row, line: Int) {
-  has_fee = row.departure_start.points > 0
-    or row.departure_yearly.rates.any(points => points > 0)
+  has_fee = row.departure_start.basis_points > 0
+    or row.departure_yearly.basis_points.any(added => added > 0)
     or row.minimum() > 0
 
   if row.minimum() > 0 and row.departure_base is :resale { fail Problem.minimum_on_resale(line) }
   if row.monthly_fees() is none { fail Problem.runaway_fee(line) }
-  if has_fee and row.departure_cap.points == 0 { fail Problem.zero_cap(line) }
+  if has_fee and row.departure_cap.basis_points == 0 { fail Problem.zero_cap(line) }
   if row.home_value?.cents == 0 { fail Problem.zero_home_value(line) }
 }
 

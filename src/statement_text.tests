@@ -52,7 +52,7 @@ test "a minimum is mentioned in every month that it's above the cap or the perce
   departure_minimum = (each(by_rate, cap) + each(-1, 0, 1)).clamp(0, max_cents)
   contract = Contract { ..terms, name: "Any", departure_base: :entry, departure_minimum }
   text = report([contract], month, :price(0))
-  capped = "{Percent { points: terms.departure_cap }} of the entry price"
+  capped = "{Percent { basis_points: terms.departure_cap }} of the entry price"
   expect text.contains("fee: {capped} (the cap, which is below the minimum) ")
     == (departure_minimum > cap)
   expect text.contains("minimum") == (departure_minimum > by_rate)

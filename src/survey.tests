@@ -1,9 +1,9 @@
 import sim
-import ./grid { Months, Prices, Rates }
+import ./grid { GrowthRates, Months, Prices }
 import ./contract { Contracts, max_months }
 import ./market { resales }
 import ./plain { plain_wins }
-import ./samples { any_homes, any_prices, any_rates, any_rivals, classic, district_csv }
+import ./samples { any_growth_rates, any_homes, any_prices, any_rivals, classic, district_csv }
 import ./sheet
 
 // Months 1 to 24, and 41 prices from $500,000 to $700,000.
@@ -125,7 +125,7 @@ test "any survey matches working out every point" (first: Month) {
 }
 
 test "any survey by growth matches working out every point" (first: Month) {
-  rates = any_rates(12)
+  rates = any_growth_rates(12)
   months = Months { first, last: min(first + Sim.below(14), max_months) }
   expect_plain_survey(
     any_homes(),
@@ -139,7 +139,7 @@ test "a tie at one rate is enough to spoil the verdict" {
   // The rival keeps more of a gain, so it wins wherever there's growth.
   home = Contract { ..classic(), home_value: 600_000_00 }
   first = each(0, 1)
-  grid = Grid { ..small_grid(), side: :rates(Rates { first, limit: 6_00, step: 1 }) }
+  grid = Grid { ..small_grid(), side: :rates(GrowthRates { first, limit: 6_00, step: 1 }) }
   survey = Survey([home, Contract { ..home, gain_share: 100_00 }], grid, 20)
   expect survey.total.wins == [0, 24 * 600]
   expect survey.always_cheaper() == if first == 0 { none } else { 1 }

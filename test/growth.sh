@@ -1,5 +1,5 @@
 #!/bin/sh
-# Maps three homes of different value over the usual growth rates.
+# Maps three homes of different value over the default growth rates.
 set -eu
 
 here=$(dirname "$0")

@@ -3,7 +3,7 @@ import server/scenarios { run_command }
 import ../main { prints, with_tool, write_sheet }
 import ../samples { banksia, large, small, wattle }
 
-test "map draws the usual months and prices, and gives the scores" with scenarios {
+test "map draws the default months and prices, and gives the scores" with scenarios {
   with_tool(() => {
     expect run_command("map village.csv --step 50,000") == prints("map.txt")
   })
@@ -30,7 +30,7 @@ test "a map by price warns that the entry prices differ" with scenarios {
   })
 }
 
-test "the usual prices reach homes that are worth more, or less, than they cost" with scenarios {
+test "the default prices reach homes that are worth more, or less, than they cost" with scenarios {
   with_tool(() => {
     write_sheet(
       [
