@@ -110,7 +110,6 @@ pub spec fn rate_in_years(contract: Contract, month: Month, years: Int) -> Int {
 pub fn Contract.departure_rate(self, month: Month) -> Rate {
   claim result
     == min(12 * @departure_start + rate_in_years(self, month, max_years), 12 * @departure_cap)
-  claim result <= 12 * @departure_cap
 
   var accrued: Int = rate_of(@departure_start)
   for year in 0..max_years {

@@ -47,8 +47,11 @@ data LaneTerms {
 }
 
 inline fn LaneTerms.new(terms: Terms) -> LaneTerms {
+  // At a resale price of 0, a fee on the entry price is what it always is, and a fee on the resale
+  // price is 0. `fee_rate` counts that one instead.
+  fixed_fee = terms.departure_fee(0)
   LaneTerms {
-    fixed: terms.fees_paid + terms.refurbishment + terms.departure_fee(0),
+    fixed: terms.fees_paid + terms.refurbishment + fixed_fee,
     entry_price: terms.entry_price,
     fee_rate: if terms.departure_base is :resale { terms.departure_rate } else { 0 },
     gain_rate: terms.gain_rate,
