@@ -25,7 +25,7 @@ These are the ones that neither SPEC.md nor README.md gives.
 
 ### Amounts
 
-- Contracts are ranked by total cost, and not by what's paid back. Money isn't adjusted for inflation.
+- Money isn't adjusted for inflation.
 - Leaving in month 12 means leaving at the end of the stay's twelfth month, after 12 monthly fees and a
   full year of the departure fee. The home is resold at once.
 - Each percentage amount is rounded down to a cent: the departure fee, its cap, a share of a gain or a
@@ -33,8 +33,7 @@ These are the ones that neither SPEC.md nor README.md gives.
   departure fee's percentage itself is never rounded.
 - If the deductions come to more than the entry price, the resident owes the rest.
 - A departure fee that starts above its cap is charged at the cap.
-- A minimum doesn't move the percentage, which builds up from its own start. A statement shows a fee
-  that equals the minimum as a percentage.
+- A minimum doesn't move the percentage, which builds up from its own start.
 
 ### Reading the file
 
@@ -43,8 +42,10 @@ These are the ones that neither SPEC.md nor README.md gives.
   heading, `Entry` for `entry`, semicolons between cells and text that isn't UTF-8 are refused.
 - A row whose cells are all blank is skipped, however many it has, and even above the headings. A tab or
   any Unicode space is forgiven around a cell or a heading, and between the figures of
-  `departure_yearly`. So is a quoted line end, but not around a cell. A space is refused inside an amount
-  or outside a cell's quotes, and so is a character of no width, such as U+200B, beside an amount.
+  `departure_yearly`. One inside an amount, or outside a cell's quotes, is refused. A character of no
+  width, such as U+200B, doesn't count as a space there.
+- A line end inside quotes is forgiven around a heading, and among the figures of `departure_yearly`. It's
+  refused in any other cell that isn't in a blank row.
 - An amount or a percentage has at most two decimal places and no `+`, and a percentage needs its `%`. A
   comma can only separate an amount's thousands, so `12,50` and `0,500` are refused. Options are read in
   the same way, but a month may have a `+`, as in `--to-month=+5`.
@@ -73,6 +74,8 @@ These are the ones that neither SPEC.md nor README.md gives.
 
 ### What's printed
 
+- A statement's line for a minimum gives the percentage that it replaced, or the cap's if that's below the
+  minimum. A fee that equals the minimum is shown as a percentage.
 - Each row of a map is labeled with its lowest price, or its lowest rate to two decimals.
 - If two contracts lead a cell equally, it shows the small letter of the one that's first in the file. It
   shows `=` if no contract has more wins there than there are tied points.

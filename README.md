@@ -1,41 +1,132 @@
 # Retirement Village Exit Costs
 
-`exit-costs` compares retirement village contracts at every leaving month and resale price, or
-growth rate, on a fine grid. It draws a map of which contract costs least, and prints a worked
-statement for any point.
+`exit-costs` is for residents' associations, and for anyone who is choosing between retirement village
+contracts. It shows which contract will have cost you least by the time you leave.
+
+You pay a large entry price to move into a village, and usually get only part of it back. The village
+keeps a departure fee, which grows the longer you stay, and may charge for refurbishing the home. When
+the home is resold, you may get a share of the gain, or bear a share of the loss. You also pay a fee
+every month. So the best contract depends on two things that you can't know yet: when you'll leave, and
+what the home will resell for.
+
+The program compares the contracts for many leaving months and resale prices. It draws a map of where
+each one costs least, and prints a worked statement for any month and price that you choose.
+
+## An example
+
+Build the program with the Stet toolchain, from this folder:
 
     stet build -o tmp/exit-costs
 
-    tmp/exit-costs map examples/village.csv
-    tmp/exit-costs map examples/village.csv --to-month 96 --from-price 450000 --to-price 900000 --step 1
-    tmp/exit-costs statement examples/village.csv --month 35 --price 720000
+[examples/pair.csv](examples/pair.csv) has two made-up contracts, each with an entry price of $600,000.
+Banksia shares any gain or loss equally with the resident. Wattle shares neither, and its departure fee
+grows faster at first. This command maps the first ten years, at prices from $500,000 to $900,000:
 
-The map has a letter for each contract, and colors on a terminal that shows 256. Below it come each
-contract's share of the grid, and whether one is always cheaper. Here are a few rows of the first
-example:
+```console
+$ tmp/exit-costs map examples/pair.csv --to-month 120 --from-price 500000 --to-price 900000 --step 50000
+Which contract costs least
+Leaving in each month from 1 to 120
+Resold at $500,000 to $900,000, in steps of $50,000
 
-     $1,000,000 |CCCCCCCCCCCCCCaAAAAAAAAAAAAAAAAAAAAAAAAAAAAAAAAAAAAAAAAAaaaa
-       $900,000 |CCCCCCCCCCCCCcaAAAAAAAAAAAAAAAAAAAAAAAAAAAAAAAAAAAaaaabbbBBB
-       $800,000 |CCCCCCCCCCCCcaAAAAAAAAAAAAAAAAAAAAAAAAAAAaaaaabbbbbBBBBBBBBB
-       $700,000 |CCCCCCCCccddddaaaAAAAAAAAAAAAAaaaaaaabbbbbBBBBBBBBBBBBBBBBBB
-       $600,000 |cddddddddDDDDDDDddaabbbbbbbbbbBBBBBBBBBBBBBBBBBBBBBBBBBBBBBB
-       $500,000 |dDDDDDDDDDDDDDDDDDbBBBBBBBBBBBBBBBBBBBBBBBBBBBBBBBBBBBBBBBBB
-                +-------+------+-------+------+-------+------+-------+------+
-           Year         5     10      15     20      25     30      35     40
+Resale from
+   $900,000 |AAAAAAAAAAAAAAAAAAAAAAAAAAAAAAAAAAAAAAAAAAAAAAAAAAAAAAAAAAAA
+   $850,000 |AAAAAAAAAAAAAAAAAAAAAAAAAAAAAAAAAAAAAAAAAAAAAAAAAAAAAAAAAAAA
+   $800,000 |AAAAAAAAAAAAAAAAAAAAAAAAAAAAAAAAAAAAAAAAAAAAAAAAAAAAAAAAAAAA
+   $750,000 |AAAAAAAAAAAAAAAAAAAAAAAAAAAAAAAAAAAAAAAAAAAAAAAAAAAAAAAAAAAA
+   $700,000 |AAAAAAAAAAAAAAAAAAAAAAAAAAAAAAAAAAAAAAAAAAAAAAAAAAAAAAAAAAAA
+   $650,000 |AAAAAAAAAAAAAAAAAAAAAAAAAAAAAAAAAAAAAAAAAAAAAAAAAAAAAAAAAAAA
+   $600,000 |BBBBAAAAAAAAAAAAAAAAAAAAAAAAaBBBBBBBBBBBBBBBBBBBBBBBBBBBBBBB
+   $550,000 |BBBBBBBBBBBBBBBBBBBBBBBBBBBBBBBBBBBBBBBBBBBBBBBBBBBBBBBBBBBB
+   $500,000 |BBBBBBBBBBBBBBBBBBBBBBBBBBBBBBBBBBBBBBBBBBBBBBBBBBBBBBBBBBBB
+            +-----+-----+-----+-----+-----+-----+-----+-----+-----+-----+
+      Month      12    24    36    48    60    72    84    96    108   120
+       Year       1     2     3     4     5     6     7     8     9    10
 
-A capital wins every grid point in its cell, a small letter only leads there, and `=` is a cell where
-ties lead. By default the grid has months 1 to 480, and prices $100 apart from half the lowest entry
-price or home value to three times the highest. `map --help` lists the options that change it.
+A capital letter wins every grid point in its cell. A small letter leads there
+without winning them all, and = marks a cell where ties lead.
 
-A tie is no win. So if the map has a `=` cell, the table also says at how many grid points each contract
-shares the lowest cost:
+   Contract           Cheapest at  Share
+A  Banksia                    769  71.2%
+B  Wattle                     311  28.8%
+=  (tied)                       0   0.0%
+   (all grid points)        1,080
 
-       Contract           Cheapest at  Share  Tied cheapest at
-    A  Oak                          0   0.0%             6,512
-    B  Ash                          0   0.0%             6,512
-    C  Elm                      1,168  15.2%                 0
-    =  (tied)                   6,512  84.8%
-       (all grid points)        7,680
+No contract is always cheaper on this grid.
+```
+
+Find your leaving month along the bottom, and the resale price up the side. The letter there is the
+cheaper contract. In this example, Banksia is cheaper if the price has risen to $650,000 or more, and
+Wattle if it has fallen to $550,000 or less.
+
+Each pair of a month and a price is called a grid point, and one cell of the map may hold many. A contract
+wins a point if it costs less there than each of the others, so a tie isn't a win. It's called always
+cheaper only if it wins every point, and that says nothing about months or prices outside the grid.
+
+By default, a map covers months 1 to 480, and prices $100 apart from half the lowest entry price or home
+value to three times the highest. `map --help` lists the options that change this. The map is in color
+on a terminal that shows 256 colors.
+
+A statement shows the working behind one point. This one is for leaving after two years, with the home
+resold for $650,000:
+
+```console
+$ tmp/exit-costs statement examples/pair.csv --month 24 --price 650000
+Leaving after 2 years (month 24), with the home resold for $650,000
+
+A  Banksia
+    Entry price                              600,000.00
+    Share of gain: 50% of $50,000             25,000.00
+    Departure fee: 12% of the entry price    -72,000.00
+    Refurbishment                            -25,000.00
+  = Paid back on leaving                     528,000.00
+
+    Entry price                              600,000.00
+    Fees for months 1 to 12: 12 x $520         6,240.00
+    Fees for months 13 to 24: 12 x $535.60     6,427.20
+    Less what's paid back                   -528,000.00
+  = Total cost                                84,667.20
+
+B  Wattle
+    Entry price                             600,000.00
+    Share of gain: 0% of $50,000                  0.00
+    Departure fee: 20% of the entry price  -120,000.00
+    Refurbishment                                 0.00
+  = Paid back on leaving                    480,000.00
+
+    Entry price                             600,000.00
+    Fees for months 1 to 12: 12 x $520        6,240.00
+    Fees for months 13 to 24: 12 x $520       6,240.00
+    Less what's paid back                  -480,000.00
+  = Total cost                              132,480.00
+
+   Contract   Paid back  Total cost  Costs more by
+A  Banksia   528,000.00   84,667.20       cheapest
+B  Wattle    480,000.00  132,480.00      47,812.80
+```
+
+Contracts are compared by their total cost, which is all that you pay, less all that you get back:
+
+    paid back  = entry price + share of gain - share of loss - departure fee - refurbishment
+    total cost = entry price + monthly fees - paid back
+
+## When contracts tie
+
+Two contracts that have the same lowest cost both go without a win, so a dearer one can look like the
+best. For that reason, a map that has a `=` cell also says at how many grid points each contract ties for
+cheapest. In [examples/ties.csv](examples/ties.csv), Oak and Ash cost the same in all but the first few
+months:
+
+```console
+$ tmp/exit-costs map examples/ties.csv --step 100000 | tail -n 8
+   Contract           Cheapest at  Share  Tied cheapest at
+A  Oak                          0   0.0%             6,512
+B  Ash                          0   0.0%             6,512
+C  Elm                      1,168  15.2%                 0
+=  (tied)                   6,512  84.8%
+   (all grid points)        7,680
+
+No contract is always cheaper on this grid.
+```
 
 ## Homes of different value
 
@@ -43,19 +134,21 @@ Comparing by price gives every home the same resale price, so a cheaper home get
 that it wouldn't make. The output ends with a note if the homes seem to differ. Give each one's
 `home_value`, as [examples/homes.csv](examples/homes.csv) does, and compare by growth instead:
 
-    tmp/exit-costs map examples/homes.csv --by-growth
-    tmp/exit-costs map examples/homes.csv --by-growth --from-growth -5% --to-growth 5% --growth-step 0.5%
-    tmp/exit-costs statement examples/homes.csv --month 120 --growth 4%
+```sh
+tmp/exit-costs map examples/homes.csv --by-growth
+tmp/exit-costs map examples/homes.csv --by-growth --from-growth -5% --to-growth 5% --growth-step 0.5%
+tmp/exit-costs statement examples/homes.csv --month 120 --growth 4%
+```
 
 Each home starts at its own value, which changes by the rate on each anniversary, and by a twelfth of
 it for each month left over. Gain and loss are still measured from the entry price. A rate is from -20%
 to 20%, and by default a map has those from -2% to 8%, 0.01% apart. If a home would resell for more than
 $1,000,000,000, the command is refused, so ask for a lower rate or fewer months.
 
-## Entering contracts
+## Entering your own contracts
 
-Copy [examples/village.csv](examples/village.csv), whose contracts are made up, and give each
-contract a row. Every column but `departure_minimum` and `home_value` is required. Write `0` or `0%`
+Copy [examples/village.csv](examples/village.csv), open it in a spreadsheet, and give each contract a
+row. Save it as CSV. Every column but `departure_minimum` and `home_value` is required. Write `0` or `0%`
 for a fee, a rise or a share that doesn't apply, but `100%` for a contract that has no cap.
 
 | Column | Example | Meaning |
@@ -74,18 +167,11 @@ for a fee, a rise or a share that doesn't apply, but `100%` for a contract that 
 | `refurbishment` | 25000 | Charged on leaving |
 | `home_value` | 620000 | What the home would resell for on moving in. It's needed to compare by growth. If the column is there, every row must fill it, and `0` is refused. If you don't know a value, give an estimate, or leave the column out and compare by price. |
 
-    paid back  = entry price + share of gain - share of loss - departure fee - refurbishment
-    total cost = entry price + monthly fees - paid back
+While the percentage comes to less than the minimum, the resident pays the minimum. But a fee never
+passes its cap, so if the minimum is more than the cap, the resident pays the cap from the first month.
+In either case, the statement's line for the departure fee says so.
 
-While the percentage comes to less than the minimum, the resident pays the minimum, and the statement
-says so:
-
-    Departure fee: the minimum (more than 2% of the entry price)   -30,000.00
-
-A fee never passes its cap. If the minimum is more than the cap, the resident pays the cap from the
-first month, and the statement says that too:
-
-    Departure fee: 10% of the entry price (the cap, which is below the minimum)   -9,000.00
+## Limits
 
 These terms can't be entered, so a contract that has one can't be compared exactly:
 
@@ -106,86 +192,53 @@ There are other limits:
 
 There can be up to 26 contracts, 720 months and $1,000,000,000 in any amount. The exit code is 1 for a
 file that can't be used, 2 for a wrong option or too large a resale price, and 3 if output was lost.
-[NOTES.md](NOTES.md) has the assumptions, and the rules for rounding.
+[NOTES.md](NOTES.md) has the finer rules, such as those for rounding.
 
-## What's proved, and what's tested
+## What's proved, and what's only tested
 
-The proofs cover the working out of amounts and winners. Reading the file and the options, and printing
-the answers, are only tested, except where a line below says otherwise.
+A proof covers every possible input, while a test only tries some. These things are proved of the
+program's arithmetic, once your contracts have been read in:
 
-Proved of the amounts, for every contract, month and price:
-
-- A departure fee never passes its contract's cap, in a map or in a statement.
-- A fee on the entry price is never less than its minimum. But if the minimum is above the cap, the fee
-  is the cap.
-- A minimum is never added to the percentage: it only replaces a smaller fee. A minimum of 0 changes
-  nothing.
-- At one resale price, staying longer never lowers the departure fee or the total cost.
-- Each month adds one monthly fee. It also adds a twelfth of that year's departure percentage, until the
-  cap is reached.
-- On each anniversary the monthly fee goes up by its rise, rounded down to a cent.
-- The total cost follows the two sums under "Entering contracts". A resident's share of a gain or a loss
-  is never more than the whole of it.
-- Each total in a statement is the sum of its lines, to the cent, and its total cost is the one that the
-  map compares.
-- Each line of a statement has the contract's own figures, and they work out to that line's amount. A
-  line for the minimum has the month's percentage, which comes to less. A fee that's below the minimum
-  always gets the line for a cap that's below it.
-- The map's fast (SIMD) arithmetic gives exactly the same amounts as the statement's plain arithmetic.
-- Once a row's cells have been read, each becomes the right term of its contract. A minimum is never
-  accepted for a fee on the resale price, nor a cap of 0% for a contract that has a departure fee, nor a
-  home value of 0.
-
-Proved of growth, for every home, month and rate:
-
-- A resale price follows the rule under "Homes of different value", with the size of each rise or fall
-  rounded down to a cent.
-- A higher rate never gives a lower resale price, and at 0% a home resells for exactly its value.
-- A statement at a rate has the same lines and totals as a statement at the resale price that it shows.
-- A map by growth compares exactly the total costs that the statements give.
-- Once the file and the options are accepted, a statement or a map by growth is refused if, and only
-  if, a home has no value, or would resell for over $1,000,000,000 at a point that was asked for.
-
-Proved of the map, for every set of contracts and every grid of prices or rates. A contract wins a grid
-point if it costs less there than each of the others, so a tie isn't a win
-([src/wins.stet](src/wins.stet)):
-
-- The verdict's sentence calls a contract always cheaper if, and only if, it wins every grid point.
-- The counts of each contract's wins, of ties and of grid points are exact.
-- A contract's count under "Tied cheapest at" is exactly the number of grid points where no other's total
-  cost is lower, and another's is the same. That a statement prints "tied cheapest" at just those points,
-  and that the column is shown just when there's a `=` cell, are only tested.
-- A contract gets its capital letter in a cell if, and only if, it wins every point there. This is proved
-  as far as the letters in a row without color. That a map in color, as on most terminals, has the same
-  letters is only tested.
-- Any other cell goes to the contract with the most wins there, or the first in the file if several have
-  as many. It counts as tied if no contract has more wins than there are ties. Drawing these as small
-  letters and `=` is only tested.
-- The comparison always comes to an end.
+- Your departure fee never passes your cap. It's never less than your minimum, unless that's above the cap.
+- The lines of your statement are worked out from your contract's own terms, and add up to the cent.
+- At the same resale price, staying longer never lowers your departure fee or your total cost.
+- A higher growth rate never lowers your home's resale price, and at 0% it resells for exactly its value.
+- A map compares exactly the total costs that the statements give, by price or by growth.
+- A contract is called always cheaper if, and only if, it wins every grid point.
+- The counts of wins and ties are exact. On a map without color, a contract gets its capital letter in a
+  cell if, and only if, it wins every point there.
 - The default prices cover every home's value, to within a step.
 
-Checked at run time: that no sum overflows and no index is out of range, where the compiler can't tell.
-A failed check would stop the program before it printed anything. The proofs cover the runs that don't
-stop, and tests try the largest amounts and the finest grid.
+These things are only tested:
 
-Only tested:
+- That your file and your options are read correctly, and that mistakes in them are refused.
+- That the program then picks the right grid and cells, and passes them to the proved arithmetic.
+- That the results are printed correctly. This covers a statement's words, figures and ranking, and a
+  map's layout, small letters, `=` marks, colors, labels and table.
 
-- Reading the file's text and the options: that a good file is accepted with all of its rows, and that a
-  mistake is refused, such as two contracts with one name, or a blank minimum.
-- Which contract a refusal names, its exit code, and when the note about one resale price is printed.
-- Choosing the default grid's exact ends and the size of the map's cells, and passing them on to the
-  proved code.
-- Printing the statements' words and figures, and ranking them from the cheapest.
-- Putting the map together: its rows, columns, colors and labels, the table of scores, and the verdict
-  below them.
+The tests also compare the program with a separate model, written in Python, on random contracts.
 
-A separate model in Python checks the built program on random contracts. It checks a statement's resale
-prices, working, total costs and ranking, and a price map's default grid. For either map, without color,
-it checks the counts of wins and ties, the verdict, the month axis and every cell.
+It isn't proved that the program never stops with an internal error, such as a sum that's too large. It
+checks for those as it runs, and would stop before it printed anything. The tests try the largest amounts
+and the finest grid.
 
-Speed and memory aren't proved or tested. The figures below were measured by hand.
+## For programmers
 
-## Speed
+`stet prove` checks the proofs, and `stet prove --list-claims` lists all that they say.
+`stet test --scripts` runs the tests, which include the examples on this page.
+
+| To find | Read |
+|-|-|
+| What leaving costs, in plain arithmetic | [src/contract.stet](src/contract.stet) and [src/growth.stet](src/growth.stet) |
+| What a win, a map's marks and "always cheaper" mean | [src/wins.stet](src/wins.stet) |
+| How a file is read, and why it may be refused | [src/sheet.stet](src/sheet.stet) |
+| How a grid is compared | [src/survey.stet](src/survey.stet), and then [src/counter.stet](src/counter.stet) |
+| The lemmas behind the counts | [src/proofs/](src/proofs) |
+| Tests of whole commands | [src/end_to_end/](src/end_to_end) and [test/](test) |
+
+### Speed
+
+Speed and memory aren't proved or tested. The figures here were measured by hand.
 
 Before rounding, a month's cost is a straight line in the resale price, with one bend at the entry
 price. So a contract that leads by three cents at both ends of a stretch, and at each bend inside it,
@@ -193,7 +246,9 @@ wins all of it. SIMD finds those stretches for eight months at once. Where contr
 that, their exact amounts are compared, with a price in each lane. If they run parallel, their
 rounding repeats, so one period is counted for each row of the map.
 
-    tmp/exit-costs map examples/district.csv --from-price 300000 --to-price 2100000 --step 1
+```sh
+tmp/exit-costs map examples/district.csv --from-price 300000 --to-price 2100000 --step 1
+```
 
 That's 20 contracts at 864 million points. On one core with AVX-512 it takes about 1.2 ms and under
 1 MB, and over half of that time goes to starting up and reading the file. With only AVX2 it takes
