@@ -42,13 +42,6 @@ pub proof fn terms_decide_prices(
   }
 }
 
-proof fn month_is_its_points(contracts: [Contract], winner: Int, month: Month, side: Side) {
-  require 0 <= winner < contracts.size
-  claim wins_month(contracts, winner, month, side) == every index in 0..side.count() {
-    wins_point(contracts, winner, month, side, index, :outright)
-  }
-}
-
 pub proof fn full_count_wins_all(contracts: [Contract], contract: Int, area: Area) {
   require 0 <= contract < contracts.size, area.is_on_grid()
   decreases area.end_month - area.first_month
@@ -72,8 +65,6 @@ pub proof fn full_count_wins_grid(contracts: [Contract], winner: Int, grid: Grid
     wins_month(contracts, winner, month, grid.side) == every index in 0..grid.side.count() {
       wins_point(contracts, winner, month, grid.side, index, :outright)
     }
-  } by {
-    month_is_its_points(contracts, winner, month, grid.side)
   }
 }
 
