@@ -44,7 +44,7 @@ These are the ones that neither SPEC.md nor README.md gives.
   any Unicode space is forgiven around a cell or a heading, and between the figures of
   `departure_yearly`. One inside an amount, or outside a cell's quotes, is refused. A character of no
   width, such as U+200B, doesn't count as a space there.
-- A line end inside quotes is forgiven around a heading, and among the figures of `departure_yearly`. It's
+- A line end inside quotes is forgiven around a heading, and anywhere in `departure_yearly`. It's
   refused in any other cell that isn't in a blank row.
 - An amount or a percentage has at most two decimal places and no `+`, and a percentage needs its `%`. A
   comma can only separate an amount's thousands, so `12,50` and `0,500` are refused. Options are read in
